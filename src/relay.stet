@@ -1,0 +1,149 @@
+// The state that all connections share: who is waiting, and which pair is talking. Only one pair
+// talks at a time, so that one run can't disturb another.
+import shared_state { KeyQueue, SharedState, Table, Tx, Visitor }
+import tasks
+import ./side { PerSide, Side }
+
+// The relay stops reading from a side while this much is waiting to be written to the other.
+const max_outbox_size = 64 << 10
+
+// Woken when a pair starts or ends, or its deadline moves.
+pub const pair_changed = tasks.Notify.new()
+
+const link_changed = tasks.Notify.new()
+
+pub shared port Shared = SharedState<Relay>
+
+pub type LinkId = distinct Int
+
+// Woken when the link has something new to write, or may read again.
+pub fn LinkId.changed(self) -> tasks.Notify { link_changed.derive(Int(self)) }
+
+// What a connection has yet to be sent. If `is_last` is set, nothing will follow it.
+pub data Outbox { bytes: List<u8> = [], is_last: Bool = false }
+
+pub type Stage = waiting | paired | over
+
+// One connection.
+data Link { side: Side, stage: Stage = :waiting, outbox: Outbox = Outbox {} }
+
+data Pair {
+  links: PerSide<LinkId>,
+  deadline: MonotonicTime,
+  has_hung_up: PerSide<Bool> = PerSide { client: false, server: false },
+}
+
+pub type Relay {
+  timeout: Duration,
+  next_id: Int = 0,
+  links: Table<LinkId, Link> = Table(),
+  waiting: PerSide<KeyQueue<LinkId>> = PerSide { client: KeyQueue(), server: KeyQueue() },
+  pair: Pair? = none,
+}
+
+fn Relay.visit_tables(edit self, edit visitor: Visitor) {
+  @links.visit(edit visitor)
+  @waiting.client.visit(edit visitor)
+  @waiting.server.visit(edit visitor)
+}
+
+pub fn new(timeout: Duration) -> SharedState<Relay> {
+  shared_state.new(Relay { timeout }, Relay.visit_tables)
+}
+
+pub fn Relay.join(edit self, edit tx: Tx, side: Side) -> LinkId {
+  id = LinkId(@next_id)
+  @next_id += 1
+  @links.put(id, Link { side })
+  @waiting.of(side).push_back(id)
+  @start_pair(edit tx)
+  id
+}
+
+// Forgets a connection that has ended. If it's still in a pair, it was the relay that ended it.
+pub fn Relay.leave(edit self, edit tx: Tx, id: LinkId) {
+  if @may_talk(id) { @end_pair(edit tx) }
+  @waiting.of(@links.at(id).side).remove(id)
+  @links.remove(id)
+}
+
+pub fn Relay.stage(self, id: LinkId) -> Stage { @links.at(id).stage }
+
+// Whether the connection is in the pair, and hasn't hung up.
+fn Relay.may_talk(self, id: LinkId) -> Bool {
+  link = @links.at(id)
+  link.stage is :paired and @pair is some(pair) and not pair.has_hung_up.of(link.side)
+}
+
+// Whether the connection's peer is too far behind to be given more.
+pub fn Relay.must_pause(self, id: LinkId) -> Bool {
+  link = @links.at(id)
+  if link.stage is not :paired { return false }
+  pair = @pair else panic("a paired link has a pair")
+  peer = @links.get(pair.links.of(link.side.other())) else return false
+  peer.outbox.bytes.size >= max_outbox_size
+}
+
+pub fn Relay.receive(edit self, edit tx: Tx, id: LinkId, bytes: [u8]) {
+  if not @may_talk(id) { return }
+  @deliver(edit tx, @links.at(id).side.other(), Outbox { bytes: copy bytes })
+}
+
+// The connection will send no more, though it may still be reading.
+pub fn Relay.hang_up(edit self, edit tx: Tx, id: LinkId) {
+  if not @may_talk(id) { return }
+  side = @links.at(id).side
+  @deliver(edit tx, side.other(), Outbox { is_last: true })
+
+  edit pair = @pair else panic("a paired link has a pair")
+  pair.has_hung_up.of(side) = true
+  if pair.has_hung_up.of(side.other()) { @end_pair(edit tx) }
+}
+
+pub fn Relay.has_output(self, id: LinkId) -> Bool { @links.at(id).outbox != Outbox {} }
+
+pub fn Relay.take_output(edit self, edit tx: Tx, id: LinkId) -> Outbox {
+  edit link = @links.at_to_edit(id)
+  if @pair is some(pair) { tx.wake_all(pair.links.of(link.side.other()).changed()) }
+  replace(edit link.outbox, Outbox {})
+}
+
+pub fn Relay.deadline(self) -> MonotonicTime? { @pair?.deadline }
+
+pub fn Relay.end_overdue_pair(edit self, edit tx: Tx) {
+  if @deadline() is some(deadline) and Clock.monotonic() >= deadline { @end_pair(edit tx) }
+}
+
+fn Relay.deliver(edit self, edit tx: Tx, receiver: Side, more: Outbox) {
+  id = (@pair else panic("only a pair is sent anything")).links.of(receiver)
+  edit link = @links.get_to_edit(id) else return  // It has hung up and gone.
+  link.outbox.bytes.extend(more.bytes)
+  link.outbox.is_last = link.outbox.is_last or more.is_last
+  tx.wake_all(id.changed())
+}
+
+fn Relay.start_pair(edit self, edit tx: Tx) {
+  if @pair is not none { return }
+  client = @waiting.client.first() else return
+  server = @waiting.server.first() else return
+  for id in [client, server] {
+    edit link = @links.at_to_edit(id)
+    link.stage = :paired
+    @waiting.of(link.side).remove(id)
+    tx.wake_all(id.changed())
+  }
+
+  @pair = Pair { links: PerSide { client, server }, deadline: Clock.monotonic() + @timeout }
+  tx.wake_all(pair_changed)
+}
+
+fn Relay.end_pair(edit self, edit tx: Tx) {
+  for side in Side.all { @deliver(edit tx, side, Outbox { is_last: true }) }
+  pair = @pair.take() else panic("there's a pair to end")
+  for side in Side.all {
+    if edit @links.get_to_edit(pair.links.of(side)) is some(link) { link.stage = :over }
+  }
+
+  tx.wake_all(pair_changed)
+  @start_pair(edit tx)
+}
