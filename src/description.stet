@@ -1,0 +1,72 @@
+// What a committee says about its draft: the fields of its messages, the freedoms that it grants,
+// and the test exchange. syntax.stet reads one from a file.
+import ./number { Format }
+import ./side { Side }
+
+pub data Description { messages: Frozen<Block>, steps: List<Step> }
+
+// One message of the test exchange.
+pub data Step { sender: Side, message: Text, conditions: List<Condition> = [] }
+
+// The number at `path`, such as "welcome.status", has to have this value.
+pub data Condition { path: Text, value: u64 }
+
+// A run of fields. The stream of messages is one too, and each type of message is a field of it.
+pub data Block {
+  name: Text,
+  header: Header?,  // A record has none, since its fields are known by their positions.
+  fields: List<Field> = [],
+  freedoms: Freedoms = Freedoms {},
+  max_size: Size? = none,  // For the stream, this limits each message.
+}
+
+// What comes before each value in a block of tagged fields. With no length, there are no values.
+pub data Header { tag: Format, length: Format?, is_length_first: Bool = false }
+
+pub data Field {
+  name: Text,
+  tag: u64? = none,
+  content: Content,
+  length: Format? = none,  // In a record, the length that comes before the content.
+  varies: Bool = false,    // It may differ from one run to the next, as a nonce does.
+}
+
+pub type Content =
+  | number(format: Format, reserved_bits: u64)
+  | bytes(size: Size?)
+  | block(Frozen<Block>)
+
+pub data Freedoms {
+  any_order: Bool = false,
+  long_numbers: Bool = false,  // The block's own numbers may take more bytes than they need.
+  ignorable_tags: List<IgnorableTags> = [],
+  has_trailing_padding: Bool = false,  // A record may end with zeros.
+  has_trailing_unknown: Bool = false,  // A record may end with any bytes.
+}
+
+// Padding is a field whose value is all zeros, and a filler is a tag with no length or value.
+pub type Ignorable = unknown | padding | filler
+
+pub data IgnorableTags { kind: Ignorable, low: u64, high: u64, is_only_at_end: Bool = false }
+
+pub fn IgnorableTags.has(self, tag: u64) -> Bool { @low <= tag <= @high }
+
+pub fn Block.field_named(self, name: Str) -> read Field? {
+  @fields.first_where(field => field.name == name)
+}
+
+pub fn Block.field_tagged(self, tag: u64) -> read Field? {
+  @fields.first_where(field => field.tag == tag)
+}
+
+// The rule that lets a receiver ignore this tag. A range of unknown tags may span tags that have a
+// meaning, and those keep it.
+pub fn Block.ignorable(self, tag: u64) -> IgnorableTags? {
+  if @field_tagged(tag) is not none { return none }
+  @freedoms.ignorable_tags.filter(rule => rule.has(tag)).min_by(rule => rule.kind is :unknown)
+}
+
+// Whether the field runs to the end of what holds it.
+pub fn Field.takes_the_rest(self) -> Bool {
+  @length is none and @content is :bytes(none) | :block(_)
+}

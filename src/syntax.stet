@@ -1,0 +1,275 @@
+// Reads a description. README.md has the syntax.
+import codec
+import ./description {
+  Block, Condition, Content, Description, Field, Header, Ignorable, IgnorableTags, Step,
+}
+import ./number { Format, format_named }
+import ./side { Side }
+
+pub data SyntaxError { line: Int, problem: Text }
+
+pub SyntaxError is Shown {
+  fn text(self) -> Text { "line {@line}: {@problem}" }
+}
+
+data Line { number: Int, words: List<Text> }
+
+// A line at the margin, and the indented ones below it.
+data Section { head: Line, body: List<Line> = [] }
+
+fn Line.error(self, problem: Str) -> SyntaxError { SyntaxError { line: @number, problem } }
+
+// The blocks so far. A block can only hold earlier ones, so none can hold itself.
+type Blocks = Map<Text, Frozen<Block>>
+
+const name_characters = ascii_set_where(c => c is 'a'..='z' | 'A'..='Z' | '0'..='9' | '_' | '-')
+
+pub fn parse(text: Str) -> Description {
+  var blocks: Blocks = Map(), steps: List<Step>? = none
+  for section in split_sections(text) {
+    head = section.head
+    if head.words == ["exchange"] {
+      messages = blocks.get("messages") else fail head.error("`messages` has to come first")
+      if steps is not none { fail head.error("there's already an exchange") }
+      steps = parse_exchange(section, messages)
+    } else {
+      block = parse_block(section, blocks)
+      if blocks.has(block.name) { fail head.error("`{block.name}` is already described") }
+      blocks[block.name] = Frozen.of(block)
+    }
+  }
+
+  Description {
+    steps: steps
+      else fail SyntaxError { line: text.lines().size + 1, problem: "expected `exchange`" },
+    messages: blocks.get("messages") else panic("an exchange comes after the messages"),
+  }
+}
+
+fn split_sections(text: Str) -> List<Section> {
+  var sections = List<Section>()
+  for index, source in text.lines() {
+    line = Line { number: index + 1, words: source.cut('#').0.words().map(word => Text(word)) }
+    if line.words.is_empty() { continue }
+    if source[0].is_space() {
+      edit section = sections.last() else fail line.error("the first line can't be indented")
+      section.body.push(line)
+    } else {
+      sections.push(Section { head: line })
+    }
+  }
+
+  sections
+}
+
+fn parse_block(section: Section, blocks: Blocks) -> Block {
+  var block = parse_head(section.head)
+  for line in section.body {
+    match line.words {
+      ["allow", ..] => allow(edit block, line)
+      ["max-size", size] => block.max_size = parse_size(line, size)
+      else => block.fields.push(parse_field(line, block, blocks))
+    }
+
+    if contradiction(block) is some(problem) { fail line.error(problem) }
+  }
+
+  block
+}
+
+fn parse_head(line: Line) -> Block {
+  match line.words {
+    ["record", name] => Block { name: parse_block_name(line, name), header: none }
+    ["fields", name, ..] => {
+      Block { name: parse_block_name(line, name), header: parse_header(line, line.words[2..]) }
+    }
+    ["messages", ..] => Block { name: "messages", header: parse_header(line, line.words[1..]) }
+    else => fail line.error("expected `record NAME`, `fields NAME …`, `messages …` or `exchange`")
+  }
+}
+
+fn parse_header(line: Line, words: [Text]) -> Header {
+  match words {
+    ["tag", tag] => Header { tag: parse_format(line, tag), length: none }
+    ["tag", tag, "length", length] | ["length", length, "tag", tag] => Header {
+      tag: parse_format(line, tag),
+      length: parse_format(line, length),
+      is_length_first: words[0] == "length",
+    }
+    else => fail line.error("expected `tag FORMAT length FORMAT`, in the order that they're sent")
+  }
+}
+
+fn parse_field(line: Line, block: Block, blocks: Blocks) -> Field {
+  varies = line.words.size > 1 and line.words.last() == "varies"
+  words = line.words[..line.words.size - (if varies { 1 } else { 0 })]
+  if block.header is some(header) {
+    [tag, name, ..] = words else fail line.error("expected a tag and a name")
+    if header.length is none and words.size > 2 {
+      fail line.error("a field can only have a value if its block has a `length`")
+    }
+
+    return Field {
+      name: parse_name(line, name),
+      tag: parse_value(line, tag, header.tag),
+      content: if words.size == 2 { :bytes(0) } else { parse_content(line, words[2..], blocks) },
+      varies,
+    }
+  }
+
+  has_length = words.size > 3 and words[words.size - 2] == "length"
+  Field {
+    name: parse_name(line, words[0]),
+    content: parse_content(line, words[1..words.size - (if has_length { 2 } else { 0 })], blocks),
+    length: if has_length { parse_format(line, words[words.size - 1]) } else { none },
+    varies,
+  }
+}
+
+fn parse_content(line: Line, words: [Text], blocks: Blocks) -> Content {
+  match words {
+    ["bytes"] => :bytes(none)
+    ["bytes", size] => :bytes(parse_size(line, size))
+    [name] if format_named(name) is some(format) => :number(format, 0)
+    [name] if name != "messages" and blocks.get(name) is some(block) => :block(block)
+    [name] => fail line.error("`{name}` isn't a number format, `bytes` or a block above this one")
+    [name, "reserved", mask] => {
+      format = parse_format(line, name)
+      :number(format, parse_value(line, mask, format))
+    }
+    else => fail line.error("expected a number format, `bytes` or a block")
+  }
+}
+
+fn allow(edit block: Block, line: Line) {
+  is_only_at_end = line.words.last() == "at-end"
+  words = line.words[1..line.words.size - (if is_only_at_end { 1 } else { 0 })]
+  match (words, block.header) {
+    (["long-numbers"], _) if not is_only_at_end => block.freedoms.long_numbers = true
+    (["any-order"], some(_)) if not is_only_at_end => block.freedoms.any_order = true
+    (["padding"], none) => block.freedoms.has_trailing_padding = true
+    (["unknown"], none) => block.freedoms.has_trailing_unknown = true
+    ([word, tags], some(header)) if Ignorable.from_name(word) is some(kind) => {
+      (first, last) = tags.cut_text("..")
+      low = parse_value(line, first, header.tag)
+      high = parse_value(line, last else first, header.tag)
+      if low > high { fail line.error("the range is empty") }
+      if kind is not :unknown and low != high { fail line.error("{kind.name} has just one tag") }
+      if kind is :filler and header.is_length_first {
+        fail line.error("a filler needs the tag first")
+      }
+
+      block.freedoms.ignorable_tags.push(IgnorableTags { kind, low, high, is_only_at_end })
+    }
+    (_, none) => fail line.error("a record can allow `unknown`, `padding` or `long-numbers`")
+    (_, some(_)) => fail line.error(
+      "expected `any-order`, `unknown TAGS`, `padding TAG`, `filler TAG` or `long-numbers`"
+    )
+  }
+}
+
+// Says why a message couldn't be read in just one way by the block as it stands.
+fn contradiction(block: Block) -> Text? {
+  freedoms = block.freedoms
+  has_trailer = freedoms.has_trailing_padding or freedoms.has_trailing_unknown
+  for i, field in block.fields {
+    for earlier in block.fields[..i] {
+      if earlier.name == field.name { return "there's already a `{field.name}`" }
+      if field.tag is not none and earlier.tag == field.tag {
+        return "`{earlier.name}` has that tag"
+      }
+    }
+
+    if block.header is none
+        and field.takes_the_rest()
+        and (has_trailer or i < block.fields.size - 1) {
+      return "`{field.name}` needs a `length`, since something can follow it"
+    }
+  }
+
+  fixed_tags = freedoms.ignorable_tags.filter(rule => rule.kind is not :unknown)
+  for rule in fixed_tags {
+    if block.field_tagged(rule.low) is not none
+        or fixed_tags.count(each => each.has(rule.low)) > 1 {
+      return "tag {rule.low} has two meanings"
+    }
+  }
+
+  if block.name == "messages" {
+    if freedoms.any_order { return "the order of the messages is the exchange's" }
+    if freedoms.ignorable_tags.any(rule => rule.is_only_at_end) { return "the stream has no end" }
+  }
+
+  none
+}
+
+fn parse_exchange(section: Section, messages: Block) -> List<Step> {
+  steps = section.body.map(line => parse_step(line, messages))
+  if not Side.all.all(side => steps.any(step => step.sender == side)) {
+    fail section.head.error("the client and the server each have to send something")
+  }
+
+  steps
+}
+
+fn parse_step(line: Line, messages: Block) -> Step {
+  [side, message, ..] = line.words else fail line.error("expected a side and a message")
+  sender = Side.from_name(side) else fail line.error("expected `client` or `server`")
+  field = messages.field_named(message) else fail line.error("there's no message `{message}`")
+  conditions = line.words[2..].map(word => parse_condition(line, word, field))
+  Step { sender, message, conditions }
+}
+
+fn parse_condition(line: Line, word: Str, message: Field) -> Condition {
+  (path, some(text)) = word.cut('=') else fail line.error("expected FIELD=NUMBER")
+  some(:number(format, reserved_bits)) = content_at(message.content, path)
+    else fail line.error("`{message.name}` has no number `{path}`")
+  value = parse_value(line, text, format)
+  if (value & reserved_bits) != 0 { fail line.error("{text} has reserved bits") }
+  Condition { path: "{message.name}.{path}", value }
+}
+
+fn content_at(content: Content, path: Str) -> Content? {
+  :block(block) = content else return none
+  (name, rest) = path.cut('.')
+  inner = (try block.field_named(name)).content
+  content_at(inner, rest else return inner)
+}
+
+fn parse_name(line: Line, word: Str) -> Text {
+  if not word[0].is_letter() or word.skip(0, name_characters) < word.size {
+    fail line.error("`{word}` isn't a name")
+  }
+
+  word
+}
+
+fn parse_block_name(line: Line, word: Str) -> Text {
+  if word is "bytes" | "messages" | "varies" or format_named(word) is not none {
+    fail line.error("`{word}` already has a meaning")
+  }
+
+  parse_name(line, word)
+}
+
+fn parse_format(line: Line, word: Str) -> Format {
+  format_named(word) else fail line.error("`{word}` isn't a number format")
+}
+
+fn parse_number(line: Line, word: Str) -> u64 {
+  value = if word.strip_prefix("0x") is some(digits) { parse_hex(digits) } else { word.to_u64() }
+  value else fail line.error("`{word}` isn't a number")
+}
+
+fn parse_hex(digits: Str) -> u64? {
+  if not (1 <= digits.size <= 16) or not digits.is_ascii() { return none }
+  (try codec.from_hex(digits.pad_start(16, '0'))).be64(0)
+}
+
+fn parse_value(line: Line, word: Str, format: Format) -> u64 {
+  (format.number(parse_number(line, word)) else fail line.error("{word} is too large")).value
+}
+
+fn parse_size(line: Line, word: Str) -> Size {
+  Size.of(parse_number(line, word)) else fail line.error("{word} is too large")
+}

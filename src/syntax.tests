@@ -1,0 +1,68 @@
+const beacon: Str = embed "../examples/beacon.draft"
+
+const ending = "messages tag u8 length u8\n 1 ping\nexchange\n client ping\n server ping\n"
+
+fn problem(text: Str) -> Text {
+  _ = parse(text) catch e { return "{e}" }
+  "accepted"
+}
+
+fn block_problem(text: Str) -> Text { problem("{text}\n{ending}") }
+
+test "the example draft" {
+  draft = parse(beacon)
+  expect draft.steps.map(step => step.message) == ["hello", "welcome", "reading", "thanks"]
+  expect draft.steps[1].conditions == [Condition { path: "welcome.status", value: 0 }]
+
+  hello = (draft.messages.field_tagged(1) else panic("no hello")).content
+  expect content_at(hello, "flags") == :number(:big_endian(1), 0xc0)
+  expect content_at(hello, "nonce") == :bytes(4)
+  some(:block(options)) = content_at(hello, "options") else panic("no options")
+  expect options.freedoms.any_order and options.freedoms.long_numbers
+  expect options.ignorable(0)?.kind == :padding and options.ignorable(0x80)?.kind == :unknown
+  expect options.ignorable(0x7f) is none
+}
+
+test "a range of unknown tags doesn't take in those that have a meaning" {
+  draft = parse(ending.replace(" 1 ping\n", " allow unknown 0..255\n 1 ping\n allow filler 2\n"))
+  expect draft.messages.ignorable(1) is none
+  expect draft.messages.ignorable(2)?.kind == :filler
+  expect draft.messages.ignorable(3)?.kind == :unknown
+}
+
+test "a block that could be read in two ways is refused" {
+  needs_length = "line 3: `a` needs a `length`, since something can follow it"
+  expect block_problem("record R\n a bytes\n b u8") == needs_length
+  expect block_problem("record R\n a bytes\n allow padding") == needs_length
+  expect block_problem("record R\n allow unknown\n a bytes") == needs_length
+  expect block_problem("record R\n a u8\n a u8") == "line 3: there's already a `a`"
+  expect block_problem("fields F tag u8\n 1 a\n 1 b") == "line 3: `a` has that tag"
+  expect block_problem("fields F tag u8\n allow padding 1\n 1 a")
+    == "line 3: tag 1 has two meanings"
+}
+
+test "mistakes are reported with their lines" {
+  expect block_problem("record R\n a R length u8")
+    == "line 2: `R` isn't a number format, `bytes` or a block above this one"
+  expect block_problem("fields F tag u8\n 256 a") == "line 2: 256 is too large"
+  expect block_problem("fields F tag u8\n allow unknown 9..1") == "line 2: the range is empty"
+  expect block_problem("record R\n allow any-order")
+    == "line 2: a record can allow `unknown`, `padding` or `long-numbers`"
+  expect block_problem("record R\nrecord R") == "line 2: `R` is already described"
+  expect problem("") == "line 1: expected `exchange`"
+  expect problem("{ending} server pong") == "line 6: there's no message `pong`"
+  expect problem("{ending} server ping a=1") == "line 6: `ping` has no number `a`"
+  expect problem(ending.replace("server", "client"))
+    == "line 3: the client and the server each have to send something"
+}
+
+test "a description with words missing or swapped is read or refused" (edits: [(u8, u8, u8?)]) {
+  words = beacon.words().list()
+  var lines = beacon.lines().map(line => line.split(' ').map(word => Text(word)))
+  for (row, column, replacement) in edits {
+    edit line = lines[row % lines.size]
+    line[column % line.size] = if replacement is some(i) { words[i % words.size] } else { "" }
+  }
+
+  _ = problem(lines.map(line => line.join(" ")).join("\n"))
+}
