@@ -1,4 +1,4 @@
-const beacon: Str = embed "../examples/beacon.draft"
+import ./samples { beacon_text }
 
 const ending = "messages tag u8 length u8\n 1 ping\nexchange\n client ping\n server ping\n"
 
@@ -10,7 +10,7 @@ fn problem(text: Str) -> Text {
 fn block_problem(text: Str) -> Text { problem("{text}\n{ending}") }
 
 test "the example draft" {
-  draft = parse(beacon)
+  draft = parse(beacon_text)
   expect draft.steps.map(step => step.message) == ["hello", "welcome", "reading", "thanks"]
   expect draft.steps[1].conditions == [Condition { path: "welcome.status", value: 0 }]
 
@@ -57,8 +57,8 @@ test "mistakes are reported with their lines" {
 }
 
 test "a description with words missing or swapped is read or refused" (edits: [(u8, u8, u8?)]) {
-  words = beacon.words().list()
-  var lines = beacon.lines().map(line => line.split(' ').map(word => Text(word)))
+  words = beacon_text.words().list()
+  var lines = beacon_text.lines().map(line => line.split(' ').map(word => Text(word)))
   for (row, column, replacement) in edits {
     edit line = lines[row % lines.size]
     line[column % line.size] = if replacement is some(i) { words[i % words.size] } else { "" }

@@ -1,0 +1,218 @@
+// A message as a tree that keeps every detail of how it was written, so that encoding it again
+// changes only what was edited, and the lengths around that.
+import ./description { Block, Content, Field, Header, Ignorable }
+import ./number { Format, Number }
+
+// The tree takes far more memory than the bytes do, so a message with more isn't parsed.
+pub const max_items = 10_000
+
+pub data Group { block: Frozen<Block>, items: List<Item> }
+
+// An item's `length` only says how to write it. Its value is worked out again by `encode`.
+pub data Item { role: Role, tag: Number? = none, length: Number? = none, body: Body }
+
+pub type Role = known(field_index: Size) | ignorable(Ignorable)
+
+pub type Body = number(Number) | bytes(List<u8>) | group(Group)
+
+pub fn Group.field(self, item: Item) -> read Field? {
+  :known(index) = item.role else return none
+  @block.fields[index]
+}
+
+// Why some bytes aren't legal under the description.
+pub data Illegal { problem: Text }
+
+// The tag and the length that a tagged field begins with.
+pub data Head { tag: Number, length: Number? }
+
+pub fn Head.size(self) -> Int { @tag.width + (@length?.width else 0) }
+
+pub fn Head.body_size(self) -> u64 { @length?.value else 0 }
+
+// Fails with a number.ReadError.
+pub fn read_head(block: Block, bytes: [u8]) -> Head {
+  header = block.header else panic("a record has no tags")
+  length_format = header.length else return Head { tag: header.tag.read(bytes), length: none }
+  if header.is_length_first {
+    length = length_format.read(bytes)
+    return Head { tag: header.tag.read(bytes[length.width..]), length }
+  }
+
+  tag = header.tag.read(bytes)
+  is_filler = block.ignorable(tag.value)?.kind == :filler
+  Head { tag, length: if is_filler { none } else { length_format.read(bytes[tag.width..]) } }
+}
+
+// Reads all of `bytes` as a block. It fails unless they're legal.
+pub fn decode(block: Frozen<Block>, bytes: [u8]) -> Group fails Illegal {
+  var item_count = 0
+  decode_group(block, bytes, edit item_count)
+}
+
+fn decode_group(block: Frozen<Block>, bytes: [u8], edit item_count: Int) -> Group fails Illegal {
+  if block.max_size is some(limit) and bytes.size > limit {
+    fail illegal(block, "it's over {limit} bytes")
+  }
+
+  items = if block.header is none {
+    decode_record(block, bytes, edit item_count)
+  } else {
+    decode_tagged(block, bytes, edit item_count)
+  }
+
+  if not block.freedoms.long_numbers and items.any(has_long_number) {
+    fail illegal(block, "a number takes more bytes than it needs")
+  }
+
+  Group { block, items }
+}
+
+fn has_long_number(item: Item) -> Bool {
+  item.tag?.is_shortest() == false
+    or item.length?.is_shortest() == false
+    or (item.body is :number(value) and not value.is_shortest())
+}
+
+fn decode_record(block: Block, bytes: [u8], edit item_count: Int) -> List<Item> fails Illegal {
+  var items = List<Item>(), rest = bytes
+  for index, field in block.fields {
+    count_item(block, edit item_count)
+    length: Number? = if field.length is some(format) {
+      read_number(block, format, rest)
+    } else {
+      none
+    }
+
+    rest = rest[(length?.width else 0)..]
+    size = if length is some(given) { given.value } else { u64(own_size(block, field, rest)) }
+    if size > rest.size { fail illegal(block, "`{field.name}` is cut short") }
+    body = decode_body(block, field, rest[..Int(size)], edit item_count)
+    items.push(Item { role: :known(index), length, body })
+    rest = rest[Int(size)..]
+  }
+
+  if rest.is_empty() { return items }
+  kind: Ignorable = if block.freedoms.has_trailing_padding and is_all_zeros(rest) {
+    :padding
+  } else if block.freedoms.has_trailing_unknown {
+    :unknown
+  } else {
+    fail illegal(block, "there are bytes after its last field")
+  }
+
+  items.push(Item { role: :ignorable(kind), body: :bytes(copy rest) })
+  items
+}
+
+// The size of a record's field that has no length before it.
+fn own_size(block: Block, field: Field, rest: [u8]) -> Size fails Illegal {
+  match field.content {
+    :number(format, _) => read_number(block, format, rest).width
+    :bytes(size) => size else rest.size
+    :block(_) => rest.size
+  }
+}
+
+fn decode_tagged(block: Block, bytes: [u8], edit item_count: Int) -> List<Item> fails Illegal {
+  var items = List<Item>(), rest = bytes, is_at_end = false
+  while not rest.is_empty() {
+    count_item(block, edit item_count)
+    head = read_head(block, rest) catch _ { fail illegal(block, "a tag or a length is unreadable") }
+    Head { tag, length } = head
+    rest = rest[head.size()..]
+    if head.body_size() > rest.size { fail illegal(block, "tag {tag.value} is cut short") }
+    value = rest[..Int(head.body_size())]
+    rest = rest[value.size..]
+
+    if block.fields.find_where(field => field.tag == tag.value) is some(index) {
+      field = block.fields[index]
+      if is_at_end {
+        fail illegal(block, "`{field.name}` follows what has to be at the end")
+      }
+
+      body = decode_body(block, field, value, edit item_count)
+      items.push(Item { role: :known(index), tag, length, body })
+    } else {
+      rule = block.ignorable(tag.value) else fail illegal(block, "tag {tag.value} isn't described")
+      if rule.kind is :padding and not is_all_zeros(value) {
+        fail illegal(block, "its padding isn't all zeros")
+      }
+
+      is_at_end = is_at_end or rule.is_only_at_end
+      items.push(Item { role: :ignorable(rule.kind), tag, length, body: :bytes(copy value) })
+    }
+  }
+
+  items
+}
+
+fn decode_body(block: Block, field: Field, bytes: [u8], edit item_count: Int) -> Body
+    fails Illegal {
+  match field.content {
+    :number(format, _) => {
+      value = read_number(block, format, bytes)
+      if value.width != bytes.size { fail illegal(block, "`{field.name}` has the wrong size") }
+      :number(value)
+    }
+    :bytes(size) => {
+      if size is not none and size != bytes.size {
+        fail illegal(block, "`{field.name}` has the wrong size")
+      }
+
+      :bytes(copy bytes)
+    }
+    :block(inner) => :group(decode_group(inner, bytes, edit item_count))
+  }
+}
+
+fn read_number(block: Block, format: Format, bytes: [u8]) -> Number fails Illegal {
+  format.read(bytes) catch _ { fail illegal(block, "a number is unreadable") }
+}
+
+fn count_item(block: Block, edit item_count: Int) fails Illegal {
+  item_count += 1
+  if item_count > max_items {
+    fail illegal(block, "the message has over {max_items} fields")
+  }
+}
+
+fn is_all_zeros(bytes: [u8]) -> Bool { bytes.all(byte => byte == 0) }
+
+fn illegal(block: Block, problem: Str) -> Illegal {
+  Illegal { problem: "in {block.name}, {problem}" }
+}
+
+// Returns none if something has outgrown the length that has to count it.
+pub fn Group.encode(self) -> List<u8>? {
+  is_length_first = @block.header?.is_length_first == true
+  var out = List<u8>()
+  for item in @items {
+    body = try item.body.encode()
+    length: Number? = if item.length is some(was) {
+      try was.with_value(u64(body.size))
+    } else {
+      none
+    }
+
+    for part in if is_length_first { [length, item.tag] } else { [item.tag, length] } {
+      if part is some(present) { present.write(edit out) }
+    }
+
+    out.append(body)
+  }
+
+  out
+}
+
+fn Body.encode(self) -> List<u8>? {
+  match self {
+    :number(value) => {
+      var out = List<u8>()
+      value.write(edit out)
+      out
+    }
+    :bytes(bytes) => bytes
+    :group(group) => group.encode()
+  }
+}

@@ -1,0 +1,84 @@
+import ./samples { beacon, draft_around, draft_of, hello, hex, reading, thanks, welcome }
+
+// What's wrong with `body` as the contents of the block `M`.
+fn problem(blocks: Str, body: Str) -> Text {
+  bytes = hex(body)
+  _ = decode(draft_around(blocks).messages, concat([[1, u8(bytes.size)], bytes])) catch e {
+    return e.problem
+  }
+
+  "legal"
+}
+
+test "a message is encoded as it was written" {
+  legal = hex("f0 0001 99  01 0014  01 c3 aabbccdd 000a  00 01 00  03 4002 403c  80 00  ffff")
+  for bytes in [hello, welcome, reading, thanks, legal] {
+    expect decode(beacon().messages, bytes).encode() == bytes
+  }
+}
+
+test "every length around an edit is worked out again" {
+  var root = decode(beacon().messages, hello)
+  :group(record) = edit root.items[0].body else panic("no record")
+  :group(options) = edit record.items[3].body else panic("no options")
+  options.items[0].body = :bytes(List.filled(64, u8('a')))
+  expect root.encode()
+    == hex("01 0054  01 03 aabbccdd 004c  01 4040 {"61".repeat(64)}  02 04 0002 0001  03 01 3c")
+}
+
+test "a length that can't count its contents isn't written" {
+  var root = decode(draft_around("record M\n a bytes").messages, hex("01 00"))
+  root.items[0].body = :bytes(List.filled(256, u8(0)))
+  expect root.encode() is none
+}
+
+test "a length may come before its tag" {
+  draft = draft_of("messages length u16le tag u8\n 7 m bytes\nexchange\n client m\n server m")
+  expect decode(draft.messages, hex("0200 07 abcd")).encode() == hex("0200 07 abcd")
+}
+
+test "a record has only the freedoms that it's given" {
+  record = "record M\n a varint\n b bytes length u8"
+  expect problem(record, "05 01 ff") == "legal"
+  expect problem(record, "05 02 ff") == "in M, `b` is cut short"
+  expect problem(record, "05") == "in M, a number is unreadable"
+  expect problem(record, "4005 00") == "in M, a number takes more bytes than it needs"
+  expect problem("{record}\n allow long-numbers", "4005 00") == "legal"
+  expect problem(record, "05 00 00") == "in M, there are bytes after its last field"
+  expect problem("{record}\n allow padding", "05 00 00") == "legal"
+  expect problem("{record}\n allow padding", "05 00 01")
+    == "in M, there are bytes after its last field"
+  expect problem("{record}\n allow unknown", "05 00 01") == "legal"
+  expect problem("{record}\n max-size 3", "05 01 ff") == "legal"
+  expect problem("{record}\n max-size 3", "05 02 ffff") == "in M, it's over 3 bytes"
+}
+
+test "tagged fields have only the freedoms that they're given" {
+  fields = "fields M tag u8 length u8\n 1 a u16\n 2 b bytes 1"
+  expect problem(fields, "01 02 0005  02 01 ff") == "legal"
+  expect problem(fields, "01 03 000500") == "in M, `a` has the wrong size"
+  expect problem(fields, "02 00") == "in M, `b` has the wrong size"
+  expect problem(fields, "02 02 ff") == "in M, tag 2 is cut short"
+  expect problem(fields, "02") == "in M, a tag or a length is unreadable"
+  expect problem(fields, "09 00") == "in M, tag 9 isn't described"
+  expect problem("{fields}\n allow unknown 8..9", "09 01 ff  02 01 ff") == "legal"
+  expect problem("{fields}\n allow unknown 8..9 at-end", "02 01 ff  09 00") == "legal"
+  expect problem("{fields}\n allow unknown 8..9 at-end", "09 00  02 01 ff")
+    == "in M, `b` follows what has to be at the end"
+  expect problem("{fields}\n allow padding 0", "00 02 0000") == "legal"
+  expect problem("{fields}\n allow padding 0", "00 02 0001") == "in M, its padding isn't all zeros"
+  expect problem("{fields}\n allow filler 0", "00  02 01 ff  00") == "legal"
+}
+
+test "a message with too many fields isn't parsed" {
+  draft = draft_of("messages tag u8\n 0 m\nexchange\n client m\n server m")
+  expect decode(draft.messages, List.filled(max_items, u8(0))).items.size == max_items
+  expect decode(draft.messages, List.filled(max_items + 1, u8(0))) fails Illegal { .. }
+}
+
+test "a damaged message is refused, or is encoded as it was written" (damage: [(u8, u8)]) {
+  var bytes = concat([hello, welcome])
+  for (at, byte) in damage { bytes[at % bytes.size] = byte }
+  root = decode(beacon().messages, bytes) catch _ { return }
+  expect root.encode() == bytes
+}

@@ -1,0 +1,25 @@
+// Drafts and messages for the other tests.
+import codec
+import ./description { Description }
+import ./syntax
+
+pub const beacon_text: Str = embed "../examples/beacon.draft"
+
+pub fn beacon() -> Description { draft_of(beacon_text) }
+
+pub fn draft_of(text: Str) -> Description {
+  syntax.parse(text) catch e { panic("{e}") }
+}
+
+// A draft whose one message, `m`, has tag 1 and holds the block `M`.
+pub fn draft_around(blocks: Str) -> Description {
+  draft_of("{blocks}\nmessages tag u8 length u8\n 1 m M\nexchange\n client m\n server m")
+}
+
+pub fn hex(text: Str) -> List<u8> { codec.from_hex(text.replace(" ", "")) else panic("not hex") }
+
+// The four messages of a Beacon exchange.
+pub const hello = hex("01 0016  01 03 aabbccdd 000e  01 03 616e6e  02 04 0002 0001  03 01 3c")
+pub const welcome = hex("02 000e  00 aabbccdd 0007  02 02 0002  03 01 3c")
+pub const reading = hex("03 0004  00000125")
+pub const thanks = hex("04 0000")
