@@ -70,3 +70,7 @@ pub fn Block.ignorable(self, tag: u64) -> IgnorableTags? {
 pub fn Field.takes_the_rest(self) -> Bool {
   @length is none and @content is :bytes(none) | :block(_)
 }
+
+pub fn Field.reserved_bits(self) -> u64 {
+  if @content is :number(_, bits) { bits } else { 0 }
+}

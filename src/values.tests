@@ -1,0 +1,60 @@
+import ./samples { beacon, draft_around, hello, hex, thanks }
+
+fn is_same_as_hello(bytes: Str) -> Bool { is_faithful(beacon().messages, hello, hex(bytes)) }
+
+fn steady(bytes: [u8]) -> List<Value> { steady_values(message.decode(beacon().messages, bytes)) }
+
+test "the known values of a message" {
+  values = known_values(message.decode(beacon().messages, hello))
+  expect values.map(value => (value.path, value.content)) == [
+    ("hello", :group),
+    ("hello.version", :number(1)),
+    ("hello.flags", :number(3)),
+    ("hello.nonce", :bytes(hex("aabbccdd"))),
+    ("hello.options", :group),
+    ("hello.options.name", :bytes(hex("616e6e"))),
+    ("hello.options.units", :group),
+    ("hello.options.units.kelvin", :bytes([])),
+    ("hello.options.units.celsius", :bytes([])),
+    ("hello.options.interval", :number(60)),
+  ]
+}
+
+test "no freedom changes the known values" {
+  options = "03 4002 403c  00 02 0000  02 06 0002 0a0a 0001  01 03 616e6e  80 00"
+  expect is_same_as_hello("f0 0000  01 0022  01 c3 aabbccdd 0018 {options} ffff")
+}
+
+test "any other change does, or is illegal" {
+  expect is_same_as_hello("01 0016  01 03 aabbccdd 000e  01 03 616e6e  02 04 0002 0001  03 01 3c")
+  for changed in [
+    "01 0016  01 23 aabbccdd 000e  01 03 616e6e  02 04 0002 0001  03 01 3c",  // a known flag
+    "01 0016  01 03 aabbccde 000e  01 03 616e6e  02 04 0002 0001  03 01 3c",  // the nonce
+    "01 0016  01 03 aabbccdd 000e  01 03 616e6e  02 04 0001 0002  03 01 3c",  // the units' order
+    "01 0013  01 03 aabbccdd 000b  01 03 616e6e  02 04 0002 0001",            // a field is lost
+    "01 0016  01 03 aabbccdd 000b  01 03 616e6e  02 04 0002 0001  03 01 3c",  // or left outside
+    "01 0018  01 03 aabbccdd 0010  01 03 616e6e  02 04 0002 0001  03 01 3c  7f 00",
+  ] {
+    expect not is_same_as_hello(changed)
+  }
+
+  expect not is_faithful(beacon().messages, hello, concat([hello, thanks]))
+  expect not is_faithful(beacon().messages, [9], [9])
+}
+
+test "a repeated field keeps its order, even where the fields may come in any" {
+  draft = draft_around("fields M tag u8 length u8\n 1 a u8\n 2 b u8\n allow any-order")
+  original = hex("01 09  010105 020106 010107")
+  expect is_faithful(draft.messages, original, hex("01 09  020106 010105 010107"))
+  expect not is_faithful(draft.messages, original, hex("01 09  010107 020106 010105"))
+}
+
+test "runs may differ in a field that varies, and in no other" {
+  var other = hello
+  other[5] = 0
+  expect first_difference(steady(hello), steady(other)) is none
+  other[24] = 1
+  expect first_difference(steady(hello), steady(other)) == "hello.options.interval"
+  expect first_difference(steady(hello)[..3], steady(hello)) == "hello.nonce"
+  expect first_difference(steady(hello), steady(hello)[..3]) == "hello.nonce"
+}
