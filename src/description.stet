@@ -44,6 +44,14 @@ pub data Freedoms {
   has_trailing_unknown: Bool = false,  // A record may end with any bytes.
 }
 
+pub fn Freedoms.allows_trailing(self, kind: Ignorable) -> Bool {
+  match kind {
+    :unknown => @has_trailing_unknown
+    :padding => @has_trailing_padding
+    :filler => false
+  }
+}
+
 // Padding is a field whose value is all zeros, and a filler is a tag with no length or value.
 pub type Ignorable = unknown | padding | filler
 

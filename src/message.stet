@@ -20,6 +20,11 @@ pub fn Group.field(self, item: Item) -> read Field? {
   @block.fields[index]
 }
 
+// The position of the first item that's the named field.
+pub fn Group.find(self, name: Str) -> Size? {
+  @items.find_where(item => @field(item) is some(field) and field.name == name)
+}
+
 // Why some bytes aren't legal under the description.
 pub data Illegal { problem: Text }
 

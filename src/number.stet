@@ -51,6 +51,8 @@ pub fn Format.number(self, value: u64, min_width: Int = 1) -> Number? {
   Number { format: self, value, width }
 }
 
+pub fn Format.zero(self) -> Number { @number(0) else panic("every format can write 0") }
+
 // The same format with another value, which only takes more bytes if it has to.
 pub fn Number.with_value(self, value: u64) -> Number? { @format.number(value, @width) }
 

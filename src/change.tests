@@ -1,0 +1,73 @@
+import ./samples { draft_around, hex }
+
+const tagged = "fields M tag u8 length varint\n 1 a varint\n 2 b bytes\n 3 c"
+
+fn group_of(blocks: Str, body: Str) -> Group {
+  some(:block(block)) = draft_around(blocks).messages.field_named("m")?.content else panic("no M")
+  message.decode(block, hex(body)) catch e { panic("{e.problem}") }
+}
+
+// The contents of the block `M` after the change.
+fn changed(blocks: Str, body: Str, change: Change) -> List<u8>? {
+  var group = group_of(blocks, body)
+  if change.apply(edit group) { group.encode() } else { none }
+}
+
+test "a block with no freedoms has no changes" {
+  expect changes_for(group_of(tagged, "010105 0300")) == []
+  expect changes_for(group_of("record M\n a varint", "05")) == []
+}
+
+test "reordering keeps a field's repeats in order, and the ignorable fields in place" {
+  blocks = "{tagged}\n allow any-order\n allow filler 0 at-end"
+  body = "010105 0300 010106 0200 00"
+  expect changed(blocks, body, :reverse_order) == hex("0200 0300 010105 010106 00")
+  expect changed(blocks, body, :move_first("b")) == hex("0200 010105 0300 010106 00")
+  expect changed(blocks, body, :move_last("a")) == hex("0300 0200 010105 010106 00")
+}
+
+test "an unknown field gets a tag that nothing else has" {
+  blocks = "{tagged}\n allow unknown 0..7\n allow padding 0\n allow filler 7"
+  expect changed(blocks, "0400 0300", :add(:unknown, :middle, 2)) == hex("0400 0502a5a5 0300")
+  expect changed(blocks, "0300", :add_highest_unknown) == hex("0603a5a5a5 0300")
+  expect changed(blocks, "0500", :add_many(:unknown)) == hex("0400 0600 0500")
+  expect changed(blocks, "0400 0500 0600", :add(:unknown, :first, 0)) is none
+}
+
+test "a range may take in every tag" {
+  blocks = "fields M tag u64\n 0 a\n allow unknown 0..0xffffffffffffffff"
+  expect changed(blocks, "", :add_highest_unknown) == hex("ffffffffffffffff")
+  expect changed(blocks, "", :add(:unknown, :first, 0)) == hex("0000000000000001")
+}
+
+test "what may only be at the end goes nowhere else" {
+  blocks = "{tagged}\n allow unknown 8..9 at-end"
+  expect changed(blocks, "0300", :add(:unknown, :first, 0)) is none
+  expect changed(blocks, "0300", :add_many(:unknown)) == hex("0300 0800 0900")
+}
+
+test "padding replaces the sender's own, and fillers add to it" {
+  blocks = "{tagged}\n allow padding 9\n allow filler 0"
+  expect changed(blocks, "0300 090100", :add(:padding, :first, 2)) == hex("09020000 0300")
+  expect changed(blocks, "00 0300", :add(:filler, :last, 0)) == hex("00 0300 00")
+  expect changed(blocks, "0300", :add_many(:filler)) == hex("{"00".repeat(32)} 0300")
+}
+
+test "longer numbers" {
+  blocks = "{tagged}\n allow long-numbers"
+  expect changed(blocks, "010105", :widen("a", :length, false)) == hex("01 4001 05")
+  expect changed(blocks, "010105", :widen("a", :value, true)) == hex("01 08 c000000000000005")
+  expect changed(blocks, "010105", :widen("a", :tag, false)) is none
+}
+
+test "a record's reserved bits and its end" {
+  blocks = "record M\n a u8 reserved 0x82\n allow padding"
+  expect changes_for(group_of(blocks, "01")).first_items(4).map(change => change.describe()) == [
+    "reserved bits 0x02 of `a` set",
+    "reserved bits 0x80 of `a` set",
+    "reserved bits 0x82 of `a` set",
+    "1 byte of padding at the end",
+  ]
+  expect changed(blocks, "01", :set_reserved("a", 0x80)) == hex("81")
+  expect changed(blocks, "01", :append(:padding, 2)) == hex("01 0000")
+}
