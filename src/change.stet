@@ -219,7 +219,7 @@ pub fn Change.describe(self, noun: Str = "field") -> Text {
     :add_many(kind) => if kind is :filler { "many fillers" } else { "many unknown {noun}s" }
     :append(kind, size) => {
       what = if kind is :unknown { "unknown data" } else { "padding" }
-      "{size.with_noun("byte", "bytes")} of {what} at the end"
+      "{size}-byte {what} at the end"
     }
     :set_reserved(field, bits) => "reserved bits 0x{bits.hex(2)} of `{field}` set"
     :widen(field, part, is_widest) => {

@@ -66,7 +66,7 @@ test "a record's reserved bits and its end" {
     "reserved bits 0x02 of `a` set",
     "reserved bits 0x80 of `a` set",
     "reserved bits 0x82 of `a` set",
-    "1 byte of padding at the end",
+    "1-byte padding at the end",
   ]
   expect changed(blocks, "01", :set_reserved("a", 0x80)) == hex("81")
   expect changed(blocks, "01", :append(:padding, 2)) == hex("01 0000")
