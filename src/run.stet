@@ -1,0 +1,243 @@
+// Follows one run of the test exchange, from the bytes that each side sends. It decides whether the
+// run succeeded, and makes at most one rewrite. Once it has decided, everything passes through.
+import ./description { Description, Step }
+import ./message
+import ./side { PerSide, Side }
+import ./values { Value, first_difference }
+import ./variation { Variation }
+
+pub const max_message_size = 1 << 20
+
+// A message as it arrived. One that couldn't be parsed has a `problem`, and its bytes are its
+// value.
+pub data Heard { bytes: List<u8>, values: List<Value>, problem: Text? = none }
+
+// A message for each step of the exchange.
+pub type Transcript = List<Frozen<Heard>>
+
+// A variation to make, as long as the run is the same exchange as `baseline`.
+pub data Trial { variation: Variation, baseline: Transcript }
+
+pub data Rewrite { variation: Variation, receiver: Side, original: List<u8>, rewritten: List<u8> }
+
+pub data Fault { side: Side, problem: Problem }
+
+pub type Problem =
+  | hung_up(awaited: Text)
+  | silent(awaited: Text)
+  | unexpected(what: Text)
+  | illegal(message: Text, why: Text)
+  | wrong_value(path: Text)
+  | differed(path: Text)
+
+// How a run went. `heard` has the steps that went as they should, which is all of them unless
+// there's a fault.
+pub data Outcome { heard: List<Frozen<Heard>?>, rewrite: Rewrite? = none, fault: Fault? = none }
+
+pub type Run {
+  draft: Frozen<Description>,
+  trial: Trial?,
+  outcome: Outcome,
+  is_rewrite_answered: Bool = false,
+  has_hung_up: PerSide<Bool> = PerSide { client: false, server: false },
+
+  // The start of each side's next message. Every run holds a message back until it's whole, so
+  // that a rewrite doesn't also change how the bytes are split.
+  held: PerSide<List<u8>> = PerSide { client: [], server: [] },
+}
+
+pub fn Run.new(draft: Frozen<Description>, take trial: Trial?) -> Run {
+  Run { draft, trial, outcome: Outcome { heard: List.filled(draft.steps.size, none) } }
+}
+
+pub fn Run.steps_done(self) -> Size { @outcome.heard.count(heard => heard is not none) }
+
+pub fn Run.is_decided(self) -> Bool { @outcome.fault is not none or @awaited() is none }
+
+pub fn Run.has_hung_up(self, side: Side) -> Bool { @has_hung_up.of(side) }
+
+// Takes in bytes from `sender`, and returns those that are now due to the other side.
+pub fn Run.receive(edit self, sender: Side, bytes: [u8]) -> List<u8> {
+  input = replace(edit @held.of(sender), []) + bytes
+  var output = List<u8>(), at = 0
+  while not @is_decided() {
+    size = @next_message_size(sender, input[at..]) else break
+    whole = input[at..at + size]
+    if @hear(sender, whole) is some(rewritten) {
+      output.append(rewritten)
+    } else {
+      output.extend(whole)
+    }
+
+    at += size
+  }
+
+  @held.of(sender) = copy input[at..]
+  output
+}
+
+// Returns what's held from `sender`, if there's no more reason to hold it.
+pub fn Run.release(edit self, sender: Side) -> List<u8> {
+  if @is_decided() or @has_hung_up(sender) { replace(edit @held.of(sender), []) } else { [] }
+}
+
+// A side may hang up once it has said its part. If it hasn't, that's a fault when its turn comes,
+// and not before: it may only be giving up on an answer that the other side owes.
+pub fn Run.hang_up(edit self, side: Side) {
+  @has_hung_up.of(side) = true
+  @check_awaited_side()
+}
+
+// Stops waiting, and returns how the run went.
+pub fn Run.finish(edit self) -> Outcome {
+  if @outcome.fault is none and @awaited() is some(step) {
+    @outcome.fault = Fault { side: step.sender, problem: :silent(step.message) }
+  }
+
+  @outcome
+}
+
+// The first step that hasn't happened.
+fn Run.awaited(self) -> read Step? {
+  @draft.steps[try @outcome.heard.find_where(heard => heard is none)]
+}
+
+// The sides may send at the same time, so each one's steps are followed separately.
+fn Run.next_step_of(self, side: Side) -> Size? {
+  for i, step in @draft.steps {
+    if step.sender == side and @outcome.heard[i] is none { return i }
+  }
+
+  none
+}
+
+fn Run.check_awaited_side(edit self) {
+  if @outcome.fault is none and @awaited() is some(step) and @has_hung_up(step.sender) {
+    @outcome.fault = Fault { side: step.sender, problem: :hung_up(step.message) }
+  }
+}
+
+// Returns none if the message isn't whole yet, or if its start is already a fault.
+fn Run.next_message_size(edit self, sender: Side, input: [u8]) -> Size? {
+  messages = @draft.messages
+  head = message.read_head(messages, input) catch error {
+    if error is :too_large {
+      @set_fault(sender, :unexpected("an unreadable tag or length"))
+    }
+
+    return none
+  }
+
+  tag = head.tag.value
+  if messages.ignorable(tag) is none {
+    name = messages.field_tagged(tag)?.name
+    expected = @next_step_of(sender).map(step => copy @draft.steps[step].message)
+    if name is none or name != expected {
+      @set_fault(
+        sender,
+        :unexpected(if name is some(known) { "`{known}`" } else { "a message with tag {tag}" }),
+      )
+      return none
+    }
+  }
+
+  if head.body_size() > max_message_size {
+    @set_fault(sender, :unexpected("a message that's too large for the relay to parse"))
+    return none
+  }
+
+  size = head.size() + Int(head.body_size())
+  if size <= input.size { size } else { none }
+}
+
+// Takes in one whole message, and returns what to send in its place if it's to be rewritten.
+fn Run.hear(edit self, sender: Side, bytes: [u8]) -> List<u8>? {
+  head = message.read_head(@draft.messages, bytes) catch _ { panic("the message is whole") }
+  if @draft.messages.ignorable(head.tag.value) is not none { return none }
+
+  index = @next_step_of(sender) else panic("only an expected message is heard")
+  heard = read_step(@draft, @draft.steps[index], bytes) catch problem {
+    @set_fault(sender, problem)
+    return none
+  }
+
+  if @trial is some(trial)
+      and first_difference(trial.baseline[index].values, heard.values) is some(path) {
+    if @outcome.rewrite is not none {
+      @set_fault(
+        sender,
+        if heard.problem is some(why) {
+          :illegal(@draft.steps[index].message, why)
+        } else {
+          :differed(path)
+        },
+      )
+      return none
+    }
+
+    @trial = none  // It's another exchange, so a failure would say nothing about the variation.
+  }
+
+  if @outcome.rewrite?.receiver == sender { @is_rewrite_answered = true }
+  @outcome.heard[index] = Frozen.of(heard)
+  rewritten = @vary(sender, index, bytes)
+  @check_awaited_side()
+  rewritten
+}
+
+fn read_step(draft: Description, step: Step, bytes: [u8]) -> Heard fails Problem {
+  root = message.decode(draft.messages, bytes) catch illegal {
+    if not step.conditions.is_empty() { fail Problem.illegal(step.message, illegal.problem) }
+    whole = Value { path: step.message, content: :bytes(copy bytes) }
+    return Heard { bytes: copy bytes, values: [whole], problem: illegal.problem }
+  }
+
+  known = values.known_values(root)
+  for condition in step.conditions {
+    if not known.has(Value { path: condition.path, content: :number(condition.value) }) {
+      fail Problem.wrong_value(condition.path)
+    }
+  }
+
+  Heard { bytes: copy bytes, values: values.steady_values(root) }
+}
+
+fn Run.vary(edit self, sender: Side, step: Size, original: [u8]) -> List<u8>? {
+  planned = (try @trial).variation
+  if planned.step != step or @outcome.rewrite is not none { return none }
+
+  // Only what the receiver says afterward can show that it coped.
+  receiver = sender.other()
+  if @has_hung_up(receiver) or @next_step_of(receiver) is none { return none }
+
+  rewritten = try variation.rewrite(@draft.messages, original, planned)
+  @outcome.rewrite = Rewrite { variation: planned, receiver, original: copy original, rewritten }
+  rewritten
+}
+
+fn Run.set_fault(edit self, side: Side, take problem: Problem) {
+  // A sender that complains while its rewritten message is unanswered has run out of patience.
+  if @outcome.rewrite?.receiver == side.other()
+      and not @is_rewrite_answered
+      and @awaited() is some(step)
+      and step.sender != side {
+    @outcome.fault = Fault { side: step.sender, problem: :silent(step.message) }
+  } else {
+    @outcome.fault = Fault { side, problem }
+  }
+}
+
+pub Fault is Shown {
+  fn text(self) -> Text {
+    deed = match @problem {
+      :hung_up(awaited) => "hung up without sending `{awaited}`"
+      :silent(awaited) => "didn't send `{awaited}` in time"
+      :unexpected(what) => "unexpectedly sent {what}"
+      :illegal(name, why) => "sent an illegal `{name}` ({why})"
+      :wrong_value(path) => "didn't send the expected `{path}`"
+      :differed(path) => "answered differently, at `{path}`"
+    }
+
+    "the {@side.name} {deed}"
+  }
+}

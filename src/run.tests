@@ -1,0 +1,152 @@
+import ./samples { beacon, draft_of, hello, hex, reading, thanks, welcome }
+
+const padded_reading = hex("03 0005  00000125 00")
+const pad_reading = Variation { step: 2, path: ["reading"], change: :append(:padding, 1) }
+const reverse_hello = Variation { step: 0, path: ["hello", "options"], change: :reverse_order }
+const alert = hex("05 0002 6e6f")
+
+fn plain_run() -> Run { Run(Frozen.of(beacon()), none) }
+
+// Everything that's due to the other side after `sender` has sent `bytes`.
+fn Run.pass(edit self, sender: Side, bytes: [u8]) -> List<u8> {
+  @receive(sender, bytes) + @release(sender)
+}
+
+// Plays the sides in turn, starting with the client.
+fn Run.play(edit self, messages: [List<u8>]) {
+  for i, bytes in messages {
+    _ = @pass(if i % 2 == 0 { :client } else { :server }, bytes)
+  }
+}
+
+fn Run.fault(edit self) -> Text { @finish().fault.map(fault => "{fault}") else "no fault" }
+
+fn varied_run(variation: Variation) -> Run {
+  var control = plain_run()
+  control.play([hello, welcome, reading, thanks])
+  baseline = control.finish().heard.filter_map(heard => heard)
+  Run(Frozen.of(beacon()), Trial { variation, baseline })
+}
+
+fn with_byte(bytes: [u8], at: Size, byte: u8) -> List<u8> {
+  concat([bytes[..at], [byte], bytes[at + 1..]])
+}
+
+test "a message is held until it's whole, and the last one decides the run" {
+  var run = plain_run()
+  expect run.pass(:client, hello[..5]) == [] and run.pass(:client, hello[5..]) == hello
+  expect run.pass(:server, concat([hex("f0 0001 ff"), welcome]))
+    == concat([hex("f0 0001 ff"), welcome])
+  expect run.pass(:client, reading) == reading and not run.is_decided()
+  expect run.pass(:server, concat([thanks, "bye"])) == concat([thanks, "bye"])
+  expect run.is_decided() and run.fault() == "no fault"
+}
+
+test "only the planned message is rewritten, whatever the nonces are" {
+  var run = varied_run(pad_reading)
+  other_hello = with_byte(hello, 5, 0)
+  expect run.pass(:client, other_hello) == other_hello
+  expect run.pass(:server, welcome) == welcome
+  expect run.pass(:client, reading) == padded_reading
+  expect run.pass(:server, thanks) == thanks
+  outcome = run.finish()
+  expect outcome.fault is none and outcome.rewrite?.receiver == :server
+}
+
+test "another exchange isn't varied" {
+  var run = varied_run(pad_reading)
+  run.play([with_byte(hello, 24, 30), welcome])
+  expect run.pass(:client, reading) == reading
+  expect run.finish().rewrite is none
+}
+
+test "a message isn't varied if its receiver has nothing left to say" {
+  var run = varied_run(pad_reading)
+  run.play([hello, concat([welcome, thanks])])
+  expect run.pass(:client, reading) == reading
+}
+
+test "the ways to fail a variation" {
+  (answer, fault) = each(
+    (List<u8>(), "didn't send `welcome` in time"),
+    (alert, "unexpectedly sent `alert`"),
+    (hex("77"), "didn't send `welcome` in time"),
+    (hex("77 0000"), "unexpectedly sent a message with tag 119"),
+    (with_byte(welcome, 3, 1), "didn't send the expected `welcome.status`"),
+    (with_byte(welcome, 16, 30), "answered differently, at `welcome.options.interval`"),
+    (with_byte(welcome, 9, 8), "sent an illegal `welcome` (in Welcome, `options` is cut short)"),
+  )
+  var run = varied_run(reverse_hello)
+  run.play([hello, answer])
+  expect run.fault() == "the server {fault}"
+}
+
+test "a sender that gives up waiting isn't the one at fault" {
+  var run = varied_run(reverse_hello)
+  run.play([hello])
+  if each(true, false) { run.hang_up(:client) } else { _ = run.pass(:client, alert) }
+  expect run.fault() == "the server didn't send `welcome` in time"
+}
+
+test "a sender that quits after a good answer is" {
+  var run = varied_run(reverse_hello)
+  run.play([hello, welcome])
+  run.hang_up(:client)
+  expect run.is_decided() and run.fault() == "the client hung up without sending `reading`"
+}
+
+test "a side may hang up once it has said its part" {
+  var run = plain_run()
+  run.play([hello, welcome, reading])
+  run.hang_up(:client)
+  _ = run.pass(:server, thanks)
+  expect run.fault() == "no fault"
+}
+
+test "a message that can't be parsed passes through, and still counts as its step" {
+  var run = plain_run()
+  odd = with_byte(hello, 11, 0x7f)
+  expect run.pass(:client, odd) == odd
+  run.play([[], welcome, reading, thanks])
+  outcome = run.finish()
+  expect outcome.fault is none
+  expect outcome.heard[0]?.problem == "in Options, tag 127 isn't described"
+}
+
+test "a message that's too large to hold passes through at once" {
+  draft = draft_of("messages tag u8 length leb128\n 1 m bytes\nexchange\n client m\n server m")
+  start = hex(each("01 818040 aa", "01 ffffffffffffffffff01 aa", "01 ffffffffffffffffff7f"))
+  var run = Run(Frozen.of(draft), none)
+  expect run.pass(:client, start) == start and run.is_decided()
+}
+
+type Piece = hello | welcome | reading | thanks | junk(List<u8>)
+
+test "whatever is sent, and however it's split, all of it arrives but for the rewrite" (
+  pieces: [(Side, Piece, u8)],
+) {
+  var run = varied_run(pad_reading)
+  var sent = PerSide<List<u8>> { client: [], server: [] }, passed = copy sent
+  for (side, piece, cut) in pieces {
+    bytes = match piece {
+      :hello => hello
+      :welcome => welcome
+      :reading => reading
+      :thanks => thanks
+      :junk(junk) => junk
+    }
+
+    at = cut % (bytes.size + 1)
+    sent.of(side).extend(bytes)
+    passed.of(side).append(run.pass(side, bytes[..at]) + run.pass(side, bytes[at..]))
+  }
+
+  rewrite = run.finish().rewrite
+  for side in Side.all { passed.of(side).append(run.release(side)) }
+  expect passed.server == sent.server
+  if rewrite is none {
+    expect passed.client == sent.client
+  } else {
+    expect passed.client.replace(padded_reading, reading) == sent.client
+  }
+}
