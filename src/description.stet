@@ -5,6 +5,11 @@ import ./side { Side }
 
 pub data Description { messages: Frozen<Block>, steps: List<Step> }
 
+// Whether the step's receiver sends anything later. If not, the relay can't see how it coped.
+pub fn Description.is_answered(self, step: Size) -> Bool {
+  @steps[step..].any(later => later.sender != @steps[step].sender)
+}
+
 // One message of the test exchange.
 pub data Step { sender: Side, message: Text, conditions: List<Condition> = [] }
 

@@ -1,0 +1,176 @@
+// Chooses the variation for each run, and reaches a verdict on it from how the runs go.
+import ./description { Description }
+import ./run { Fault, Outcome, Rewrite, Trial }
+import ./values { first_difference }
+import ./variation { Variation }
+
+type RunKind = plain | varied
+
+// The runs that have to follow a variation's first failure before it's blamed. The plain ones have
+// to succeed, and the varied ones to fail. An outage can't give this pattern, since a success comes
+// between the failures, and nor can a program that fails every nth time, since two are in a row.
+const confirmation: List<RunKind> = [:plain, :varied, :varied, :plain]
+
+// How many times a variation's runs may be spoiled before the relay gives up on it.
+const max_setbacks = 3
+
+pub data Finding { variation: Variation, verdict: Verdict }
+
+pub type Verdict = tolerated | blamed(fault: Fault, rewrite: Frozen<Rewrite>) | unclear(Doubt)
+
+pub type Doubt =
+  | intermittent  // It failed, and then passed.
+  | sender_failed(Fault)
+  | plain_run(Trouble)
+  | never_made
+
+// What was wrong with a plain run.
+pub type Trouble = failed(Fault) | differed(path: Text)
+
+// The first untried variation has failed, and `confirmed` runs of the confirmation have followed.
+data Suspicion { failure: Outcome, confirmed: Size = 0 }
+
+pub type Campaign {
+  pub readonly draft: Frozen<Description>,
+  pub readonly run_count: Int = 0,
+  pub readonly baseline: Outcome? = none,  // The latest exchange that succeeded in a plain run.
+  pub readonly is_steady: Bool = false,  // It has done so twice, and `untried` was planned from it.
+  pub readonly trouble: Trouble? = none,  // of the latest plain run
+  pub readonly untried: List<Variation> = [],
+  pub readonly findings: List<Finding> = [],
+  suspicion: Suspicion? = none,
+  setbacks: Map<Variation, Int> = Map(),
+}
+
+pub fn Campaign.new(draft: Frozen<Description>) -> Campaign { Campaign { draft } }
+
+pub fn Campaign.is_finished(self) -> Bool {
+  @untried.is_empty() and (@is_steady or not @findings.is_empty())
+}
+
+// The variation for the next run, or none if that should be a plain one.
+pub fn Campaign.next_variation(self) -> Variation? {
+  if not @is_steady or @trouble is not none { return none }
+  if @suspicion is some(suspicion) and confirmation[suspicion.confirmed] is :plain { return none }
+  @untried.first()
+}
+
+pub fn Campaign.next_trial(self) -> Trial? {
+  Trial {
+    variation: try @next_variation(),
+    baseline: (try @baseline).heard.filter_map(heard => heard),
+  }
+}
+
+// Takes in how the run that was given `next_trial` went.
+pub fn Campaign.record(edit self, outcome: Outcome) {
+  require @could_be_next(outcome)
+
+  @run_count += 1
+  if outcome.rewrite is some(rewrite) {
+    @record_varied(outcome, rewrite)
+  } else {
+    @record_plain(outcome)
+  }
+}
+
+fn Campaign.could_be_next(self, outcome: Outcome) -> Bool {
+  rewrite = outcome.rewrite else return true
+  baseline = @baseline else return false
+  @next_variation() == rewrite.variation and departure(outcome, baseline) is none
+}
+
+// Where the messages of `outcome` first differ from those of `baseline`, if they do.
+fn departure(outcome: Outcome, baseline: Outcome) -> Text? {
+  require outcome.heard.size == baseline.heard.size
+
+  for i, step in outcome.heard {
+    heard = step else continue
+    expected = baseline.heard[i] else panic("a run that succeeded has every step")
+    if first_difference(expected.values, heard.values) is some(path) { return path }
+  }
+
+  none
+}
+
+fn Campaign.record_varied(edit self, outcome: Outcome, rewrite: Rewrite) {
+  fault = outcome.fault
+    else return @conclude(if @suspicion is none { :tolerated } else { :unclear(:intermittent) })
+  if fault.side != rewrite.receiver { return @set_back(:sender_failed(fault)) }
+  @suspicion = Suspicion {
+    failure: outcome,
+    confirmed: if @suspicion is some(suspicion) { suspicion.confirmed + 1 } else { 0 },
+  }
+}
+
+fn Campaign.record_plain(edit self, outcome: Outcome) {
+  was_to_be_varied = @next_variation() is not none
+  is_repeat = @baseline is not none
+  @trouble = if outcome.fault is some(fault) {
+    :failed(fault)
+  } else if @baseline is some(baseline) and departure(outcome, baseline) is some(path) {
+    :differed(path)
+  } else {
+    none
+  }
+
+  if copy @trouble is some(trouble) {
+    if was_to_be_varied or @suspicion is not none { @set_back(:plain_run(trouble)) }
+    if trouble is :differed(_) {
+      @baseline = outcome
+      @is_steady = false
+    }
+  } else if not is_repeat {
+    @baseline = outcome
+  } else if not @is_steady {
+    @plan(outcome)
+  } else if was_to_be_varied {
+    @set_back(:never_made)
+  } else {
+    @confirm()
+  }
+}
+
+fn Campaign.plan(edit self, outcome: Outcome) {
+  judged = Set.of(@findings.map(finding => finding.variation))
+  @untried = plan_exchange(@draft, outcome).filter(each => not judged.has(each))
+  @is_steady = true
+}
+
+fn plan_exchange(draft: Description, outcome: Outcome) -> List<Variation> {
+  var planned = List<Variation>()
+  for step, heard in outcome.heard {
+    if heard is some(message) and draft.is_answered(step) {
+      planned.append(variation.plan(draft.messages, step, message.bytes))
+    }
+  }
+
+  planned
+}
+
+// Counts a plain run that repeated the baseline.
+fn Campaign.confirm(edit self) {
+  suspicion = @suspicion else return
+  if suspicion.confirmed + 1 < confirmation.size {
+    @suspicion = Suspicion { ..suspicion, confirmed: suspicion.confirmed + 1 }
+    return
+  }
+
+  Outcome { fault: some(fault), rewrite: some(rewrite), .. } =
+    suspicion.failure else panic("only a varied run that failed is suspect")
+  @conclude(:blamed(fault, Frozen.of(rewrite)))
+}
+
+// Drops the evidence on the current variation, and sends it to the back of the line.
+fn Campaign.set_back(edit self, take doubt: Doubt) {
+  current = @untried[0]
+  @setbacks.increment(current)
+  if @setbacks.get(current) == max_setbacks { return @conclude(:unclear(doubt)) }
+  @suspicion = none
+  @untried.push(@untried.remove(0))
+}
+
+fn Campaign.conclude(edit self, take verdict: Verdict) {
+  @suspicion = none
+  @findings.push(Finding { variation: @untried.remove(0), verdict })
+}

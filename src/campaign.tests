@@ -1,0 +1,127 @@
+import ./run { Run }
+import ./samples { draft_of, hex }
+
+const draft_text = """
+  record Ask
+    flags u8 reserved 0x03
+  messages tag u8 length u8
+    1 ask Ask
+    2 answer u8
+    3 bye
+  exchange
+    client ask
+    server answer
+    client bye
+  """
+
+// How the two implementations behave in one run.
+type Behavior = fine | server_fails | client_fails | client_never_starts | other_answer
+
+fn new_campaign() -> Campaign { Campaign(Frozen.of(draft_of(draft_text))) }
+
+// Plays one run. `behave` is given the flags that reach the server.
+fn Campaign.play(edit self, behave: fn(u8) -> Behavior) {
+  var exchange = Run(@draft, @next_trial())
+  if behave(0) is not :client_never_starts {
+    behavior = behave(exchange.receive(:client, hex("01 01 00"))[2])
+    if behavior is not :server_fails {
+      _ = exchange.receive(
+        :server,
+        hex(if behavior is :other_answer { "02 01 08" } else { "02 01 07" }),
+      )
+      if behavior is not :client_fails { _ = exchange.receive(:client, hex("03 00")) }
+    }
+  }
+
+  @record(exchange.finish())
+}
+
+fn after_runs(count: Int, behave: fn(Int, u8) -> Behavior) -> Campaign {
+  var campaign = new_campaign()
+  for i in 0..count { campaign.play(flags => behave(i, flags)) }
+  campaign
+}
+
+// The verdict on each of the reserved bits that were set.
+fn Campaign.verdicts(self) -> List<Text> {
+  @findings
+    .map(finding => {
+      :set_reserved(_, bits) = finding.variation.change else panic("the draft has no other freedom")
+      verdict = match finding.verdict {
+        :tolerated => "tolerated"
+        :blamed(fault, _) => "blames the {fault.side.name}"
+        :unclear(:intermittent) => "intermittent"
+        :unclear(:sender_failed(_)) => "sender failed"
+        :unclear(:plain_run(_)) => "plain run"
+        :unclear(:never_made) => "never made"
+      }
+
+      "{bits} {verdict}"
+    })
+    .sorted()
+}
+
+fn Campaign.has_blame(self) -> Bool { @findings.any(finding => finding.verdict is :blamed(_, _)) }
+
+test "two plain runs come first, and then one run for each tolerated variation" {
+  expect after_runs(2, (_, _) => :fine).findings.is_empty()
+  expect not after_runs(4, (_, _) => :fine).is_finished()
+  campaign = after_runs(5, (_, _) => :fine)
+  expect campaign.is_finished() and campaign.next_trial() is none
+  expect campaign.verdicts() == ["1 tolerated", "2 tolerated", "3 tolerated"]
+}
+
+test "a variation is blamed after three failures, once a plain run has succeeded again" {
+  reaction: Behavior = each(:server_fails, :other_answer)
+  expect not after_runs(6, (_, flags) => if flags == 1 { reaction } else { :fine }).has_blame()
+  campaign = after_runs(9, (_, flags) => if flags == 1 { reaction } else { :fine })
+  expect campaign.verdicts() == ["1 blames the server", "2 tolerated", "3 tolerated"]
+}
+
+test "nothing is tried while the plain exchange fails, or keeps changing" {
+  broken = after_runs(20, (_, _) => :server_fails)
+  expect broken.findings.is_empty() and broken.trouble is some(:failed(_))
+
+  unsteady = after_runs(20, (i, _) => if i % 2 == 0 { :fine } else { :other_answer })
+  expect unsteady.findings.is_empty() and unsteady.trouble == :differed("answer")
+}
+
+test "an outage blames nothing" {
+  start = each(0..6)
+  end = start + each(1..8)
+  campaign = after_runs(30, (i, _) => if start <= i < end { :server_fails } else { :fine })
+  expect campaign.is_finished() and not campaign.has_blame()
+}
+
+test "a side that fails every nth time isn't blamed, and the campaign still ends" {
+  period = each(2..6)
+  phase = each(0..period)
+  failure: Behavior = each(:server_fails, :client_fails, :client_never_starts)
+  campaign = after_runs(60, (i, _) => if i % period == phase { failure } else { :fine })
+  expect campaign.is_finished() and not campaign.has_blame()
+}
+
+test "a server that changes its answer for good isn't blamed" {
+  change = each(0..6)
+  campaign = after_runs(20, (i, _) => if i < change { :fine } else { :other_answer })
+  expect campaign.verdicts() == ["1 tolerated", "2 tolerated", "3 tolerated"]
+}
+
+test "a failure of the side that didn't receive the variation blames nobody" {
+  campaign = after_runs(20, (_, flags) => if flags == 2 { :client_fails } else { :fine })
+  expect campaign.verdicts() == ["1 tolerated", "2 sender failed", "3 tolerated"]
+}
+
+test "a variation that fails only once is neither blamed nor tolerated" {
+  campaign = after_runs(20, (i, _) => if i == 2 { :server_fails } else { :fine })
+  expect campaign.verdicts() == ["1 intermittent", "2 tolerated", "3 tolerated"]
+}
+
+test "after any trouble, a steady pair gets one verdict on each variation" (trouble: [Behavior]) {
+  campaign = after_runs(trouble.size + 20, (i, flags) => {
+    trouble.get(i) else (if flags == 3 { :server_fails } else { :fine })
+  })
+
+  expect campaign.is_finished()
+  expect campaign.verdicts().map(verdict => verdict[0]) == ['1', '2', '3']
+}
