@@ -1,23 +1,10 @@
 import ./run { Run }
-import ./samples { draft_of, hex }
-
-const draft_text = """
-  record Ask
-    flags u8 reserved 0x03
-  messages tag u8 length u8
-    1 ask Ask
-    2 answer u8
-    3 bye
-  exchange
-    client ask
-    server answer
-    client bye
-  """
+import ./samples { hex, tiny_draft }
 
 // How the two implementations behave in one run.
 type Behavior = fine | server_fails | client_fails | client_never_starts | other_answer
 
-fn new_campaign() -> Campaign { Campaign(Frozen.of(draft_of(draft_text))) }
+fn new_campaign() -> Campaign { Campaign(Frozen.of(tiny_draft())) }
 
 // Plays one run. `behave` is given the flags that reach the server.
 fn Campaign.play(edit self, behave: fn(u8) -> Behavior) {

@@ -23,3 +23,19 @@ pub const hello = hex("01 0016  01 03 aabbccdd 000e  01 03 616e6e  02 04 0002 00
 pub const welcome = hex("02 000e  00 aabbccdd 0007  02 02 0002  03 01 3c")
 pub const reading = hex("03 0004  00000125")
 pub const thanks = hex("04 0000")
+
+const tiny_text = """
+  record Ask
+    flags u8 reserved 0x03
+  messages tag u8 length u8
+    1 ask Ask
+    2 answer u8
+    3 bye
+  exchange
+    client ask
+    server answer
+    client bye
+  """
+
+// A draft with just three variations, which set the reserved bits of `ask`.
+pub fn tiny_draft() -> Description { draft_of(tiny_text) }

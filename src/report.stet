@@ -1,0 +1,120 @@
+// Puts a campaign's findings into words.
+import codec
+import ./campaign { Campaign, Doubt, Finding, Trouble }
+import ./side { Side }
+
+const max_bytes_shown = 48
+
+pub fn report(state: Campaign) -> Text {
+  var sections: List<Text> = [progress(state)]
+  for side in Side.all { sections.push(side_report(state, side)) }
+
+  gaps = unvaried_steps(state)
+  if not gaps.is_empty() { sections.push((["Not varied:"] + gaps).join("\n")) }
+  sections.join("\n\n")
+}
+
+fn progress(state: Campaign) -> Text {
+  runs = state.run_count.with_noun("run", "runs")
+  status = if state.is_finished() {
+    "Finished after {runs}."
+  } else if state.is_steady {
+    "Unfinished after {runs}, with {state.untried.size.with_noun("variation", "variations")} to go."
+  } else {
+    "Unfinished after {runs}. Waiting for the same plain exchange to succeed twice."
+  }
+
+  trouble = state.trouble else return status
+  "{status}\nIn the latest plain run, {describe_trouble(trouble)}."
+}
+
+fn side_report(state: Campaign, side: Side) -> Text {
+  findings = state.findings
+    .filter(finding => state.draft.steps[finding.variation.step].sender != side)
+    .sorted_by(finding => label(finding).rank)
+  failed = findings.count(finding => label(finding) is :failed)
+  unclear = findings.count(finding => label(finding) is :unclear)
+  tolerated = findings.size - failed - unclear
+  heading = "The {side.name}: {failed} failed, {unclear} unclear, {tolerated} tolerated"
+  ([heading] + findings.flat_map(finding_lines)).join("\n")
+}
+
+table Label | rank: Int | word: Str {
+  failed    | 0         | "FAILED "
+  unclear   | 1         | "unclear"
+  tolerated | 2         | "ok     "
+}
+
+fn label(finding: Finding) -> Label {
+  match finding.verdict {
+    :blamed(_, _) => :failed
+    :unclear(_) => :unclear
+    :tolerated => :tolerated
+  }
+}
+
+fn finding_lines(finding: Finding) -> List<Text> {
+  details: List<Text> = match finding.verdict {
+    :tolerated => []
+    :unclear(doubt) => [describe_doubt(doubt)]
+    :blamed(fault, rewrite) => [
+      "{fault}",
+      "original  {preview(rewrite.original)}",
+      "rewritten {preview(rewrite.rewritten)}",
+    ]
+  }
+
+  ["  {label(finding).word} step {finding.variation.step + 1}, {finding.variation}"]
+    + details.map(detail => "            {detail}")
+}
+
+fn describe_doubt(doubt: Doubt) -> Text {
+  match doubt {
+    :intermittent => "it failed, but passed when it was tried again"
+    :sender_failed(fault) => "{fault}, though it wasn't the one sent the variation"
+    :plain_run(trouble) => "without the variation, {describe_trouble(trouble)}"
+    :never_made => "it didn't fit the later messages, or came too late to be answered"
+  }
+}
+
+pub fn describe_trouble(trouble: Trouble) -> Text {
+  match trouble {
+    :failed(fault) => "{fault}"
+    :differed(path) => "`{path}` changed (if it may, mark it `varies`)"
+  }
+}
+
+fn preview(bytes: [u8]) -> Text {
+  shown = codec.hex(bytes.first_items(max_bytes_shown))
+  if bytes.size > max_bytes_shown { "{shown}... ({bytes.size} bytes)" } else { shown }
+}
+
+fn unvaried_steps(state: Campaign) -> List<Text> {
+  var lines = List<Text>()
+  for i, step in state.draft.steps {
+    if why_unvaried(state, i) is some(reason) {
+      lines.push("  step {i + 1}, {step.message}: {reason}")
+    }
+  }
+
+  lines
+}
+
+fn why_unvaried(state: Campaign, step: Size) -> Text? {
+  if not state.draft.is_answered(step) {
+    receiver = state.draft.steps[step].sender.other()
+    return "the {receiver.name} sends nothing afterward that would show how it coped"
+  }
+
+  if (try state.baseline).heard[step]?.problem is some(problem) {
+    return "it couldn't be parsed, and passed through ({problem})"
+  }
+
+  has_variation = state.untried.any(each => each.step == step)
+    or state.findings.any(finding => finding.variation.step == step)
+  if state.is_steady and not has_variation {
+    "the description allows it no other form"
+  } else {
+    none
+  }
+}
