@@ -20,8 +20,9 @@ pub type Part = tag | length | value
 
 const small_size = 3
 
-// These pass what a signed byte, a byte and a two-byte varint can count, and the usual buffers.
-const large_sizes: List<Size> = [200, 1_000, 20_000]
+// The large sizes are more than a signed byte, a byte and a two-byte varint can count.
+const value_sizes: List<Size> = [0, 200, 1_000, 20_000]
+const trailer_sizes: List<Size> = [1, small_size, 200, 1_000, 20_000]
 const many = 32
 
 // Every change that the group's freedoms suggest. Some may change nothing, or not fit.
@@ -49,14 +50,14 @@ pub fn changes_for(group: Group) -> List<Change> {
 
   for kind in Ignorable.all {
     if freedoms.allows_trailing(kind) {
-      for size in [1, small_size] + large_sizes { changes.push(:append(kind, size)) }
+      for size in trailer_sizes { changes.push(:append(kind, size)) }
     }
 
     rule = freedoms.ignorable_tags.first_where(each => each.kind == kind) else continue
     for place in Place.all { changes.push(:add(kind, place, small_size_in(group, kind))) }
     if has_value(group, kind) {
       place: Place = if rule.is_only_at_end { :last } else { :first }
-      for size in [0] + large_sizes { changes.push(:add(kind, place, size)) }
+      for size in value_sizes { changes.push(:add(kind, place, size)) }
     }
 
     if kind is :unknown { changes.push(:add_highest_unknown) }

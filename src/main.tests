@@ -1,9 +1,17 @@
 // These tests run the real main on a simulated network and clock.
 import tasks
 import server/scenarios { checkpoint, close, connect_to, send_sigterm, wait, write_bytes }
+import ./samples { hex, tiny_text }
+
+const arguments = "--draft tiny.draft --client 127.0.0.1:8090 --server 127.0.0.1:7000"
 
 fn with_relay(scene: fn()) {
-  scenarios.run(main, settings: ["--client", "127.0.0.1:8090", "--server", "127.0.0.1:7000"], scene)
+  scenarios.run(
+    main,
+    settings: "{arguments} --report 127.0.0.1:7001".words().list(),
+    files: [("tiny.draft", tiny_text)],
+    scene,
+  )
 }
 
 // Sends bytes on the named connection, and returns what has arrived there.
@@ -76,5 +84,91 @@ test "a shutdown doesn't wait for a pair or for those in line" with scenarios {
     send_sigterm()
     expect since.exit_codes() == [0]
     expect checkpoint().at - since.at < 1000
+  })
+}
+
+fn read_report() -> Text {
+  connect_to("report", 7001)
+  receive("report").utf8_lossy()
+}
+
+// Plays both sides of one run. The server hangs up if it's sent the flags `fatal`.
+fn play_run(name: Str, fatal: u8) {
+  (client, server) = ("client {name}", "server {name}")
+  _ = send(client, hex("01 01 00"))
+  connect_to(server, 7000)
+  if receive(server)[2] != fatal {
+    _ = send(server, hex("02 01 07"))
+    expect receive(client) == hex("02 01 07")
+    _ = send(client, hex("03 00"))
+    expect receive(server) == hex("03 00")
+  }
+
+  close(server)
+  expect is_closed(client)
+  close(client)
+}
+
+test "a whole campaign is printed once, and served" with scenarios {
+  with_relay(() => {
+    since = checkpoint()
+    for i in 0..10 { play_run("{i}", fatal: 2) }
+    expect since.output().starts_with("Finished after 9 runs.")
+    expect read_report().contains("""
+      The server: 1 failed, 0 unclear, 2 tolerated
+        FAILED  step 1, ask: reserved bits 0x02 of `flags` set
+                  the server hung up without sending `answer`
+      """)
+    send_sigterm()
+    expect since.output().count("Finished") == 1
+  })
+}
+
+test "a shutdown prints the report so far, without the run that it cut short" with scenarios {
+  with_relay(() => {
+    for i in 0..2 { play_run("{i}", fatal: 9) }
+    dial_server("server")
+    _ = send("client", hex("01 01 00"))
+    since = checkpoint()
+    send_sigterm()
+    expect since.output().starts_with("Unfinished after 2 runs, with 3 variations to go.")
+  })
+}
+
+test "part of a message is passed on when its sender leaves or time runs out" with scenarios {
+  with_relay(() => {
+    dial_server("server")
+    _ = send("client", hex("01 05 00"))
+    expect receive("server") == []
+    if each(true, false) { close("client") } else { wait(5s) }
+    expect receive("server") == hex("01 05 00")
+  })
+}
+
+test "each step has its own time limit" with scenarios {
+  with_relay(() => {
+    dial_server("server")
+    expect receive("client") == []
+    for (sender, receiver, bytes) in [
+      ("client", "server", "01 01 00"),
+      ("server", "client", "02 01 07"),
+      ("client", "server", "03 00"),
+    ] {
+      wait(4s)
+      _ = send(sender, hex(bytes))
+      expect receive(receiver) == hex(bytes)
+    }
+
+    wait(5s)
+    expect read_report().starts_with("Unfinished after 1 run.")
+    expect not read_report().contains("In the latest plain run")
+  })
+}
+
+test "a bad description stops the relay from starting" with scenarios {
+  scenarios.run(main, autostart: false, files: [("tiny.draft", "record R\n a u9")], () => {
+    result = scenarios.run_command(arguments)
+    expect result.exit_code == 2
+    expect result.stderr.contains("line 2") and result.stderr.contains("`u9` isn't a number format")
   })
 }

@@ -1,7 +1,11 @@
-// The state that all connections share: who is waiting, and which pair is talking. Only one pair
-// talks at a time, so that one run can't disturb another.
+// The state that all connections share: who is waiting, which pair is talking, and the campaign.
+// A pair of connections is one run. Only one talks at a time, so that runs can't disturb each
+// other.
 import shared_state { KeyQueue, SharedState, Table, Tx, Visitor }
 import tasks
+import ./campaign { Campaign }
+import ./description { Description }
+import ./run { Run }
 import ./side { PerSide, Side }
 
 // The relay stops reading from a side while this much is waiting to be written to the other.
@@ -27,14 +31,11 @@ pub type Stage = waiting | paired | over
 // One connection.
 data Link { side: Side, stage: Stage = :waiting, outbox: Outbox = Outbox {} }
 
-data Pair {
-  links: PerSide<LinkId>,
-  deadline: MonotonicTime,
-  has_hung_up: PerSide<Bool> = PerSide { client: false, server: false },
-}
+data Pair { links: PerSide<LinkId>, deadline: MonotonicTime, run: Run }
 
 pub type Relay {
   timeout: Duration,
+  pub readonly campaign: Frozen<Campaign>,  // Frozen, so that it isn't copied by every change.
   next_id: Int = 0,
   links: Table<LinkId, Link> = Table(),
   waiting: PerSide<KeyQueue<LinkId>> = PerSide { client: KeyQueue(), server: KeyQueue() },
@@ -47,8 +48,9 @@ fn Relay.visit_tables(edit self, edit visitor: Visitor) {
   @waiting.server.visit(edit visitor)
 }
 
-pub fn new(timeout: Duration) -> SharedState<Relay> {
-  shared_state.new(Relay { timeout }, Relay.visit_tables)
+pub fn new(take draft: Description, timeout: Duration) -> SharedState<Relay> {
+  state = Relay { timeout, campaign: Frozen.of(Campaign(Frozen.of(draft))) }
+  shared_state.new(state, Relay.visit_tables)
 }
 
 pub fn Relay.join(edit self, edit tx: Tx, side: Side) -> LinkId {
@@ -60,9 +62,10 @@ pub fn Relay.join(edit self, edit tx: Tx, side: Side) -> LinkId {
   id
 }
 
-// Forgets a connection that has ended. If it's still in a pair, it was the relay that ended it.
+// Forgets a connection that has ended. If it could still talk, it was the relay that ended it, as
+// in a shutdown, and that mustn't count as its fault.
 pub fn Relay.leave(edit self, edit tx: Tx, id: LinkId) {
-  if @may_talk(id) { @end_pair(edit tx) }
+  if @may_talk(id) { @end_pair(edit tx, is_interrupted: true) }
   @waiting.of(@links.at(id).side).remove(id)
   @links.remove(id)
 }
@@ -72,7 +75,7 @@ pub fn Relay.stage(self, id: LinkId) -> Stage { @links.at(id).stage }
 // Whether the connection is in the pair, and hasn't hung up.
 fn Relay.may_talk(self, id: LinkId) -> Bool {
   link = @links.at(id)
-  link.stage is :paired and @pair is some(pair) and not pair.has_hung_up.of(link.side)
+  link.stage is :paired and @pair is some(pair) and not pair.run.has_hung_up(link.side)
 }
 
 // Whether the connection's peer is too far behind to be given more.
@@ -86,18 +89,40 @@ pub fn Relay.must_pause(self, id: LinkId) -> Bool {
 
 pub fn Relay.receive(edit self, edit tx: Tx, id: LinkId, bytes: [u8]) {
   if not @may_talk(id) { return }
-  @deliver(edit tx, @links.at(id).side.other(), Outbox { bytes: copy bytes })
+  side = @links.at(id).side
+  edit pair = @pair else panic("a paired link has a pair")
+
+  // Only a step of the exchange earns more time, so no amount of chatter can stall the campaign.
+  steps_before = pair.run.steps_done()
+  output = pair.run.receive(side, bytes)
+  if pair.run.steps_done() > steps_before {
+    pair.deadline = Clock.monotonic() + @timeout
+    tx.wake_all(pair_changed)
+  }
+
+  @deliver(edit tx, side.other(), Outbox { bytes: output })
+  @release_held_bytes(edit tx)
 }
 
 // The connection will send no more, though it may still be reading.
 pub fn Relay.hang_up(edit self, edit tx: Tx, id: LinkId) {
   if not @may_talk(id) { return }
   side = @links.at(id).side
-  @deliver(edit tx, side.other(), Outbox { is_last: true })
-
   edit pair = @pair else panic("a paired link has a pair")
-  pair.has_hung_up.of(side) = true
-  if pair.has_hung_up.of(side.other()) { @end_pair(edit tx) }
+  pair.run.hang_up(side)
+  is_last = pair.run.has_hung_up(side.other())
+
+  @release_held_bytes(edit tx)
+  @deliver(edit tx, side.other(), Outbox { is_last: true })
+  if is_last { @end_pair(edit tx) }
+}
+
+fn Relay.release_held_bytes(edit self, edit tx: Tx) {
+  for sender in Side.all {
+    edit pair = @pair else panic("only a pair has bytes held")
+    bytes = pair.run.release(sender)
+    if not bytes.is_empty() { @deliver(edit tx, sender.other(), Outbox { bytes }) }
+  }
 }
 
 pub fn Relay.has_output(self, id: LinkId) -> Bool { @links.at(id).outbox != Outbox {} }
@@ -133,17 +158,29 @@ fn Relay.start_pair(edit self, edit tx: Tx) {
     tx.wake_all(id.changed())
   }
 
-  @pair = Pair { links: PerSide { client, server }, deadline: Clock.monotonic() + @timeout }
+  @pair = Pair {
+    links: PerSide { client, server },
+    deadline: Clock.monotonic() + @timeout,
+    run: Run(@campaign.draft, @campaign.next_trial()),
+  }
+
   tx.wake_all(pair_changed)
 }
 
-fn Relay.end_pair(edit self, edit tx: Tx) {
-  for side in Side.all { @deliver(edit tx, side, Outbox { is_last: true }) }
-  pair = @pair.take() else panic("there's a pair to end")
+fn Relay.end_pair(edit self, edit tx: Tx, is_interrupted: Bool = false) {
+  edit pair = @pair else panic("there's a pair to end")
+  counts = pair.run.is_decided() or not is_interrupted
+  outcome = pair.run.finish()
+  links = copy pair.links
+
+  @release_held_bytes(edit tx)
   for side in Side.all {
-    if edit @links.get_to_edit(pair.links.of(side)) is some(link) { link.stage = :over }
+    @deliver(edit tx, side, Outbox { is_last: true })
+    if edit @links.get_to_edit(links.of(side)) is some(link) { link.stage = :over }
   }
 
+  @pair = none
+  if counts { @campaign.edit_value(state => state.record(outcome)) }
   tx.wake_all(pair_changed)
   @start_pair(edit tx)
 }

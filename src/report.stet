@@ -77,7 +77,7 @@ fn describe_doubt(doubt: Doubt) -> Text {
   }
 }
 
-pub fn describe_trouble(trouble: Trouble) -> Text {
+fn describe_trouble(trouble: Trouble) -> Text {
   match trouble {
     :failed(fault) => "{fault}"
     :differed(path) => "`{path}` changed (if it may, mark it `varies`)"

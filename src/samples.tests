@@ -24,7 +24,7 @@ pub const welcome = hex("02 000e  00 aabbccdd 0007  02 02 0002  03 01 3c")
 pub const reading = hex("03 0004  00000125")
 pub const thanks = hex("04 0000")
 
-const tiny_text = """
+pub const tiny_text = """
   record Ask
     flags u8 reserved 0x03
   messages tag u8 length u8
