@@ -27,6 +27,11 @@ pub type Doubt =
 // What was wrong with a plain run.
 pub type Trouble = failed(Fault) | differed(path: Text)
 
+pub type Phase =
+  | unsteady  // The baseline has succeeded once at most.
+  | planning  // It has succeeded twice, and its variations are being listed.
+  | varying
+
 // The first untried variation has failed, and `confirmed` runs of the confirmation have followed.
 data Suspicion { failure: Outcome, confirmed: Size = 0 }
 
@@ -34,7 +39,7 @@ pub type Campaign {
   pub readonly draft: Frozen<Description>,
   pub readonly run_count: Int = 0,
   pub readonly baseline: Outcome? = none,  // The latest exchange that succeeded in a plain run.
-  pub readonly is_steady: Bool = false,  // It has done so twice, and `untried` was planned from it.
+  pub readonly phase: Phase = :unsteady,
   pub readonly trouble: Trouble? = none,  // of the latest plain run
   pub readonly untried: List<Variation> = [],
   pub readonly findings: List<Finding> = [],
@@ -45,12 +50,12 @@ pub type Campaign {
 pub fn Campaign.new(draft: Frozen<Description>) -> Campaign { Campaign { draft } }
 
 pub fn Campaign.is_finished(self) -> Bool {
-  @untried.is_empty() and (@is_steady or not @findings.is_empty())
+  @untried.is_empty() and (@phase is :varying or not @findings.is_empty())
 }
 
 // The variation for the next run, or none if that should be a plain one.
 pub fn Campaign.next_variation(self) -> Variation? {
-  if not @is_steady or @trouble is not none { return none }
+  if @phase is not :varying or @trouble is not none { return none }
   if @suspicion is some(suspicion) and confirmation[suspicion.confirmed] is :plain { return none }
   @untried.first()
 }
@@ -60,6 +65,31 @@ pub fn Campaign.next_trial(self) -> Trial? {
     variation: try @next_variation(),
     baseline: (try @baseline).heard.filter_map(heard => heard),
   }
+}
+
+// The exchange whose variations are wanted. Listing them can take seconds for a large message, so
+// the caller does that with `plan_exchange`, while plain runs go on.
+pub fn Campaign.exchange_to_plan(self) -> Outcome? {
+  if @phase is :planning { @baseline } else { none }
+}
+
+pub fn plan_exchange(draft: Description, exchange: Outcome) -> List<Variation> {
+  var planned = List<Variation>()
+  for step, heard in exchange.heard {
+    if heard is some(message) and draft.is_answered(step) {
+      planned.append(variation.plan(draft.messages, step, message.bytes))
+    }
+  }
+
+  planned
+}
+
+// Does nothing if the exchange has changed in the meantime.
+pub fn Campaign.adopt_plan(edit self, exchange: Outcome, planned: [Variation]) {
+  if @exchange_to_plan() != exchange { return }
+  judged = Set.of(@findings.map(finding => finding.variation))
+  @untried = planned.filter(each => not judged.has(each))
+  @phase = :varying
 }
 
 // Takes in how the run that was given `next_trial` went.
@@ -75,7 +105,7 @@ pub fn Campaign.record(edit self, outcome: Outcome) {
 }
 
 fn Campaign.could_be_next(self, outcome: Outcome) -> Bool {
-  rewrite = outcome.rewrite else return true
+  rewrite = outcome.rewrite else return not outcome.was_trial or @next_variation() is not none
   baseline = @baseline else return false
   @next_variation() == rewrite.variation and departure(outcome, baseline) is none
 }
@@ -104,7 +134,6 @@ fn Campaign.record_varied(edit self, outcome: Outcome, rewrite: Rewrite) {
 }
 
 fn Campaign.record_plain(edit self, outcome: Outcome) {
-  was_to_be_varied = @next_variation() is not none
   is_repeat = @baseline is not none
   @trouble = if outcome.fault is some(fault) {
     :failed(fault)
@@ -115,37 +144,20 @@ fn Campaign.record_plain(edit self, outcome: Outcome) {
   }
 
   if copy @trouble is some(trouble) {
-    if was_to_be_varied or @suspicion is not none { @set_back(:plain_run(trouble)) }
+    if outcome.was_trial or @suspicion is not none { @set_back(:plain_run(trouble)) }
     if trouble is :differed(_) {
       @baseline = outcome
-      @is_steady = false
+      @phase = :unsteady
     }
   } else if not is_repeat {
     @baseline = outcome
-  } else if not @is_steady {
-    @plan(outcome)
-  } else if was_to_be_varied {
+  } else if @phase is :unsteady {
+    @phase = :planning
+  } else if outcome.was_trial {
     @set_back(:never_made)
   } else {
     @confirm()
   }
-}
-
-fn Campaign.plan(edit self, outcome: Outcome) {
-  judged = Set.of(@findings.map(finding => finding.variation))
-  @untried = plan_exchange(@draft, outcome).filter(each => not judged.has(each))
-  @is_steady = true
-}
-
-fn plan_exchange(draft: Description, outcome: Outcome) -> List<Variation> {
-  var planned = List<Variation>()
-  for step, heard in outcome.heard {
-    if heard is some(message) and draft.is_answered(step) {
-      planned.append(variation.plan(draft.messages, step, message.bytes))
-    }
-  }
-
-  planned
 }
 
 // Counts a plain run that repeated the baseline.

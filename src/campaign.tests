@@ -1,5 +1,5 @@
 import ./run { Run }
-import ./samples { hex, tiny_draft }
+import ./samples { hex, record_and_plan, tiny_draft }
 
 // How the two implementations behave in one run.
 type Behavior = fine | server_fails | client_fails | client_never_starts | other_answer
@@ -20,7 +20,7 @@ fn Campaign.play(edit self, behave: fn(u8) -> Behavior) {
     }
   }
 
-  @record(exchange.finish())
+  record_and_plan(edit self, exchange.finish())
 }
 
 fn after_runs(count: Int, behave: fn(Int, u8) -> Behavior) -> Campaign {
@@ -111,4 +111,23 @@ test "after any trouble, a steady pair gets one verdict on each variation" (trou
 
   expect campaign.is_finished()
   expect campaign.verdicts().map(verdict => verdict[0]) == ['1', '2', '3']
+}
+
+fn plain_success(answer: Str) -> Outcome {
+  var exchange = Run(Frozen.of(tiny_draft()), none)
+  _ = exchange.receive(:client, hex("01 01 00  03 00"))
+  _ = exchange.receive(:server, hex(answer))
+  exchange.finish()
+}
+
+test "runs go on during planning, and a plan for an exchange that has changed is dropped" {
+  (first, second) = (plain_success("02 01 07"), plain_success("02 01 08"))
+  var campaign = new_campaign()
+  for outcome in [first, first, first, second, second] { campaign.record(outcome) }
+  campaign.adopt_plan(first, plan_exchange(campaign.draft, first))
+  expect campaign.phase == :planning and campaign.next_trial() is none
+
+  campaign.adopt_plan(second, plan_exchange(campaign.draft, second))
+  campaign.record(second)  // This run began before the plan was ready.
+  expect campaign.untried.size == 3 and campaign.setbacks.is_empty()
 }

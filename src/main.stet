@@ -4,6 +4,7 @@ import net
 import tasks
 import server/config
 import server/listener
+import ./background
 import ./description { Description }
 import ./publish
 import ./relay { Shared }
@@ -34,7 +35,7 @@ fn main() {
           () => serve_side(:server, server, timeout),
           () => if report is some(address) { serve_report(address) },
         ),
-        talk.keep_time,
+        background.work,
       )
     )
   }

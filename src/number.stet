@@ -23,12 +23,15 @@ pub table format_named(name: Str) -> Format? {
   else     => none
 }
 
+const all_widths: List<Width> = [1, 2, 3, 4, 5, 6, 7, 8, 9, 10]
+const quic_widths: List<Width> = [1, 2, 4, 8]
+
 // The numbers of bytes that the format can take, from the fewest to the most.
-pub fn Format.widths(self) -> List<Width> {
+pub fn Format.widths(self) -> [Width] {
   match self {
-    :big_endian(width) | :little_endian(width) => [width]
-    :quic => [1, 2, 4, 8]
-    :leb128 => [1, 2, 3, 4, 5, 6, 7, 8, 9, 10]
+    :big_endian(width) | :little_endian(width) => all_widths[width - 1..width]
+    :quic => quic_widths
+    :leb128 => all_widths
   }
 }
 

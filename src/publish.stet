@@ -18,7 +18,7 @@ pub fn send_report(edit connection: listener.Connection) { connection.send("{cur
 pub fn with_printed_reports(serve: fn()) {
   var printed: Size? = none
   tasks.cancel_when_with(edit printed, serve, last => {
-    while relay.pair_changed.wait_until(forever, () => is_newly_finished(last)) {
+    while relay.progressed.wait_until(forever, () => is_newly_finished(last)) {
       last = final_finding_count()
       Console.print(current_report())
     }

@@ -5,14 +5,15 @@ import shared_state { KeyQueue, SharedState, Table, Tx, Visitor }
 import tasks
 import ./campaign { Campaign }
 import ./description { Description }
-import ./run { Run }
+import ./run { Outcome, Run }
 import ./side { PerSide, Side }
+import ./variation { Variation }
 
 // The relay stops reading from a side while this much is waiting to be written to the other.
 const max_outbox_size = 64 << 10
 
-// Woken when a pair starts or ends, or its deadline moves.
-pub const pair_changed = tasks.Notify.new()
+// Woken when the campaign advances, a pair starts or its deadline moves.
+pub const progressed = tasks.Notify.new()
 
 const link_changed = tasks.Notify.new()
 
@@ -31,11 +32,12 @@ pub type Stage = waiting | paired | over
 // One connection.
 data Link { side: Side, stage: Stage = :waiting, outbox: Outbox = Outbox {} }
 
-data Pair { links: PerSide<LinkId>, deadline: MonotonicTime, run: Run }
+data Pair { links: PerSide<LinkId>, deadline: MonotonicTime, run: Frozen<Run> }
 
+// What's large is in a Table or a Frozen, since every change copies the rest.
 pub type Relay {
   timeout: Duration,
-  pub readonly campaign: Frozen<Campaign>,  // Frozen, so that it isn't copied by every change.
+  pub readonly campaign: Frozen<Campaign>,
   next_id: Int = 0,
   links: Table<LinkId, Link> = Table(),
   waiting: PerSide<KeyQueue<LinkId>> = PerSide { client: KeyQueue(), server: KeyQueue() },
@@ -94,10 +96,10 @@ pub fn Relay.receive(edit self, edit tx: Tx, id: LinkId, bytes: [u8]) {
 
   // Only a step of the exchange earns more time, so no amount of chatter can stall the campaign.
   steps_before = pair.run.steps_done()
-  output = pair.run.receive(side, bytes)
+  output = pair.run.edit_value(exchange => exchange.receive(side, bytes))
   if pair.run.steps_done() > steps_before {
     pair.deadline = Clock.monotonic() + @timeout
-    tx.wake_all(pair_changed)
+    tx.wake_all(progressed)
   }
 
   @deliver(edit tx, side.other(), Outbox { bytes: output })
@@ -109,7 +111,7 @@ pub fn Relay.hang_up(edit self, edit tx: Tx, id: LinkId) {
   if not @may_talk(id) { return }
   side = @links.at(id).side
   edit pair = @pair else panic("a paired link has a pair")
-  pair.run.hang_up(side)
+  pair.run.edit_value(exchange => exchange.hang_up(side))
   is_last = pair.run.has_hung_up(side.other())
 
   @release_held_bytes(edit tx)
@@ -120,7 +122,7 @@ pub fn Relay.hang_up(edit self, edit tx: Tx, id: LinkId) {
 fn Relay.release_held_bytes(edit self, edit tx: Tx) {
   for sender in Side.all {
     edit pair = @pair else panic("only a pair has bytes held")
-    bytes = pair.run.release(sender)
+    bytes = pair.run.edit_value(exchange => exchange.release(sender))
     if not bytes.is_empty() { @deliver(edit tx, sender.other(), Outbox { bytes }) }
   }
 }
@@ -131,6 +133,11 @@ pub fn Relay.take_output(edit self, edit tx: Tx, id: LinkId) -> Outbox {
   edit link = @links.at_to_edit(id)
   if @pair is some(pair) { tx.wake_all(pair.links.of(link.side.other()).changed()) }
   replace(edit link.outbox, Outbox {})
+}
+
+pub fn Relay.adopt_plan(edit self, edit tx: Tx, exchange: Outcome, planned: [Variation]) {
+  @campaign.edit_value(state => state.adopt_plan(exchange, planned))
+  tx.wake_all(progressed)
 }
 
 pub fn Relay.deadline(self) -> MonotonicTime? { @pair?.deadline }
@@ -161,16 +168,16 @@ fn Relay.start_pair(edit self, edit tx: Tx) {
   @pair = Pair {
     links: PerSide { client, server },
     deadline: Clock.monotonic() + @timeout,
-    run: Run(@campaign.draft, @campaign.next_trial()),
+    run: Frozen.of(Run(@campaign.draft, @campaign.next_trial())),
   }
 
-  tx.wake_all(pair_changed)
+  tx.wake_all(progressed)
 }
 
 fn Relay.end_pair(edit self, edit tx: Tx, is_interrupted: Bool = false) {
   edit pair = @pair else panic("there's a pair to end")
   counts = pair.run.is_decided() or not is_interrupted
-  outcome = pair.run.finish()
+  outcome = pair.run.edit_value(exchange => exchange.finish())
   links = copy pair.links
 
   @release_held_bytes(edit tx)
@@ -180,7 +187,9 @@ fn Relay.end_pair(edit self, edit tx: Tx, is_interrupted: Bool = false) {
   }
 
   @pair = none
+
+  // allow(slow-guard): the check is as large as one run's messages, and is made once for each run.
   if counts { @campaign.edit_value(state => state.record(outcome)) }
-  tx.wake_all(pair_changed)
+  tx.wake_all(progressed)
   @start_pair(edit tx)
 }

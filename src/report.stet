@@ -18,7 +18,9 @@ fn progress(state: Campaign) -> Text {
   runs = state.run_count.with_noun("run", "runs")
   status = if state.is_finished() {
     "Finished after {runs}."
-  } else if state.is_steady {
+  } else if state.phase is :planning {
+    "Unfinished after {runs}. Listing the variations."
+  } else if state.phase is :varying {
     "Unfinished after {runs}, with {state.untried.size.with_noun("variation", "variations")} to go."
   } else {
     "Unfinished after {runs}. Waiting for the same plain exchange to succeed twice."
@@ -112,7 +114,7 @@ fn why_unvaried(state: Campaign, step: Size) -> Text? {
 
   has_variation = state.untried.any(each => each.step == step)
     or state.findings.any(finding => finding.variation.step == step)
-  if state.is_steady and not has_variation {
+  if state.phase is :varying and not has_variation {
     "the description allows it no other form"
   } else {
     none

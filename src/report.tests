@@ -1,5 +1,5 @@
 import ./run { Run }
-import ./samples { hex, tiny_draft }
+import ./samples { hex, record_and_plan, tiny_draft }
 
 // The server doesn't answer if flag 2 is set, and the client quits if just flag 1 is.
 fn report_after(runs: Int, ask: Str = "01 01 00", answers: [Str] = ["02 01 07"]) -> Text {
@@ -12,7 +12,7 @@ fn report_after(runs: Int, ask: Str = "01 01 00", answers: [Str] = ["02 01 07"])
     }
 
     if flags != 1 { _ = exchange.receive(:client, hex("03 00")) }
-    state.record(exchange.finish())
+    record_and_plan(edit state, exchange.finish())
   }
 
   report(state)

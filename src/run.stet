@@ -32,7 +32,12 @@ pub type Problem =
 
 // How a run went. `heard` has the steps that went as they should, which is all of them unless
 // there's a fault.
-pub data Outcome { heard: List<Frozen<Heard>?>, rewrite: Rewrite? = none, fault: Fault? = none }
+pub data Outcome {
+  heard: List<Frozen<Heard>?>,
+  was_trial: Bool,  // A rewrite was planned, though it may not have been made.
+  rewrite: Rewrite? = none,
+  fault: Fault? = none,
+}
 
 pub type Run {
   draft: Frozen<Description>,
@@ -47,7 +52,8 @@ pub type Run {
 }
 
 pub fn Run.new(draft: Frozen<Description>, take trial: Trial?) -> Run {
-  Run { draft, trial, outcome: Outcome { heard: List.filled(draft.steps.size, none) } }
+  outcome = Outcome { heard: List.filled(draft.steps.size, none), was_trial: trial is not none }
+  Run { draft, trial, outcome }
 }
 
 pub fn Run.steps_done(self) -> Size { @outcome.heard.count(heard => heard is not none) }

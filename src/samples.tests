@@ -1,6 +1,8 @@
 // Drafts and messages for the other tests.
 import codec
+import ./campaign { Campaign }
 import ./description { Description }
+import ./run { Outcome }
 import ./syntax
 
 pub const beacon_text: Str = embed "../examples/beacon.draft"
@@ -39,3 +41,10 @@ pub const tiny_text = """
 
 // A draft with just three variations, which set the reserved bits of `ask`.
 pub fn tiny_draft() -> Description { draft_of(tiny_text) }
+
+// Records a run, and then makes the plan if one is wanted, as the relay's background task would.
+pub fn record_and_plan(edit state: Campaign, outcome: Outcome) {
+  state.record(outcome)
+  exchange = state.exchange_to_plan() else return
+  state.adopt_plan(exchange, campaign.plan_exchange(state.draft, exchange))
+}

@@ -88,18 +88,5 @@ fn write_output(socket: net.ConnId, id: LinkId) {
 
 fn has_output(id: LinkId) -> Bool { shared_state.read(Shared, state => state.has_output(id)) }
 
-// Ends each pair at its deadline, until the task is canceled.
-pub fn keep_time() {
-  while tasks.may_wait() {
-    deadline = current_deadline()
-    time_left = if deadline is some(at) { at - Clock.monotonic() } else { forever }
-    if not relay.pair_changed.wait_until(time_left, () => current_deadline() != deadline) {
-      change(Shared, (state, tx) => state.end_overdue_pair(edit tx))
-    }
-  }
-}
-
-fn current_deadline() -> MonotonicTime? { shared_state.read(Shared, state => state.deadline()) }
-
 // The relay has no words of its own in the draft's protocol.
 pub fn say_nothing(_socket: net.Conn, _reason: listener.EndReason) {}

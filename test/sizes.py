@@ -1,0 +1,95 @@
+#!/usr/bin/env python3
+"""Tries the built relay with its largest message, a flood that it can't parse, and a crowd."""
+import pathlib
+import random
+import socket
+import sys
+import threading
+import time
+
+sys.dont_write_bytecode = True
+from support import relay
+
+FIELD_COUNT = 100
+DRAFT = pathlib.Path("large.draft")
+DRAFT.write_text(
+    "fields Body tag varint length varint\n"
+    + "".join(f"  {tag} f{tag} bytes\n" for tag in range(1, FIELD_COUNT + 1))
+    + "  allow any-order\n  allow long-numbers\n  allow padding 0\n  allow unknown 200..300\n"
+    + "messages tag u8 length u32\n  1 ask Body\n  2 answer\n"
+    + "exchange\n  client ask\n  server answer\n"
+)
+ANSWER = bytes([2, 0, 0, 0, 0])
+
+
+def varint(value):
+    return bytes([value]) if value < 64 else (0x4000 | value).to_bytes(2, "big")
+
+
+def field(tag, size):
+    return varint(tag) + varint(size) + bytes([tag]) * size
+
+
+def send_and_close(connection, data):
+    def send():
+        connection.sendall(data)
+        connection.shutdown(socket.SHUT_WR)
+
+    threading.Thread(target=send, daemon=True).start()
+
+
+def exchange(ask):
+    """Returns what reached the server."""
+    with relay.dial(relay.CLIENT_PORT) as client, relay.dial(relay.SERVER_PORT) as server:
+        send_and_close(client, ask)
+        received = relay.read_all(server)
+        send_and_close(server, ANSWER)
+        assert relay.read_all(client) == ANSWER
+        return received
+
+
+def largest_message():
+    body = b"".join(field(i % FIELD_COUNT + 1, 101) for i in range(9_950))
+    body += field(1, (1 << 20) - len(body) - 3)
+    assert len(body) == 1 << 20
+    ask = b"\x01" + len(body).to_bytes(4, "big") + body
+    assert exchange(ask) == ask and exchange(ask) == ask
+    relay.wait_until(lambda: "variations to go" in relay.report())
+    for _ in range(3):  # The first three variations reorder the fields.
+        received = exchange(ask)
+        assert received != ask and sorted(received) == sorted(ask)
+    relay.wait_until(lambda: "The server: 0 failed, 0 unclear, 3 tolerated" in relay.report())
+
+
+def flood_is_echoed():
+    flood = b"\x09" + random.Random(1).randbytes(32 << 20)
+    with relay.dial(relay.CLIENT_PORT) as client, relay.dial(relay.SERVER_PORT) as server:
+
+        def echo():
+            while chunk := server.recv(1 << 16):
+                server.sendall(chunk)
+            server.shutdown(socket.SHUT_WR)
+
+        threading.Thread(target=echo, daemon=True).start()
+        send_and_close(client, flood)
+        time.sleep(0.5)  # Every buffer fills while the client isn't reading.
+        assert relay.read_all(client) == flood
+
+
+def crowd_is_served_in_turn():
+    clients = [relay.dial(relay.CLIENT_PORT) for _ in range(100)]
+    for i, client in enumerate(clients):
+        client.sendall(b"junk from %03d" % i)
+        client.shutdown(socket.SHUT_WR)
+    heard = []
+    for _ in clients:
+        with relay.dial(relay.SERVER_PORT) as server:
+            heard.append(relay.read_all(server))
+    assert sorted(heard) == [b"junk from %03d" % i for i in range(100)]
+
+
+for scene in [largest_message, flood_is_echoed, crowd_is_served_in_turn]:
+    with relay.running(DRAFT):
+        start = time.monotonic()
+        scene()
+        print(f"{scene.__name__}: {time.monotonic() - start:.1f} s")
