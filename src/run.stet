@@ -3,7 +3,7 @@
 import ./description { Description, Step }
 import ./message
 import ./side { PerSide, Side }
-import ./values { Value, first_difference }
+import ./values { Value, first_difference, is_faithful }
 import ./variation { Variation }
 
 pub const max_message_size = 1 << 20
@@ -64,12 +64,38 @@ pub fn Run.has_hung_up(self, side: Side) -> Bool { @has_hung_up.of(side) }
 
 // Takes in bytes from `sender`, and returns those that are now due to the other side.
 pub fn Run.receive(edit self, sender: Side, bytes: [u8]) -> List<u8> {
+  spec sent = old @held.of(sender) + bytes
+
+  // A run has one rewrite at most.
+  claim if old @outcome.rewrite is not none { @outcome.rewrite == old @outcome.rewrite }
+
+  // Every byte is passed on or still held, in order, apart from that rewrite.
+  claim @held.of(sender.other()) == old @held.of(sender.other())
+  claim if @outcome.rewrite == old @outcome.rewrite { result + @held.of(sender) == sent }
+  claim if old @outcome.rewrite is none and @outcome.rewrite is some(rewrite) {
+    rewrite.receiver == sender.other()
+      and is_faithful(@draft.messages, rewrite.original, rewrite.rewritten)
+      and any start in 0..=sent.size { is_spliced(sent, start, rewrite, result + @held.of(sender)) }
+  }
+
   input = replace(edit @held.of(sender), []) + bytes
   var output = List<u8>(), at = 0
+  spec var spliced_at = 0
   while not @is_decided() {
+    invariant 0 <= at <= input.size and identical(@draft, old @draft)
+    invariant @held.of(sender.other()) == old @held.of(sender.other())
+    invariant if old @outcome.rewrite is none and @outcome.rewrite is some(rewrite) {
+      rewrite.receiver == sender.other()
+        and is_faithful(@draft.messages, rewrite.original, rewrite.rewritten)
+        and is_spliced(input[..at], spliced_at, rewrite, output)
+    } else {
+      @outcome.rewrite == old @outcome.rewrite and output == input[..at]
+    }
+
     size = @next_message_size(sender, input[at..]) else break
     whole = input[at..at + size]
     if @hear(sender, whole) is some(rewritten) {
+      spec spliced_at = at
       output.append(rewritten)
     } else {
       output.extend(whole)
@@ -82,8 +108,21 @@ pub fn Run.receive(edit self, sender: Side, bytes: [u8]) -> List<u8> {
   output
 }
 
+// Whether `output` is `input` with the rewritten message in place of the original at `start`.
+spec fn is_spliced(input: [u8], start: Int, rewrite: Rewrite, output: [u8]) -> Bool {
+  end = start + rewrite.original.size
+  0 <= start
+    and end <= input.size
+    and input[start..end] == rewrite.original
+    and output == input[..start] + rewrite.rewritten + input[end..]
+}
+
 // Returns what's held from `sender`, if there's no more reason to hold it.
 pub fn Run.release(edit self, sender: Side) -> List<u8> {
+  claim result + @held.of(sender) == old @held.of(sender)
+  claim @held.of(sender.other()) == old @held.of(sender.other())
+  claim if @is_decided() or @has_hung_up(sender) { @held.of(sender).is_empty() }
+
   if @is_decided() or @has_hung_up(sender) { replace(edit @held.of(sender), []) } else { [] }
 }
 
@@ -96,6 +135,13 @@ pub fn Run.hang_up(edit self, side: Side) {
 
 // Stops waiting, and returns how the run went.
 pub fn Run.finish(edit self) -> Outcome {
+  claim @is_decided() and @held == old @held
+
+  // A run only succeeds if every step of the exchange happened.
+  claim if result.fault is none {
+    every step in result.heard { step is not none }
+  }
+
   if @outcome.fault is none and @awaited() is some(step) {
     @outcome.fault = Fault { side: step.sender, problem: :silent(step.message) }
   }
@@ -158,6 +204,18 @@ fn Run.next_message_size(edit self, sender: Side, input: [u8]) -> Size? {
 
 // Takes in one whole message, and returns what to send in its place if it's to be rewritten.
 fn Run.hear(edit self, sender: Side, bytes: [u8]) -> List<u8>? {
+  claim @held == old @held and identical(@draft, old @draft)
+  claim if result is some(rewritten) {
+    old @outcome.rewrite is none
+      and @outcome.rewrite is some(rewrite)
+      and rewrite.receiver == sender.other()
+      and rewrite.original == bytes
+      and rewrite.rewritten == rewritten
+      and is_faithful(@draft.messages, bytes, rewritten)
+  } else {
+    @outcome.rewrite == old @outcome.rewrite
+  }
+
   head = message.read_head(@draft.messages, bytes) catch _ { panic("the message is whole") }
   if @draft.messages.ignorable(head.tag.value) is not none { return none }
 

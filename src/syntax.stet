@@ -229,11 +229,14 @@ fn parse_condition(line: Line, word: Str, message: Field) -> Condition {
   Condition { path: "{message.name}.{path}", value }
 }
 
-fn content_at(content: Content, path: Str) -> Content? {
-  :block(block) = content else return none
-  (name, rest) = path.cut('.')
-  inner = (try block.field_named(name)).content
-  content_at(inner, rest else return inner)
+fn content_at(outer: Content, path: Str) -> Content? {
+  var content = outer
+  for name in path.split('.') {
+    :block(block) = content else return none
+    content = copy (try block.field_named(name)).content
+  }
+
+  content
 }
 
 fn parse_name(line: Line, word: Str) -> Text {
