@@ -45,6 +45,55 @@ pub type Campaign {
   pub readonly findings: List<Finding> = [],
   suspicion: Suspicion? = none,
   setbacks: Map<Variation, Int> = Map(),
+  history: ProofOnly<List<Outcome>> = proof_only([]),  // every run that has been recorded
+}
+  // A side is blamed only if it failed on receiving the variation, and the same exchange succeeded
+  // without it.
+  claim every finding in @findings {
+    if finding.verdict is :blamed(fault, _) {
+      any failure in @history {
+        failure.fault == fault
+          and is_failure_of(failure, finding.variation)
+          and any control in @history {
+            is_plain_success(control) and is_same_exchange(failure, control)
+          }
+      }
+    }
+  }
+  claim if @baseline is some(control) { @history.has(control) and is_plain_success(control) }
+  claim if @suspicion is some(suspicion) {
+    @phase is :varying
+      and @history.has(suspicion.failure)
+      and @untried.first() is some(current)
+      and is_failure_of(suspicion.failure, current)
+      and @baseline is some(control)
+      and is_same_exchange(suspicion.failure, control)
+  }
+
+  // A variation that has a verdict is never in line again.
+  claim every waiting in @untried {
+    @untried.count(each => each == waiting) == 1
+      and every finding in @findings { finding.variation != waiting }
+  }
+
+spec fn is_plain_success(outcome: Outcome) -> Bool {
+  outcome.rewrite is none and outcome.fault is none
+}
+
+spec fn is_failure_of(outcome: Outcome, tried: Variation) -> Bool {
+  outcome.rewrite is some(rewrite)
+    and rewrite.variation == tried
+    and outcome.fault is some(fault)
+    and fault.side == rewrite.receiver
+}
+
+// Whether each step that `outcome` got through has the same values in `control`.
+spec fn is_same_exchange(outcome: Outcome, control: Outcome) -> Bool {
+  outcome.heard.size == control.heard.size and every i in 0..outcome.heard.size {
+    if outcome.heard[i] is some(heard) {
+      control.heard[i] is some(plain) and plain.values == heard.values
+    }
+  }
 }
 
 pub fn Campaign.new(draft: Frozen<Description>) -> Campaign { Campaign { draft } }
@@ -55,6 +104,10 @@ pub fn Campaign.is_finished(self) -> Bool {
 
 // The variation for the next run, or none if that should be a plain one.
 pub fn Campaign.next_variation(self) -> Variation? {
+  claim if result is some(next) {
+    every finding in @findings { finding.variation != next }
+  }
+
   if @phase is not :varying or @trouble is not none { return none }
   if @suspicion is some(suspicion) and confirmation[suspicion.confirmed] is :plain { return none }
   @untried.first()
@@ -87,15 +140,24 @@ pub fn plan_exchange(draft: Description, exchange: Outcome) -> List<Variation> {
 // Does nothing if the exchange has changed in the meantime.
 pub fn Campaign.adopt_plan(edit self, exchange: Outcome, planned: [Variation]) {
   if @exchange_to_plan() != exchange { return }
-  judged = Set.of(@findings.map(finding => finding.variation))
-  @untried = planned.filter(each => not judged.has(each))
+  var untried = List<Variation>()
+  for each in planned {
+    if not @findings.any(finding => finding.variation == each) { untried.push_unique(each) }
+  }
+
+  @untried = untried
   @phase = :varying
 }
 
 // Takes in how the run that was given `next_trial` went.
 pub fn Campaign.record(edit self, outcome: Outcome) {
   require @could_be_next(outcome)
+  claim @history == old @history + [outcome]
 
+  // A verdict is final.
+  claim @findings.starts_with(old @findings)
+
+  @history = proof_only(@history + [outcome])
   @run_count += 1
   if outcome.rewrite is some(rewrite) {
     @record_varied(outcome, rewrite)
@@ -113,6 +175,7 @@ fn Campaign.could_be_next(self, outcome: Outcome) -> Bool {
 // Where the messages of `outcome` first differ from those of `baseline`, if they do.
 fn departure(outcome: Outcome, baseline: Outcome) -> Text? {
   require outcome.heard.size == baseline.heard.size
+  claim if result is none { is_same_exchange(outcome, baseline) }
 
   for i, step in outcome.heard {
     heard = step else continue
@@ -124,6 +187,10 @@ fn departure(outcome: Outcome, baseline: Outcome) -> Text? {
 }
 
 fn Campaign.record_varied(edit self, outcome: Outcome, rewrite: Rewrite) {
+  proved require @history.has(outcome) and outcome.rewrite == rewrite
+  proved require @phase is :varying and @untried.first() == rewrite.variation
+  proved require @baseline is some(control) and is_same_exchange(outcome, control)
+
   fault = outcome.fault
     else return @conclude(if @suspicion is none { :tolerated } else { :unclear(:intermittent) })
   if fault.side != rewrite.receiver { return @set_back(:sender_failed(fault)) }
@@ -134,6 +201,8 @@ fn Campaign.record_varied(edit self, outcome: Outcome, rewrite: Rewrite) {
 }
 
 fn Campaign.record_plain(edit self, outcome: Outcome) {
+  proved require @history.has(outcome) and outcome.rewrite is none
+
   is_repeat = @baseline is not none
   @trouble = if outcome.fault is some(fault) {
     :failed(fault)
@@ -183,6 +252,10 @@ fn Campaign.set_back(edit self, take doubt: Doubt) {
 }
 
 fn Campaign.conclude(edit self, take verdict: Verdict) {
+  proved require if verdict is :blamed(fault, _) {
+    @suspicion is some(suspicion) and suspicion.failure.fault == fault
+  }
+
   @suspicion = none
   @findings.push(Finding { variation: @untried.remove(0), verdict })
 }
