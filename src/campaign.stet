@@ -113,6 +113,12 @@ pub fn Campaign.next_variation(self) -> Variation? {
   @untried.first()
 }
 
+// The variation that has failed but isn't blamed yet, and how it failed.
+pub fn Campaign.suspect(self) -> (Variation, Fault)? {
+  fault = try (try @suspicion).failure.fault
+  (@untried[0], fault)
+}
+
 pub fn Campaign.next_trial(self) -> Trial? {
   Trial {
     variation: try @next_variation(),

@@ -26,6 +26,11 @@ fn progress(state: Campaign) -> Text {
     "Unfinished after {runs}. Waiting for the same plain exchange to succeed twice."
   }
 
+  // If a variation crashes a side for good, this is the only sign of which one it was.
+  if state.suspect() is some((suspect, fault)) {
+    return "{status}\nSuspected, but not yet confirmed: step {suspect.step + 1}, {suspect}: {fault}."
+  }
+
   trouble = state.trouble else return status
   "{status}\nIn the latest plain run, {describe_trouble(trouble)}."
 }

@@ -48,6 +48,13 @@ test "an unfinished report says what the relay is waiting for" {
     == "In the latest plain run, `answer` changed (if it may, mark it `varies`)."
 }
 
+test "a failure that hasn't been confirmed is only suspected" {
+  expect report_after(4).lines()[1]
+    == "Suspected, but not yet confirmed: step 1, ask: reserved bits 0x02 of `flags` set:"
+      + " the server didn't send `answer` in time."
+  expect not report_after(7).contains("FAILED")
+}
+
 test "a message that couldn't be parsed isn't passed off as tested" {
   expect report_after(2, ask: "01 02 0000")
     .lines()
