@@ -17,3 +17,30 @@
 4. What the relay can't parse reaches the other side byte for byte, and in order.
 5. A run has one variation at most, so a finding has one cause.
 6. A variation that has a verdict isn't tried again.
+
+## Other rules
+- A pair of connections is one run. One pair talks at a time, and other connections wait in line.
+- A connection that closes while it waits is dropped: at once if it sent nothing, and otherwise
+  after one timeout, in case it has only closed its sending side.
+- Each step of the exchange restarts the timeout, and nothing else does. When it runs out, the relay
+  passes on what it holds and closes both connections, even if the exchange is already over.
+- A message is held until it's whole, in plain runs too. Once a run has succeeded or failed, bytes
+  pass through as they come.
+- An expected message whose body can't be parsed still counts as its step, unless the step requires
+  a number of it. It isn't varied, all its bytes count as its value, and the report says why.
+- A message that the exchange doesn't expect fails the run, unless the description lets it be ignored.
+- The relay parses messages with up to 1 MiB of body and 10,000 fields. A larger body fails the run,
+  and more fields count as unparsable. Both pass through.
+- Each side's messages have to come in the exchange's order, but the two sides may overlap.
+- A sender that gives up while its rewritten message is unanswered isn't at fault. The receiver is.
+- Only fields that the plain exchange contains are varied, and only the first of a repeated field.
+  The repeats of one field always keep their order.
+- Added fields have up to 20,000 bytes. A variation that would outgrow a length or a `max-size` is
+  left out. An added message and the real one have to fit the stream's `max-size` together.
+- An added unknown field never repeats a tag in its block, and added padding replaces the sender's.
+- A variation whose runs are spoiled three times, as by a plain run that fails, is reported as unclear.
+- If the plain exchange changes, the relay waits for it to repeat and plans again. Verdicts stay.
+- Findings are kept in memory, and the relay goes on relaying plain runs once it has finished.
+  Restart it to test a mended implementation.
+- The two sides' ports accept bytes that look like HTTP, TLS or STUN, since a draft may.
+- Checksums and signatures aren't recalculated, so grant no freedom in what one covers.

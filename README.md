@@ -1,3 +1,99 @@
 # Legal but Unusual Messages
 
-A test relay between two implementations of a draft protocol. SPEC.md says what it's for.
+A TCP test relay for a draft binary protocol. You describe the draft's messages and the freedoms
+that it grants. Two implementations dial in and repeat a test exchange. In each run the relay
+rewrites one message into a legal form that it hasn't tried yet, and at the end it reports which
+forms each side failed to tolerate.
+
+## Try it
+examples/ has a small draft, and two implementations of it that take some shortcuts.
+
+    stet build
+    tmp/main --draft examples/beacon.draft --client 127.0.0.1:7001 --server 127.0.0.1:7002 &
+    sleep 1
+    python3 examples/beacon.py server 7002 &
+    python3 examples/beacon.py client 7001 &
+    sleep 2; kill %1
+
+The report is printed when every variation has a verdict, or else when the relay gets SIGTERM. It
+has entries like these:
+
+    The server: 10 failed, 0 unclear, 51 tolerated
+      FAILED  step 1, hello.options: `name` moved last
+                the server unexpectedly sent `alert`
+                original  0100160103e9c22ea8000e0103616e6e02040002000103013c
+                rewritten 0100160103e9c22ea8000e02040002000103013c0103616e6e
+      ok      step 1, hello.options: 3-byte unknown field first
+
+With `--report HOST:PORT`, anyone who connects there is sent the report so far. `--timeout` is how
+long a side may take over each message (5s by default). Nobody has to sign in, so listen only where
+you trust the callers.
+
+To test your own implementations, have each connect to its port, do the exchange once, close the
+connection and dial again. They send nothing but the draft's own bytes. If one may crash, run it in
+a loop that restarts it.
+
+## Describing a draft
+A description is a list of blocks, each with indented lines, and `#` starts a comment. A block can
+only use those above it. [examples/beacon.draft](examples/beacon.draft) is a whole one.
+
+| Block | Each line |
+|-|-|
+| `record NAME`: fields in a fixed order | `NAME TYPE`, or `NAME TYPE length FORMAT` if its length comes before it |
+| `fields NAME tag FORMAT length FORMAT`: tagged fields, which may be missing or repeat | `TAG NAME TYPE`, or `TAG NAME` for one with no value |
+| `fields NAME tag FORMAT`: a list of codes, such as cipher suites | `TAG NAME` |
+| `messages tag FORMAT length FORMAT`: the stream itself | as in `fields` |
+| `exchange`: the test, which comes after `messages` | `client MESSAGE` or `server MESSAGE`, and any numbers that it must have, as in `status=0` |
+
+- A FORMAT is `u8`, `u16`, `u24`, `u32`, `u64`, `u16le`, `u32le`, `u64le`, `varint` (QUIC's) or
+  `leb128`. Write `length FORMAT tag FORMAT` if the length is sent first. It counts just the value.
+- A TYPE is a FORMAT, `bytes`, `bytes SIZE` or a block. In a record, `bytes` or a block needs a
+  `length` unless nothing can follow it.
+- End a field's line with `varies` if it differs between runs, as a nonce does.
+- `max-size BYTES` limits a block, or in `messages`, each message with its header.
+
+| Freedom | What the relay tries |
+|-|-|
+| `allow any-order` | Reversing the tagged fields, and moving each one first and last |
+| `allow unknown LOW..HIGH` | Adding a field with such a tag: first, in the middle, last, empty, large, with the highest tag, and many at once |
+| `allow padding TAG` | Adding a field of zeros, in the same places and sizes |
+| `allow filler TAG` | Adding that tag by itself, with no length, once and many times |
+| `allow unknown` or `allow padding`, in a record | Adding other bytes, or zeros, after the last field |
+| `allow long-numbers` | Writing the block's own varint and leb128 tags, lengths and values in more bytes |
+| `FORMAT reserved MASK`, as a TYPE | Setting each of those bits, and all of them |
+
+Add `at-end` to `unknown`, `padding` or `filler` if no known field may follow it. In `messages`,
+those three add a message before the real one.
+
+## How it judges
+A run succeeds when every message of the exchange has arrived. Variations begin once two plain runs
+have succeeded with the same known values.
+- **ok:** the exchange succeeded with the variation, and every answer was the usual one.
+- **FAILED:** the side that received the variation hung up, went silent or answered differently. It
+  did so three times, and a plain run succeeded before the first, after it, and after the last.
+- **unclear:** anything else, with the reason.
+
+A message is only varied if its receiver sends something later in the exchange. So end the exchange
+with an acknowledgment, which its sender only sends once it has read everything.
+
+## What's proved and what's tested
+Proved:
+- What a run passes on or still holds is exactly what it was sent, in order, apart from one rewrite
+  at most. It lets go of all that it holds from a side once that side has hung up or the run is
+  decided. Carrying those bytes between the sockets is only tested.
+- A side is blamed only if a run failed at that side after it was sent the variation, and a plain
+  run of the same exchange succeeded. That a varied run belongs to the current exchange and variation
+  is checked as each run is recorded. Deciding which side a run failed at, and the three repeats,
+  are only tested.
+- A variation that has a verdict isn't chosen again, and later runs don't change the verdict.
+
+Checked on every rewrite: the new bytes are decoded again, and are only sent if they're legal under
+the description and have the same known values. It's proved that a run can't skip this check. The
+decoder that makes it is only tested, by examples and against the example's own parser.
+
+Only tested: reading descriptions, which variations are found, pairing, time limits and the report.
+
+## The code
+number, description and syntax read a draft. message and values decode a message and say what it
+means. change and variation rewrite it. run follows one exchange, campaign reaches verdicts, and
+report words them. None of those touches the network: relay, talk, background and publish do that.
