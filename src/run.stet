@@ -119,6 +119,7 @@ spec fn is_spliced(input: [u8], start: Int, rewrite: Rewrite, output: [u8]) -> B
 
 // Returns what's held from `sender`, if there's no more reason to hold it.
 pub fn Run.release(edit self, sender: Side) -> List<u8> {
+  claim @outcome == old @outcome
   claim result + @held.of(sender) == old @held.of(sender)
   claim @held.of(sender.other()) == old @held.of(sender.other())
   claim if @is_decided() or @has_hung_up(sender) { @held.of(sender).is_empty() }
@@ -129,6 +130,8 @@ pub fn Run.release(edit self, sender: Side) -> List<u8> {
 // A side may hang up once it has said its part. If it hasn't, that's a fault when its turn comes,
 // and not before: it may only be giving up on an answer that the other side owes.
 pub fn Run.hang_up(edit self, side: Side) {
+  claim @held == old @held and @outcome.rewrite == old @outcome.rewrite
+
   @has_hung_up.of(side) = true
   @check_awaited_side()
 }
@@ -136,6 +139,7 @@ pub fn Run.hang_up(edit self, side: Side) {
 // Stops waiting, and returns how the run went.
 pub fn Run.finish(edit self) -> Outcome {
   claim @is_decided() and @held == old @held
+  claim result == @outcome and result.rewrite == old @outcome.rewrite
 
   // A run only succeeds if every step of the exchange happened.
   claim if result.fault is none {
