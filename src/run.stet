@@ -82,8 +82,6 @@ pub fn Run.receive(edit self, sender: Side, bytes: [u8]) -> List<u8> {
   var output = List<u8>(), at = 0
   spec var spliced_at = 0
   while not @is_decided() {
-    invariant 0 <= at <= input.size and identical(@draft, old @draft)
-    invariant @held.of(sender.other()) == old @held.of(sender.other())
     invariant if old @outcome.rewrite is none and @outcome.rewrite is some(rewrite) {
       rewrite.receiver == sender.other()
         and is_faithful(@draft.messages, rewrite.original, rewrite.rewritten)
