@@ -24,6 +24,8 @@
   after one timeout, in case it has only closed its sending side.
 - Each step of the exchange restarts the timeout, and nothing else does. When it runs out, the relay
   passes on what it holds and closes both connections, even if the exchange is already over.
+- At SIGTERM the relay passes on all that has arrived from the pair, whole or not, and gives them
+  about three seconds to read it. The run only counts if it was already decided.
 - A message is held until it's whole, in plain runs too. Once a run has succeeded or failed, bytes
   pass through as they come.
 - An expected message whose body can't be parsed still counts as its step, unless the step requires

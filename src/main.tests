@@ -5,10 +5,12 @@ import ./samples { hex, tiny_text }
 
 const arguments = "--draft tiny.draft --client 127.0.0.1:8090 --server 127.0.0.1:7000"
 
-fn with_relay(scene: fn()) {
+fn with_relay(scene: fn()) { with_options("", scene) }
+
+fn with_options(options: Str, scene: fn()) {
   scenarios.run(
     main,
-    settings: "{arguments} --report 127.0.0.1:7001".words().list(),
+    settings: "{arguments} --report 127.0.0.1:7001 {options}".words().list(),
     files: [("tiny.draft", tiny_text)],
     scene,
   )
@@ -135,6 +137,17 @@ test "a shutdown prints the report so far, without the run that it cut short" wi
   })
 }
 
+test "a shutdown doesn't drop a run that was already decided" with scenarios {
+  with_relay(() => {
+    dial_server("server")
+    _ = send("client", hex("01 01 00  03 00"))
+    _ = send("server", hex("02 01 07"))
+    since = checkpoint()
+    send_sigterm()
+    expect since.output().starts_with("Unfinished after 1 run.")
+  })
+}
+
 test "part of a message is passed on when its sender leaves or time runs out" with scenarios {
   with_relay(() => {
     dial_server("server")
@@ -142,6 +155,42 @@ test "part of a message is passed on when its sender leaves or time runs out" wi
     expect receive("server") == []
     if each(true, false) { close("client") } else { wait(5s) }
     expect receive("server") == hex("01 05 00")
+  })
+}
+
+test "a shutdown passes on the part of a message that's held from each side" with scenarios {
+  with_relay(() => {
+    dial_server("server")
+    (from_client, from_server) = each(("01", ""), ("", "02 01"), ("01 05 00", "02"))
+    _ = send("client", hex(from_client))
+    _ = send("server", hex(from_server))
+    send_sigterm()
+    expect receive("server") == hex(from_client) and receive("client") == hex(from_server)
+  })
+}
+
+test "a shutdown lets a slow reader catch up" with scenarios {
+  with_relay(() => {
+    dial_server("server")
+    junk = List.filled_by(150_000, i => u8(9 + i % 241))
+    _ = send("client", junk)
+    (_, received) = tasks.all(send_sigterm, () => {
+      _ = tasks.sleep(1s)
+      receive("server")
+    })
+
+    expect received.size == junk.size and received == junk
+  })
+}
+
+test "a long time limit isn't cut short by the listener's own" with scenarios {
+  with_options("--timeout 10m", () => {
+    _ = send("client", hex("01 01"))
+    wait(90s)
+    dial_server("server")
+    wait(90s)
+    _ = send("client", hex("00"))
+    expect receive("server") == hex("01 01 00")
   })
 }
 

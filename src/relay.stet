@@ -32,7 +32,12 @@ pub type Stage = waiting | paired | over
 // One connection.
 data Link { side: Side, stage: Stage = :waiting, outbox: Outbox = Outbox {} }
 
-data Pair { links: PerSide<LinkId>, deadline: MonotonicTime, run: Frozen<Run> }
+data Pair {
+  links: PerSide<LinkId>,
+  deadline: MonotonicTime,
+  run: Frozen<Run>,
+  is_interrupted: Bool = false,  // The relay cut the run short, so it says nothing of the sides.
+}
 
 // What's large is in a Table or a Frozen, since every change copies the rest.
 pub type Relay {
@@ -64,10 +69,13 @@ pub fn Relay.join(edit self, edit tx: Tx, side: Side) -> LinkId {
   id
 }
 
-// Forgets a connection that has ended. If it could still talk, it was the relay that ended it, as
-// in a shutdown, and that mustn't count as its fault.
+// Forgets a connection that has ended. If it could still talk, it was the relay that ended it.
 pub fn Relay.leave(edit self, edit tx: Tx, id: LinkId) {
-  if @may_talk(id) { @end_pair(edit tx, is_interrupted: true) }
+  if @may_talk(id) {
+    @interrupt_run()
+    @end_pair(edit tx)
+  }
+
   @waiting.of(@links.at(id).side).remove(id)
   @links.remove(id)
 }
@@ -117,6 +125,19 @@ pub fn Relay.hang_up(edit self, edit tx: Tx, id: LinkId) {
   @release_held_bytes(edit tx)
   @deliver(edit tx, side.other(), Outbox { is_last: true })
   if is_last { @end_pair(edit tx) }
+}
+
+// The relay will read no more from the connection, as in a shutdown. What has been read is passed
+// on just as if it had hung up, but that mustn't count as its fault.
+pub fn Relay.cut_off(edit self, edit tx: Tx, id: LinkId) {
+  if not @may_talk(id) { return }
+  @interrupt_run()
+  @hang_up(edit tx, id)
+}
+
+fn Relay.interrupt_run(edit self) {
+  edit pair = @pair else panic("there's a run to interrupt")
+  if not pair.run.is_decided() { pair.is_interrupted = true }
 }
 
 fn Relay.release_held_bytes(edit self, edit tx: Tx) {
@@ -174,9 +195,9 @@ fn Relay.start_pair(edit self, edit tx: Tx) {
   tx.wake_all(progressed)
 }
 
-fn Relay.end_pair(edit self, edit tx: Tx, is_interrupted: Bool = false) {
+fn Relay.end_pair(edit self, edit tx: Tx) {
   edit pair = @pair else panic("there's a pair to end")
-  counts = pair.run.is_decided() or not is_interrupted
+  counts = not pair.is_interrupted
   outcome = pair.run.edit_value(exchange => exchange.finish())
   links = copy pair.links
 

@@ -21,6 +21,8 @@ unique type Member { id: LinkId } cleanup leave(id)
 
 fn leave(id: LinkId) { change(Shared, (state, tx) => state.leave(edit tx, id)) }
 
+// Nothing here calls `mark_idle`, since a shutdown may cancel an idle session with bytes still to
+// be written to it. Each wait for the socket looks out for a shutdown instead.
 pub fn handle_connection(edit connection: listener.Connection, side: Side, timeout: Duration) {
   member = Member { id: change(Shared, (state, tx) => state.join(edit tx, side)) }
   id = member.id
@@ -31,22 +33,23 @@ pub fn handle_connection(edit connection: listener.Connection, side: Side, timeo
   _ = tasks.all(() => read_input(edit connection, id), () => write_output(socket, id))
 }
 
-// Returns false if the connection gave up first.
+// Returns false if the connection gave up first, or the relay is shutting down.
 fn wait_for_peer(edit connection: listener.Connection, id: LinkId, timeout: Duration) -> Bool {
-  connection.mark_idle()
-  while not listener.is_draining() {
-    match connection.wait_for(id.changed(), shutdown_check_interval, () => has_peer(id)) {
+  var deadline = Clock.monotonic() + forever
+  while not listener.is_draining() and Clock.monotonic() < deadline {
+    interval = min(shutdown_check_interval, deadline - Clock.monotonic())
+    match connection.wait_for(id.changed(), interval, () => has_peer(id)) {
       :condition_met => return true
       :timed_out => {}
       :peer_closed => {
         // One that has sent something may only have closed its sending side, to await the answer.
-        patience = if connection.buffered_size() > 0 { timeout } else { 0s }
-        return id.changed().wait_until(patience, () => has_peer(id))
+        if connection.buffered_size() == 0 { break }
+        deadline = Clock.monotonic() + timeout
       }
     }
   }
 
-  false
+  has_peer(id)
 }
 
 fn has_peer(id: LinkId) -> Bool {
@@ -57,22 +60,32 @@ fn is_over(id: LinkId) -> Bool { shared_state.read(Shared, state => state.stage(
 
 fn may_read(id: LinkId) -> Bool { shared_state.read(Shared, state => not state.must_pause(id)) }
 
+// This doesn't fail, since that would cancel the writing.
 fn read_input(edit connection: listener.Connection, id: LinkId) {
   while id.changed().wait_until(forever, () => may_read(id)) and not is_over(id) {
     bytes = read_more(edit connection, id) catch reason {
-      if reason is not :closed | :aborted { fail reason }
-      return change(Shared, (state, tx) => state.hang_up(edit tx, id))
+      return if reason is :closed | :aborted {
+        change(Shared, (state, tx) => state.hang_up(edit tx, id))
+      } else {
+        change(Shared, (state, tx) => state.cut_off(edit tx, id))
+      }
     }
 
-    change(Shared, (state, tx) => state.receive(edit tx, id, bytes))
+    if not bytes.is_empty() {
+      change(Shared, (state, tx) => state.receive(edit tx, id, bytes))
+    }
   }
 }
 
-// Returns no bytes if the pair ended first.
+// Returns no bytes if none came soon. In a shutdown it only takes what has already arrived.
 fn read_more(edit connection: listener.Connection, id: LinkId) -> List<u8> {
-  connection.mark_idle()
-  woken_by = connection.wait_for_input_or(id.changed(), forever, () => is_over(id))
-  if woken_by is :input { connection.read_some(read_size) } else { [] }
+  is_draining = listener.is_draining()
+  patience = if is_draining { 0s } else { shutdown_check_interval }
+  match connection.wait_for_input_or(id.changed(), patience, () => is_over(id)) {
+    :input => connection.read_some(read_size)
+    :timed_out if is_draining => fail listener.EndReason.draining
+    :timed_out | :condition_met => []
+  }
 }
 
 fn write_output(socket: net.ConnId, id: LinkId) {

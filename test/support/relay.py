@@ -19,7 +19,7 @@ def running(draft_path):
         relay = subprocess.Popen(command, stdout=output)
         try:
             wait_until(lambda: os.pread(output.fileno(), 1000, 0).count(b"\n") >= 3)
-            yield
+            yield relay
             relay.terminate()
             assert relay.wait(30) == 0, "the relay didn't stop cleanly"
         finally:
