@@ -2,6 +2,7 @@
 import tasks
 import server/scenarios { checkpoint, close, connect_to, send_sigterm, wait, write_bytes }
 import ./samples { hex, tiny_text }
+import ./side { PerSide }
 
 const arguments = "--draft tiny.draft --client 127.0.0.1:8090 --server 127.0.0.1:7000"
 
@@ -180,6 +181,36 @@ test "a shutdown lets a slow reader catch up" with scenarios {
     })
 
     expect received.size == junk.size and received == junk
+  })
+}
+
+type Ending = client_leaves | server_leaves | timeout | shutdown
+type Piece = List<u8> where it.size <= 4
+type Pieces = List<(Side, Piece)> where it.size <= 6
+
+test "however a run ends, each side that's still there gets all that the other sent" (
+  pieces: Pieces,
+  ending: Ending,
+) with scenarios {
+  with_relay(() => {
+    dial_server("server")
+    expect receive("client") == []
+    var sent = PerSide<List<u8>> { client: [], server: [] }, received = copy sent
+    for (side, piece) in pieces {
+      bytes = piece.map(byte => byte % 4)  // These are the draft's tags, and short lengths.
+      sent.of(side).extend(bytes)
+      received.of(side).append(send(side.name, bytes))
+    }
+
+    match ending {
+      :client_leaves => close("client")
+      :server_leaves => close("server")
+      :timeout => wait(5s)
+      :shutdown => send_sigterm()
+    }
+
+    if ending is not :client_leaves { expect received.client + receive("client") == sent.server }
+    if ending is not :server_leaves { expect received.server + receive("server") == sent.client }
   })
 }
 

@@ -5,7 +5,7 @@ import shared_state { KeyQueue, SharedState, Table, Tx, Visitor }
 import tasks
 import ./campaign { Campaign }
 import ./description { Description }
-import ./run { Outcome, Run }
+import ./run { Outcome, Rewrite, Run, is_spliced }
 import ./side { PerSide, Side }
 import ./variation { Variation }
 
@@ -32,6 +32,17 @@ pub type Stage = waiting | paired | over
 // One connection.
 data Link { side: Side, stage: Stage = :waiting, outbox: Outbox = Outbox {} }
 
+fn Link.enter_pair(edit self, side: Side) {
+  require @side == side and @stage is :waiting
+
+  @stage = :paired
+}
+
+fn Link.close(edit self) {
+  @stage = :over
+  @outbox.is_last = true
+}
+
 data Pair {
   links: PerSide<LinkId>,
   deadline: MonotonicTime,
@@ -48,6 +59,64 @@ pub type Relay {
   waiting: PerSide<KeyQueue<LinkId>> = PerSide { client: KeyQueue(), server: KeyQueue() },
   pair: Pair? = none,
 }
+  claim every id: LinkId {
+    if @links.get(id) is some(link) {
+      Int(id) < @next_id
+        and (link.stage is :paired) == (@pair is some(pair) and pair.links.of(link.side) == id)
+    }
+  }
+  claim if @pair is some(pair) {
+    pair.links.client != pair.links.server and every side: Side {
+      Int(pair.links.of(side)) < @next_id
+        and (if @links.get(pair.links.of(side)) is some(link) { link.side == side })
+    }
+  }
+
+  // A connection isn't told that nothing will follow while its peer may still send, or while
+  // anything is held for it.
+  claim every id: LinkId {
+    if @links.get(id) is some(link) and link.outbox.is_last and link.stage is not :over {
+      link.stage is :paired
+        and @pair is some(pair)
+        and pair.run.has_hung_up(link.side.other())
+        and pair.run.held.of(link.side.other()).is_empty()
+    }
+  }
+
+// The bytes that are on their way to a connection: its outbox, and then what the run holds for it.
+spec fn Relay.due_to(self, id: LinkId) -> [u8] {
+  link = @links.get(id) else return []
+  if link.stage is :paired and @pair is some(pair) {
+    link.outbox.bytes + pair.run.held.of(link.side.other())
+  } else {
+    link.outbox.bytes
+  }
+}
+
+spec fn Relay.peer_of(self, id: LinkId) -> LinkId? {
+  (try @pair).links.of((try @links.get(id)).side.other())
+}
+
+spec fn Relay.rewrite(self) -> Rewrite? { (try @pair).run.outcome.rewrite }
+
+// Whether `output` is `input`, apart from a rewrite that the run has `after` and didn't `before`.
+spec fn is_passed_on(input: [u8], output: [u8], before: Rewrite?, after: Rewrite?) -> Bool {
+  opaque
+
+  if before is none and after is some(rewrite) {
+    any start in 0..=input.size { is_spliced(input, start, rewrite, output) }
+  } else {
+    output == input
+  }
+}
+
+spec fn keeps_bytes(before: Relay, after: Relay) -> Bool {
+  every id: LinkId { after.due_to(id) == before.due_to(id) }
+}
+
+spec fn keeps_other_bytes(before: Relay, after: Relay, changed: LinkId) -> Bool {
+  every id: LinkId { id == changed or after.due_to(id) == before.due_to(id) }
+}
 
 fn Relay.visit_tables(edit self, edit visitor: Visitor) {
   @links.visit(edit visitor)
@@ -61,6 +130,8 @@ pub fn new(take draft: Description, timeout: Duration) -> SharedState<Relay> {
 }
 
 pub fn Relay.join(edit self, edit tx: Tx, side: Side) -> LinkId {
+  claim keeps_bytes(old self, self)
+
   id = LinkId(@next_id)
   @next_id += 1
   @links.put(id, Link { side })
@@ -71,6 +142,8 @@ pub fn Relay.join(edit self, edit tx: Tx, side: Side) -> LinkId {
 
 // Forgets a connection that has ended. If it could still talk, it was the relay that ended it.
 pub fn Relay.leave(edit self, edit tx: Tx, id: LinkId) {
+  claim keeps_other_bytes(old self, self, id)
+
   if @may_talk(id) {
     @interrupt_run()
     @end_pair(edit tx)
@@ -98,24 +171,71 @@ pub fn Relay.must_pause(self, id: LinkId) -> Bool {
 }
 
 pub fn Relay.receive(edit self, edit tx: Tx, id: LinkId, bytes: [u8]) {
+  // The bytes join those that are on their way to the peer, and nobody else gets them.
+  claim if (old self).may_talk(id) and (old self).peer_of(id) is some(peer) {
+    keeps_other_bytes(old self, self, peer)
+      and if (old @links).has(peer) {
+        is_passed_on(
+          (old self).due_to(peer) + bytes,
+          @due_to(peer),
+          (old self).rewrite(),
+          @rewrite(),
+        )
+      }
+  } else {
+    keeps_bytes(old self, self)
+  }
+
   if not @may_talk(id) { return }
   side = @links.at(id).side
   edit pair = @pair else panic("a paired link has a pair")
 
   // Only a step of the exchange earns more time, so no amount of chatter can stall the campaign.
   steps_before = pair.run.steps_done()
+  spec peer = pair.links.of(side.other())
+  spec input = pair.run.held.of(side) + bytes
   output = pair.run.edit_value(exchange => exchange.receive(side, bytes))
+  spec arrived = output + pair.run.held.of(side)
+  spec rewrite = pair.run.outcome.rewrite
   if pair.run.steps_done() > steps_before {
     pair.deadline = Clock.monotonic() + @timeout
     tx.wake_all(progressed)
   }
 
   @deliver(edit tx, side.other(), Outbox { bytes: output })
+  spec queued: [u8] = if (old @links).get(peer) is some(link) { link.outbox.bytes } else { [] }
+  prove @rewrite() == rewrite and keeps_other_bytes(old self, self, peer)
+  prove if (old @links).has(peer) {
+    @due_to(peer) == queued + arrived and (old self).due_to(peer) + bytes == queued + input
+  }
+
+  proof passing_on_follows(queued, input, arrived, (old self).rewrite(), rewrite)
   @release_held_bytes(edit tx)
+}
+
+proof fn passing_on_follows(
+  first: [u8],
+  input: [u8],
+  output: [u8],
+  before: Rewrite?,
+  after: Rewrite?,
+) {
+  require is_passed_on(input, output, before, after)
+  claim is_passed_on(first + input, first + output, before, after)
+
+  if after is some(rewrite) {
+    prove every start in 0..=input.size {
+      if is_spliced(input, start, rewrite, output) {
+        is_spliced(first + input, first.size + start, rewrite, first + output)
+      }
+    }
+  }
 }
 
 // The connection will send no more, though it may still be reading.
 pub fn Relay.hang_up(edit self, edit tx: Tx, id: LinkId) {
+  claim keeps_bytes(old self, self)
+
   if not @may_talk(id) { return }
   side = @links.at(id).side
   edit pair = @pair else panic("a paired link has a pair")
@@ -130,6 +250,8 @@ pub fn Relay.hang_up(edit self, edit tx: Tx, id: LinkId) {
 // The relay will read no more from the connection, as in a shutdown. What has been read is passed
 // on just as if it had hung up, but that mustn't count as its fault.
 pub fn Relay.cut_off(edit self, edit tx: Tx, id: LinkId) {
+  claim keeps_bytes(old self, self)
+
   if not @may_talk(id) { return }
   @interrupt_run()
   @hang_up(edit tx, id)
@@ -141,22 +263,35 @@ fn Relay.interrupt_run(edit self) {
 }
 
 fn Relay.release_held_bytes(edit self, edit tx: Tx) {
-  for sender in Side.all {
-    edit pair = @pair else panic("only a pair has bytes held")
-    bytes = pair.run.edit_value(exchange => exchange.release(sender))
-    if not bytes.is_empty() { @deliver(edit tx, sender.other(), Outbox { bytes }) }
-  }
+  @release_from(edit tx, :client)
+  @release_from(edit tx, :server)
+}
+
+fn Relay.release_from(edit self, edit tx: Tx, sender: Side) {
+  claim keeps_bytes(old self, self) and @rewrite() == (old self).rewrite()
+
+  edit pair = @pair else panic("only a pair has bytes held")
+  bytes = pair.run.edit_value(exchange => exchange.release(sender))
+  if not bytes.is_empty() { @deliver(edit tx, sender.other(), Outbox { bytes }) }
 }
 
 pub fn Relay.has_output(self, id: LinkId) -> Bool { @links.at(id).outbox != Outbox {} }
 
 pub fn Relay.take_output(edit self, edit tx: Tx, id: LinkId) -> Outbox {
+  claim result.bytes + @due_to(id) == (old self).due_to(id)
+    and keeps_other_bytes(old self, self, id)
+
+  // A connection is only closed once it has been given all that's due to it.
+  claim if result.is_last { @due_to(id).is_empty() }
+
   edit link = @links.at_to_edit(id)
   if @pair is some(pair) { tx.wake_all(pair.links.of(link.side.other()).changed()) }
   replace(edit link.outbox, Outbox {})
 }
 
 pub fn Relay.adopt_plan(edit self, edit tx: Tx, exchange: Outcome, planned: [Variation]) {
+  claim keeps_bytes(old self, self)
+
   @campaign.edit_value(state => state.adopt_plan(exchange, planned))
   tx.wake_all(progressed)
 }
@@ -164,10 +299,16 @@ pub fn Relay.adopt_plan(edit self, edit tx: Tx, exchange: Outcome, planned: [Var
 pub fn Relay.deadline(self) -> MonotonicTime? { @pair?.deadline }
 
 pub fn Relay.end_overdue_pair(edit self, edit tx: Tx) {
+  claim keeps_bytes(old self, self)
+
   if @deadline() is some(deadline) and Clock.monotonic() >= deadline { @end_pair(edit tx) }
 }
 
 fn Relay.deliver(edit self, edit tx: Tx, receiver: Side, more: Outbox) {
+  proved require if more.is_last and @pair is some(pair) {
+    pair.run.has_hung_up(receiver.other()) and pair.run.held.of(receiver.other()).is_empty()
+  }
+
   id = (@pair else panic("only a pair is sent anything")).links.of(receiver)
   edit link = @links.get_to_edit(id) else return  // It has hung up and gone.
   link.outbox.bytes.extend(more.bytes)
@@ -176,15 +317,16 @@ fn Relay.deliver(edit self, edit tx: Tx, receiver: Side, more: Outbox) {
 }
 
 fn Relay.start_pair(edit self, edit tx: Tx) {
+  claim keeps_bytes(old self, self)
+
   if @pair is not none { return }
   client = @waiting.client.first() else return
   server = @waiting.server.first() else return
-  for id in [client, server] {
-    edit link = @links.at_to_edit(id)
-    link.stage = :paired
-    @waiting.of(link.side).remove(id)
-    tx.wake_all(id.changed())
-  }
+  @links.at_to_edit(client).enter_pair(:client)
+  @links.at_to_edit(server).enter_pair(:server)
+  @waiting.client.remove(client)
+  @waiting.server.remove(server)
+  for id in [client, server] { tx.wake_all(id.changed()) }
 
   @pair = Pair {
     links: PerSide { client, server },
@@ -196,18 +338,18 @@ fn Relay.start_pair(edit self, edit tx: Tx) {
 }
 
 fn Relay.end_pair(edit self, edit tx: Tx) {
+  claim keeps_bytes(old self, self)
+
   edit pair = @pair else panic("there's a pair to end")
   counts = not pair.is_interrupted
   outcome = pair.run.edit_value(exchange => exchange.finish())
   links = copy pair.links
 
   @release_held_bytes(edit tx)
-  for side in Side.all {
-    @deliver(edit tx, side, Outbox { is_last: true })
-    if edit @links.get_to_edit(links.of(side)) is some(link) { link.stage = :over }
-  }
-
   @pair = none
+  if edit @links.get_to_edit(links.client) is some(link) { link.close() }
+  if edit @links.get_to_edit(links.server) is some(link) { link.close() }
+  for id in [links.client, links.server] { tx.wake_all(id.changed()) }
 
   // allow(slow-guard): the check is as large as one run's messages, and is made once for each run.
   if counts { @campaign.edit_value(state => state.record(outcome)) }

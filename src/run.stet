@@ -40,15 +40,15 @@ pub data Outcome {
 }
 
 pub type Run {
-  draft: Frozen<Description>,
+  pub readonly draft: Frozen<Description>,
   trial: Trial?,
-  outcome: Outcome,
+  pub readonly outcome: Outcome,
   is_rewrite_answered: Bool = false,
   has_hung_up: PerSide<Bool> = PerSide { client: false, server: false },
 
   // The start of each side's next message. Every run holds a message back until it's whole, so
   // that a rewrite doesn't also change how the bytes are split.
-  held: PerSide<List<u8>> = PerSide { client: [], server: [] },
+  pub readonly held: PerSide<List<u8>> = PerSide { client: [], server: [] },
 }
 
 pub fn Run.new(draft: Frozen<Description>, take trial: Trial?) -> Run {
@@ -65,6 +65,8 @@ pub fn Run.has_hung_up(self, side: Side) -> Bool { @has_hung_up.of(side) }
 // Takes in bytes from `sender`, and returns those that are now due to the other side.
 pub fn Run.receive(edit self, sender: Side, bytes: [u8]) -> List<u8> {
   spec sent = old @held.of(sender) + bytes
+
+  claim @has_hung_up == old @has_hung_up and identical(@draft, old @draft)
 
   // A run has one rewrite at most.
   claim if old @outcome.rewrite is not none { @outcome.rewrite == old @outcome.rewrite }
@@ -107,7 +109,7 @@ pub fn Run.receive(edit self, sender: Side, bytes: [u8]) -> List<u8> {
 }
 
 // Whether `output` is `input` with the rewritten message in place of the original at `start`.
-spec fn is_spliced(input: [u8], start: Int, rewrite: Rewrite, output: [u8]) -> Bool {
+pub spec fn is_spliced(input: [u8], start: Int, rewrite: Rewrite, output: [u8]) -> Bool {
   end = start + rewrite.original.size
   0 <= start
     and end <= input.size
@@ -206,7 +208,7 @@ fn Run.next_message_size(edit self, sender: Side, input: [u8]) -> Size? {
 
 // Takes in one whole message, and returns what to send in its place if it's to be rewritten.
 fn Run.hear(edit self, sender: Side, bytes: [u8]) -> List<u8>? {
-  claim @held == old @held and identical(@draft, old @draft)
+  claim @held == old @held and @has_hung_up == old @has_hung_up and identical(@draft, old @draft)
   claim if result is some(rewritten) {
     old @outcome.rewrite is none
       and @outcome.rewrite is some(rewrite)

@@ -3,7 +3,7 @@ import net
 import shared_state { change }
 import tasks
 import server/listener
-import ./relay { LinkId, Shared }
+import ./relay { LinkId, Outbox, Shared }
 import ./side { Side }
 
 const read_size = 64 << 10
@@ -62,6 +62,19 @@ fn may_read(id: LinkId) -> Bool { shared_state.read(Shared, state => not state.m
 
 // This doesn't fail, since that would cancel the writing.
 fn read_input(edit connection: listener.Connection, id: LinkId) {
+  claim never fails
+
+  // Each piece that's read is handed over once, as it is, before the next is read.
+  claim before hand_over(link, bytes) {
+    link == id
+      and hand_over.calls.size + 1 == read_more.calls.size
+      and last read_more returned piece
+      and piece == bytes
+  }
+
+  claim before read_more(_, _) { hand_over.calls.size == read_more.calls.size }
+  claim read_more failed _ or hand_over.calls.size == read_more.calls.size
+
   while id.changed().wait_until(forever, () => may_read(id)) and not is_over(id) {
     bytes = read_more(edit connection, id) catch reason {
       return if reason is :closed | :aborted {
@@ -71,14 +84,21 @@ fn read_input(edit connection: listener.Connection, id: LinkId) {
       }
     }
 
-    if not bytes.is_empty() {
-      change(Shared, (state, tx) => state.receive(edit tx, id, bytes))
-    }
+    hand_over(id, bytes)
+  }
+}
+
+fn hand_over(id: LinkId, bytes: [u8]) {
+  if not bytes.is_empty() {
+    change(Shared, (state, tx) => state.receive(edit tx, id, bytes))
   }
 }
 
 // Returns no bytes if none came soon. In a shutdown it only takes what has already arrived.
 fn read_more(edit connection: listener.Connection, id: LinkId) -> List<u8> {
+  claim if succeeds { connection.consumed == old connection.consumed + result }
+  claim if fails { connection.consumed == old connection.consumed }
+
   is_draining = listener.is_draining()
   patience = if is_draining { 0s } else { shutdown_check_interval }
   match connection.wait_for_input_or(id.changed(), patience, () => is_over(id)) {
@@ -89,14 +109,37 @@ fn read_more(edit connection: listener.Connection, id: LinkId) -> List<u8> {
 }
 
 fn write_output(socket: net.ConnId, id: LinkId) {
+  // Each outbox is written once, as it is, before the next is taken, until a write fails.
+  claim before Net.write(_, bytes) {
+    Net.write.calls.size + 1 == take_output.calls.size
+      and last take_output(id) returned outbox
+      and outbox.bytes == bytes
+  }
+
+  claim if every Net.write(_, _) returned answer { answer is :sent } {
+    Net.write.calls.size == take_output.calls.size
+  }
+
+  claim before Net.shutdown(_) { last take_output(id) returned outbox and outbox.is_last }
+
   var is_reading = true
   while id.changed().wait_until(forever, () => has_output(id)) {
-    outbox = change(Shared, (state, tx) => state.take_output(edit tx, id))
+    invariant if is_reading {
+      Net.write.calls.size == take_output.calls.size
+    } else {
+      any Net.write(_, _) returned answer { answer is not :sent }
+    }
+
+    outbox = take_output(id)
 
     // Once a write has failed, the rest is dropped so that it doesn't hold up the other side.
     is_reading = is_reading and Net.write(socket, outbox.bytes) is :sent
     if outbox.is_last { return Net.shutdown(socket) }
   }
+}
+
+fn take_output(id: LinkId) -> Outbox {
+  change(Shared, (state, tx) => state.take_output(edit tx, id))
 }
 
 fn has_output(id: LinkId) -> Bool { shared_state.read(Shared, state => state.has_output(id)) }
