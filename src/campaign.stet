@@ -46,6 +46,7 @@ pub type Campaign {
   suspicion: Suspicion? = none,
   setbacks: Map<Variation, Int> = Map(),
   history: ProofOnly<List<Outcome>> = proof_only([]),  // every run that has been recorded
+  plan: ProofOnly<List<Variation>> = proof_only([]),   // the latest that was adopted
 }
   // A side is blamed only if it failed on receiving the variation, and the same exchange succeeded
   // without it.
@@ -57,6 +58,18 @@ pub type Campaign {
           and any control in @history {
             is_plain_success(control) and is_same_exchange(failure, control)
           }
+      }
+    }
+  }
+
+  // A variation is only called tolerated if a run that was sent it went through the whole exchange,
+  // just as a plain run did.
+  claim every finding in @findings {
+    if finding.verdict is :tolerated {
+      any trial in @history {
+        is_success_of(trial, finding.variation) and any control in @history {
+          is_plain_success(control) and is_same_exchange(trial, control)
+        }
       }
     }
   }
@@ -76,8 +89,23 @@ pub type Campaign {
       and every finding in @findings { finding.variation != waiting }
   }
 
+  // No planned variation is lost before it has a verdict.
+  claim every planned in @plan { @untried.has(planned) or has_verdict(@findings, planned) }
+
+spec fn has_verdict(findings: [Finding], variation: Variation) -> Bool {
+  any finding in findings { finding.variation == variation }
+}
+
+spec fn is_success(outcome: Outcome) -> Bool {
+  outcome.fault is none and every step in outcome.heard { step is not none }
+}
+
 spec fn is_plain_success(outcome: Outcome) -> Bool {
-  outcome.rewrite is none and outcome.fault is none
+  outcome.rewrite is none and is_success(outcome)
+}
+
+spec fn is_success_of(outcome: Outcome, tried: Variation) -> Bool {
+  outcome.rewrite is some(rewrite) and rewrite.variation == tried and is_success(outcome)
 }
 
 spec fn is_failure_of(outcome: Outcome, tried: Variation) -> Bool {
@@ -99,6 +127,10 @@ spec fn is_same_exchange(outcome: Outcome, control: Outcome) -> Bool {
 pub fn Campaign.new(draft: Frozen<Description>) -> Campaign { Campaign { draft } }
 
 pub fn Campaign.is_finished(self) -> Bool {
+  claim if result {
+    every planned in @plan { has_verdict(@findings, planned) }
+  }
+
   @untried.is_empty() and (@phase is :varying or not @findings.is_empty())
 }
 
@@ -106,6 +138,11 @@ pub fn Campaign.is_finished(self) -> Bool {
 pub fn Campaign.next_variation(self) -> Variation? {
   claim if result is some(next) {
     every finding in @findings { finding.variation != next }
+  }
+
+  // While the plain exchange works and nothing is suspected, no variation is left waiting.
+  claim if @phase is :varying and @trouble is none and @suspicion is none {
+    (result is none) == @untried.is_empty()
   }
 
   if @phase is not :varying or @trouble is not none { return none }
@@ -145,6 +182,13 @@ pub fn plan_exchange(draft: Description, exchange: Outcome) -> List<Variation> {
 
 // Does nothing if the exchange has changed in the meantime.
 pub fn Campaign.adopt_plan(edit self, exchange: Outcome, planned: [Variation]) {
+  claim @findings == old @findings and @history == old @history
+  claim if (old self).exchange_to_plan() == exchange {
+    @plan == planned and @phase is :varying
+  } else {
+    identical(self, old self)
+  }
+
   if @exchange_to_plan() != exchange { return }
   var untried = List<Variation>()
   for each in planned {
@@ -152,13 +196,20 @@ pub fn Campaign.adopt_plan(edit self, exchange: Outcome, planned: [Variation]) {
   }
 
   @untried = untried
+  @plan = proof_only(planned)
   @phase = :varying
 }
 
 // Takes in how the run that was given `next_trial` went.
 pub fn Campaign.record(edit self, outcome: Outcome) {
   require @could_be_next(outcome)
-  claim @history == old @history + [outcome]
+  proved require outcome.fault is not none or is_success(outcome)
+  claim @history == old @history + [outcome] and @plan == old @plan
+
+  // A variation that passes, and hasn't just failed, is called tolerated at once.
+  claim if outcome.rewrite is some(rewrite) and outcome.fault is none and old @suspicion is none {
+    @findings == old @findings + [Finding { variation: rewrite.variation, verdict: :tolerated }]
+  }
 
   // A verdict is final.
   claim @findings.starts_with(old @findings)
@@ -194,6 +245,7 @@ fn departure(outcome: Outcome, baseline: Outcome) -> Text? {
 
 fn Campaign.record_varied(edit self, outcome: Outcome, rewrite: Rewrite) {
   proved require @history.has(outcome) and outcome.rewrite == rewrite
+  proved require outcome.fault is not none or is_success(outcome)
   proved require @phase is :varying and @untried.first() == rewrite.variation
   proved require @baseline is some(control) and is_same_exchange(outcome, control)
 
@@ -208,6 +260,7 @@ fn Campaign.record_varied(edit self, outcome: Outcome, rewrite: Rewrite) {
 
 fn Campaign.record_plain(edit self, outcome: Outcome) {
   proved require @history.has(outcome) and outcome.rewrite is none
+  proved require outcome.fault is not none or is_success(outcome)
 
   is_repeat = @baseline is not none
   @trouble = if outcome.fault is some(fault) {
@@ -260,6 +313,12 @@ fn Campaign.set_back(edit self, take doubt: Doubt) {
 fn Campaign.conclude(edit self, take verdict: Verdict) {
   proved require if verdict is :blamed(fault, _) {
     @suspicion is some(suspicion) and suspicion.failure.fault == fault
+  }
+
+  proved require if verdict is :tolerated {
+    @untried.first() is some(current) and @baseline is some(control) and any trial in @history {
+      is_success_of(trial, current) and is_same_exchange(trial, control)
+    }
   }
 
   @suspicion = none

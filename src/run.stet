@@ -50,6 +50,18 @@ pub type Run {
   // that a rewrite doesn't also change how the bytes are split.
   pub readonly held: PerSide<List<u8>> = PerSide { client: [], server: [] },
 }
+  claim @outcome.heard.size == @draft.steps.size
+
+  // A rewrite is the planned one, it changes the message, and its receiver owes an answer to it.
+  claim if @outcome.rewrite is some(rewrite) {
+    @trial?.variation == rewrite.variation
+      and rewrite.rewritten != rewrite.original
+      and (@is_rewrite_answered or any i in 0..@draft.steps.size {
+        @draft.steps[i].sender == rewrite.receiver and @outcome.heard[i] is none
+      })
+  } else {
+    not @is_rewrite_answered
+  }
 
 pub fn Run.new(draft: Frozen<Description>, take trial: Trial?) -> Run {
   outcome = Outcome { heard: List.filled(draft.steps.size, none), was_trial: trial is not none }
@@ -145,6 +157,9 @@ pub fn Run.finish(edit self) -> Outcome {
   claim if result.fault is none {
     every step in result.heard { step is not none }
   }
+
+  // And if it has a rewrite, only if the receiver took a step after that.
+  claim if result.fault is none and result.rewrite is not none { @is_rewrite_answered }
 
   if @outcome.fault is none and @awaited() is some(step) {
     @outcome.fault = Fault { side: step.sender, problem: :silent(step.message) }
@@ -271,6 +286,11 @@ fn read_step(draft: Description, step: Step, bytes: [u8]) -> Heard fails Problem
 }
 
 fn Run.vary(edit self, sender: Side, step: Size, original: [u8]) -> List<u8>? {
+  claim if result is not none {
+    @outcome.rewrite is some(made)
+      and result == variation.rewrite(@draft.messages, original, made.variation)
+  }
+
   planned = (try @trial).variation
   if planned.step != step or @outcome.rewrite is not none { return none }
 
