@@ -62,6 +62,14 @@ pub type Campaign {
     }
   }
 
+  // It failed three times, and that exchange succeeded before the first, after it and after the
+  // last.
+  claim every finding in @findings {
+    if finding.verdict is :blamed(_, _) {
+      any control in @history { has_evidence(@history, 6, finding.variation, control) }
+    }
+  }
+
   // A variation is only called tolerated if a run that was sent it went through the whole exchange,
   // just as a plain run did.
   claim every finding in @findings {
@@ -81,6 +89,8 @@ pub type Campaign {
       and is_failure_of(suspicion.failure, current)
       and @baseline is some(control)
       and is_same_exchange(suspicion.failure, control)
+      and suspicion.confirmed < 4
+      and has_evidence(@history, suspicion.confirmed + 2, current, control)
   }
 
   // A variation that has a verdict is never in line again.
@@ -91,6 +101,26 @@ pub type Campaign {
 
   // No planned variation is lost before it has a verdict.
   claim every planned in @plan { @untried.has(planned) or has_verdict(@findings, planned) }
+
+// Whether `runs` has the first `count` of these, in this order and all of the same exchange: a
+// plain success, a failure of `tried`, a plain success, two more failures and a plain success.
+spec fn has_evidence(runs: [Outcome], count: Int, tried: Variation, control: Outcome) -> Bool {
+  if count <= 0 { return true }
+  last = runs.last() else return false
+  earlier = runs[..runs.size - 1]
+  fits = if count is 1 | 3 | 6 { is_plain_success(last) } else { is_failure_of(last, tried) }
+  has_evidence(earlier, count, tried, control)
+    or (fits
+      and is_same_exchange(last, control)
+      and has_evidence(earlier, count - 1, tried, control))
+}
+
+proof fn success_is_evidence(runs: [Outcome], tried: Variation, control: Outcome) {
+  require runs.has(control), is_plain_success(control)
+  claim has_evidence(runs, 1, tried, control)
+
+  if runs[runs.size - 1] != control { success_is_evidence(runs[..runs.size - 1], tried, control) }
+}
 
 spec fn has_verdict(findings: [Finding], variation: Variation) -> Bool {
   any finding in findings { finding.variation == variation }
@@ -146,9 +176,12 @@ pub fn Campaign.next_variation(self) -> Variation? {
   }
 
   if @phase is not :varying or @trouble is not none { return none }
-  if @suspicion is some(suspicion) and confirmation[suspicion.confirmed] is :plain { return none }
+  if @confirming_run() == :plain { return none }
   @untried.first()
 }
+
+// The kind of run that the confirmation needs next, if there's one under way.
+fn Campaign.confirming_run(self) -> RunKind? { confirmation[(try @suspicion).confirmed] }
 
 // The variation that has failed but isn't blamed yet, and how it failed.
 pub fn Campaign.suspect(self) -> (Variation, Fault)? {
@@ -214,6 +247,14 @@ pub fn Campaign.record(edit self, outcome: Outcome) {
   // A verdict is final.
   claim @findings.starts_with(old @findings)
 
+  prove if @baseline is some(control) and outcome.rewrite is some(rewrite) {
+    has_evidence(@history, 1, rewrite.variation, control)
+  } by {
+    if @baseline is some(control) and outcome.rewrite is some(rewrite) {
+      success_is_evidence(@history, rewrite.variation, control)
+    }
+  }
+
   @history = proof_only(@history + [outcome])
   @run_count += 1
   if outcome.rewrite is some(rewrite) {
@@ -224,7 +265,13 @@ pub fn Campaign.record(edit self, outcome: Outcome) {
 }
 
 fn Campaign.could_be_next(self, outcome: Outcome) -> Bool {
-  rewrite = outcome.rewrite else return not outcome.was_trial or @next_variation() is not none
+  rewrite = outcome.rewrite
+    else return if outcome.was_trial {
+      @next_variation() is not none
+    } else {
+      @confirming_run() != :varied
+    }
+
   baseline = @baseline else return false
   @next_variation() == rewrite.variation and departure(outcome, baseline) is none
 }
@@ -243,11 +290,21 @@ fn departure(outcome: Outcome, baseline: Outcome) -> Text? {
   none
 }
 
+// Whether the history has one more run against the current variation than has been counted.
+spec fn Campaign.has_more_evidence(self) -> Bool {
+  counted = if @suspicion is some(suspicion) { suspicion.confirmed + 2 } else { 1 }
+  @untried.first() is some(current)
+    and @baseline is some(control)
+    and has_evidence(@history, counted + 1, current, control)
+}
+
 fn Campaign.record_varied(edit self, outcome: Outcome, rewrite: Rewrite) {
   proved require @history.has(outcome) and outcome.rewrite == rewrite
   proved require outcome.fault is not none or is_success(outcome)
   proved require @phase is :varying and @untried.first() == rewrite.variation
   proved require @baseline is some(control) and is_same_exchange(outcome, control)
+  proved require @confirming_run() != :plain
+  proved require if is_failure_of(outcome, rewrite.variation) { @has_more_evidence() }
 
   fault = outcome.fault
     else return @conclude(if @suspicion is none { :tolerated } else { :unclear(:intermittent) })
@@ -261,6 +318,9 @@ fn Campaign.record_varied(edit self, outcome: Outcome, rewrite: Rewrite) {
 fn Campaign.record_plain(edit self, outcome: Outcome) {
   proved require @history.has(outcome) and outcome.rewrite is none
   proved require outcome.fault is not none or is_success(outcome)
+  proved require if not outcome.was_trial and @suspicion is not none and is_success(outcome) {
+    @baseline is some(control) and (@has_more_evidence() or not is_same_exchange(outcome, control))
+  }
 
   is_repeat = @baseline is not none
   @trouble = if outcome.fault is some(fault) {
@@ -290,6 +350,8 @@ fn Campaign.record_plain(edit self, outcome: Outcome) {
 
 // Counts a plain run that repeated the baseline.
 fn Campaign.confirm(edit self) {
+  proved require @suspicion is none or @has_more_evidence()
+
   suspicion = @suspicion else return
   if suspicion.confirmed + 1 < confirmation.size {
     @suspicion = Suspicion { ..suspicion, confirmed: suspicion.confirmed + 1 }
@@ -312,7 +374,10 @@ fn Campaign.set_back(edit self, take doubt: Doubt) {
 
 fn Campaign.conclude(edit self, take verdict: Verdict) {
   proved require if verdict is :blamed(fault, _) {
-    @suspicion is some(suspicion) and suspicion.failure.fault == fault
+    @suspicion is some(suspicion)
+      and suspicion.failure.fault == fault
+      and suspicion.confirmed == 3
+      and @has_more_evidence()
   }
 
   proved require if verdict is :tolerated {
