@@ -1,5 +1,6 @@
 // What a committee says about its draft: the fields of its messages, the freedoms that it grants,
 // and the test exchange. syntax.stet reads one from a file.
+import ./legal
 import ./number { Format }
 import ./side { Side }
 
@@ -75,6 +76,12 @@ pub fn Block.field_tagged(self, tag: u64) -> read Field? {
 // The rule that lets a receiver ignore this tag. A range of unknown tags may span tags that have a
 // meaning, and those keep it.
 pub fn Block.ignorable(self, tag: u64) -> IgnorableTags? {
+  claim if result is some(rule) {
+    @freedoms.ignorable_tags.has(rule)
+      and rule.has(tag)
+      and legal.is_ignorable(self, rule.kind, tag)
+  }
+
   if @field_tagged(tag) is not none { return none }
   @freedoms.ignorable_tags.filter(rule => rule.has(tag)).min_by(rule => rule.kind is :unknown)
 }

@@ -1,6 +1,7 @@
 // A message as a tree that keeps every detail of how it was written, so that encoding it again
 // changes only what was edited, and the lengths around that.
 import ./description { Block, Content, Field, Header, Ignorable }
+import ./legal
 import ./number { Format, Number }
 
 // The tree takes far more memory than the bytes do, so a message with more isn't parsed.
@@ -37,6 +38,17 @@ pub fn Head.body_size(self) -> u64 { @length?.value else 0 }
 
 // Fails with a number.ReadError.
 pub fn read_head(block: Block, bytes: [u8]) -> Head {
+  claim if succeeds {
+    bytes.starts_with(legal.head_bytes(block, result.tag, result.length))
+      and result.size() == legal.head_bytes(block, result.tag, result.length).size
+  }
+
+  claim if succeeds and block.header is some(header) {
+    is_bare = block.ignorable(result.tag.value)?.kind == :filler and not header.is_length_first
+    result.tag.format == header.tag
+      and result.length?.format == (if is_bare { none } else { header.length })
+  }
+
   header = block.header else panic("a record has no tags")
   length_format = header.length else return Head { tag: header.tag.read(bytes), length: none }
   if header.is_length_first {
@@ -51,11 +63,15 @@ pub fn read_head(block: Block, bytes: [u8]) -> Head {
 
 // Reads all of `bytes` as a block. It fails unless they're legal.
 pub fn decode(block: Frozen<Block>, bytes: [u8]) -> Group fails Illegal {
+  claim if succeeds { legal.is_reading(result, block, bytes) }
+
   var item_count = 0
   decode_group(block, bytes, edit item_count)
 }
 
 fn decode_group(block: Frozen<Block>, bytes: [u8], edit item_count: Int) -> Group fails Illegal {
+  claim if succeeds { legal.is_reading(result, block, bytes) }
+
   if block.max_size is some(limit) and bytes.size > limit {
     fail illegal(block, "it's over {limit} bytes")
   }
@@ -74,14 +90,30 @@ fn decode_group(block: Frozen<Block>, bytes: [u8], edit item_count: Int) -> Grou
 }
 
 fn has_long_number(item: Item) -> Bool {
+  claim result == not legal.has_shortest_numbers(item)
+
   item.tag?.is_shortest() == false
     or item.length?.is_shortest() == false
     or (item.body is :number(value) and not value.is_shortest())
 }
 
+spec fn are_read(block: Block, items: [Item], bytes: [u8]) -> Bool {
+  (every item in items { legal.has_legal_value(block, item) })
+    and items.flat_map(item => legal.item_bytes(block, item)) == bytes
+}
+
 fn decode_record(block: Block, bytes: [u8], edit item_count: Int) -> List<Item> fails Illegal {
+  claim if succeeds {
+    legal.is_legal_record(block, result) and are_read(block, result, bytes)
+  }
+
   var items = List<Item>(), rest = bytes
   for index, field in block.fields {
+    invariant items.size == index
+    invariant every i in 0..index { legal.is_record_field(items[i], i, block.fields[i]) }
+    invariant every item in items { legal.has_legal_value(block, item) }
+    invariant items.flat_map(item => legal.item_bytes(block, item)) + rest == bytes
+
     count_item(block, edit item_count)
     length: Number? = if field.length is some(format) {
       read_number(block, format, rest)
@@ -120,8 +152,17 @@ fn own_size(block: Block, field: Field, rest: [u8]) -> Size fails Illegal {
 }
 
 fn decode_tagged(block: Block, bytes: [u8], edit item_count: Int) -> List<Item> fails Illegal {
+  claim if succeeds and block.header is some(header) {
+    legal.is_legal_list(block, header, result) and are_read(block, result, bytes)
+  }
+
   var items = List<Item>(), rest = bytes, is_at_end = false
   while not rest.is_empty() {
+    invariant if block.header is some(header) { legal.is_legal_list(block, header, items) }
+    invariant is_at_end or every item in items { legal.may_precede_known(block, item) }
+    invariant every item in items { legal.has_legal_value(block, item) }
+    invariant items.flat_map(item => legal.item_bytes(block, item)) + rest == bytes
+
     count_item(block, edit item_count)
     head = read_head(block, rest) catch _ { fail illegal(block, "a tag or a length is unreadable") }
     Head { tag, length } = head
@@ -154,6 +195,10 @@ fn decode_tagged(block: Block, bytes: [u8], edit item_count: Int) -> List<Item> 
 
 fn decode_body(block: Block, field: Field, bytes: [u8], edit item_count: Int) -> Body
     fails Illegal {
+  claim if succeeds {
+    legal.is_of_type(result, field.content) and legal.body_bytes(result) == bytes
+  }
+
   match field.content {
     :number(format, _) => {
       value = read_number(block, format, bytes)

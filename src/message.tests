@@ -70,6 +70,15 @@ test "tagged fields have only the freedoms that they're given" {
   expect problem("{fields}\n allow filler 0", "00  02 01 ff  00") == "legal"
 }
 
+test "a tag, a length and a value each have to be short, unless the block allows long numbers" {
+  (format, long_one) = each(("varint", "4001"), ("leb128", "8100"))
+  fields = "fields M tag {format} length {format}\n 1 a {format}"
+  body = each("{long_one} 01 01", "01 {long_one} 01", "01 02 {long_one}")
+  expect problem(fields, "01 01 01") == "legal"
+  expect problem(fields, body) == "in M, a number takes more bytes than it needs"
+  expect problem("{fields}\n allow long-numbers", body) == "legal"
+}
+
 test "a message with too many fields isn't parsed" {
   draft = draft_of("messages tag u8\n 0 m\nexchange\n client m\n server m")
   expect decode(draft.messages, List.filled(max_items, u8(0))).items.size == max_items

@@ -1,0 +1,142 @@
+// What it means for a message to be legal under a description, as README.md has it. This is only
+// for claims. It says which trees are legal and what their bytes are, and calls none of the
+// decoder.
+import ./description { Block, Content, Field, Header, Ignorable }
+import ./message { Body, Group, Item }
+import ./number { Format, Number }
+
+// Whether `group` is a legal `block`, and `bytes` is how it's written.
+pub spec fn is_reading(group: Group, block: Frozen<Block>, bytes: [u8]) -> Bool {
+  group.block == block and is_legal(group) and group_bytes(group) == bytes
+}
+
+pub spec fn group_bytes(group: Group) -> [u8] {
+  group.items.flat_map(item => item_bytes(group.block, item))
+}
+
+pub spec fn item_bytes(block: Block, item: Item) -> [u8] {
+  head_bytes(block, item.tag, item.length) + body_bytes(item.body)
+}
+
+pub spec fn head_bytes(block: Block, tag: Number?, length: Number?) -> [u8] {
+  if block.header is some(header) and header.is_length_first {
+    number_bytes(length) + number_bytes(tag)
+  } else {
+    number_bytes(tag) + number_bytes(length)
+  }
+}
+
+pub spec fn number_bytes(number: Number?) -> [u8] {
+  if number is some(present) { present.bytes() } else { [] }
+}
+
+pub spec fn body_bytes(body: Body) -> [u8] {
+  match body {
+    :number(number) => number.bytes()
+    :bytes(bytes) => bytes
+    :group(group) => group_bytes(group)
+  }
+}
+
+pub spec fn is_legal(group: Group) -> Bool {
+  block = group.block
+  (if block.max_size is some(limit) { group_bytes(group).size <= limit })
+    and (block.freedoms.long_numbers or every item in group.items { has_shortest_numbers(item) })
+    and (every item in group.items { has_legal_value(block, item) })
+    and if block.header is some(header) {
+      is_legal_list(block, header, group.items)
+    } else {
+      is_legal_record(block, group.items)
+    }
+}
+
+pub spec fn has_shortest_numbers(item: Item) -> Bool {
+  (if item.tag is some(tag) { tag.has_fewest_bytes() })
+    and (if item.length is some(length) { length.has_fewest_bytes() })
+    and (if item.body is :number(number) { number.has_fewest_bytes() })
+}
+
+// Whether the value is of its field's type, and any length counts it exactly.
+pub spec fn has_legal_value(block: Block, item: Item) -> Bool {
+  (if item.length is some(length) { length.value == body_bytes(item.body).size })
+    and match item.role {
+      :known(index) =>
+        index < block.fields.size and is_of_type(item.body, block.fields[index].content)
+      :ignorable(kind) => {
+        item.body is :bytes(bytes)
+          and (if kind is :padding {
+            every byte in bytes { byte == 0 }
+          })
+      }
+    }
+}
+
+pub spec fn is_of_type(body: Body, content: Content) -> Bool {
+  match body {
+    :number(number) => content is :number(format, _) and number.format == format
+    :bytes(bytes) => content is :bytes(size) and (size is none or size == bytes.size)
+    :group(group) => content is :block(block) and group.block == block and is_legal(group)
+  }
+}
+
+// A record has each of its fields in order, and then perhaps bytes that it's allowed to end with.
+pub spec fn is_legal_record(block: Block, items: [Item]) -> Bool {
+  count = block.fields.size
+  count <= items.size <= count + 1
+    and (every i in 0..count { is_record_field(items[i], i, block.fields[i]) })
+    and (if items.size > count { is_trailer(block, items[count]) })
+}
+
+pub spec fn is_record_field(item: Item, index: Int, field: Field) -> Bool {
+  item.role is :known(known)
+    and known == index
+    and item.tag is none
+    and item.length?.format == field.length
+}
+
+pub spec fn is_trailer(block: Block, item: Item) -> Bool {
+  item.tag is none and item.length is none and match item.role {
+    :ignorable(:padding) => block.freedoms.has_trailing_padding
+    :ignorable(:unknown) => block.freedoms.has_trailing_unknown
+    :ignorable(:filler) | :known(_) => false
+  }
+}
+
+// A block of tagged fields has no known field after one that has to be at the end.
+pub spec fn is_legal_list(block: Block, header: Header, items: [Item]) -> Bool {
+  (every item in items { is_tagged_field(block, header, item) }) and every j in 0..items.size {
+    if items[j].role is :known(_) {
+      every i in 0..j { may_precede_known(block, items[i]) }
+    }
+  }
+}
+
+pub spec fn is_tagged_field(block: Block, header: Header, item: Item) -> Bool {
+  // syntax.stet refuses a filler where the length comes first.
+  is_bare = item.role is :ignorable(:filler) and not header.is_length_first
+  item.tag is some(tag)
+    and tag.format == header.tag
+    and item.length?.format == (if is_bare { none } else { header.length })
+    and (item.length is not none or body_bytes(item.body).is_empty())
+    and match item.role {
+      :known(index) => index < block.fields.size and block.fields[index].tag == tag.value
+      :ignorable(kind) => is_ignorable(block, kind, tag.value)
+    }
+}
+
+// A range of unknown tags leaves out those of known fields, padding and fillers.
+pub spec fn is_ignorable(block: Block, kind: Ignorable, tag: u64) -> Bool {
+  rules = block.freedoms.ignorable_tags
+  (every field in block.fields { field.tag != tag })
+    and (any rule in rules { rule.kind == kind and rule.low <= tag <= rule.high })
+    and (if kind is :unknown {
+      every rule in rules { rule.kind is :unknown or not (rule.low <= tag <= rule.high) }
+    })
+}
+
+pub spec fn may_precede_known(block: Block, item: Item) -> Bool {
+  :ignorable(kind) = item.role else return true
+  item.tag is some(tag) and any rule in block.freedoms.ignorable_tags {
+    rule.kind == kind and rule.low <= tag.value <= rule.high and not rule.is_only_at_end
+  }
+}
