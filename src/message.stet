@@ -235,9 +235,15 @@ fn illegal(block: Block, problem: Str) -> Illegal {
 
 // Returns none if something has outgrown the length that has to count it.
 pub fn Group.encode(self) -> List<u8>? {
+  claim if legal.is_legal(self) { result == legal.group_bytes(self) }
+
   is_length_first = @block.header?.is_length_first == true
   var out = List<u8>()
-  for item in @items {
+  for at, item in @items {
+    invariant if legal.is_legal(self) {
+      out == @items[..at].flat_map(each => legal.item_bytes(@block, each))
+    }
+
     body = try item.body.encode()
     length: Number? = if item.length is some(was) {
       try was.with_value(u64(body.size))
@@ -256,6 +262,10 @@ pub fn Group.encode(self) -> List<u8>? {
 }
 
 fn Body.encode(self) -> List<u8>? {
+  claim if self is not :group(_) or (self is :group(group) and legal.is_legal(group)) {
+    result == legal.body_bytes(self)
+  }
+
   match self {
     :number(value) => {
       var out = List<u8>()
