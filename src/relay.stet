@@ -346,10 +346,20 @@ fn Relay.end_pair(edit self, edit tx: Tx) {
   links = copy pair.links
 
   @release_held_bytes(edit tx)
+
+  // These steps keep the proof quick.
+  spec released = self
+  prove keeps_bytes(old self, released)
+  prove every id: LinkId {
+    if @links.get(id) is some(link) { @due_to(id) == link.outbox.bytes }
+  }
+
   @pair = none
   if edit @links.get_to_edit(links.client) is some(link) { link.close() }
   if edit @links.get_to_edit(links.server) is some(link) { link.close() }
   for id in [links.client, links.server] { tx.wake_all(id.changed()) }
+
+  prove keeps_bytes(released, self)  // And so does this.
 
   // allow(slow-guard): the check is as large as one run's messages, and is made once for each run.
   if counts { @campaign.edit_value(state => state.record(outcome)) }

@@ -1,6 +1,7 @@
 // Follows one run of the test exchange, from the bytes that each side sends. It decides whether the
 // run succeeded, and makes at most one rewrite. Once it has decided, everything passes through.
 import ./description { Description, Step }
+import ./meaning { is_legal_and_equivalent }
 import ./message
 import ./side { PerSide, Side }
 import ./values { Value, first_difference, is_faithful }
@@ -51,6 +52,11 @@ pub type Run {
   pub readonly held: PerSide<List<u8>> = PerSide { client: [], server: [] },
 }
   claim @outcome.heard.size == @draft.steps.size
+
+  // A rewritten message is legal, and has the same known values as the one that was sent.
+  claim if @outcome.rewrite is some(rewrite) {
+    is_legal_and_equivalent(@draft.messages, rewrite.original, rewrite.rewritten)
+  }
 
   // A rewrite is the planned one, it changes the message, and its receiver owes an answer to it.
   claim if @outcome.rewrite is some(rewrite) {

@@ -2,6 +2,7 @@
 import sha256
 import ./change { Change, changes_for }
 import ./description { Block }
+import ./meaning { is_legal_and_equivalent }
 import ./message { Group }
 import ./values { is_faithful }
 
@@ -15,6 +16,8 @@ pub fn rewrite(messages: Frozen<Block>, original: [u8], variation: Variation) ->
   claim if result is some(rewritten) {
     rewritten != original and is_faithful(messages, original, rewritten)
   }
+
+  claim if result is some(rewritten) { is_legal_and_equivalent(messages, original, rewritten) }
 
   rewritten = try propose(messages, original, variation)
   if rewritten != original and is_faithful(messages, original, rewritten) {
