@@ -1,4 +1,6 @@
-import ./samples { beacon, draft_around, hello, hex, thanks }
+import random
+import ./model
+import ./samples { beacon, draft_around, draft_of, hello, hex, thanks }
 
 fn is_same_as_hello(bytes: Str) -> Bool { is_faithful(beacon().messages, hello, hex(bytes)) }
 
@@ -57,4 +59,55 @@ test "runs may differ in a field that varies, and in no other" {
   expect first_difference(steady(hello), steady(other)) == "hello.options.interval"
   expect first_difference(steady(hello)[..3], steady(hello)) == "hello.nonce"
   expect first_difference(steady(hello), steady(hello)[..3]) == "hello.nonce"
+}
+
+type Comparison = illegal | same_values | other_values
+
+// Damages a random message of a random draft in 20 ways, and checks each against the model's
+// reader.
+fn compare_with_model(seed: u64) -> List<Comparison> {
+  var rng = random.new(seed), found = List<Comparison>()
+  stream = model.random_stream(edit rng)
+  messages = draft_of(stream.draft()).messages
+  original = stream.random_message(edit rng)
+  expected = stream.meaning(original)
+  expect is_faithful(messages, original, original) == (expected is not none)
+
+  for _ in 0..20 {
+    var damaged = copy original
+    at = rng.below(damaged.size)
+    match rng.below(4) {
+      0 => damaged[at] ^= u8(1) << rng.below(8)
+      1 => damaged[at] +%= 1
+      2 => damaged.insert(at, [u8(0), 0x40, 0x80][rng.below(3)])
+      else => damaged = original + stream.random_message(edit rng)
+    }
+
+    actual = stream.meaning(damaged)
+    expect is_faithful(messages, damaged, damaged) == (actual is not none)
+    expect is_faithful(messages, original, damaged) == (actual is not none and actual == expected)
+    found.push(
+      if actual is none {
+        :illegal
+      } else if actual == expected {
+        :same_values
+      } else {
+        :other_values
+      }
+    )
+  }
+
+  found
+}
+
+test "under any draft, an independent reader agrees on what's legal and what's the same" (
+  seed: u64,
+) {
+  _ = compare_with_model(seed)
+}
+
+test "that comparison often meets each kind of message" {
+  var found = List<Comparison>()
+  for seed in 0..200 { found.append(compare_with_model(u64(seed))) }
+  for kind in Comparison.all { expect found.count(each => each == kind) > 200 }
 }
