@@ -246,11 +246,16 @@ pub fn Group.encode(self) -> List<u8>? {
 
     body = try item.body.encode()
     length: Number? = if item.length is some(was) {
-      try was.with_value(u64(body.size))
+      // A length whose contents have shrunk may only keep its width if it's allowed to be long.
+      try was.format.number(
+        u64(body.size),
+        if @block.freedoms.long_numbers { was.width } else { 1 },
+      )
     } else {
       none
     }
 
+    prove if legal.is_legal(self) { length == item.length }  // This keeps the proof quick.
     for part in if is_length_first { [length, item.tag] } else { [item.tag, length] } {
       if part is some(present) { present.write(edit out) }
     }

@@ -1,4 +1,7 @@
-import ./samples { beacon, draft_around, hello, hex, reading, thanks }
+import random
+import ./change { Part, Place }
+import ./model
+import ./samples { beacon, draft_around, draft_of, hello, hex, reading, thanks }
 
 fn planned(messages: Frozen<Block>, original: [u8]) -> List<Text> {
   plan(messages, 0, original).map(variation => "{variation}")
@@ -47,6 +50,15 @@ test "a variation that outgrows a length or a max-size isn't planned" {
     == ["m: 1-byte padding at the end"]
 }
 
+test "a length shrinks with its contents, unless it may stay long" {
+  blocks = "fields M tag u8 length u8\n allow padding 0\nmessages tag u8 length varint\n 1 m M"
+  (freedom, length) = each(("", "05"), (" allow long-numbers", "4005"))
+  draft = draft_of("{blocks}\n{freedom}\nexchange\n client m\n server m")
+  variation = Variation { step: 0, path: ["m"], change: :add(:padding, :first, 3) }
+  expect rewrite(draft.messages, hex("01 4048  00 46 {"00".repeat(70)}"), variation)
+    == hex("01 {length}  00 03 000000")
+}
+
 test "a message that can't be parsed has no variations" {
   expect planned(beacon().messages, hex("03 0001 00")) == []
   variation = Variation { step: 0, path: [], change: :add_highest_unknown }
@@ -72,4 +84,52 @@ test "every planned variation of a hello can be made, and has its own name" {
   expect variations.size == 7 + 8 + 29 + 5  // the stream, the record, its options, their units
   expect Set.of(planned(messages, hello)).size == variations.size
   expect variations.all(variation => rewrite(messages, hello, variation) is not none)
+}
+
+// Checks each variation of a random message of a random draft against the model's reader, and
+// returns the changes that were made.
+fn vary_random_message(seed: u64) -> List<Change> {
+  var rng = random.new(seed), made = List<Change>()
+  stream = model.random_stream(edit rng)
+  messages = draft_of(stream.draft()).messages
+  original = stream.random_message(edit rng)
+  expected = stream.meaning(original) else return []
+  for variation in suggestions(message.decode(messages, original), 0, []) {
+    proposal = propose(messages, original, variation) else continue
+
+    // Only a max-size may cost a variation.
+    expect stream.meaning(proposal, has_limits: false) == expected
+    if proposal != original and stream.meaning(proposal) is not none {
+      expect rewrite(messages, original, variation) == proposal
+      made.push(variation.change)
+    } else {
+      expect rewrite(messages, original, variation) is none
+    }
+  }
+
+  made
+}
+
+test "under any draft, an independent reader finds each rewrite legal and the same" (seed: u64) {
+  _ = vary_random_message(seed)
+}
+
+test "the random drafts get every kind of change" {
+  var made = List<Change>()
+  for seed in 0..200 { made.append(vary_random_message(u64(seed))) }
+  expect made.has(:reverse_order) and made.has(:add_highest_unknown)
+  expect made.any(change => change is :move_first(_))
+    and made.any(change => change is :move_last(_))
+  expect made.any(change => change is :set_reserved(_, _))
+  for part in Part.all {
+    expect made.has(:widen("f0", part, false)) and made.has(:widen("f0", part, true))
+  }
+
+  for place in Place.all {
+    expect made.has(:add(:unknown, place, 3)) and made.has(:add(:padding, place, 3))
+    expect made.has(:add(:filler, place, 0))
+  }
+
+  expect made.has(:add_many(:unknown)) and made.has(:add_many(:filler))
+  expect made.has(:append(:unknown, 20_000)) and made.has(:append(:padding, 20_000))
 }
