@@ -161,6 +161,8 @@ pub fn Campaign.is_finished(self) -> Bool {
     every planned in @plan { has_verdict(@findings, planned) }
   }
 
+  claim if @phase is :varying and @untried.is_empty() { result }
+
   @untried.is_empty() and (@phase is :varying or not @findings.is_empty())
 }
 

@@ -64,6 +64,18 @@ test "a connection that leaves while it waits isn't paired" with scenarios {
   })
 }
 
+test "one that sent something before it left keeps its place for one time limit" with scenarios {
+  with_relay(() => {
+    _ = send("client 1", "one")
+    close("client 1")
+    _ = send("client 2", "two")
+    (delay, expected) = each((4s, "one"), (6s, "two"))
+    wait(delay)
+    connect_to("server", 7000)
+    expect receive("server") == expected
+  })
+}
+
 test "clients that dial in at once each reach one server" with scenarios {
   with_relay(() => {
     heard = simulate(only: [], () => {

@@ -110,6 +110,12 @@ spec fn is_passed_on(input: [u8], output: [u8], before: Rewrite?, after: Rewrite
   }
 }
 
+// Whether all that's due to the connection is in its outbox, which says that nothing will follow.
+spec fn Relay.is_flushed(self, id: LinkId) -> Bool {
+  link = @links.get(id) else return true
+  link.outbox.is_last and @due_to(id) == link.outbox.bytes
+}
+
 spec fn keeps_bytes(before: Relay, after: Relay) -> Bool {
   every id: LinkId { after.due_to(id) == before.due_to(id) }
 }
@@ -143,6 +149,7 @@ pub fn Relay.join(edit self, edit tx: Tx, side: Side) -> LinkId {
 // Forgets a connection that has ended. If it could still talk, it was the relay that ended it.
 pub fn Relay.leave(edit self, edit tx: Tx, id: LinkId) {
   claim keeps_other_bytes(old self, self, id)
+  claim if (old self).may_talk(id) and (old self).peer_of(id) is some(peer) { @is_flushed(peer) }
 
   if @may_talk(id) {
     @interrupt_run()
@@ -235,6 +242,7 @@ proof fn passing_on_follows(
 // The connection will send no more, though it may still be reading.
 pub fn Relay.hang_up(edit self, edit tx: Tx, id: LinkId) {
   claim keeps_bytes(old self, self)
+  claim if (old self).may_talk(id) and (old self).peer_of(id) is some(peer) { @is_flushed(peer) }
 
   if not @may_talk(id) { return }
   side = @links.at(id).side
@@ -251,6 +259,7 @@ pub fn Relay.hang_up(edit self, edit tx: Tx, id: LinkId) {
 // on just as if it had hung up, but that mustn't count as its fault.
 pub fn Relay.cut_off(edit self, edit tx: Tx, id: LinkId) {
   claim keeps_bytes(old self, self)
+  claim if (old self).may_talk(id) and (old self).peer_of(id) is some(peer) { @is_flushed(peer) }
 
   if not @may_talk(id) { return }
   @interrupt_run()
@@ -318,6 +327,9 @@ fn Relay.deliver(edit self, edit tx: Tx, receiver: Side, more: Outbox) {
 
 fn Relay.start_pair(edit self, edit tx: Tx) {
   claim keeps_bytes(old self, self)
+  claim every id: LinkId {
+    if (old self).is_flushed(id) { @is_flushed(id) }
+  }
 
   if @pair is not none { return }
   client = @waiting.client.first() else return
@@ -339,6 +351,9 @@ fn Relay.start_pair(edit self, edit tx: Tx) {
 
 fn Relay.end_pair(edit self, edit tx: Tx) {
   claim keeps_bytes(old self, self)
+  claim if old @pair is some(ended) {
+    @is_flushed(ended.links.client) and @is_flushed(ended.links.server)
+  }
 
   edit pair = @pair else panic("there's a pair to end")
   counts = not pair.is_interrupted
