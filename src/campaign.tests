@@ -120,6 +120,19 @@ fn plain_success(answer: Str) -> Outcome {
   exchange.finish()
 }
 
+test "a variation that's never sent isn't called tolerated, and isn't lost" {
+  var campaign = after_runs(2, (_, _) => :fine)
+  for _ in 0..9 {
+    expect not campaign.is_finished()
+    var exchange = Run(campaign.draft, campaign.next_trial())
+    _ = exchange.receive(:server, hex("02 01 07"))  // The answer comes too early to show anything.
+    _ = exchange.receive(:client, hex("01 01 00  03 00"))
+    campaign.record(exchange.finish())
+  }
+
+  expect campaign.verdicts() == ["1 never made", "2 never made", "3 never made"]
+}
+
 test "runs go on during planning, and a plan for an exchange that has changed is dropped" {
   (first, second) = (plain_success("02 01 07"), plain_success("02 01 08"))
   var campaign = new_campaign()

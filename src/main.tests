@@ -257,6 +257,17 @@ test "each step has its own time limit" with scenarios {
   })
 }
 
+test "chatter earns no more time" with scenarios {
+  with_relay(() => {
+    dial_server("server")
+    _ = send("client", hex("01 09"))
+    wait(4s)
+    _ = send("client", hex("00"))
+    wait(1s)
+    expect receive("server") == hex("01 09 00") and is_closed("client")
+  })
+}
+
 test "a bad description stops the relay from starting" with scenarios {
   scenarios.run(main, autostart: false, files: [("tiny.draft", "record R\n a u9")], () => {
     result = scenarios.run_command(arguments)

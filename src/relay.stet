@@ -151,6 +151,11 @@ pub fn Relay.leave(edit self, edit tx: Tx, id: LinkId) {
   claim keeps_other_bytes(old self, self, id)
   claim if (old self).may_talk(id) and (old self).peer_of(id) is some(peer) { @is_flushed(peer) }
 
+  // A run that the relay cuts short counts against nobody.
+  claim if old @pair is some(pair) and not pair.run.is_decided() {
+    identical(@campaign, old @campaign)
+  }
+
   if @may_talk(id) {
     @interrupt_run()
     @end_pair(edit tx)
@@ -326,7 +331,7 @@ fn Relay.deliver(edit self, edit tx: Tx, receiver: Side, more: Outbox) {
 }
 
 fn Relay.start_pair(edit self, edit tx: Tx) {
-  claim keeps_bytes(old self, self)
+  claim keeps_bytes(old self, self) and identical(@campaign, old @campaign)
   claim every id: LinkId {
     if (old self).is_flushed(id) { @is_flushed(id) }
   }
@@ -351,6 +356,7 @@ fn Relay.start_pair(edit self, edit tx: Tx) {
 
 fn Relay.end_pair(edit self, edit tx: Tx) {
   claim keeps_bytes(old self, self)
+  claim if old @pair?.is_interrupted == true { identical(@campaign, old @campaign) }
   claim if old @pair is some(ended) {
     @is_flushed(ended.links.client) and @is_flushed(ended.links.server)
   }

@@ -297,6 +297,11 @@ fn Run.vary(edit self, sender: Side, step: Size, original: [u8]) -> List<u8>? {
       and result == variation.rewrite(@draft.messages, original, made.variation)
   }
 
+  // Only the planned step is varied, and never for a side that has already hung up.
+  claim if result is not none {
+    @trial?.variation.step == step and not @has_hung_up(sender.other())
+  }
+
   planned = (try @trial).variation
   if planned.step != step or @outcome.rewrite is not none { return none }
 

@@ -66,6 +66,19 @@ test "a message isn't varied if its receiver has nothing left to say" {
   expect run.pass(:client, reading) == reading
 }
 
+test "nor if its receiver has hung up" {
+  var run = varied_run(pad_reading)
+  run.play([hello, welcome])
+  run.hang_up(:server)
+  expect run.pass(:client, reading) == reading and run.finish().rewrite is none
+}
+
+test "a change that would fit any message is only made at its own step" {
+  var run = varied_run(Variation { step: 2, path: [], change: :add_highest_unknown })
+  expect run.pass(:client, hello) == hello and run.pass(:server, welcome) == welcome
+  expect run.pass(:client, reading) == hex("ff 0003 a5a5a5") + reading
+}
+
 test "the ways to fail a variation" {
   (answer, fault) = each(
     (List<u8>(), "didn't send `welcome` in time"),
@@ -93,6 +106,27 @@ test "a sender that quits after a good answer is" {
   run.play([hello, welcome])
   run.hang_up(:client)
   expect run.is_decided() and run.fault() == "the client hung up without sending `reading`"
+}
+
+test "so is one that complains after a good answer, or before the answer is due" {
+  var answered = varied_run(reverse_hello)
+  answered.play([hello, welcome, concat([reading, alert])])
+  expect answered.fault() == "the client unexpectedly sent `alert`"
+
+  draft = Frozen.of(
+    draft_of(
+      "messages tag u8\n 1 m\n 2 alert\n allow filler 0\nexchange\n client m\n client m\n server m"
+    )
+  )
+  var control = Run(draft, none)
+  control.play([[1, 1], [1]])
+  var early = Run(draft, Trial {
+    variation: Variation { step: 0, path: [], change: :add(:filler, :first, 0) },
+    baseline: control.finish().heard.filter_map(heard => heard),
+  })
+
+  expect early.pass(:client, [1, 2]) == [0, 1, 2]
+  expect early.fault() == "the client unexpectedly sent `alert`"
 }
 
 test "a side may hang up once it has said its part" {
