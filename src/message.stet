@@ -109,9 +109,6 @@ fn decode_record(block: Block, bytes: [u8], edit item_count: Int) -> List<Item> 
 
   var items = List<Item>(), rest = bytes
   for index, field in block.fields {
-    invariant items.size == index
-    invariant every i in 0..index { legal.is_record_field(items[i], i, block.fields[i]) }
-    invariant every item in items { legal.has_legal_value(block, item) }
     invariant items.flat_map(item => legal.item_bytes(block, item)) + rest == bytes
 
     count_item(block, edit item_count)
@@ -158,9 +155,7 @@ fn decode_tagged(block: Block, bytes: [u8], edit item_count: Int) -> List<Item> 
 
   var items = List<Item>(), rest = bytes, is_at_end = false
   while not rest.is_empty() {
-    invariant if block.header is some(header) { legal.is_legal_list(block, header, items) }
     invariant is_at_end or every item in items { legal.may_precede_known(block, item) }
-    invariant every item in items { legal.has_legal_value(block, item) }
     invariant items.flat_map(item => legal.item_bytes(block, item)) + rest == bytes
 
     count_item(block, edit item_count)

@@ -152,14 +152,6 @@ pub fn Format.read(self, bytes: [u8]) -> Number {
     if number.format == self and bytes.starts_with(number.bytes()) { succeeds }
   }
 
-  prove every number: Number {
-    if number.format is :quic and bytes.starts_with(number.bytes()) {
-      number.width == 1 << (bytes[0] >> 6)
-    }
-  } by {
-    marks_its_width(number, bytes)
-  }
-
   match self {
     :big_endian(width) => Number { format: self, value: big_endian(prefix(bytes, width)), width }
     :little_endian(width) => {
@@ -184,7 +176,6 @@ fn big_endian(digits: [u8]) -> u64 {
 
   var value: u64 = 0
   for at, digit in digits {
-    invariant value < 1 << (8 * at)
     invariant every i in 0..at { bits_from(value, 8 * (at - 1 - i)) == digits[i] }
 
     value = (value << 8) | digit
@@ -206,14 +197,11 @@ fn read_leb128(bytes: [u8]) -> Number {
     if number.format is :leb128 and bytes.starts_with(number.bytes()) {
       bytes[number.width - 1] < (if number.width == 10 { 2 } else { 0x80 })
     }
-  } by {
-    marks_its_width(number, bytes)
   }
 
   var value: u64 = 0
   for i in 0..10 {
     invariant i <= bytes.size and value < 1 << (7 * i)
-    invariant every j in 0..i { bytes[j] >= 0x80 }
     invariant every j in 0..i { bytes[j] == (bits_from(value, 7 * j) & 0x7f) | 0x80 }
 
     byte = bytes.get(i) else fail ReadError.cut_short
@@ -221,11 +209,7 @@ fn read_leb128(bytes: [u8]) -> Number {
     value |= u64(byte & 0x7f) << (7 * i)
     prove (bits_from(value, 7 * i) & 0x7f) == (byte & 0x7f)
     prove every j in 0..i { bytes[j] == (bits_from(value, 7 * j) & 0x7f) | 0x80 }
-    if byte < 0x80 {
-      number = Number { format: :leb128, value, width: i + 1 }
-      prove every j in 0..=i { bytes[j] == number.byte(j) }
-      return number
-    }
+    if byte < 0x80 { return Number { format: :leb128, value, width: i + 1 } }
   }
 
   fail ReadError.too_large
@@ -238,11 +222,6 @@ pub proof fn is_unambiguous(a: Number, b: Number, bytes: [u8]) {
 
   marks_its_width(a, bytes)
   marks_its_width(b, bytes)
-  prove a.width == b.width
-  prove every i in 0..10 {
-    if i < a.width { a.byte(i) == bytes[i] and b.byte(i) == bytes[i] }
-  }
-
   bytes_decide_value(a, b)
 }
 
@@ -265,6 +244,4 @@ proof fn marks_its_width(number: Number, bytes: [u8]) {
     bytes[number.width - 1] < (if number.width == 10 { 2 } else { 0x80 })
       and every i in 0..number.width - 1 { bytes[i] >= 0x80 }
   }
-
-  prove every i in 0..number.width { bytes[i] == number.byte(i) }
 }

@@ -254,9 +254,16 @@ pub fn Relay.hang_up(edit self, edit tx: Tx, id: LinkId) {
   edit pair = @pair else panic("a paired link has a pair")
   pair.run.edit_value(exchange => exchange.hang_up(side))
   is_last = pair.run.has_hung_up(side.other())
+  spec peer = pair.links.of(side.other())
 
   @release_held_bytes(edit tx)
   @deliver(edit tx, side.other(), Outbox { is_last: true })
+
+  // These steps keep the proof quick.
+  prove (old self).peer_of(id) == peer and @pair?.links == old @pair?.links
+  prove @is_flushed(peer)
+  prove keeps_bytes(old self, self)
+
   if is_last { @end_pair(edit tx) }
 }
 
@@ -368,7 +375,7 @@ fn Relay.end_pair(edit self, edit tx: Tx) {
 
   @release_held_bytes(edit tx)
 
-  // These steps keep the proof quick.
+  // These steps, and the one below, keep the proof quick.
   spec released = self
   prove keeps_bytes(old self, released)
   prove every id: LinkId {
@@ -380,7 +387,7 @@ fn Relay.end_pair(edit self, edit tx: Tx) {
   if edit @links.get_to_edit(links.server) is some(link) { link.close() }
   for id in [links.client, links.server] { tx.wake_all(id.changed()) }
 
-  prove keeps_bytes(released, self)  // And so does this.
+  prove keeps_bytes(released, self)  // Closing the links drops nothing.
 
   // allow(slow-guard): the check is as large as one run's messages, and is made once for each run.
   if counts { @campaign.edit_value(state => state.record(outcome)) }
