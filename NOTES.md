@@ -8,6 +8,9 @@
   from the fields that the description marks `varies`, such as nonces.
 - **Is a different answer a failure?** Here it is. A program that quietly drops a field after some
   padding hasn't tolerated the padding, even if it carries on.
+- **What becomes of untried variations when the plain exchange changes?** Here the new plan replaces
+  the old one. A variation that isn't in the new plan leaves the line with no verdict, and isn't
+  reported. It's planned again if the old exchange comes back.
 
 ## Rules that must always hold
 1. A message that the relay rewrites is still legal under my description.
@@ -17,13 +20,16 @@
 4. What the relay can't parse reaches the other side byte for byte, and in order.
 5. A run has one variation at most, so a finding has one cause.
 6. A variation that has a verdict isn't tried again.
+7. A variation is only called ok if it was sent and the exchange succeeded.
+8. No variation of the current plan is lost before it has a verdict.
 
 ## Other rules
 - A pair of connections is one run. One pair talks at a time, and other connections wait in line.
 - A connection that closes while it waits is dropped: at once if it sent nothing, and otherwise
   after one timeout, in case it has only closed its sending side.
 - Each step of the exchange restarts the timeout, and nothing else does. When it runs out, the relay
-  passes on what it holds and closes both connections, even if the exchange is already over.
+  passes on what it holds and closes both connections, even if the exchange is already over. What it
+  hasn't read by then, as when the receiver has stopped reading, isn't passed on.
 - At SIGTERM the relay passes on all that has arrived from the pair, whole or not, and gives them
   about three seconds to read it. The run only counts if it was already decided.
 - A message is held until it's whole, in plain runs too. Once a run has succeeded or failed, bytes
@@ -39,6 +45,7 @@
   The repeats of one field always keep their order.
 - Added fields have up to 20,000 bytes. A variation that would outgrow a length or a `max-size` is
   left out. An added message and the real one have to fit the stream's `max-size` together.
+- A recalculated length is as short as it can be, but never shrinks where long numbers are allowed.
 - An added unknown field never repeats a tag in its block, and added padding replaces the sender's.
 - A variation whose runs are spoiled three times, as by a plain run that fails, is reported as unclear.
 - If the plain exchange changes, the relay waits for it to repeat and plans again. Verdicts stay.

@@ -77,23 +77,45 @@ A message is only varied if its receiver sends something later in the exchange. 
 with an acknowledgment, which its sender only sends once it has read everything.
 
 ## What's proved and what's tested
-Proved:
-- What a run passes on or still holds is exactly what it was sent, in order, apart from one rewrite
-  at most. It lets go of all that it holds from a side once that side has hung up or the run is
-  decided. Carrying those bytes between the sockets is only tested.
-- A side is blamed only if a run failed at that side after it was sent the variation, and a plain
-  run of the same exchange succeeded. That a varied run belongs to the current exchange and variation
-  is checked as each run is recorded. Deciding which side a run failed at, and the three repeats,
-  are only tested.
-- A variation that has a verdict isn't chosen again, and later runs don't change the verdict.
+**Rewrites.** Each one is checked before it's sent, by decoding it again.
+- Proved: a run can't skip that check, and bytes only pass it if they're legal and have the same
+  known values as the original. [legal.stet](src/legal.stet) and [meaning.stet](src/meaning.stet)
+  define those two things, without the code. Numbers are read and written as their formats say, and
+  encoding a decoded message gives its bytes back.
+- Only tested: that a description's text is read as it says, that a message can be read in just one
+  way, that every legal message is accepted, and that a change gives a rewrite that passes the
+  check. Those are tested on random drafts, against a reader that shares no code with the relay.
 
-Checked on every rewrite: the new bytes are decoded again, and are only sent if they're legal under
-the description and have the same known values. It's proved that a run can't skip this check. The
-decoder that makes it is only tested, by examples and against the example's own parser.
+**Bytes.**
+- Proved: what a run passes on or still holds is exactly what it was sent, in order, apart from one
+  rewrite at most. From there, nothing that's on its way to an open connection is dropped, reordered
+  or given to another, and a connection isn't told that nothing will follow while anything is held
+  for it. When a side hangs up, or the relay stops reading from it, all that's held goes to the
+  other's outbox. Each piece that's read is handed over once, and each outbox is written whole and
+  in order, until a write fails.
+- Only tested: the calls that join those two loops to the shared state, that the loops are woken and
+  keep running, and that they finish their writing in a shutdown.
 
-Only tested: reading descriptions, which variations are found, pairing, time limits and the report.
+**Verdicts.**
+- Proved: a side is blamed only if three runs failed at that side after it was sent the variation,
+  and a plain run of the same exchange succeeded before the first, after it, and after the last.
+- Proved: a variation is only ok if a run that was sent it got through every step, with the same
+  values as a plain run that succeeded. A varied run only succeeds if the receiver takes a step
+  after the rewrite.
+- Proved: each variation of the latest plan is still in line or has a verdict, and the campaign
+  isn't finished until they all have one. A variation that has a verdict isn't chosen again, and
+  later runs don't change the verdict.
+- Checked as each run is recorded: that a varied run belongs to the current exchange and variation.
+- Only tested: following the exchange's steps and their values, deciding which side a run failed at,
+  that a run which a shutdown cuts short isn't counted, and that a campaign comes to an end.
+
+In those proofs, "sent" means put in the receiver's outbox. The relay can't see whether it was read.
+
+Also only tested: which variations are found, pairing, time limits and the report.
 
 ## The code
 number, description and syntax read a draft. message and values decode a message and say what it
-means. change and variation rewrite it. run follows one exchange, campaign reaches verdicts, and
-report words them. None of those touches the network: relay, talk, background and publish do that.
+means, and legal and meaning say what they should give, for the claims. change and variation rewrite
+it. run follows one exchange, campaign reaches verdicts, and report words them. None of those
+touches the network: relay, talk, background and publish do that. model.tests has the random drafts
+and their reader.
