@@ -89,6 +89,11 @@ pub fn Run.receive(edit self, sender: Side, bytes: [u8]) -> List<u8> {
   // A run has one rewrite at most.
   claim if old @outcome.rewrite is not none { @outcome.rewrite == old @outcome.rewrite }
 
+  // It only counts as answered by what its receiver sends later.
+  claim if old @outcome.rewrite?.receiver != sender {
+    @is_rewrite_answered == old @is_rewrite_answered
+  }
+
   // Every byte is passed on or still held, in order, apart from that rewrite.
   claim @held.of(sender.other()) == old @held.of(sender.other())
   claim if @outcome.rewrite == old @outcome.rewrite { result + @held.of(sender) == sent }
@@ -137,7 +142,7 @@ pub spec fn is_spliced(input: [u8], start: Int, rewrite: Rewrite, output: [u8]) 
 
 // Returns what's held from `sender`, if there's no more reason to hold it.
 pub fn Run.release(edit self, sender: Side) -> List<u8> {
-  claim @outcome == old @outcome
+  claim @outcome == old @outcome and @is_rewrite_answered == old @is_rewrite_answered
   claim result + @held.of(sender) == old @held.of(sender)
   claim @held.of(sender.other()) == old @held.of(sender.other())
   claim if @is_decided() or @has_hung_up(sender) { @held.of(sender).is_empty() }
@@ -149,6 +154,7 @@ pub fn Run.release(edit self, sender: Side) -> List<u8> {
 // and not before: it may only be giving up on an answer that the other side owes.
 pub fn Run.hang_up(edit self, side: Side) {
   claim @held == old @held and @outcome.rewrite == old @outcome.rewrite
+  claim @is_rewrite_answered == old @is_rewrite_answered
 
   @has_hung_up.of(side) = true
   @check_awaited_side()
@@ -165,7 +171,7 @@ pub fn Run.finish(edit self) -> Outcome {
   }
 
   // And if it has a rewrite, only if the receiver took a step after that.
-  claim if result.fault is none and result.rewrite is not none { @is_rewrite_answered }
+  claim if result.fault is none and result.rewrite is not none { old @is_rewrite_answered }
 
   if @outcome.fault is none and @awaited() is some(step) {
     @outcome.fault = Fault { side: step.sender, problem: :silent(step.message) }
@@ -230,6 +236,10 @@ fn Run.next_message_size(edit self, sender: Side, input: [u8]) -> Size? {
 // Takes in one whole message, and returns what to send in its place if it's to be rewritten.
 fn Run.hear(edit self, sender: Side, bytes: [u8]) -> List<u8>? {
   claim @held == old @held and @has_hung_up == old @has_hung_up and identical(@draft, old @draft)
+  claim if old @outcome.rewrite?.receiver != sender {
+    @is_rewrite_answered == old @is_rewrite_answered
+  }
+
   claim if result is some(rewritten) {
     old @outcome.rewrite is none
       and @outcome.rewrite is some(rewrite)
