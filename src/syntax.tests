@@ -41,6 +41,11 @@ test "a block that could be read in two ways is refused" {
     == "line 3: tag 1 has two meanings"
 }
 
+test "so is one that lets a tag go anywhere, and also only at the end" {
+  expect block_problem("fields F tag u8\n allow unknown 128..255\n allow unknown 240..255 at-end")
+    == "line 3: tag 240 is allowed both with and without `at-end`"
+}
+
 test "mistakes are reported with their lines" {
   expect block_problem("record R\n a R length u8")
     == "line 2: `R` isn't a number format, `bytes` or a block above this one"
