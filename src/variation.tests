@@ -1,6 +1,7 @@
 import random
 import ./change { Part, Place }
 import ./model
+import ./syntax
 import ./samples { beacon, draft_around, draft_of, hello, hex, reading, thanks }
 
 fn planned(messages: Frozen<Block>, original: [u8]) -> List<Text> {
@@ -84,6 +85,59 @@ test "every planned variation of a hello can be made, and has its own name" {
   expect variations.size == 7 + 8 + 29 + 5  // the stream, the record, its options, their units
   expect Set.of(planned(messages, hello)).size == variations.size
   expect variations.all(variation => rewrite(messages, hello, variation) is not none)
+}
+
+// An `allow unknown` line. Its tags are above those of the known fields, which are 1 and 2.
+type RangeTag = u8 where 10 <= it <= 20
+data TagRange { low: RangeTag, high: RangeTag, is_at_end: Bool } where low <= high
+type TagRanges = List<TagRange> where 1 <= it.size <= 3
+
+fn TagRange.has(self, tag: u8) -> Bool { @low <= tag <= @high }
+
+// The tags in each variation of a message that has both known fields, or none if the description
+// is refused.
+fn tags_tried(ranges: [TagRange]) -> List<List<u8>>? {
+  lines = ranges.map(range => {
+    " allow unknown {range.low}..{range.high} {if range.is_at_end { "at-end" } else { "" }}"
+  })
+
+  draft = syntax.parse("""
+    fields M tag u8 length u16
+     1 a
+     2 b
+    {lines.join("\n")}
+    messages tag u8 length u16
+     1 m M
+    exchange
+     client m
+     server m
+    """) catch _ {
+    return none
+  }
+
+  original = hex("01 0006  01 0000  02 0000")
+  plan(draft.messages, 0, original).map(variation => {
+    rewritten = rewrite(draft.messages, original, variation) else panic("it was planned")
+    var tags = List<u8>(), at = 3
+    while at < rewritten.size {
+      tags.push(rewritten[at])
+      at += 3 + Int(rewritten.be16(at + 1) else panic("cut short"))
+    }
+
+    tags
+  })
+}
+
+test "no known field follows a tag that any line keeps at the end" (ranges: TagRanges) {
+  tried = tags_tried(ranges) else {
+    expect ranges.any(a => ranges.any(b => a.is_at_end != b.is_at_end and a.has(b.low)))
+    return
+  }
+
+  for tags in tried {
+    first = tags.find_where(tag => ranges.any(range => range.is_at_end and range.has(tag)))
+    expect tags[(first else tags.size)..].all(tag => tag > 2)
+  }
 }
 
 // Checks each variation of a random message of a random draft against the model's reader, and
