@@ -62,8 +62,9 @@ only use those above it. [examples/beacon.draft](examples/beacon.draft) is a who
 | `allow long-numbers` | Writing the block's own varint and leb128 tags, lengths and values in more bytes |
 | `FORMAT reserved MASK`, as a TYPE | Setting each of those bits, and all of them |
 
-Add `at-end` to `unknown`, `padding` or `filler` if no known field may follow it. In `messages`,
-those three add a message before the real one.
+Add `at-end` to `unknown`, `padding` or `filler` if no known field may follow it. Two ranges of
+unknown tags can only overlap if they agree on that. In `messages`, those three freedoms add a
+message before the real one.
 
 ## How it judges
 A run succeeds when every message of the exchange has arrived. Variations begin once two plain runs

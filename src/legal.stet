@@ -134,6 +134,7 @@ pub spec fn is_ignorable(block: Block, kind: Ignorable, tag: u64) -> Bool {
     })
 }
 
+// syntax.stet refuses two rules of one kind that disagree on where a tag may go.
 pub spec fn may_precede_known(block: Block, item: Item) -> Bool {
   :ignorable(kind) = item.role else return true
   item.tag is some(tag) and any rule in block.freedoms.ignorable_tags {

@@ -195,6 +195,18 @@ fn contradiction(block: Block) -> Text? {
     }
   }
 
+  if freedoms.ignorable_tags.last() is some(latest) and latest.kind is :unknown {
+    for rule in freedoms.ignorable_tags {
+      tag = max(rule.low, latest.low)
+      if rule.kind is :unknown
+          and rule.is_only_at_end != latest.is_only_at_end
+          and rule.has(tag)
+          and latest.has(tag) {
+        return "tag {tag} is allowed both with and without `at-end`"
+      }
+    }
+  }
+
   if block.name == "messages" {
     if freedoms.any_order { return "the order of the messages is the exchange's" }
     if freedoms.ignorable_tags.any(rule => rule.is_only_at_end) { return "the stream has no end" }
