@@ -140,6 +140,14 @@ test "no known field follows a tag that any line keeps at the end" (ranges: TagR
   }
 }
 
+test "a range that's kept at the end doesn't keep another there" {
+  draft = draft_around(
+    "fields M tag u8 length u8\n 1 a\n allow unknown 128..143\n allow unknown 16..31 at-end"
+  )
+  variation = Variation { step: 0, path: ["m"], change: :add(:unknown, :first, 0) }
+  expect rewrite(draft.messages, hex("01 02  0100"), variation) == hex("01 04  8000 0100")
+}
+
 // Checks each variation of a random message of a random draft against the model's reader, and
 // returns the changes that were made.
 fn vary_random_message(seed: u64) -> List<Change> {
