@@ -94,9 +94,9 @@ type TagRanges = List<TagRange> where 1 <= it.size <= 3
 
 fn TagRange.has(self, tag: u8) -> Bool { @low <= tag <= @high }
 
-// The tags in each variation of a message that has both known fields, or none if the description
-// is refused.
-fn tags_tried(ranges: [TagRange]) -> List<List<u8>>? {
+// The tag and size of each field, in each variation of a message that has both known fields. It's
+// none if the description is refused.
+fn fields_tried(ranges: [TagRange]) -> List<List<(u8, Int)>>? {
   lines = ranges.map(range => {
     " allow unknown {range.low}..{range.high} {if range.is_at_end { "at-end" } else { "" }}"
   })
@@ -118,25 +118,41 @@ fn tags_tried(ranges: [TagRange]) -> List<List<u8>>? {
   original = hex("01 0006  01 0000  02 0000")
   plan(draft.messages, 0, original).map(variation => {
     rewritten = rewrite(draft.messages, original, variation) else panic("it was planned")
-    var tags = List<u8>(), at = 3
+    var fields = List<(u8, Int)>(), at = 3
     while at < rewritten.size {
-      tags.push(rewritten[at])
-      at += 3 + Int(rewritten.be16(at + 1) else panic("cut short"))
+      size = Int(rewritten.be16(at + 1) else panic("cut short"))
+      fields.push((rewritten[at], size))
+      at += 3 + size
     }
 
-    tags
+    fields
   })
 }
 
 test "no known field follows a tag that any line keeps at the end" (ranges: TagRanges) {
-  tried = tags_tried(ranges) else {
+  tried = fields_tried(ranges) else {
     expect ranges.any(a => ranges.any(b => a.is_at_end != b.is_at_end and a.has(b.low)))
     return
   }
 
-  for tags in tried {
+  for fields in tried {
+    tags = fields.map(field => field.0)
     first = tags.find_where(tag => ranges.any(range => range.is_at_end and range.has(tag)))
     expect tags[(first else tags.size)..].all(tag => tag > 2)
+  }
+}
+
+test "an unknown field is tried in each place and size that some line allows" (ranges: TagRanges) {
+  tried = fields_tried(ranges) else return
+  may_go_anywhere = ranges.any(range => not range.is_at_end)
+  for place in 0..3 {
+    expect tried.any(fields => fields.size == 3 and fields[place].0 > 2)
+      == (may_go_anywhere or place == 2)
+  }
+
+  place = if may_go_anywhere { 0 } else { 2 }
+  for size in [0, 200, 1_000, 20_000] {
+    expect tried.any(fields => fields.size == 3 and fields[place].0 > 2 and fields[place].1 == size)
   }
 }
 
