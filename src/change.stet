@@ -53,10 +53,10 @@ pub fn changes_for(group: Group) -> List<Change> {
       for size in trailer_sizes { changes.push(:append(kind, size)) }
     }
 
-    rule = freedoms.ignorable_tags.first_where(each => each.kind == kind) else continue
+    if not freedoms.ignorable_tags.any(rule => rule.kind == kind) { continue }
     for place in Place.all { changes.push(:add(kind, place, small_size_in(group, kind))) }
     if has_value(group, kind) {
-      place: Place = if rule.is_only_at_end { :last } else { :first }
+      place = earliest_place(group, free_tags(group, kind, 1))
       for size in value_sizes { changes.push(:add(kind, place, size)) }
     }
 
@@ -121,9 +121,9 @@ fn reorder(edit group: Group, rank: fn(Text) -> Int) -> Bool {
 fn add(edit group: Group, kind: Ignorable, tags: [u64], place: Place?, size: Size) -> Bool {
   header = group.block.header else return false
   if tags.is_empty() { return false }
-  is_only_at_end = tags.any(tag => group.block.ignorable(tag)?.is_only_at_end == true)
-  chosen: Place = place else (if is_only_at_end { :last } else { :first })
-  if is_only_at_end and chosen is not :last { return false }
+  earliest = earliest_place(group, tags)
+  chosen = place else earliest
+  if earliest is :last and chosen is not :last { return false }
 
   // Many drafts forbid a tag to appear twice, so new padding takes the place of any that's there.
   if kind is :padding {
@@ -149,11 +149,20 @@ fn add(edit group: Group, kind: Ignorable, tags: [u64], place: Place?, size: Siz
   true
 }
 
-// Up to `count` tags that mean `kind`. An unknown tag that's already in the group is passed over.
+fn earliest_place(group: Group, tags: [u64]) -> Place {
+  if tags.any(tag => group.block.ignorable(tag)?.is_only_at_end == true) { :last } else { :first }
+}
+
+// Up to `count` tags that mean `kind`, starting with those that may go anywhere, or else with the
+// highest. An unknown tag that's already in the group is passed over.
 fn free_tags(group: Group, kind: Ignorable, count: Size, from_highest: Bool = false) -> List<u64> {
   used = Set.of(group.items.filter_map(item => item.tag?.value))
   var rules = group.block.freedoms.ignorable_tags.filter(rule => rule.kind == kind)
-  rules.sort_by(rule => if from_highest { ~rule.high } else { rule.low })
+  rules.sort_by(rule => if from_highest {
+    (false, ~rule.high)
+  } else {
+    (rule.is_only_at_end, rule.low)
+  })
 
   var tags = List<u64>()
   for rule in rules {
