@@ -51,6 +51,12 @@ test "a variation that outgrows a length or a max-size isn't planned" {
     == ["m: 1-byte padding at the end"]
 }
 
+test "the stream's max-size limits an added message by itself" {
+  stream = "messages tag u8 length u8\n 1 m bytes\n max-size 4\n allow unknown 9"
+  draft = draft_of("{stream}\nexchange\n client m\n server m")
+  expect planned(draft.messages, hex("01 02 0708")) == ["the stream: empty unknown message first"]
+}
+
 test "a length shrinks with its contents, unless it may stay long" {
   blocks = "fields M tag u8 length u8\n allow padding 0\nmessages tag u8 length varint\n 1 m M"
   (freedom, length) = each(("", "05"), (" allow long-numbers", "4005"))
