@@ -264,7 +264,7 @@ fn fewest_bytes(format: Str, value: i128) -> Int {
 
 // The known values as text, or none if the bytes aren't legal.
 pub fn Shape.meaning(self, bytes: [u8], has_limits: Bool = true) -> Text? {
-  if has_limits and bytes.size > (@max_size else bytes.size) { return none }
+  if has_limits and @name != "messages" and @is_too_large(bytes.size) { return none }
   if @tag is some(format) { return @list_meaning(format, bytes, has_limits) }
 
   var at = 0, parts = List<Text>()
@@ -292,9 +292,12 @@ pub fn Shape.meaning(self, bytes: [u8], has_limits: Bool = true) -> Text? {
   parts.join(" ")
 }
 
+fn Shape.is_too_large(self, size: Int) -> Bool { size > (@max_size else size) }
+
 fn Shape.list_meaning(self, tag_format: Str, bytes: [u8], has_limits: Bool) -> Text? {
   var at = 0, parts = List<(Int, Text)>(), has_ended = false
   while at < bytes.size {
+    start = at
     var size: i128 = 0
     if @is_length_first { size = try @number_at(try @length, bytes, edit at) }
     tag = try Int.of(try @number_at(tag_format, bytes, edit at))
@@ -304,6 +307,7 @@ fn Shape.list_meaning(self, tag_format: Str, bytes: [u8], has_limits: Bool) -> T
     }
 
     value = try take_bytes(bytes, edit at, size)
+    if has_limits and @name == "messages" and @is_too_large(at - start) { return none }
     if extra is some(ignored) {
       if ignored.word == "padding" and value.any(byte => byte != 0) { return none }
       has_ended = has_ended or ignored.at_end
