@@ -43,8 +43,8 @@
 - A sender that gives up while its rewritten message is unanswered isn't at fault. The receiver is.
 - Only fields that the plain exchange contains are varied, and only the first of a repeated field.
   The repeats of one field always keep their order.
-- Added fields have up to 20,000 bytes. A variation that would outgrow a length or a `max-size` is
-  left out. An added message and the real one have to fit the stream's `max-size` together.
+- Added fields have up to 20,000 bytes. A variation that would outgrow a length, a `max-size` or the
+  relay's 10,000 fields is left out.
 - A recalculated length is as short as it can be, but never shrinks where long numbers are allowed.
 - An added unknown field never repeats a tag in its block, and added padding replaces the sender's.
 - A variation whose runs are spoiled three times, as by a plain run that fails, is reported as unclear.

@@ -23,7 +23,8 @@ pub data Block {
   header: Header?,  // A record has none, since its fields are known by their positions.
   fields: List<Field> = [],
   freedoms: Freedoms = Freedoms {},
-  max_size: Size? = none,  // For the stream, this limits each message.
+  max_size: Size? = none,
+  max_item_size: Size? = none,  // The stream limits each message, with its header, instead.
 }
 
 // What comes before each value in a block of tagged fields. With no length, there are no values.

@@ -118,6 +118,7 @@ pub spec fn is_tagged_field(block: Block, header: Header, item: Item) -> Bool {
     and tag.format == header.tag
     and item.length?.format == (if is_bare { none } else { header.length })
     and (item.length is not none or body_bytes(item.body).is_empty())
+    and (if block.max_item_size is some(limit) { item_bytes(block, item).size <= limit })
     and match item.role {
       :known(index) => index < block.fields.size and block.fields[index].tag == tag.value
       :ignorable(kind) => is_ignorable(block, kind, tag.value)

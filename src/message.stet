@@ -165,6 +165,9 @@ fn decode_tagged(block: Block, bytes: [u8], edit item_count: Int) -> List<Item> 
     if head.body_size() > rest.size { fail illegal(block, "tag {tag.value} is cut short") }
     value = rest[..Int(head.body_size())]
     rest = rest[value.size..]
+    if block.max_item_size is some(limit) and head.size() + value.size > limit {
+      fail illegal(block, "tag {tag.value} is over {limit} bytes")
+    }
 
     if block.fields.find_where(field => field.tag == tag.value) is some(index) {
       field = block.fields[index]

@@ -67,6 +67,7 @@ fn parse_block(section: Section, blocks: Blocks) -> Block {
   for line in section.body {
     match line.words {
       ["allow", ..] => allow(edit block, line)
+      ["max-size", size] if block.name == "messages" => block.max_item_size = parse_size(line, size)
       ["max-size", size] => block.max_size = parse_size(line, size)
       else => block.fields.push(parse_field(line, block, blocks))
     }
