@@ -113,20 +113,37 @@ test "so is one that complains after a good answer, or before the answer is due"
   answered.play([hello, welcome, concat([reading, alert])])
   expect answered.fault() == "the client unexpectedly sent `alert`"
 
-  draft = Frozen.of(
-    draft_of(
-      "messages tag u8\n 1 m\n 2 alert\n allow filler 0\nexchange\n client m\n client m\n server m"
-    )
-  )
-  var control = Run(draft, none)
-  control.play([[1, 1], [1]])
-  var early = Run(draft, Trial {
-    variation: Variation { step: 0, path: [], change: :add(:filler, :first, 0) },
-    baseline: control.finish().heard.filter_map(heard => heard),
-  })
-
+  var early = run_with_filler([:client, :client, :server], 0)
   expect early.pass(:client, [1, 2]) == [0, 1, 2]
   expect early.fault() == "the client unexpectedly sent `alert`"
+}
+
+// A run in which every message is the byte 1, and a filler is put before the one at `step`. The
+// byte 2 is an alert.
+fn run_with_filler(senders: [Side], step: Size) -> Run {
+  steps = senders.map(sender => " {sender.name} m").join("\n")
+  draft = Frozen.of(draft_of("messages tag u8\n 1 m\n 2 alert\n allow filler 0\nexchange\n{steps}"))
+  var control = Run(draft, none)
+  for sender in senders { _ = control.pass(sender, [1]) }
+  Run(draft, Trial {
+    variation: Variation { step, path: [], change: :add(:filler, :first, 0) },
+    baseline: control.finish().heard.filter_map(heard => heard),
+  })
+}
+
+test "a receiver that hangs up on a rewrite is at fault, even if the sender had more to say" {
+  var run = run_with_filler([:client, :client, :server], 0)
+  expect run.pass(:client, [1]) == [0, 1]
+  run.hang_up(:server)
+  run.hang_up(:client)
+  expect run.fault() == "the server hung up without sending `m`"
+}
+
+test "a greeting that crosses a rewrite doesn't answer it" {
+  var run = run_with_filler([:server, :client, :server], 1)
+  expect run.pass(:client, [1]) == [0, 1] and run.pass(:server, [1]) == [1]
+  _ = run.pass(:client, [2])
+  expect run.fault() == "the server didn't send `m` in time"
 }
 
 test "a side may hang up once it has said its part" {
