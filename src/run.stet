@@ -59,12 +59,15 @@ pub type Run {
   }
 
   // A rewrite is the planned one, it changes the message, and its receiver owes an answer to it.
+  // An answer is a step that comes later in the exchange.
   claim if @outcome.rewrite is some(rewrite) {
     @trial?.variation == rewrite.variation
       and rewrite.rewritten != rewrite.original
-      and (@is_rewrite_answered or any i in 0..@draft.steps.size {
-        @draft.steps[i].sender == rewrite.receiver and @outcome.heard[i] is none
-      })
+      and any i in 0..@draft.steps.size {
+        i > rewrite.variation.step
+          and @draft.steps[i].sender == rewrite.receiver
+          and (@outcome.heard[i] is not none) == @is_rewrite_answered
+      }
   } else {
     not @is_rewrite_answered
   }
@@ -155,6 +158,11 @@ pub fn Run.release(edit self, sender: Side) -> List<u8> {
 pub fn Run.hang_up(edit self, side: Side) {
   claim @held == old @held and @outcome.rewrite == old @outcome.rewrite
   claim @is_rewrite_answered == old @is_rewrite_answered
+
+  // A receiver that leaves a rewrite unanswered can't put the fault on its sender.
+  claim if @outcome.rewrite?.receiver == side and not @is_rewrite_answered {
+    old @outcome.fault is not none or @outcome.fault?.side == side
+  }
 
   @has_hung_up.of(side) = true
   @check_awaited_side()

@@ -146,6 +146,45 @@ test "a greeting that crosses a rewrite doesn't answer it" {
   expect run.fault() == "the server didn't send `m` in time"
 }
 
+type Reaction = hang_up | alert | silence
+type Senders = List<Side> where it.size <= 3
+
+fn Run.react(edit self, side: Side, reaction: Reaction) {
+  match reaction {
+    :hang_up => @hang_up(side)
+    :alert => _ = @pass(side, [2])
+    :silence => {}
+  }
+}
+
+test "in any exchange, a receiver that never answers is at fault, whatever the sender does next" (
+  sender: Side,
+  earlier: Senders,
+  later: Senders,
+  crossing: u8,
+  sent: u8,
+  reactions: (Reaction, Reaction),
+) {
+  receiver = sender.other()
+  var run = run_with_filler(earlier + [sender] + later + [receiver], earlier.size)
+
+  // Some of the receiver's earlier messages only arrive after the rewrite.
+  greetings = earlier.count(side => side == receiver)
+  late = crossing % (greetings + 1)
+  _ = run.pass(receiver, List.filled(greetings - late, u8(1)))
+  _ = run.pass(sender, List.filled(earlier.size - greetings + 1, u8(1)))
+  _ = run.pass(receiver, List.filled(late, u8(1)))
+
+  // The sender only stops short of the answer's turn if it sees the receiver fail.
+  due = later.find(receiver) else later.size
+  count = if reactions.0 is :silence { due } else { sent % (due + 1) }
+  _ = run.pass(sender, List.filled(count, u8(1)))
+  run.react(receiver, reactions.0)
+  run.react(sender, reactions.1)
+  outcome = run.finish()
+  expect outcome.rewrite?.receiver == receiver and outcome.fault?.side == receiver
+}
+
 test "a side may hang up once it has said its part" {
   var run = plain_run()
   run.play([hello, welcome, reading])
