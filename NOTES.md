@@ -41,6 +41,9 @@
   and more fields count as unparsable. Both pass through.
 - Each side's messages have to come in the exchange's order, but the two sides may overlap.
 - A sender that gives up while its rewritten message is unanswered isn't at fault. The receiver is.
+  Only a step that the exchange lists after the rewritten one answers it.
+- A receiver that hangs up before it has answered is at fault, whoever's turn it is. Once it has
+  answered, the fault is with the side whose turn it is, since the other may just have given up.
 - Only fields that the plain exchange contains are varied, and only the first of a repeated field.
   The repeats of one field always keep their order.
 - Added fields have up to 20,000 bytes. A variation that would outgrow a length, a `max-size` or the

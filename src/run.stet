@@ -154,7 +154,8 @@ pub fn Run.release(edit self, sender: Side) -> List<u8> {
 }
 
 // A side may hang up once it has said its part. If it hasn't, that's a fault when its turn comes,
-// and not before: it may only be giving up on an answer that the other side owes.
+// and not before: it may only be giving up on an answer that the other side owes. But one that
+// leaves a rewrite unanswered is at fault at once, since its peer may now give up too.
 pub fn Run.hang_up(edit self, side: Side) {
   claim @held == old @held and @outcome.rewrite == old @outcome.rewrite
   claim @is_rewrite_answered == old @is_rewrite_answered
@@ -165,6 +166,11 @@ pub fn Run.hang_up(edit self, side: Side) {
   }
 
   @has_hung_up.of(side) = true
+  if @outcome.fault is none and @owes_answer(side) {
+    step = @next_step_of(side) else panic("an answer is a step")
+    @outcome.fault = Fault { side, problem: :hung_up(@draft.steps[step].message) }
+  }
+
   @check_awaited_side()
 }
 
@@ -200,6 +206,19 @@ fn Run.next_step_of(self, side: Side) -> Size? {
   }
 
   none
+}
+
+// Whether `side` has yet to take a step that the exchange lists after `earlier`.
+fn Run.has_step_after(self, side: Side, earlier: Size) -> Bool {
+  for i, step in @draft.steps {
+    if i > earlier and step.sender == side and @outcome.heard[i] is none { return true }
+  }
+
+  false
+}
+
+fn Run.owes_answer(self, side: Side) -> Bool {
+  @outcome.rewrite?.receiver == side and not @is_rewrite_answered
 }
 
 fn Run.check_awaited_side(edit self) {
@@ -285,7 +304,10 @@ fn Run.hear(edit self, sender: Side, bytes: [u8]) -> List<u8>? {
     @trial = none  // It's another exchange, so a failure would say nothing about the variation.
   }
 
-  if @outcome.rewrite?.receiver == sender { @is_rewrite_answered = true }
+  if @outcome.rewrite is some(made) and made.receiver == sender and index > made.variation.step {
+    @is_rewrite_answered = true
+  }
+
   @outcome.heard[index] = Frozen.of(heard)
   rewritten = @vary(sender, index, bytes)
   @check_awaited_side()
@@ -325,7 +347,7 @@ fn Run.vary(edit self, sender: Side, step: Size, original: [u8]) -> List<u8>? {
 
   // Only what the receiver says afterward can show that it coped.
   receiver = sender.other()
-  if @has_hung_up(receiver) or @next_step_of(receiver) is none { return none }
+  if @has_hung_up(receiver) or not @has_step_after(receiver, step) { return none }
 
   rewritten = try variation.rewrite(@draft.messages, original, planned)
   @outcome.rewrite = Rewrite { variation: planned, receiver, original: copy original, rewritten }
@@ -334,10 +356,7 @@ fn Run.vary(edit self, sender: Side, step: Size, original: [u8]) -> List<u8>? {
 
 fn Run.set_fault(edit self, side: Side, take problem: Problem) {
   // A sender that complains while its rewritten message is unanswered has run out of patience.
-  if @outcome.rewrite?.receiver == side.other()
-      and not @is_rewrite_answered
-      and @awaited() is some(step)
-      and step.sender != side {
+  if @owes_answer(side.other()) and @awaited() is some(step) and step.sender != side {
     @outcome.fault = Fault { side: step.sender, problem: :silent(step.message) }
   } else {
     @outcome.fault = Fault { side, problem }
