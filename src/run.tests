@@ -203,6 +203,19 @@ test "a message that can't be parsed passes through, and still counts as its ste
   expect outcome.heard[0]?.problem == "in Options, tag 127 isn't described"
 }
 
+// The values of a run in which the client sends a `token`, which is legal if it has one byte.
+fn token_values(body: [u8], varies: Bool) -> List<Value>? {
+  field = "1 token u8 {if varies { "varies" } else { "" }}"
+  draft = draft_of("messages tag u8 length u8\n {field}\nexchange\n client token\n server token")
+  var run = Run(Frozen.of(draft), none)
+  _ = run.pass(:client, concat([[1, u8(body.size)], body]))
+  run.finish().heard[0]?.values
+}
+
+test "a message that's marked `varies` may differ even if it can't be parsed" {
+  expect token_values([1, 2], varies: true) == token_values([3, 4], varies: true)
+}
+
 test "a message that's too large to hold passes through at once" {
   draft = draft_of("messages tag u8 length leb128\n 1 m bytes\nexchange\n client m\n server m")
   start = hex(each("01 818040 aa", "01 ffffffffffffffffff01 aa", "01 ffffffffffffffffff7f"))
