@@ -216,6 +216,17 @@ test "a message that's marked `varies` may differ even if it can't be parsed" {
   expect token_values([1, 2], varies: true) == token_values([3, 4], varies: true)
 }
 
+type Token = List<u8> where it.size <= 2
+
+test "two messages are the same if they're equal, or vary and are equally legal" (
+  a: Token,
+  b: Token,
+  varies: Bool,
+) {
+  is_same = if varies { (a.size == 1) == (b.size == 1) } else { a == b }
+  expect (token_values(a, varies) == token_values(b, varies)) == is_same
+}
+
 test "a message that's too large to hold passes through at once" {
   draft = draft_of("messages tag u8 length leb128\n 1 m bytes\nexchange\n client m\n server m")
   start = hex(each("01 818040 aa", "01 ffffffffffffffffff01 aa", "01 ffffffffffffffffff7f"))
