@@ -35,7 +35,8 @@
 - A message is held until it's whole, in plain runs too. Once a run has succeeded or failed, bytes
   pass through as they come.
 - An expected message whose body can't be parsed still counts as its step, unless the step requires
-  a number of it. It isn't varied, all its bytes count as its value, and the report says why.
+  a number of it. It isn't varied, and the report says why. All its bytes count as its value, unless
+  the whole message is marked `varies`.
 - A message that the exchange doesn't expect fails the run, unless the description lets it be ignored.
 - The relay parses messages with up to 1 MiB of body and 10,000 fields. A larger body fails the run,
   and more fields count as unparsable. Both pass through.

@@ -10,7 +10,7 @@ import ./variation { Variation }
 pub const max_message_size = 1 << 20
 
 // A message as it arrived. One that couldn't be parsed has a `problem`, and its bytes are its
-// value.
+// value unless it varies.
 pub data Heard { bytes: List<u8>, values: List<Value>, problem: Text? = none }
 
 // A message for each step of the exchange.
@@ -317,7 +317,10 @@ fn Run.hear(edit self, sender: Side, bytes: [u8]) -> List<u8>? {
 fn read_step(draft: Description, step: Step, bytes: [u8]) -> Heard fails Problem {
   root = message.decode(draft.messages, bytes) catch illegal {
     if not step.conditions.is_empty() { fail Problem.illegal(step.message, illegal.problem) }
-    whole = Value { path: step.message, content: :bytes(copy bytes) }
+
+    // Even if it varies, it mustn't pass for a legal message, whose content would be `:varies`.
+    varies = draft.messages.field_named(step.message)?.varies == true
+    whole = Value { path: step.message, content: :bytes(if varies { [] } else { copy bytes }) }
     return Heard { bytes: copy bytes, values: [whole], problem: illegal.problem }
   }
 
