@@ -1,5 +1,5 @@
 import ./run { Run }
-import ./samples { hex, record_and_plan, tiny_draft }
+import ./samples { draft_around, hex, record_and_plan, tiny_draft }
 
 // The server doesn't answer if flag 2 is set, and the client quits if just flag 1 is.
 fn report_after(runs: Int, ask: Str = "01 01 00", answers: [Str] = ["02 01 07"]) -> Text {
@@ -62,6 +62,41 @@ test "a message that couldn't be parsed isn't passed off as tested" {
       "  step 1, ask: it couldn't be parsed, and passed through"
         + " (in Ask, there are bytes after its last field)"
     )
+}
+
+// The client sends the fields that `choose` picks, given whether a run has failed. The server only
+// answers if no reserved bit is set in `a`. Also returns each variation that was ever in line.
+fn campaign_with(runs: Int, choose: fn(Int, Bool) -> (Bool, Bool)) -> (Campaign, Set<Text>) {
+  draft = draft_around("fields M tag u8 length u8\n 1 a u8 reserved 3\n 2 b u8 reserved 3")
+  var state = Campaign(Frozen.of(draft)), planned = Set<Text>(), has_failed = false
+  for i in 0..runs {
+    (has_a, has_b) = choose(i, has_failed)
+    body = hex("{if has_a { "010100" } else { "" }} {if has_b { "020100" } else { "" }}")
+    var exchange = Run(state.draft, state.next_trial())
+    received = exchange.receive(:client, concat([[1, u8(body.size)], body]))
+    if has_a and received[4] != 0 {
+      has_failed = true
+    } else {
+      _ = exchange.receive(:server, hex("01 00"))
+    }
+
+    record_and_plan(edit state, exchange.finish())
+    for variation in state.untried { planned.add("{variation}") }
+  }
+
+  (state, planned)
+}
+
+test "a failure isn't forgotten when it makes the client fall back to another exchange" {
+  (state, _) = campaign_with(6, (_, has_failed) => (not has_failed, false))
+  expect state.is_finished() and report(state).contains("""
+    No verdict, since the plain exchange changed:
+      step 1, m: reserved bits 0x02 of `a` set
+      step 1, m: reserved bits 0x03 of `a` set
+      step 1, m: reserved bits 0x01 of `a` set
+        unconfirmed: the server didn't send `m` in time
+
+    """)
 }
 
 expect preview(List.filled(49, u8(1))) == "{"01".repeat(48)}... (49 bytes)"
