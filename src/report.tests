@@ -99,4 +99,17 @@ test "a failure isn't forgotten when it makes the client fall back to another ex
     """)
 }
 
+// Which fields the client sends, and for how many runs.
+type Spell = Int where 1 <= it <= 8
+type Spells = List<(Bool, Bool, Spell)> where 1 <= it.size <= 5
+
+test "however the exchange changes, a finished report names each planned variation once" (
+  spells: Spells,
+) {
+  choices = spells.flat_map(((has_a, has_b, runs)) => List.filled(runs, (has_a, has_b)))
+  (state, planned) = campaign_with(choices.size + 25, (i, _) => choices[min(i, choices.size - 1)])
+  expect state.is_finished()
+  for variation in planned { expect report(state).count("step 1, {variation}\n") == 1 }
+}
+
 expect preview(List.filled(49, u8(1))) == "{"01".repeat(48)}... (49 bytes)"
