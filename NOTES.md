@@ -8,9 +8,6 @@
   from the fields that the description marks `varies`, such as nonces.
 - **Is a different answer a failure?** Here it is. A program that quietly drops a field after some
   padding hasn't tolerated the padding, even if it carries on.
-- **What becomes of untried variations when the plain exchange changes?** Here the new plan replaces
-  the old one. A variation that isn't in the new plan leaves the line with no verdict, and isn't
-  reported. It's planned again if the old exchange comes back.
 
 ## Rules that must always hold
 1. A message that the relay rewrites is still legal under my description.
@@ -21,7 +18,7 @@
 5. A run has one variation at most, so a finding has one cause.
 6. A variation that has a verdict isn't tried again.
 7. A variation is only called ok if it was sent and the exchange succeeded.
-8. No variation of the current plan is lost before it has a verdict.
+8. No planned variation is lost: it gets a verdict, or the report says that it has none.
 
 ## Other rules
 - A pair of connections is one run. One pair talks at a time, and other connections wait in line.
@@ -53,6 +50,8 @@
 - An added unknown field never repeats a tag in its block, and added padding replaces the sender's.
 - A variation whose runs are spoiled three times, as by a plain run that fails, is reported as unclear.
 - If the plain exchange changes, the relay waits for it to repeat and plans again. Verdicts stay.
+  A variation that isn't in the new plan is set aside until its exchange comes back. The report lists
+  it, with its last failure if it had one.
 - Findings are kept in memory, and the relay goes on relaying plain runs once it has finished.
   Restart it to test a mended implementation.
 - The two sides' ports accept bytes that look like HTTP, TLS or STUN, since a draft may.

@@ -105,7 +105,8 @@ with an acknowledgment, which its sender only sends once it has read everything.
   after the rewrite.
 - Proved: each variation of the latest plan is still in line or has a verdict, and the campaign
   isn't finished until they all have one. A variation that has a verdict isn't chosen again, and
-  later runs don't change the verdict.
+  later runs don't change the verdict. One from an earlier plan is in line, has a verdict or is on
+  the list of those set aside.
 - Checked as each run is recorded: that a varied run belongs to the current exchange and variation.
 - Only tested: following the exchange's steps and their values, deciding which side a run failed at,
   that a run which a shutdown cuts short isn't counted, and that a campaign comes to an end.

@@ -43,10 +43,13 @@ pub type Campaign {
   pub readonly trouble: Trouble? = none,  // of the latest plain run
   pub readonly untried: List<Variation> = [],
   pub readonly findings: List<Finding> = [],
+  pub readonly set_aside: List<Variation> = [],  // They have no verdict, and aren't in this plan.
+  pub readonly last_failures: Map<Variation, Fault> = Map(),  // whether confirmed or not
   suspicion: Suspicion? = none,
   setbacks: Map<Variation, Int> = Map(),
   history: ProofOnly<List<Outcome>> = proof_only([]),  // every run that has been recorded
   plan: ProofOnly<List<Variation>> = proof_only([]),   // the latest that was adopted
+  all_plans: ProofOnly<List<Variation>> = proof_only([]),
 }
   // A side is blamed only if it failed on receiving the variation, and the same exchange succeeded
   // without it.
@@ -101,6 +104,9 @@ pub type Campaign {
 
   // No planned variation is lost before it has a verdict.
   claim every planned in @plan { @untried.has(planned) or has_verdict(@findings, planned) }
+  claim every planned in @all_plans {
+    @untried.has(planned) or @set_aside.has(planned) or has_verdict(@findings, planned)
+  }
 
 // Whether `runs` has the first `count` of these, in this order and all of the same exchange: a
 // plain success, a failure of `tried`, a plain success, two more failures and a plain success.
@@ -219,7 +225,7 @@ pub fn plan_exchange(draft: Description, exchange: Outcome) -> List<Variation> {
 pub fn Campaign.adopt_plan(edit self, exchange: Outcome, planned: [Variation]) {
   claim @findings == old @findings and @history == old @history
   claim if (old self).exchange_to_plan() == exchange {
-    @plan == planned and @phase is :varying
+    @plan == planned and @all_plans == old @all_plans + planned and @phase is :varying
   } else {
     identical(self, old self)
   }
@@ -230,8 +236,10 @@ pub fn Campaign.adopt_plan(edit self, exchange: Outcome, planned: [Variation]) {
     if not @findings.any(finding => finding.variation == each) { untried.push_unique(each) }
   }
 
+  @set_aside = (@set_aside + @untried).filter(each => not untried.has(each))
   @untried = untried
   @plan = proof_only(planned)
+  @all_plans = proof_only(@all_plans + planned)
   @phase = :varying
 }
 
@@ -239,7 +247,7 @@ pub fn Campaign.adopt_plan(edit self, exchange: Outcome, planned: [Variation]) {
 pub fn Campaign.record(edit self, outcome: Outcome) {
   require @could_be_next(outcome)
   proved require outcome.fault is not none or is_success(outcome)
-  claim @history == old @history + [outcome] and @plan == old @plan
+  claim @history == old @history + [outcome] and @plan == old @plan and @all_plans == old @all_plans
 
   // A variation that passes, and hasn't just failed, is called tolerated at once.
   claim if outcome.rewrite is some(rewrite) and outcome.fault is none and old @suspicion is none {
@@ -311,6 +319,7 @@ fn Campaign.record_varied(edit self, outcome: Outcome, rewrite: Rewrite) {
   fault = outcome.fault
     else return @conclude(if @suspicion is none { :tolerated } else { :unclear(:intermittent) })
   if fault.side != rewrite.receiver { return @set_back(:sender_failed(fault)) }
+  @last_failures[rewrite.variation] = fault
   @suspicion = Suspicion {
     failure: outcome,
     confirmed: if @suspicion is some(suspicion) { suspicion.confirmed + 1 } else { 0 },

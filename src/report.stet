@@ -9,6 +9,8 @@ pub fn report(state: Campaign) -> Text {
   var sections: List<Text> = [progress(state)]
   for side in Side.all { sections.push(side_report(state, side)) }
 
+  if not state.set_aside.is_empty() { sections.push(set_aside_report(state)) }
+
   gaps = unvaried_steps(state)
   if not gaps.is_empty() { sections.push((["Not varied:"] + gaps).join("\n")) }
   sections.join("\n\n")
@@ -44,6 +46,16 @@ fn side_report(state: Campaign, side: Side) -> Text {
   tolerated = findings.size - failed - unclear
   heading = "The {side.name}: {failed} failed, {unclear} unclear, {tolerated} tolerated"
   ([heading] + findings.flat_map(finding_lines)).join("\n")
+}
+
+fn set_aside_report(state: Campaign) -> Text {
+  var text = "No verdict, since the plain exchange changed:"
+  for variation in state.set_aside {
+    text.add("\n  step {variation.step + 1}, {variation}")
+    if state.last_failures.get(variation) is some(fault) { text.add("\n    unconfirmed: {fault}") }
+  }
+
+  text
 }
 
 table Label | rank: Int | word: Str {
