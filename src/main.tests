@@ -107,12 +107,14 @@ fn read_report() -> Text {
   receive("report").utf8_lossy()
 }
 
-// Plays both sides of one run. The server hangs up if it's sent the flags `fatal`.
-fn play_run(name: Str, fatal: u8) {
+// Plays both sides of one run. The server hangs up if it's sent the flags `fatal`, and then this
+// returns false.
+fn play_run(name: Str, fatal: u8) -> Bool {
   (client, server) = ("client {name}", "server {name}")
   _ = send(client, hex("01 01 00"))
   connect_to(server, 7000)
-  if receive(server)[2] != fatal {
+  copes = receive(server)[2] != fatal
+  if copes {
     _ = send(server, hex("02 01 07"))
     expect receive(client) == hex("02 01 07")
     _ = send(client, hex("03 00"))
@@ -122,12 +124,13 @@ fn play_run(name: Str, fatal: u8) {
   close(server)
   expect is_closed(client)
   close(client)
+  copes
 }
 
 test "a whole campaign is printed once, and served" with scenarios {
   with_relay(() => {
     since = checkpoint()
-    for i in 0..10 { play_run("{i}", fatal: 2) }
+    for i in 0..10 { _ = play_run("{i}", fatal: 2) }
     expect since.output().starts_with("Finished after 9 runs.")
     expect read_report().contains("""
       The server: 1 failed, 0 unclear, 2 tolerated
@@ -139,9 +142,31 @@ test "a whole campaign is printed once, and served" with scenarios {
   })
 }
 
+// One side dials in, sends `bytes` and gives up, before the other has dialed in. They still arrive.
+fn abandon_run(name: Str, side: Side, bytes: [u8]) {
+  (quitter, peer) = ("quitter {name}", "peer {name}")
+  connect_to(if side is :server { quitter } else { peer }, 7000)
+  _ = send(quitter, bytes)
+  close(quitter)
+  wait(100ms)
+  expect receive(peer) == bytes
+  close(peer)
+}
+
+test "a crash is blamed even if the client gives up once while the server restarts" with scenarios {
+  with_relay(() => {
+    for i in 0..9 {
+      has_crashed = not play_run("{i}", fatal: 2)
+      if has_crashed { abandon_run("{i}", :client, hex("01 01 00")) }
+    }
+
+    expect read_report().contains("The server: 1 failed, 0 unclear, 2 tolerated")
+  })
+}
+
 test "a shutdown prints the report so far, without the run that it cut short" with scenarios {
   with_relay(() => {
-    for i in 0..2 { play_run("{i}", fatal: 9) }
+    for i in 0..2 { _ = play_run("{i}", fatal: 9) }
     dial_server("server")
     _ = send("client", hex("01 01 00"))
     since = checkpoint()
