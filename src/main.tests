@@ -164,6 +164,47 @@ test "a crash is blamed even if the client gives up once while the server restar
   })
 }
 
+// A connection that gives up before the run numbered `at`. It has sent some of its part, and
+// perhaps then a complaint that the draft doesn't describe.
+data Quitter { at: u8, side: Side, size: u8, complains: Bool }
+type Quitters = List<Quitter> where it.size <= 3
+
+test "connections that give up while they wait change nothing in the report" (quitters: Quitters)
+    with scenarios {
+  with_relay(() => {
+    for i in 0..9 {
+      for j, quitter in quitters {
+        if quitter.at % 9 != i { continue }
+        part = hex(if quitter.side is :client { "01 01 00  03 00" } else { "02 01 07" })
+        bytes = if quitter.complains {
+          concat([part[..if quitter.size % 2 == 0 { 3 } else { part.size }], [9, 0]])
+        } else {
+          copy part[..1 + quitter.size % (part.size - 1)]
+        }
+
+        abandon_run("{j}", quitter.side, bytes)
+      }
+
+      _ = play_run("{i}", fatal: 2)
+    }
+
+    report = read_report()
+    expect report.starts_with("Finished after 9 runs.\n\n")
+    expect report.contains("The server: 1 failed, 0 unclear, 2 tolerated")
+  })
+}
+
+test "one that has said its whole part and closed its sending side is still tested" with scenarios {
+  with_relay(() => {
+    for i in 0..2 { _ = play_run("{i}", fatal: 9) }
+    _ = send("client", hex("01 01 00  03 00"))
+    close("client")
+    wait(100ms)
+    connect_to("server", 7000)
+    expect receive("server") == hex("01 01 01  03 00")
+  })
+}
+
 test "a shutdown prints the report so far, without the run that it cut short" with scenarios {
   with_relay(() => {
     for i in 0..2 { _ = play_run("{i}", fatal: 9) }
