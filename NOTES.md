@@ -23,7 +23,9 @@
 ## Other rules
 - A pair of connections is one run. One pair talks at a time, and other connections wait in line.
 - A connection that closes while it waits is dropped: at once if it sent nothing, and otherwise
-  after one timeout, in case it has only closed its sending side.
+  after one timeout, in case it has only closed its sending side. If it's paired before then and
+  hadn't sent its whole part of the exchange, its bytes are passed on, but the run isn't varied and
+  doesn't count.
 - Each step of the exchange restarts the timeout, and nothing else does. When it runs out, the relay
   passes on what it holds and closes both connections, even if the exchange is already over. What it
   hasn't read by then, as when the receiver has stopped reading, isn't passed on.

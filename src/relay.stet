@@ -30,7 +30,12 @@ pub data Outbox { bytes: List<u8> = [], is_last: Bool = false }
 pub type Stage = waiting | paired | over
 
 // One connection.
-data Link { side: Side, stage: Stage = :waiting, outbox: Outbox = Outbox {} }
+data Link {
+  side: Side,
+  stage: Stage = :waiting,
+  outbox: Outbox = Outbox {},
+  has_given_up: Bool = false,  // It closed while it waited, without having sent its whole part.
+}
 
 fn Link.enter_pair(edit self, side: Side) {
   require @side == side and @stage is :waiting
@@ -47,7 +52,9 @@ data Pair {
   links: PerSide<LinkId>,
   deadline: MonotonicTime,
   run: Frozen<Run>,
-  is_interrupted: Bool = false,  // The relay cut the run short, so it says nothing of the sides.
+
+  // The run says nothing of the sides, since the relay cut it short or one gave up before it began.
+  is_void: Bool,
 }
 
 // What's large is in a Table or a Frozen, since every change copies the rest.
@@ -144,6 +151,15 @@ pub fn Relay.join(edit self, edit tx: Tx, side: Side) -> LinkId {
   @waiting.of(side).push_back(id)
   @start_pair(edit tx)
   id
+}
+
+// The connection has closed its sending side, and `sent` is all that it sent. If it's still waiting
+// it keeps its place, so that those bytes are passed on.
+pub fn Relay.close_early(edit self, id: LinkId, sent: [u8]) {
+  claim keeps_bytes(old self, self)
+
+  edit link = @links.at_to_edit(id)
+  link.has_given_up = not run.is_whole_part(@campaign.draft, link.side, sent)
 }
 
 // Forgets a connection that has ended. If it could still talk, it was the relay that ended it.
@@ -280,7 +296,7 @@ pub fn Relay.cut_off(edit self, edit tx: Tx, id: LinkId) {
 
 fn Relay.interrupt_run(edit self) {
   edit pair = @pair else panic("there's a run to interrupt")
-  if not pair.run.is_decided() { pair.is_interrupted = true }
+  if not pair.run.is_decided() { pair.is_void = true }
 }
 
 fn Relay.release_held_bytes(edit self, edit tx: Tx) {
@@ -352,10 +368,13 @@ fn Relay.start_pair(edit self, edit tx: Tx) {
   @waiting.server.remove(server)
   for id in [client, server] { tx.wake_all(id.changed()) }
 
+  // A void run isn't varied. That might crash a side, and nothing would be learned from it.
+  is_void = @links.at(client).has_given_up or @links.at(server).has_given_up
   @pair = Pair {
     links: PerSide { client, server },
     deadline: Clock.monotonic() + @timeout,
-    run: Frozen.of(Run(@campaign.draft, @campaign.next_trial())),
+    run: Frozen.of(Run(@campaign.draft, if is_void { none } else { @campaign.next_trial() })),
+    is_void,
   }
 
   tx.wake_all(progressed)
@@ -363,13 +382,13 @@ fn Relay.start_pair(edit self, edit tx: Tx) {
 
 fn Relay.end_pair(edit self, edit tx: Tx) {
   claim keeps_bytes(old self, self)
-  claim if old @pair?.is_interrupted == true { identical(@campaign, old @campaign) }
+  claim if old @pair?.is_void == true { identical(@campaign, old @campaign) }
   claim if old @pair is some(ended) {
     @is_flushed(ended.links.client) and @is_flushed(ended.links.server)
   }
 
   edit pair = @pair else panic("there's a pair to end")
-  counts = not pair.is_interrupted
+  counts = not pair.is_void
   outcome = pair.run.edit_value(exchange => exchange.finish())
   links = copy pair.links
 

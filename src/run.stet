@@ -77,6 +77,13 @@ pub fn Run.new(draft: Frozen<Description>, take trial: Trial?) -> Run {
   Run { draft, trial, outcome }
 }
 
+// Whether `bytes` is all that `side` has to send in the exchange, with nothing wrong.
+pub fn is_whole_part(draft: Frozen<Description>, side: Side, bytes: [u8]) -> Bool {
+  var exchange = Run(draft, none)
+  _ = exchange.receive(side, bytes)
+  exchange.outcome.fault is none and exchange.next_step_of(side) is none
+}
+
 pub fn Run.steps_done(self) -> Size { @outcome.heard.count(heard => heard is not none) }
 
 pub fn Run.is_decided(self) -> Bool { @outcome.fault is not none or @awaited() is none }

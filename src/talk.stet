@@ -44,12 +44,21 @@ fn wait_for_peer(edit connection: listener.Connection, id: LinkId, timeout: Dura
       :peer_closed => {
         // One that has sent something may only have closed its sending side, to await the answer.
         if connection.buffered_size() == 0 { break }
+        buffer_the_rest(edit connection)
+        change(Shared, (state, _) => state.close_early(id, connection.buffered()))
         deadline = Clock.monotonic() + timeout
       }
     }
   }
 
   has_peer(id)
+}
+
+// The peer has closed, so this only takes what the system already holds.
+fn buffer_the_rest(edit connection: listener.Connection) {
+  loop {
+    connection.fill_buffer() catch _ { return }
+  }
 }
 
 fn has_peer(id: LinkId) -> Bool {

@@ -61,6 +61,20 @@ def largest_message():
     relay.wait_until(lambda: "The server: 0 failed, 0 unclear, 3 tolerated" in relay.report())
 
 
+def large_part_waits_half_closed():
+    """It's more than a waiting connection buffers, and still has to count as a run."""
+    body = b"".join(field(i % FIELD_COUNT + 1, 101) for i in range(800))
+    ask = b"\x01" + len(body).to_bytes(4, "big") + body
+    with relay.dial(relay.CLIENT_PORT) as client:
+        send_and_close(client, ask)
+        time.sleep(1)
+        with relay.dial(relay.SERVER_PORT) as server:
+            assert relay.read_all(server) == ask
+            send_and_close(server, ANSWER)
+            assert relay.read_all(client) == ANSWER
+    relay.wait_until(lambda: relay.report().startswith("Unfinished after 1 run."))
+
+
 def flood_is_echoed():
     flood = b"\x09" + random.Random(1).randbytes(32 << 20)
     with relay.dial(relay.CLIENT_PORT) as client, relay.dial(relay.SERVER_PORT) as server:
@@ -88,7 +102,7 @@ def crowd_is_served_in_turn():
     assert sorted(heard) == [b"junk from %03d" % i for i in range(100)]
 
 
-for scene in [largest_message, flood_is_echoed, crowd_is_served_in_turn]:
+for scene in [largest_message, large_part_waits_half_closed, flood_is_echoed, crowd_is_served_in_turn]:
     with relay.running(DRAFT):
         start = time.monotonic()
         scene()
