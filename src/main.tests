@@ -303,6 +303,17 @@ test "a long time limit isn't cut short by the listener's own" with scenarios {
   })
 }
 
+test "a side that pauses its reading within a long time limit loses nothing" with scenarios {
+  with_options("--timeout 10m", () => {
+    dial_server("server")
+    junk = List.filled_by(150_000, i => u8(9 + i % 241))
+    _ = send("client", junk)
+    wait(90s)
+    received = receive("server")
+    expect received.size == junk.size and received == junk
+  })
+}
+
 test "each step has its own time limit" with scenarios {
   with_relay(() => {
     dial_server("server")
