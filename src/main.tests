@@ -314,6 +314,25 @@ test "a side that pauses its reading within a long time limit loses nothing" wit
   })
 }
 
+type Seconds = Int where 3 <= it <= 300
+
+test "under any time limit, either side may pause its reading or sending for nearly all of it" (
+  limit: Seconds,
+  sender: Side,
+  pauses_reading: Bool,
+) with scenarios {
+  with_options("--timeout {limit}s", () => {
+    dial_server("server")
+    expect receive("client") == []
+    junk = List.filled(100_000, u8(9))
+    at = if pauses_reading { junk.size } else { 1 }
+    _ = send(sender.name, junk[..at])
+    wait(Duration.from_seconds(limit - 2))
+    _ = send(sender.name, junk[at..])
+    expect receive(sender.other().name).size == junk.size
+  })
+}
+
 test "each step has its own time limit" with scenarios {
   with_relay(() => {
     dial_server("server")
