@@ -335,6 +335,9 @@ pub fn Relay.adopt_plan(edit self, edit tx: Tx, exchange: Outcome, planned: [Var
 
 pub fn Relay.deadline(self) -> MonotonicTime? { @pair?.deadline }
 
+// A pair gets one timeout to begin with, and one more for each step.
+pub fn Relay.longest_pair(self) -> Duration { @timeout * (@campaign.draft.steps.size + 1) }
+
 pub fn Relay.end_overdue_pair(edit self, edit tx: Tx) {
   claim keeps_bytes(old self, self)
 

@@ -9,6 +9,9 @@ import ./side { Side }
 const read_size = 64 << 10
 const shutdown_check_interval = 500ms
 
+// The least time that a side has to read what's left for it once its pair has ended.
+const last_read_time = 30s
+
 pub const options: listener.Options = listener.Options {
   shutdown_timeout: 4s,
   files_per_connection: 0,
@@ -28,9 +31,15 @@ pub fn handle_connection(edit connection: listener.Connection, side: Side, timeo
   id = member.id
   if not wait_for_peer(edit connection, id, timeout) { return }
 
+  // A write's usual limit would cut off a side that pauses within a long timeout.
+  patience = shared_state.read(Shared, state => state.longest_pair()) + last_read_time
+
   // Reading goes on during a write, or two sides that both write before they read would deadlock.
   socket = connection.socket
-  _ = tasks.all(() => read_input(edit connection, id), () => write_output(socket, id))
+  _ = tasks.all(
+    () => read_input(edit connection, id),
+    () => tasks.idle_write_timeout(patience, () => write_output(socket, id)),
+  )
 }
 
 // Returns false if the connection gave up first, or the relay is shutting down.
