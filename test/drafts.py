@@ -18,8 +18,15 @@ def lines(pattern):
 
 DRAFTS = {
     "codes": "fields F tag u16\n" + lines("  {i} f{i}") + MESSAGES + EXCHANGE,
+    "fields": "record R\n" + lines("  f{i} u8") + MESSAGES + EXCHANGE,
+    "blocks": lines("record R{i}\n  f u8") + MESSAGES + EXCHANGE,
+    "messages": MESSAGES + lines("  {i} m{i} bytes") + EXCHANGE,
+    "ranges": MESSAGES + lines("  allow unknown {i}") + EXCHANGE,
+    "fillers": MESSAGES + lines("  allow filler {i}") + EXCHANGE,
+    "steps": MESSAGES + EXCHANGE + lines("  client m"),
 }
 
+slow = []
 for name, text in DRAFTS.items():
     path = pathlib.Path(f"{name}.draft")
     path.write_text(text)
@@ -27,4 +34,6 @@ for name, text in DRAFTS.items():
     with relay.running(path):
         seconds = time.monotonic() - start
     print(f"{name}: {seconds:.1f} s")
-    assert seconds < 10, f"{COUNT} {name} took {seconds:.0f} s to read"
+    if seconds > 10:
+        slow.append(name)
+assert not slow, f"these took over 10 s to read: {slow}"
