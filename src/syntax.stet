@@ -169,48 +169,61 @@ fn allow(edit block: Block, line: Line) {
   }
 }
 
-// Says why a message couldn't be read in just one way by the block as it stands.
+// Says why a message couldn't be read in just one way by the block as it stands. It's asked after
+// each line, so only the latest field and the latest rule are compared with the rest.
 fn contradiction(block: Block) -> Text? {
   freedoms = block.freedoms
-  has_trailer = freedoms.has_trailing_padding or freedoms.has_trailing_unknown
-  for i, field in block.fields {
-    for earlier in block.fields[..i] {
-      if earlier.name == field.name { return "there's already a `{field.name}`" }
-      if field.tag is not none and earlier.tag == field.tag {
-        return "`{earlier.name}` has that tag"
-      }
-    }
-
-    if block.header is none
-        and field.takes_the_rest()
-        and (has_trailer or i < block.fields.size - 1) {
-      return "`{field.name}` needs a `length`, since something can follow it"
-    }
+  if block.fields.last() is some(field) and field_conflict(block, field) is some(problem) {
+    return problem
   }
 
-  fixed_tags = freedoms.ignorable_tags.filter(rule => rule.kind is not :unknown)
-  for rule in fixed_tags {
-    if block.field_tagged(rule.low) is not none
-        or fixed_tags.count(each => each.has(rule.low)) > 1 {
-      return "tag {rule.low} has two meanings"
-    }
-  }
-
-  if freedoms.ignorable_tags.last() is some(latest) and latest.kind is :unknown {
-    for rule in freedoms.ignorable_tags {
-      tag = max(rule.low, latest.low)
-      if rule.kind is :unknown
-          and rule.is_only_at_end != latest.is_only_at_end
-          and rule.has(tag)
-          and latest.has(tag) {
-        return "tag {tag} is allowed both with and without `at-end`"
-      }
-    }
+  if freedoms.ignorable_tags.last() is some(rule) and rule_conflict(block, rule) is some(problem) {
+    return problem
   }
 
   if block.name == "messages" {
     if freedoms.any_order { return "the order of the messages is the exchange's" }
     if freedoms.ignorable_tags.any(rule => rule.is_only_at_end) { return "the stream has no end" }
+  }
+
+  none
+}
+
+fn field_conflict(block: Block, latest: Field) -> Text? {
+  earlier = block.fields[..block.fields.size - 1]
+  for field in earlier {
+    if field.name == latest.name { return "there's already a `{field.name}`" }
+    if latest.tag is not none and field.tag == latest.tag { return "`{field.name}` has that tag" }
+  }
+
+  freedoms = block.freedoms
+  if latest.tag is some(tag) {
+    is_taken = freedoms.ignorable_tags.any(rule => rule.kind is not :unknown and rule.has(tag))
+    return if is_taken { "tag {tag} has two meanings" } else { none }
+  }
+
+  has_trailer = freedoms.has_trailing_padding or freedoms.has_trailing_unknown
+  followed = if has_trailer { block.fields[..] } else { earlier }
+  open_ended = try followed.first_where(field => field.takes_the_rest())
+  "`{open_ended.name}` needs a `length`, since something can follow it"
+}
+
+fn rule_conflict(block: Block, latest: IgnorableTags) -> Text? {
+  rules = block.freedoms.ignorable_tags
+  if latest.kind is not :unknown {
+    is_taken = block.field_tagged(latest.low) is not none
+      or rules.count(rule => rule.kind is not :unknown and rule.has(latest.low)) > 1
+    return if is_taken { "tag {latest.low} has two meanings" } else { none }
+  }
+
+  for rule in rules {
+    tag = max(rule.low, latest.low)
+    if rule.kind is :unknown
+        and rule.is_only_at_end != latest.is_only_at_end
+        and rule.has(tag)
+        and latest.has(tag) {
+      return "tag {tag} is allowed both with and without `at-end`"
+    }
   }
 
   none

@@ -39,6 +39,8 @@ test "a block that could be read in two ways is refused" {
   expect block_problem("fields F tag u8\n 1 a\n 1 b") == "line 3: `a` has that tag"
   expect block_problem("fields F tag u8\n allow padding 1\n 1 a")
     == "line 3: tag 1 has two meanings"
+  expect block_problem("fields F tag u8\n {each("1 a", "allow filler 1")}\n 2 b\n allow padding 1")
+    == "line 4: tag 1 has two meanings"
 }
 
 test "so is one that lets a tag go anywhere, and also only at the end" {
