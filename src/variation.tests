@@ -37,6 +37,13 @@ test "a change three blocks deep mends every length around it" {
     == hex("01 0057  01 03 aabbccdd 004f  01 03 616e6e  02 4044 {units}  03 01 3c")
 }
 
+test "a field that only a later repeat has is varied there" {
+  draft =
+    draft_around("fields E tag u8 length u8\n 1 f u8 reserved 1\nfields M tag u8 length u8\n 1 e E")
+  expect planned(draft.messages, hex("01 07  01 00  01 03 010100"))
+    == ["m.e: reserved bits 0x01 of `f` set"]
+}
+
 test "variations that give the same bytes are planned once" {
   draft = draft_around("fields M tag u8\n 1 a\n 2 b\n allow any-order")
   expect planned(draft.messages, hex("01 02  01 02")) == ["m: fields in reverse order"]
