@@ -44,6 +44,39 @@ test "a field that only a later repeat has is varied there" {
     == ["m.e: reserved bits 0x01 of `f` set"]
 }
 
+// The known fields of one entry in a list.
+type EntryTag = u8 where 1 <= it <= 3
+type Entry = List<EntryTag> where it.size <= 3
+type Entries = List<Entry> where it.size <= 3
+
+fn list_of(entries: [Entry]) -> List<u8> {
+  body = entries.flat_map(entry => {
+    concat([[1, u8(3 * entry.size)], entry.flat_map(tag => concat([[tag, 1, 0]]))])
+  })
+
+  concat([[1, u8(body.size)], body])
+}
+
+test "what would be tried on an entry by itself is tried on a list that has it" (entries: Entries) {
+  messages = draft_around("""
+    fields E tag u8 length u8
+      1 a u8 reserved 3
+      2 b varint
+      3 c u8
+      allow any-order
+      allow long-numbers
+    fields M tag u8 length u8
+      1 entry E
+    """).messages
+  list = list_of(entries)
+  tried = plan(messages, 0, list).filter_map(variation => rewrite(messages, list, variation))
+  for entry in entries {
+    for variation in plan(messages, 0, list_of([entry])) {
+      expect rewrite(messages, list, variation) is some(rewritten) and tried.has(rewritten)
+    }
+  }
+}
+
 test "variations that give the same bytes are planned once" {
   draft = draft_around("fields M tag u8\n 1 a\n 2 b\n allow any-order")
   expect planned(draft.messages, hex("01 02  01 02")) == ["m: fields in reverse order"]
