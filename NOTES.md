@@ -44,8 +44,9 @@
   Only a step that the exchange lists after the rewritten one answers it.
 - A receiver that hangs up before it has answered is at fault, whoever's turn it is. Once it has
   answered, the fault is with the side whose turn it is, since the other may just have given up.
-- Only fields that the plain exchange contains are varied, and only the first of a repeated field.
-  The repeats of one field always keep their order.
+- Only fields that the plain exchange contains are varied. Where a field repeats, a change to
+  the field itself is made to the first, and one inside it to the first that it fits. The repeats
+  of one field always keep their order.
 - Added fields have up to 20,000 bytes. A variation that would outgrow a length, a `max-size` or the
   relay's 10,000 fields is left out.
 - A recalculated length is as short as it can be, but never shrinks where long numbers are allowed.

@@ -26,6 +26,15 @@ pub fn Group.find(self, name: Str) -> Size? {
   @items.find_where(item => @field(item) is some(field) and field.name == name)
 }
 
+pub fn Group.find_all(self, name: Str) -> List<Size> {
+  var positions = List<Size>()
+  for position, item in @items {
+    if @field(item) is some(field) and field.name == name { positions.push(position) }
+  }
+
+  positions
+}
+
 // Why some bytes aren't legal under the description.
 pub data Illegal { problem: Text }
 

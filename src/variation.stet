@@ -7,7 +7,8 @@ import ./message { Group }
 import ./values { is_faithful }
 
 // One change to the message at one step of the exchange. `path` names the fields that lead to the
-// block that's changed, taking the first of any that repeat. It's empty for the stream itself.
+// block that's changed, and is empty for the stream itself. Where a field repeats, it means the
+// first in which the change makes a difference.
 pub data Variation { step: Size, path: List<Text>, change: Change }
 
 // Returns none if the variation changes nothing in this message, or would make it illegal, as by
@@ -33,10 +34,21 @@ fn propose(messages: Frozen<Block>, original: [u8], variation: Variation) -> Lis
 }
 
 fn apply_at(edit group: Group, path: [Text], change: Change) -> Bool {
-  [name, ..] = path else return change.apply(edit group)
-  position = group.find(name) else return false
-  :group(inner) = edit group.items[position].body else return false
-  apply_at(edit inner, path[1..], change)
+  [name, ..] = path else {
+    before = group.encode()
+    return change.apply(edit group) and group.encode() != before
+  }
+
+  for position in group.find_all(name) {
+    :group(inner) = group.items[position].body else return false
+    var changed = copy inner
+    if apply_at(edit changed, path[1..], change) {
+      group.items[position].body = :group(changed)
+      return true
+    }
+  }
+
+  false
 }
 
 // The variations that can be made to this message. No two of them give the same bytes.
@@ -53,17 +65,18 @@ pub fn plan(messages: Frozen<Block>, step: Size, original: [u8]) -> List<Variati
 
 fn suggestions(group: Group, step: Size, path: [Text]) -> List<Variation> {
   // What's added to the stream goes before the message, so that the answer shows it was read.
-  var variations = changes_for(group)
-    .filter(change => not (path.is_empty() and change is :add(_, :last, _)))
-    .map(change => Variation { step, path: copy path, change })
+  changes =
+    changes_for(group).filter(change => not (path.is_empty() and change is :add(_, :last, _)))
+  var variations = Set.of(changes.map(change => Variation { step, path: copy path, change }))
   for field in group.block.fields {
-    position = group.find(field.name) else continue
-    if group.items[position].body is :group(inner) {
-      variations.append(suggestions(inner, step, path + [field.name]))
+    for position in group.find_all(field.name) {
+      if group.items[position].body is :group(inner) {
+        variations.extend(suggestions(inner, step, path + [field.name]))
+      }
     }
   }
 
-  variations
+  variations.keys()
 }
 
 pub Variation is Shown {
