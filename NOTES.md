@@ -8,6 +8,18 @@
   from the fields that the description marks `varies`, such as nonces.
 - **Is a different answer a failure?** Here it is. A program that quietly drops a field after some
   padding hasn't tolerated the padding, even if it carries on.
+- **Should a pair that's still sending be cut off at the timeout?** Here it is, so that no pair can
+  stall the campaign. But a stream that the relay can't parse then only passes through until the
+  timeout. The alternative is to keep a pair for as long as bytes flow.
+- **Does what a side sends after the last step count?** Here it doesn't, since it may be a goodbye.
+  So a server that mistakes an added message for the real one, and sends its last answer twice, is
+  called ok. One more round in the exchange catches that. The alternative is to compare what follows
+  the last step with a plain run too.
+- **How sure does blame have to be?** Here it takes three failures with plain successes around them.
+  A program that fails at random can meet that by chance: with 30% of its runs failing, 1 to 2% of
+  variations are blamed. The alternative is more runs when plain runs have been seen to fail.
+- **Which tags of a range should be tried?** Here it's the highest and up to 32 of the lowest,
+  counting all of a block's unknown ranges together. The alternative is to try the ends of each.
 
 ## Rules that must always hold
 1. A message that the relay rewrites is still legal under my description.
@@ -51,6 +63,7 @@
   relay's 10,000 fields is left out.
 - A recalculated length is as short as it can be, but never shrinks where long numbers are allowed.
 - An added unknown field never repeats a tag in its block, and added padding replaces the sender's.
+  In the stream, though, the sender's own ignorable messages pass through, and aren't checked.
 - A variation whose runs are spoiled three times, as by a plain run that fails, is reported as unclear.
 - If the plain exchange changes, the relay waits for it to repeat and plans again. Verdicts stay.
   A variation that isn't in the new plan is set aside until its exchange comes back. The report lists

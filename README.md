@@ -74,6 +74,9 @@ have succeeded with the same known values.
   did so three times, and a plain run succeeded before the first, after it, and after the last.
 - **unclear:** anything else, with the reason.
 
+If the plain exchange changes, as when a client falls back to an older form, the report also lists
+the variations that were left without a verdict.
+
 A message is only varied if its receiver sends something later in the exchange. So end the exchange
 with an acknowledgment, which its sender only sends once it has read everything.
 
@@ -95,21 +98,23 @@ with an acknowledgment, which its sender only sends once it has read everything.
   other's outbox. Each piece that's read is handed over once, and each outbox is written whole and
   in order, until a write fails.
 - Only tested: the calls that join those two loops to the shared state, that the loops are woken and
-  keep running, and that they finish their writing in a shutdown.
+  keep running, and that they finish their writing in a shutdown or for a side that pauses.
 
 **Verdicts.**
 - Proved: a side is blamed only if three runs failed at that side after it was sent the variation,
   and a plain run of the same exchange succeeded before the first, after it, and after the last.
 - Proved: a variation is only ok if a run that was sent it got through every step, with the same
   values as a plain run that succeeded. A varied run only succeeds if the receiver takes a step
-  after the rewrite.
+  after the rewrite, which the exchange lists later too. If it hangs up first, and the run hasn't
+  already failed, the fault is its own.
 - Proved: each variation of the latest plan is still in line or has a verdict, and the campaign
   isn't finished until they all have one. A variation that has a verdict isn't chosen again, and
   later runs don't change the verdict. One from an earlier plan is in line, has a verdict or is on
   the list of those set aside.
 - Checked as each run is recorded: that a varied run belongs to the current exchange and variation.
-- Only tested: following the exchange's steps and their values, deciding which side a run failed at,
-  that a run which a shutdown cuts short isn't counted, and that a campaign comes to an end.
+- Only tested: following the exchange's steps and their values, which side any other run failed at,
+  that a run isn't counted if a shutdown cuts it short or a side gave up before it began, and that a
+  campaign comes to an end.
 
 In those proofs, "sent" means put in the receiver's outbox. The relay can't see whether it was read.
 
