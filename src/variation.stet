@@ -42,6 +42,8 @@ fn apply_at(edit group: Group, path: [Text], change: Change) -> Bool {
   for position in group.find_all(name) {
     :group(inner) = group.items[position].body else return false
     var changed = copy inner
+
+    // allow(may-not-terminate): each call goes one block deeper, and no block can hold itself.
     if apply_at(edit changed, path[1..], change) {
       group.items[position].body = :group(changed)
       return true
