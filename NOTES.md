@@ -1,23 +1,10 @@
 # Notes
 
 ## Open questions
-- **How does the relay know that an exchange succeeded?** SPEC.md doesn't say. Here the description
-  lists the exchange's messages, and a run succeeds when they have all arrived. So a message that
-  its receiver never answers can't be tested, and the report says so.
-- **What is "the same exchange"?** Here it's one whose messages have the same known values, apart
-  from the fields that the description marks `varies`, such as nonces.
-- **Is a different answer a failure?** Here it is. A program that quietly drops a field after some
-  padding hasn't tolerated the padding, even if it carries on.
-- **Should a pair that's still sending be cut off at the timeout?** Here it is, so that no pair can
-  stall the campaign. But a stream that the relay can't parse then only passes through until the
-  timeout. The alternative is to keep a pair for as long as bytes flow.
 - **Does what a side sends after the last step count?** Here it doesn't, since it may be a goodbye.
   So a server that mistakes an added message for the real one, and sends its last answer twice, is
   called ok. One more round in the exchange catches that. The alternative is to compare what follows
   the last step with a plain run too.
-- **How sure does blame have to be?** Here it takes three failures with plain successes around them.
-  A program that fails at random can meet that by chance: with 30% of its runs failing, 1 to 2% of
-  variations are blamed. The alternative is more runs when plain runs have been seen to fail.
 - **Which tags of a range should be tried?** Here it's the highest and up to 32 of the lowest,
   counting all of a block's unknown ranges together. The alternative is to try the ends of each.
 
@@ -33,6 +20,8 @@
 8. No planned variation is lost: it gets a verdict, or the report says that it has none.
 
 ## Other rules
+- "The same exchange" is one whose messages have the same known values, apart from the fields that
+  the description marks `varies`.
 - A pair of connections is one run. One pair talks at a time, and other connections wait in line.
 - A connection that closes while it waits is dropped: at once if it sent nothing, and otherwise
   after one timeout, in case it has only closed its sending side. If it's paired before then and
@@ -65,6 +54,9 @@
 - An added unknown field never repeats a tag in its block, and added padding replaces the sender's.
   In the stream, though, the sender's own ignorable messages pass through, and aren't checked.
 - A variation whose runs are spoiled three times, as by a plain run that fails, is reported as unclear.
+- The report says how many plain runs have failed, if any has since the first that succeeded. Any
+  run that counts and had no rewrite is a plain one, and one that's just another exchange hasn't
+  failed. Runs after the campaign has finished are counted too, but don't get it printed again.
 - If the plain exchange changes, the relay waits for it to repeat and plans again. Verdicts stay.
   A variation that isn't in the new plan is set aside until its exchange comes back. The report lists
   it, with its last failure if it had one.

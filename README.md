@@ -26,8 +26,9 @@ has entries like these:
       ok      step 1, hello.options: 3-byte unknown field first
 
 With `--report HOST:PORT`, anyone who connects there is sent the report so far. `--timeout` is how
-long a side may take over each message (5s by default). Nobody has to sign in, so listen only where
-you trust the callers.
+long a side may take over each message (5s by default). It ends a pair even if that's still sending,
+so it also cuts off a slow stream that the relay can't parse. The remedy is a longer `--timeout`.
+Nobody has to sign in, so listen only where you trust the callers.
 
 To test your own implementations, have each connect to its port, do the exchange once, close the
 connection and dial again. They send nothing but the draft's own bytes. If one may crash, run it in
