@@ -8,11 +8,13 @@ const arguments = "--draft tiny.draft --client 127.0.0.1:8090 --server 127.0.0.1
 
 fn with_relay(scene: fn()) { with_options("", scene) }
 
-fn with_options(options: Str, scene: fn()) {
+fn with_options(options: Str, scene: fn()) { with_draft(tiny_text, options, scene) }
+
+fn with_draft(text: Str, options: Str, scene: fn()) {
   scenarios.run(
     main,
     settings: "{arguments} --report 127.0.0.1:7001 {options}".words().list(),
-    files: [("tiny.draft", tiny_text)],
+    files: [("tiny.draft", text)],
     scene,
   )
 }
@@ -140,6 +142,100 @@ test "a whole campaign is printed once, and served" with scenarios {
     send_sigterm()
     expect since.output().count("Finished") == 1
   })
+}
+
+const ping_text = """
+  messages tag u8 length u16
+    1 ping bytes
+    2 pong
+    3 alert
+    4 bye
+    allow unknown 0xf0..0xff
+  exchange
+    client ping
+    server pong
+  """
+
+const ping = hex("01 0001 61")
+const pong = hex("02 0000")
+const alert = hex("03 0000")
+const bye = hex("04 0000")
+
+// The tag of each message in `bytes`, under the draft above.
+fn tags_in(bytes: [u8]) -> List<u8> {
+  var tags = List<u8>(), at = 0
+  while at < bytes.size {
+    tags.push(bytes[at])
+    at += 3 + Int(bytes.be16(at + 1) else panic("cut short"))
+  }
+
+  tags
+}
+
+// Plays runs until the campaign has finished, and returns its report. The client sends `request`,
+// reads once, sends `farewell` and hangs up. `serve` is given the run's number and all that has
+// reached the server, and returns its answers. All but the first come after the client has gone.
+fn report_on_server(
+  draft: Str,
+  request: [u8],
+  farewell: [u8],
+  serve: fn(Int, [u8]) -> List<List<u8>>,
+) -> Text {
+  var report = ""
+  with_draft(draft, "", () => {
+    since = checkpoint()
+    for i in 1..=50 {
+      _ = send("client", request)
+      connect_to("server", 7000)
+      var received = receive("server")
+      _ = send("server", serve(i, received)[0])
+      _ = send("client", farewell)
+      received.append(receive("server"))
+      close("client")
+      _ = send("server", serve(i, received)[1..].join([]))
+      close("server")
+      wait(100ms)
+      if since.output().contains("Finished") { break }
+    }
+
+    report = read_report()
+  })
+
+  report
+}
+
+test "a server that answers an unknown message as well as the real one fails" with scenarios {
+  is_slow = each(false, true)
+  report = report_on_server(ping_text, ping, [], (_, received) => {
+    answers = tags_in(received).map(_ => pong)
+    if is_slow { answers } else { [answers.join([])] }
+  })
+
+  expect report.contains("The server: 7 failed, 0 unclear, 0 tolerated")
+  expect report.count("the server unexpectedly sent `pong`\n") == 7
+}
+
+test "so does one that answers the unknown message, and objects to the real one" with scenarios {
+  report = report_on_server(ping_text, ping, [], (_, received) => {
+    if tags_in(received).size > 1 { [pong, alert] } else { [pong] }
+  })
+
+  expect report.contains("The server: 7 failed, 0 unclear, 0 tolerated")
+  expect report.count("the server unexpectedly sent `alert`\n") == 7
+}
+
+test "so does one that answers everything, even if plain runs have a spare answer" with scenarios {
+  report = report_on_server(ping_text, ping, bye, (_, received) => tags_in(received).map(_ => pong))
+  expect report.contains("The server: 7 failed, 0 unclear, 0 tolerated")
+}
+
+test "a usual goodbye, a missing one and an ignorable message are all tolerated" with scenarios {
+  (plain, varied) = each((bye, bye), (bye, List<u8>()), (List<u8>(), hex("f0 0000")))
+  report = report_on_server(ping_text, ping, [], (_, received) => {
+    [pong, if received == ping { plain } else { varied }]
+  })
+
+  expect report.contains("The server: 0 failed, 0 unclear, 7 tolerated")
 }
 
 // One side dials in, sends `bytes` and gives up, before the other has dialed in. They still arrive.
