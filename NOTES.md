@@ -1,10 +1,6 @@
 # Notes
 
 ## Open questions
-- **Does what a side sends after the last step count?** Here it doesn't, since it may be a goodbye.
-  So a server that mistakes an added message for the real one, and sends its last answer twice, is
-  called ok. One more round in the exchange catches that. The alternative is to compare what follows
-  the last step with a plain run too.
 - **Which tags of a range should be tried?** Here it's the highest and up to 32 of the lowest,
   counting all of a block's unknown ranges together. The alternative is to try the ends of each.
 
@@ -18,6 +14,9 @@
 6. A variation that has a verdict isn't tried again.
 7. A variation is only called ok if it was sent and the exchange succeeded.
 8. No planned variation is lost: it gets a verdict, or the report says that it has none.
+9. A variation isn't called ok if its receiver went on to send more of some message than it had in
+   any plain run.
+10. A side isn't blamed for a goodbye that it has also sent in a plain run of that exchange.
 
 ## Other rules
 - "The same exchange" is one whose messages have the same known values, apart from the fields that
@@ -31,15 +30,22 @@
   passes on what it holds and closes both connections, even if the exchange is already over. What it
   hasn't read by then, as when the receiver has stopped reading, isn't passed on.
 - At SIGTERM the relay passes on all that has arrived from the pair, whole or not, and gives them
-  about three seconds to read it. The run only counts if it was already decided.
-- A message is held until it's whole, in plain runs too. Once a run has succeeded or failed, bytes
+  about three seconds to read it. The run only counts if it was already decided. A varied run that
+  hasn't failed isn't decided until its receiver has hung up.
+- A message is held until it's whole, in plain runs too. After a failure or the last step, bytes
   pass through as they come.
 - An expected message whose body can't be parsed still counts as its step, unless the step requires
   a number of it. It isn't varied, and the report says why. All its bytes count as its value, unless
   the whole message is marked `varies`.
-- A message that the exchange doesn't expect fails the run, unless the description lets it be ignored.
-- The relay parses messages with up to 1 MiB of body and 10,000 fields. A larger body fails the run,
-  and more fields count as unparsable. Both pass through.
+- Before the last step, a message that the exchange doesn't expect fails the run, unless the
+  description lets it be ignored. That goes for a side that has said its own part, too.
+- After the last step, messages of any size or number are counted. The reason for a failure there
+  names the first that was one too many when it arrived.
+- If a confirming plain run sends as many of that message, the variation's runs are spoiled, and it's
+  tried again. A plain run after the verdict doesn't change it.
+- What plain runs send after the last step is remembered for every exchange, in case it comes back.
+- The relay parses messages with up to 1 MiB of body and 10,000 fields. A step with a larger body
+  fails the run, and more fields count as unparsable. Both pass through.
 - Each side's messages have to come in the exchange's order, but the two sides may overlap.
 - A sender that gives up while its rewritten message is unanswered isn't at fault. The receiver is.
   Only a step that the exchange lists after the rewritten one answers it.

@@ -70,10 +70,19 @@ message before the real one.
 ## How it judges
 A run succeeds when every message of the exchange has arrived. Variations begin once two plain runs
 have succeeded with the same known values.
-- **ok:** the exchange succeeded with the variation, and every answer was the usual one.
-- **FAILED:** the side that received the variation hung up, went silent or answered differently. It
-  did so three times, and a plain run succeeded before the first, after it, and after the last.
+- **ok:** the exchange succeeded with the variation, every answer was the usual one, and its
+  receiver didn't go on to send too much.
+- **FAILED:** the side that received the variation hung up, went silent, answered differently or
+  sent too much. It did so three times, and a plain run succeeded before the first, after it, and
+  after the last.
 - **unclear:** anything else, with the reason.
+
+From the last step until the pair ends, the relay counts each side's further messages by name. The
+variation's receiver has sent too much if it sends one of them more often than in any plain run of
+that exchange, up to the verdict. So a second answer is a failure, and a usual goodbye isn't. Only
+whole messages that the description names count, whatever their bodies hold. Ignorable ones are
+skipped, and counting stops at anything else. Sending fewer is no failure, and nor is anything that's
+sent there by the other side or in a plain run.
 
 If the plain exchange changes, as when a client falls back to an older form, the report also lists
 the variations that were left without a verdict.
@@ -124,6 +133,6 @@ Also only tested: which variations are found, pairing, time limits and the repor
 ## The code
 number, description and syntax read a draft. message and values decode a message and say what it
 means, and legal and meaning say what they should give, for the claims. change and variation rewrite
-it. run follows one exchange, campaign reaches verdicts, and report words them. None of those
-touches the network: relay, talk, background and publish do that. model.tests has the random drafts
-and their reader.
+it. run follows one exchange, further counts what comes after it, campaign reaches verdicts, and
+report words them. None of those touches the network: relay, talk, background and publish do that.
+model.tests has the random drafts and their reader.

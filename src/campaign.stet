@@ -1,6 +1,8 @@
 // Chooses the variation for each run, and reaches a verdict on it from how the runs go.
 import ./description { Description }
-import ./run { Fault, Outcome, Rewrite, Trial }
+import ./further { Counts }
+import ./run { Fault, Outcome, Rewrite, Trial, nothing_further }
+import ./side { PerSide, Side }
 import ./values { first_difference }
 import ./variation { Variation }
 
@@ -22,6 +24,7 @@ pub type Doubt =
   | intermittent  // It failed, and then passed.
   | sender_failed(Fault)
   | plain_run(Trouble)
+  | excused(Fault)  // A later plain run did the same.
   | never_made
 
 // What was wrong with a plain run.
@@ -33,7 +36,14 @@ pub type Phase =
   | varying
 
 // The first untried variation has failed, and `confirmed` runs of the confirmation have followed.
-data Suspicion { failure: Outcome, confirmed: Size = 0 }
+// `failure` is the latest of those that failed, and `faults` has the fault of each.
+data Suspicion { failure: Outcome, faults: List<Fault>, confirmed: Size = 0 }
+
+type ExchangeId = [u8; 32]
+
+fn exchange_id(outcome: Outcome) -> ExchangeId {
+  values.digest(outcome.heard.flat_map(step => step?.values else []))
+}
 
 pub type Campaign {
   pub readonly draft: Frozen<Description>,
@@ -47,6 +57,10 @@ pub type Campaign {
   pub readonly last_failures: Map<Variation, Fault> = Map(),  // whether confirmed or not
   suspicion: Suspicion? = none,
   setbacks: Map<Variation, Int> = Map(),
+
+  // The most that each side has sent after the last step in a plain run. An exchange may come back,
+  // so none is forgotten.
+  usual: Map<ExchangeId, Frozen<PerSide<Counts>>> = Map(),
   history: ProofOnly<List<Outcome>> = proof_only([]),  // every run that has been recorded
   plan: ProofOnly<List<Variation>> = proof_only([]),   // the latest that was adopted
   all_plans: ProofOnly<List<Variation>> = proof_only([]),
@@ -198,10 +212,17 @@ pub fn Campaign.suspect(self) -> (Variation, Fault)? {
 }
 
 pub fn Campaign.next_trial(self) -> Trial? {
+  variation = try @next_variation()
+  baseline = try @baseline
   Trial {
-    variation: try @next_variation(),
-    baseline: (try @baseline).heard.filter_map(heard => heard),
+    variation,
+    baseline: baseline.heard.filter_map(heard => heard),
+    usual: @usual_in(baseline),
   }
+}
+
+fn Campaign.usual_in(self, exchange: Outcome) -> PerSide<Counts> {
+  @usual.get(exchange_id(exchange))?.value else nothing_further
 }
 
 // The exchange whose variations are wanted. Listing them can take seconds for a large message, so
@@ -320,9 +341,14 @@ fn Campaign.record_varied(edit self, outcome: Outcome, rewrite: Rewrite) {
     else return @conclude(if @suspicion is none { :tolerated } else { :unclear(:intermittent) })
   if fault.side != rewrite.receiver { return @set_back(:sender_failed(fault)) }
   @last_failures[rewrite.variation] = fault
-  @suspicion = Suspicion {
-    failure: outcome,
-    confirmed: if @suspicion is some(suspicion) { suspicion.confirmed + 1 } else { 0 },
+  @suspicion = if @suspicion is some(earlier) {
+    Suspicion {
+      failure: outcome,
+      faults: earlier.faults + [fault],
+      confirmed: earlier.confirmed + 1,
+    }
+  } else {
+    Suspicion { failure: outcome, faults: [fault] }
   }
 }
 
@@ -331,6 +357,13 @@ fn Campaign.record_plain(edit self, outcome: Outcome) {
   proved require outcome.fault is not none or is_success(outcome)
   proved require if not outcome.was_trial and @suspicion is not none and is_success(outcome) {
     @baseline is some(control) and (@has_more_evidence() or not is_same_exchange(outcome, control))
+  }
+
+  if outcome.fault is none and outcome.further != nothing_further {
+    var usual = @usual_in(outcome)
+    usual.client.raise_to(outcome.further.client)
+    usual.server.raise_to(outcome.further.server)
+    @usual[exchange_id(outcome)] = Frozen.of(usual)
   }
 
   is_repeat = @baseline is not none
@@ -354,6 +387,9 @@ fn Campaign.record_plain(edit self, outcome: Outcome) {
     @phase = :planning
   } else if outcome.was_trial {
     @set_back(:never_made)
+  } else if @suspicion is some(suspicion)
+      and suspicion.faults.first_where(fault => fault.is_excused_by(outcome)) is some(fault) {
+    @set_back(:excused(copy fault))
   } else {
     @confirm()
   }

@@ -40,6 +40,7 @@ fn Campaign.verdicts(self) -> List<Text> {
         :unclear(:intermittent) => "intermittent"
         :unclear(:sender_failed(_)) => "sender failed"
         :unclear(:plain_run(_)) => "plain run"
+        :unclear(:excused(_)) => "excused"
         :unclear(:never_made) => "never made"
       }
 

@@ -110,6 +110,41 @@ test "a steady receiver fails just if it sends more than in plain runs, and at t
   expect state.is_finished() and Set.of(state.findings.map(summary)) == Set.of([expected])
 }
 
+const silence = Tail { pieces: [] }
+
+// Plays a campaign in which the server's tail in each run is `choose(run_number, is_varied)`.
+fn verdicts_with(choose: fn(Int, Bool) -> Pieces) -> List<Text> {
+  var state = campaign_for(:server)
+  for i in 1..=60 {
+    server = Tail { pieces: choose(i, state.next_trial() is not none) }
+    play(edit state, 7, PerSide { client: silence, server })
+  }
+
+  expect state.is_finished()
+  Set.of(state.findings.map(summary)).keys()
+}
+
+test "a goodbye is excused by any one plain run, up to the last of the confirmation" {
+  at = each(1, 2, 4, 7)
+  expect verdicts_with((i, is_varied) => if is_varied or i == at { [:bye] } else { [] }) == ["ok"]
+  expect verdicts_with((i, is_varied) => {
+    if is_varied { [:bye, :answer] } else if i == at { [:bye] } else { [] }
+  }) == ["the server unexpectedly sent `answer`"]
+}
+
+test "a goodbye that's excused doesn't count as one of the three failures" {
+  expect verdicts_with((i, _) => match i {
+    3 | 7 => [:bye]
+    5 | 6 => [:answer]
+    else => []
+  }) == ["ok"]
+}
+
+test "the reason names the first message that was one too many" {
+  expect verdicts_with((_, is_varied) => if is_varied { [:bye, :answer, :bye] } else { [:bye] })
+    == ["the server unexpectedly sent `answer`"]
+}
+
 // A plain run in which the server says more than usual, perhaps in another exchange. `at` is how
 // many plain runs come before it.
 data Oddity { at: RunNumber, is_other_exchange: Bool, tail: Tail }
@@ -121,7 +156,6 @@ test "each verdict holds against all the plain runs of its exchange up to then" 
   oddities: Oddities,
   tails: Tails,
 ) {
-  silence = Tail { pieces: [] }
   var state = campaign_for(:server), plain = List<(u8, Tail)>(), varied = List<Tail>()
   for _ in 0..150 {
     verdict_count = state.findings.size

@@ -174,7 +174,7 @@ fn tags_in(bytes: [u8]) -> List<u8> {
 
 // Plays runs until the campaign has finished, and returns its report. The client sends `request`,
 // reads once, sends `farewell` and hangs up. `serve` is given the run's number and all that has
-// reached the server, and returns its answers. All but the first come after the client has gone.
+// reached the server, and returns its answers. There's a pause after the first.
 fn report_on_server(
   draft: Str,
   request: [u8],
@@ -191,8 +191,8 @@ fn report_on_server(
       _ = send("server", serve(i, received)[0])
       _ = send("client", farewell)
       received.append(receive("server"))
-      close("client")
       _ = send("server", serve(i, received)[1..].join([]))
+      close("client")
       close("server")
       wait(100ms)
       if since.output().contains("Finished") { break }
@@ -320,6 +320,26 @@ test "a shutdown doesn't drop a run that was already decided" with scenarios {
     since = checkpoint()
     send_sigterm()
     expect since.output().starts_with("Unfinished after 1 run.")
+  })
+}
+
+test "a varied run isn't decided while its receiver may still send too much" with scenarios {
+  with_relay(() => {
+    for i in 0..2 { _ = play_run("{i}", fatal: 9) }
+    dial_server("server")
+    _ = send("client", hex("01 01 00  03 00"))
+    _ = send("server", hex("02 01 07"))
+    (ending, expected) = each(
+      ("nothing", "Unfinished after 2 runs, with 3 variations to go.\n\n"),
+      ("hang-up", "Unfinished after 3 runs, with 2 variations to go.\n\n"),
+      ("answer", "Unfinished after 3 runs, with 3 variations to go.\nSuspected"),
+    )
+    if ending == "hang-up" { close("server") }
+    if ending == "answer" { _ = send("server", hex("02 01 07")) }
+    wait(100ms)
+    since = checkpoint()
+    send_sigterm()
+    expect since.output().starts_with(expected)
   })
 }
 

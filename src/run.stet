@@ -1,6 +1,8 @@
 // Follows one run of the test exchange, from the bytes that each side sends. It decides whether the
-// run succeeded, and makes at most one rewrite. Once it has decided, everything passes through.
+// run succeeded, and makes at most one rewrite. After a fault or the last step, everything passes
+// through.
 import ./description { Description, Step }
+import ./further { Counter, Counts }
 import ./meaning { is_legal_and_equivalent }
 import ./message
 import ./side { PerSide, Side }
@@ -16,8 +18,15 @@ pub data Heard { bytes: List<u8>, values: List<Value>, problem: Text? = none }
 // A message for each step of the exchange.
 pub type Transcript = List<Frozen<Heard>>
 
-// A variation to make, as long as the run is the same exchange as `baseline`.
-pub data Trial { variation: Variation, baseline: Transcript }
+// A variation to make, as long as the run is the same exchange as `baseline`. `usual` is the most
+// that each side has sent after the last step, in the plain runs of that exchange.
+pub data Trial {
+  variation: Variation,
+  baseline: Transcript,
+  usual: PerSide<Counts> = nothing_further,
+}
+
+pub const nothing_further = PerSide { client: Counts {}, server: Counts {} }
 
 pub data Rewrite { variation: Variation, receiver: Side, original: List<u8>, rewritten: List<u8> }
 
@@ -30,6 +39,8 @@ pub type Problem =
   | illegal(message: Text, why: Text)
   | wrong_value(path: Text)
   | differed(path: Text)
+  // It sent this many after the last step, and that's too many.
+  | surplus(message: Text, count: Int)
 
 // How a run went. `heard` has the steps that went as they should, which is all of them unless
 // there's a fault.
@@ -38,12 +49,14 @@ pub data Outcome {
   was_trial: Bool,  // A rewrite was planned, though it may not have been made.
   rewrite: Rewrite? = none,
   fault: Fault? = none,
+  further: PerSide<Counts> = nothing_further,  // what was sent after the last step
 }
 
 pub type Run {
   pub readonly draft: Frozen<Description>,
   trial: Trial?,
   pub readonly outcome: Outcome,
+  further: PerSide<Counter>,
   is_rewrite_answered: Bool = false,
   has_hung_up: PerSide<Bool> = PerSide { client: false, server: false },
 
@@ -74,7 +87,9 @@ pub type Run {
 
 pub fn Run.new(draft: Frozen<Description>, take trial: Trial?) -> Run {
   outcome = Outcome { heard: List.filled(draft.steps.size, none), was_trial: trial is not none }
-  Run { draft, trial, outcome }
+  usual = trial?.usual else nothing_further
+  further = PerSide { client: Counter(usual.client), server: Counter(usual.server) }
+  Run { draft, trial, outcome, further }
 }
 
 // Whether `bytes` is all that `side` has to send in the exchange, with nothing wrong.
@@ -86,7 +101,20 @@ pub fn is_whole_part(draft: Frozen<Description>, side: Side, bytes: [u8]) -> Boo
 
 pub fn Run.steps_done(self) -> Size { @outcome.heard.count(heard => heard is not none) }
 
-pub fn Run.is_decided(self) -> Bool { @outcome.fault is not none or @awaited() is none }
+// Whether there has been a fault, or else every step.
+pub fn Run.is_past_steps(self) -> Bool { @outcome.fault is not none or @awaited() is none }
+
+// Whether nothing more that's sent could change if the run succeeds. The receiver of a rewrite can
+// still fail after the last step.
+pub fn Run.is_decided(self) -> Bool {
+  if @outcome.fault is not none { return true }
+  @awaited() is none
+    and if @outcome.rewrite?.receiver is some(receiver) {
+      @has_hung_up(receiver) or @further.of(receiver).first_surplus is not none
+    } else {
+      true
+    }
+}
 
 pub fn Run.has_hung_up(self, side: Side) -> Bool { @has_hung_up.of(side) }
 
@@ -113,10 +141,11 @@ pub fn Run.receive(edit self, sender: Side, bytes: [u8]) -> List<u8> {
       and any start in 0..=sent.size { is_spliced(sent, start, rewrite, result + @held.of(sender)) }
   }
 
+  was_complete = @awaited() is none
   input = replace(edit @held.of(sender), []) + bytes
   var output = List<u8>(), at = 0
   spec var spliced_at = 0
-  while not @is_decided() {
+  while not @is_past_steps() {
     invariant if old @outcome.rewrite is none and @outcome.rewrite is some(rewrite) {
       rewrite.receiver == sender.other()
         and is_faithful(@draft.messages, rewrite.original, rewrite.rewritten)
@@ -138,6 +167,13 @@ pub fn Run.receive(edit self, sender: Side, bytes: [u8]) -> List<u8> {
   }
 
   @held.of(sender) = copy input[at..]
+  if was_complete {
+    @further.of(sender).receive(@draft.messages, bytes)
+  } else if @awaited() is none {
+    // The other side may have begun a message too.
+    for side in Side.all { @further.of(side).receive(@draft.messages, @held.of(side)) }
+  }
+
   output
 }
 
@@ -155,9 +191,9 @@ pub fn Run.release(edit self, sender: Side) -> List<u8> {
   claim @outcome == old @outcome and @is_rewrite_answered == old @is_rewrite_answered
   claim result + @held.of(sender) == old @held.of(sender)
   claim @held.of(sender.other()) == old @held.of(sender.other())
-  claim if @is_decided() or @has_hung_up(sender) { @held.of(sender).is_empty() }
+  claim if @is_past_steps() or @has_hung_up(sender) { @held.of(sender).is_empty() }
 
-  if @is_decided() or @has_hung_up(sender) { replace(edit @held.of(sender), []) } else { [] }
+  if @is_past_steps() or @has_hung_up(sender) { replace(edit @held.of(sender), []) } else { [] }
 }
 
 // A side may hang up once it has said its part. If it hasn't, that's a fault when its turn comes,
@@ -183,7 +219,7 @@ pub fn Run.hang_up(edit self, side: Side) {
 
 // Stops waiting, and returns how the run went.
 pub fn Run.finish(edit self) -> Outcome {
-  claim @is_decided() and @held == old @held
+  claim @is_past_steps() and @held == old @held
   claim result == @outcome and result.rewrite == old @outcome.rewrite
 
   // A run only succeeds if every step of the exchange happened.
@@ -196,6 +232,13 @@ pub fn Run.finish(edit self) -> Outcome {
 
   if @outcome.fault is none and @awaited() is some(step) {
     @outcome.fault = Fault { side: step.sender, problem: :silent(step.message) }
+  }
+
+  @outcome.further = PerSide { client: @further.client.counts, server: @further.server.counts }
+  if @outcome.fault is none
+      and @outcome.rewrite?.receiver is some(side)
+      and @further.of(side).first_surplus is some(name) {
+    @outcome.fault = Fault { side, problem: :surplus(name, @further.of(side).counts.of(name)) }
   }
 
   @outcome
@@ -373,12 +416,18 @@ fn Run.set_fault(edit self, side: Side, take problem: Problem) {
   }
 }
 
+// Whether the fault was only to send something that a plain run of the exchange has sent too.
+pub fn Fault.is_excused_by(self, plain: Outcome) -> Bool {
+  @problem is :surplus(name, count) and count <= plain.further.of(@side).of(name)
+}
+
 pub Fault is Shown {
   fn text(self) -> Text {
     deed = match @problem {
       :hung_up(awaited) => "hung up without sending `{awaited}`"
       :silent(awaited) => "didn't send `{awaited}` in time"
       :unexpected(what) => "unexpectedly sent {what}"
+      :surplus(name, _) => "unexpectedly sent `{name}`"
       :illegal(name, why) => "sent an illegal `{name}` ({why})"
       :wrong_value(path) => "didn't send the expected `{path}`"
       :differed(path) => "answered differently, at `{path}`"

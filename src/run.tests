@@ -234,6 +234,20 @@ test "a message that's too large to hold passes through at once" {
   expect run.pass(:client, start) == start and run.is_decided()
 }
 
+test "after the last step, a message counts even if it was begun before, or is very large" {
+  draft = draft_of("messages tag u8 length u32\n 1 m bytes\nexchange\n client m\n server m")
+  var run = Run(Frozen.of(draft), none)
+  run.play([hex("01 00000000  01 00"), hex("01 00000000")])
+  expect run.release(:client) == hex("01 00")
+  expect run.pass(:client, hex("200000")) == hex("200000")
+  for _ in 0..2 {
+    expect run.pass(:client, List.filled(1 << 20, u8(0))).size == 1 << 20
+  }
+
+  outcome = run.finish()
+  expect outcome.fault is none and outcome.further.client.of("m") == 1
+}
+
 type Piece = hello | welcome | reading | thanks | junk(List<u8>)
 
 test "whatever is sent, and however it's split, all of it arrives but for the rewrite" (

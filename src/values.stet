@@ -1,4 +1,5 @@
 // What a message means: its known values, without anything that the draft lets a receiver ignore.
+import sha256 { Sha256 }
 import ./description { Block }
 import ./meaning {
   Known, field_at, group_values, is_legal_and_equivalent, item_values, known_order,
@@ -111,6 +112,21 @@ pub fn first_difference(expected: [Value], actual: [Value]) -> Text? {
   }
 
   actual.get(expected.size)?.path
+}
+
+// Stands for the values where they're too large to keep.
+pub fn digest(values: [Value]) -> [u8; 32] {
+  var hash = Sha256()
+  for value in values {
+    if value.content is :bytes(bytes) {
+      hash.add("{value.path} {bytes.size} bytes\n")
+      hash.add(bytes)
+    } else {
+      hash.add("{value.path} {value.content}\n")
+    }
+  }
+
+  hash.digest()
 }
 
 // Whether both are legal, and have the same known values.

@@ -90,6 +90,15 @@ def flood_is_echoed():
         assert relay.read_all(client) == flood
 
 
+def flood_follows_the_last_step():
+    flood = ANSWER * (5 << 20) + b"\x01" + (32 << 20).to_bytes(4, "big") + bytes(32 << 20)
+    with relay.dial(relay.CLIENT_PORT) as client, relay.dial(relay.SERVER_PORT) as server:
+        send_and_close(client, bytes([1, 0, 0, 0, 0]))
+        relay.read_all(server)
+        send_and_close(server, flood)
+        assert relay.read_all(client) == flood
+
+
 def crowd_is_served_in_turn():
     clients = [relay.dial(relay.CLIENT_PORT) for _ in range(100)]
     for i, client in enumerate(clients):
@@ -102,7 +111,13 @@ def crowd_is_served_in_turn():
     assert sorted(heard) == [b"junk from %03d" % i for i in range(100)]
 
 
-for scene in [largest_message, large_part_waits_half_closed, flood_is_echoed, crowd_is_served_in_turn]:
+for scene in [
+    largest_message,
+    large_part_waits_half_closed,
+    flood_is_echoed,
+    flood_follows_the_last_step,
+    crowd_is_served_in_turn,
+]:
     with relay.running(DRAFT):
         start = time.monotonic()
         scene()
