@@ -117,11 +117,17 @@ with an acknowledgment, which its sender only sends once it has read everything.
   values as a plain run that succeeded. A varied run only succeeds if the receiver takes a step
   after the rewrite, which the exchange lists later too. If it hangs up first, and the run hasn't
   already failed, the fault is its own.
+- Proved, of the counts after the last step: a variation is only ok if its receiver sent no more of
+  each message than it had in some plain run of that exchange. And if the reason for FAILED is too
+  many of a message, no plain run of that exchange up to the verdict had as many. The counting is
+  only tested, and so are the digest that tells exchanges apart here, that sending too much gets a
+  side blamed, and that the two failures before the reported one are held to the same plain runs.
 - Proved: each variation of the latest plan is still in line or has a verdict, and the campaign
   isn't finished until they all have one. A variation that has a verdict isn't chosen again, and
   later runs don't change the verdict. One from an earlier plan is in line, has a verdict or is on
   the list of those set aside.
-- Checked as each run is recorded: that a varied run belongs to the current exchange and variation.
+- Checked as each run is recorded: that a varied run belongs to the current exchange and variation,
+  and that it has failed if its receiver sent too much.
 - Only tested: following the exchange's steps and their values, which side any other run failed at,
   that a run isn't counted if a shutdown cuts it short or a side gave up before it began, and that a
   campaign comes to an end.

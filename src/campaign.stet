@@ -1,7 +1,7 @@
 // Chooses the variation for each run, and reaches a verdict on it from how the runs go.
 import ./description { Description }
 import ./further { Counts }
-import ./run { Fault, Outcome, Rewrite, Trial, nothing_further }
+import ./run { ExchangeId, Fault, Outcome, Rewrite, Trial, nothing_further }
 import ./side { PerSide, Side }
 import ./values { first_difference }
 import ./variation { Variation }
@@ -36,14 +36,8 @@ pub type Phase =
   | varying
 
 // The first untried variation has failed, and `confirmed` runs of the confirmation have followed.
-// `failure` is the latest of those that failed, and `faults` has the fault of each.
+// `faults` has one for each of its failures, of which `failure` is the latest.
 data Suspicion { failure: Outcome, faults: List<Fault>, confirmed: Size = 0 }
-
-type ExchangeId = [u8; 32]
-
-fn exchange_id(outcome: Outcome) -> ExchangeId {
-  values.digest(outcome.heard.flat_map(step => step?.values else []))
-}
 
 pub type Campaign {
   pub readonly draft: Frozen<Description>,
@@ -88,13 +82,15 @@ pub type Campaign {
   }
 
   // A variation is only called tolerated if a run that was sent it went through the whole exchange,
-  // just as a plain run did.
+  // just as a plain run did, and its receiver went on to send no more of any message than in one.
   claim every finding in @findings {
     if finding.verdict is :tolerated {
       any trial in @history {
-        is_success_of(trial, finding.variation) and any control in @history {
-          is_plain_success(control) and is_same_exchange(trial, control)
-        }
+        is_success_of(trial, finding.variation)
+          and sent_no_more(trial, @history)
+          and any control in @history {
+            is_plain_success(control) and is_same_exchange(trial, control)
+          }
       }
     }
   }
@@ -104,10 +100,23 @@ pub type Campaign {
       and @history.has(suspicion.failure)
       and @untried.first() is some(current)
       and is_failure_of(suspicion.failure, current)
+      and suspicion.faults.last() == suspicion.failure.fault
       and @baseline is some(control)
       and is_same_exchange(suspicion.failure, control)
       and suspicion.confirmed < 4
       and has_evidence(@history, suspicion.confirmed + 2, current, control)
+  }
+
+  // `usual` has the most that any plain run of the exchange sent.
+  claim every plain in @history {
+    if is_plain_success(plain) {
+      every side: Side, name: Text {
+        sent(plain, side, name) <= @most_sent(plain.exchange, side, name)
+      }
+    }
+  }
+  claim every id, usual in @usual {
+    every side: Side, name: Text { was_sent(@history, id, side, name, usual.of(side).of(name)) }
   }
 
   // A variation that has a verdict is never in line again.
@@ -140,6 +149,42 @@ proof fn success_is_evidence(runs: [Outcome], tried: Variation, control: Outcome
   claim has_evidence(runs, 1, tried, control)
 
   if runs[runs.size - 1] != control { success_is_evidence(runs[..runs.size - 1], tried, control) }
+}
+
+// How many of the message `side` sent after the last step.
+spec fn sent(outcome: Outcome, side: Side, name: Text) -> Int { outcome.further.of(side).of(name) }
+
+spec fn Campaign.most_sent(self, exchange: ExchangeId, side: Side, name: Text) -> Int {
+  if @usual.get(exchange) is some(usual) { usual.of(side).of(name) } else { 0 }
+}
+
+// Whether `side` sent at least `count` of the message in one plain run of the exchange.
+spec fn was_sent(
+  runs: [Outcome],
+  exchange: ExchangeId,
+  side: Side,
+  name: Text,
+  count: Int,
+) -> Bool {
+  count == 0 or any plain in runs {
+    is_plain_success(plain) and plain.exchange == exchange and sent(plain, side, name) >= count
+  }
+}
+
+spec fn sent_no_more(trial: Outcome, runs: [Outcome]) -> Bool {
+  trial.rewrite is some(rewrite) and every name: Text {
+    was_sent(runs, trial.exchange, rewrite.receiver, name, sent(trial, rewrite.receiver, name))
+  }
+}
+
+// If the fault is to have sent too many of a message, no plain run of the exchange sent as many.
+spec fn is_unusual(fault: Fault, runs: [Outcome], exchange: ExchangeId) -> Bool {
+  :surplus(name, count) = fault.problem else return true
+  every plain in runs {
+    if is_plain_success(plain) and plain.exchange == exchange {
+      sent(plain, fault.side, name) < count
+    }
+  }
 }
 
 spec fn has_verdict(findings: [Finding], variation: Variation) -> Bool {
@@ -221,8 +266,8 @@ pub fn Campaign.next_trial(self) -> Trial? {
   }
 }
 
-fn Campaign.usual_in(self, exchange: Outcome) -> PerSide<Counts> {
-  @usual.get(exchange_id(exchange))?.value else nothing_further
+fn Campaign.usual_in(self, like: Outcome) -> PerSide<Counts> {
+  @usual.get(like.exchange)?.value else nothing_further
 }
 
 // The exchange whose variations are wanted. Listing them can take seconds for a large message, so
@@ -275,6 +320,13 @@ pub fn Campaign.record(edit self, outcome: Outcome) {
     @findings == old @findings + [Finding { variation: rewrite.variation, verdict: :tolerated }]
   }
 
+  // A side isn't blamed for a goodbye that it has also sent in a plain run of that exchange.
+  claim every finding in @findings[(old @findings).size..] {
+    if finding.verdict is :blamed(fault, _) {
+      @baseline is some(control) and is_unusual(fault, @history, control.exchange)
+    }
+  }
+
   // A verdict is final.
   claim @findings.starts_with(old @findings)
 
@@ -284,6 +336,13 @@ pub fn Campaign.record(edit self, outcome: Outcome) {
     if @baseline is some(control) and outcome.rewrite is some(rewrite) {
       success_is_evidence(@history, rewrite.variation, control)
     }
+  }
+
+  if outcome.rewrite is none and outcome.fault is none and outcome.further != nothing_further {
+    var usual = @usual_in(outcome)
+    usual.client.raise_to(outcome.further.client)
+    usual.server.raise_to(outcome.further.server)
+    @usual[outcome.exchange] = Frozen.of(usual)
   }
 
   @history = proof_only(@history + [outcome])
@@ -304,7 +363,10 @@ fn Campaign.could_be_next(self, outcome: Outcome) -> Bool {
     }
 
   baseline = @baseline else return false
-  @next_variation() == rewrite.variation and departure(outcome, baseline) is none
+  usual = copy @usual_in(outcome).of(rewrite.receiver)
+  @next_variation() == rewrite.variation
+    and departure(outcome, baseline) is none
+    and (outcome.fault is not none or outcome.further.of(rewrite.receiver).is_within(usual))
 }
 
 // Where the messages of `outcome` first differ from those of `baseline`, if they do.
@@ -335,6 +397,7 @@ fn Campaign.record_varied(edit self, outcome: Outcome, rewrite: Rewrite) {
   proved require @phase is :varying and @untried.first() == rewrite.variation
   proved require @baseline is some(control) and is_same_exchange(outcome, control)
   proved require @confirming_run() != :plain
+  proved require outcome.fault is not none or sent_no_more(outcome, @history)
   proved require if is_failure_of(outcome, rewrite.variation) { @has_more_evidence() }
 
   fault = outcome.fault
@@ -359,13 +422,6 @@ fn Campaign.record_plain(edit self, outcome: Outcome) {
     @baseline is some(control) and (@has_more_evidence() or not is_same_exchange(outcome, control))
   }
 
-  if outcome.fault is none and outcome.further != nothing_further {
-    var usual = @usual_in(outcome)
-    usual.client.raise_to(outcome.further.client)
-    usual.server.raise_to(outcome.further.server)
-    @usual[exchange_id(outcome)] = Frozen.of(usual)
-  }
-
   is_repeat = @baseline is not none
   @trouble = if outcome.fault is some(fault) {
     :failed(fault)
@@ -387,9 +443,6 @@ fn Campaign.record_plain(edit self, outcome: Outcome) {
     @phase = :planning
   } else if outcome.was_trial {
     @set_back(:never_made)
-  } else if @suspicion is some(suspicion)
-      and suspicion.faults.first_where(fault => fault.is_excused_by(outcome)) is some(fault) {
-    @set_back(:excused(copy fault))
   } else {
     @confirm()
   }
@@ -400,6 +453,11 @@ fn Campaign.confirm(edit self) {
   proved require @suspicion is none or @has_more_evidence()
 
   suspicion = @suspicion else return
+  usual = @usual_in(@baseline else panic("a suspicion has a baseline"))
+  if suspicion.faults.first_where(fault => fault.is_excused_by(usual)) is some(fault) {
+    return @set_back(:excused(copy fault))
+  }
+
   if suspicion.confirmed + 1 < confirmation.size {
     @suspicion = Suspicion { ..suspicion, confirmed: suspicion.confirmed + 1 }
     return
@@ -429,7 +487,9 @@ fn Campaign.conclude(edit self, take verdict: Verdict) {
 
   proved require if verdict is :tolerated {
     @untried.first() is some(current) and @baseline is some(control) and any trial in @history {
-      is_success_of(trial, current) and is_same_exchange(trial, control)
+      is_success_of(trial, current)
+        and is_same_exchange(trial, control)
+        and sent_no_more(trial, @history)
     }
   }
 

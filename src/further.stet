@@ -4,15 +4,21 @@ import ./description { Block }
 import ./message
 
 // How many there were of each message, by name.
-pub data Counts { by_name: Map<Text, Int> = Map() }
+pub data Counts { by_name: Map<Text, Size> = Map() }
 
-pub fn Counts.of(self, name: Str) -> Int { @by_name.get(name) else 0 }
+pub fn Counts.of(self, name: Str) -> Size { @by_name.get(name) else 0 }
 
 pub fn Counts.is_within(self, limits: Counts) -> Bool {
+  claim if result {
+    every name: Text { @of(name) <= limits.of(name) }
+  }
+
   @by_name.all((name, count) => count <= limits.of(name))
 }
 
 pub fn Counts.raise_to(edit self, other: Counts) {
+  claim every name: Text { @of(name) == max((old self).of(name), other.of(name)) }
+
   for name, count in other.by_name { @by_name[name] = max(@of(name), count) }
 }
 
@@ -63,6 +69,6 @@ pub fn Counter.receive(edit self, messages: Block, bytes: [u8]) {
 }
 
 fn Counter.count(edit self, name: Str) {
-  @counts.by_name.increment(name)
+  @counts.by_name.get_or_insert(name, 0) += 1
   if @first_surplus is none and @counts.of(name) > @usual.of(name) { @first_surplus = name }
 }

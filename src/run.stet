@@ -42,6 +42,9 @@ pub type Problem =
   // It sent this many after the last step, and that's too many.
   | surplus(message: Text, count: Int)
 
+// A digest of the values of a run's steps.
+pub type ExchangeId = [u8; 32]
+
 // How a run went. `heard` has the steps that went as they should, which is all of them unless
 // there's a fault.
 pub data Outcome {
@@ -50,6 +53,7 @@ pub data Outcome {
   rewrite: Rewrite? = none,
   fault: Fault? = none,
   further: PerSide<Counts> = nothing_further,  // what was sent after the last step
+  exchange: ExchangeId = [0; 32],
 }
 
 pub type Run {
@@ -234,6 +238,7 @@ pub fn Run.finish(edit self) -> Outcome {
     @outcome.fault = Fault { side: step.sender, problem: :silent(step.message) }
   }
 
+  @outcome.exchange = values.digest(@outcome.heard.flat_map(step => step?.values else []))
   @outcome.further = PerSide { client: @further.client.counts, server: @further.server.counts }
   if @outcome.fault is none
       and @outcome.rewrite?.receiver is some(side)
@@ -416,9 +421,9 @@ fn Run.set_fault(edit self, side: Side, take problem: Problem) {
   }
 }
 
-// Whether the fault was only to send something that a plain run of the exchange has sent too.
-pub fn Fault.is_excused_by(self, plain: Outcome) -> Bool {
-  @problem is :surplus(name, count) and count <= plain.further.of(@side).of(name)
+// Whether the fault was only to send what has since turned out to be usual.
+pub fn Fault.is_excused_by(self, usual: PerSide<Counts>) -> Bool {
+  @problem is :surplus(name, count) and count <= usual.of(@side).of(name)
 }
 
 pub Fault is Shown {

@@ -111,3 +111,14 @@ test "that comparison often meets each kind of message" {
   for seed in 0..200 { found.append(compare_with_model(u64(seed))) }
   for kind in Comparison.all { expect found.count(each => each == kind) > 200 }
 }
+
+type Name = u8 where it <= 1
+type Short = List<(Name, Content)> where it.size <= 2
+
+test "values have the same digest just if they're the same" (a: Short, b: Short) {
+  [first, second] = [a, b].map(list => {
+    list.map(((name, content)) => Value { path: "f{name}", content })
+  }) else panic("there are two")
+
+  expect (digest(first) == digest(second)) == (a == b)
+}
