@@ -238,6 +238,63 @@ test "a usual goodbye, a missing one and an ignorable message are all tolerated"
   expect report.contains("The server: 0 failed, 0 unclear, 7 tolerated")
 }
 
+// A draft with three ranges of unknown tags. `middle` has the line for the second.
+fn options_text(middle: Str) -> Text {
+  """
+    fields Options tag u8 length u8
+      1 name bytes
+      allow unknown 10..99
+      {middle}
+      allow unknown 200..255
+    messages tag u8 length u16
+      1 ping Options
+      2 pong
+    exchange
+      client ping
+      server pong
+    """
+}
+
+const named_ping = hex("01 0003  01 01 61")
+
+// The tag of each field in a `ping` of that draft.
+fn option_tags(message: [u8]) -> List<u8> {
+  var tags = List<u8>(), at = 3
+  while at < message.size {
+    tags.push(message[at])
+    at += 2 + Int(message[at + 1])
+  }
+
+  tags
+}
+
+test "a server that refuses one range of unknown tags fails at both of its ends" with scenarios {
+  draft = options_text("allow unknown 120..130")
+  report = report_on_server(draft, named_ping, [], (_, received) => {
+    [if option_tags(received).any(tag => 120 <= tag <= 130) { [] } else { pong }]
+  })
+
+  expect report.contains("The server: 2 failed, 0 unclear, 8 tolerated")
+  for (label, tag) in [("FAILED ", 120), ("FAILED ", 130), ("ok     ", 99), ("ok     ", 200)] {
+    expect report.contains("{label} step 1, ping: unknown field with tag {tag}\n")
+  }
+
+  expect report.contains("rewritten 0100087803a5a5a5010161\n")
+}
+
+test "the ends of a range pass over a known tag, and go last if they have to" with scenarios {
+  var seen = List<List<u8>>()
+  draft = options_text("allow unknown 120..130 at-end\n  120 extra bytes")
+  report = report_on_server(draft, named_ping, [], (_, received) => {
+    seen.push(option_tags(received))
+    [pong]
+  })
+
+  expect report.contains("The server: 0 failed, 0 unclear, 10 tolerated")
+  expect report.contains("with tag 121\n") and report.contains("with tag 130\n")
+  expect seen.has([1, 121]) and seen.has([1, 130]) and not seen.any(tags => tags.has(120))
+}
+
 // One side dials in, sends `bytes` and gives up, before the other has dialed in. They still arrive.
 fn abandon_run(name: Str, side: Side, bytes: [u8]) {
   (quitter, peer) = ("quitter {name}", "peer {name}")
