@@ -138,15 +138,16 @@ type RangeTag = u8 where 10 <= it <= 20
 data TagRange { low: RangeTag, high: RangeTag, is_at_end: Bool } where low <= high
 type TagRanges = List<TagRange> where 1 <= it.size <= 3
 
+fn TagRange.line(self) -> Text {
+  " allow unknown {@low}..{@high} {if @is_at_end { "at-end" } else { "" }}"
+}
+
 fn TagRange.has(self, tag: u8) -> Bool { @low <= tag <= @high }
 
 // The tag and size of each field, in each variation of a message that has both known fields. It's
 // none if the description is refused.
 fn fields_tried(ranges: [TagRange]) -> List<List<(u8, Int)>>? {
-  lines = ranges.map(range => {
-    " allow unknown {range.low}..{range.high} {if range.is_at_end { "at-end" } else { "" }}"
-  })
-
+  lines = ranges.map(TagRange.line)
   draft = syntax.parse("""
     fields M tag u8 length u16
      1 a
@@ -199,6 +200,57 @@ test "an unknown field is tried in each place and size that some line allows" (r
   place = if may_go_anywhere { 0 } else { 2 }
   for size in [0, 200, 1_000, 20_000] {
     expect tried.any(fields => fields.size == 3 and fields[place].0 > 2 and fields[place].1 == size)
+  }
+}
+
+type RangeTags = List<RangeTag> where it.size <= 3
+
+// Where the ranges are allowed. A list of codes has no lengths, and the stream has no end.
+type Holder = fields | codes | stream
+
+fn Holder.message(self, items: [u8]) -> List<u8> {
+  if self is :stream { copy items } else { concat([[1, u8(items.size)], items]) }
+}
+
+// `known` and `padding` take those tags out of the ranges, and the sender uses some of the rest.
+test "both ends of every unknown range are tried, each once, and no tag between them" (
+  holder: Holder,
+  ranges: TagRanges,
+  known: RangeTag,
+  padding: RangeTag,
+  sent: RangeTags,
+) {
+  lines = " {known} b\n allow padding {padding}\n" + ranges.map(TagRange.line).join("\n")
+  blocks = match holder {
+    :fields => "fields M tag u8 length u8\n 1 a\n{lines}\nmessages tag u8 length u8\n 1 m M"
+    :codes => "fields M tag u8\n 1 a\n{lines}\nmessages tag u8 length u8\n 1 m M"
+    :stream => "messages tag u8 length u8\n 1 m\n{lines}"
+  }
+
+  draft = syntax.parse("{blocks}\nexchange\n client m\n server m") catch _ { return }
+  unknown = List
+    .filled_by(11, i => u8(10 + i))
+    .filter(tag => tag != known and tag != padding and ranges.any(range => range.has(tag)))
+  present = sent.filter(tag => holder is not :stream and unknown.has(tag)).map(tag => u8(tag))
+  items = concat([[1], present]).flat_map(tag => if holder is :codes { [tag] } else { [tag, 0] })
+  original = holder.message(items)
+  variations = plan(draft.messages, 0, original)
+  tried = variations.filter_map(variation => rewrite(draft.messages, original, variation))
+  free = unknown.filter(tag => not present.has(tag))
+  name = if holder is :stream { "the stream: unknown message" } else { "m: unknown field" }
+  for tag in free {
+    is_end = ranges.any(range => {
+      inside = free.filter(each => range.has(each))
+      inside.first() == tag or inside.last() == tag
+    })
+
+    field = concat([[tag], hex(if holder is :codes { "" } else { "03 a5a5a5" })])
+    goes_last = ranges.any(range => range.is_at_end and range.has(tag))
+    expected = holder.message(if goes_last { items + field } else { field + items })
+    expect tried.count(bytes => bytes == expected) == Int(is_end)
+    if variations.find_where(each => "{each}" == "{name} with tag {tag}") is some(position) {
+      expect tried[position] == expected
+    }
   }
 }
 
