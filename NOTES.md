@@ -1,8 +1,7 @@
 # Notes
 
 ## Open questions
-- **Which tags of a range should be tried?** Here it's the highest and up to 32 of the lowest,
-  counting all of a block's unknown ranges together. The alternative is to try the ends of each.
+None.
 
 ## Rules that must always hold
 1. A message that the relay rewrites is still legal under my description.
@@ -17,6 +16,7 @@
 9. A variation isn't called ok if its receiver went on to send more of some message than it had in
    any plain run.
 10. A side isn't blamed for a goodbye that it has also sent in a plain run of that exchange.
+11. Both ends of every unknown range are tried, wherever such a field fits.
 
 ## Other rules
 - "The same exchange" is one whose messages have the same known values, apart from the fields that
@@ -56,6 +56,9 @@
   of one field always keep their order.
 - Added fields have up to 20,000 bytes. A variation that would outgrow a length, a `max-size` or the
   relay's 10,000 fields is left out.
+- The ends of an unknown range are its lowest and highest tags that are unknown there and aren't
+  already in that block of the message. Each gets a 3-byte field, or a bare tag in a list of codes,
+  which goes first unless it's `at-end`. It's left out if another variation gives the same bytes.
 - A recalculated length is as short as it can be, but never shrinks where long numbers are allowed.
 - An added unknown field never repeats a tag in its block, and added padding replaces the sender's.
   In the stream, though, the sender's own ignorable messages pass through, and aren't checked.

@@ -56,7 +56,7 @@ only use those above it. [examples/beacon.draft](examples/beacon.draft) is a who
 | Freedom | What the relay tries |
 |-|-|
 | `allow any-order` | Reversing the tagged fields, and moving each one first and last |
-| `allow unknown LOW..HIGH` | Adding a field with such a tag: first, in the middle, last, empty, large, with the highest tag, and many at once |
+| `allow unknown LOW..HIGH` | Adding a field with such a tag: first, in the middle, last, empty, large, with the highest tag, many at once, and with the lowest and highest free tag of each range |
 | `allow padding TAG` | Adding a field of zeros, in the same places and sizes |
 | `allow filler TAG` | Adding that tag by itself, with no length, once and many times |
 | `allow unknown` or `allow padding`, in a record | Adding other bytes, or zeros, after the last field |

@@ -1,6 +1,6 @@
 // The ways to use one block's freedoms. A change names fields and not positions, so it means the
 // same in every run. It only proposes an edit: variation.stet checks the result.
-import ./description { Ignorable }
+import ./description { Ignorable, IgnorableTags }
 import ./message { Group, Item }
 import ./number { Number }
 
@@ -11,6 +11,7 @@ pub type Change =
   | add(kind: Ignorable, place: Place, size: Size)
   | add_highest_unknown
   | add_many(kind: Ignorable)
+  | add_unknown(tag: u64)
   | append(kind: Ignorable, size: Size)  // to a record
   | set_reserved(field: Text, bits: u64)
   | widen(field: Text, part: Part, is_widest: Bool)
@@ -64,6 +65,13 @@ pub fn changes_for(group: Group) -> List<Change> {
     if kind is not :padding { changes.push(:add_many(kind)) }
   }
 
+  // These come last, so that one which gives the same bytes as another change is the one left out.
+  for rule in freedoms.ignorable_tags.filter(each => each.kind is :unknown) {
+    for from_highest in [false, true] {
+      for tag in free_tags_of(group, [rule], 1, from_highest) { changes.push(:add_unknown(tag)) }
+    }
+  }
+
   changes
 }
 
@@ -80,6 +88,10 @@ pub fn Change.apply(self, edit group: Group) -> Bool {
     :add_highest_unknown => {
       tags = free_tags(group, :unknown, 1, from_highest: true)
       add(edit group, :unknown, tags, none, small_size_in(group, :unknown))
+    }
+    :add_unknown(tag) => {
+      not group.items.any(item => item.tag?.value == tag)
+        and add(edit group, :unknown, [tag], none, small_size_in(group, :unknown))
     }
     :add_many(kind) => {
       free = free_tags(group, kind, many)
@@ -156,7 +168,6 @@ fn earliest_place(group: Group, tags: [u64]) -> Place {
 // Up to `count` tags that mean `kind`, starting with those that may go anywhere, or else with the
 // highest. An unknown tag that's already in the group is passed over.
 fn free_tags(group: Group, kind: Ignorable, count: Size, from_highest: Bool = false) -> List<u64> {
-  used = Set.of(group.items.filter_map(item => item.tag?.value))
   var rules = group.block.freedoms.ignorable_tags.filter(rule => rule.kind == kind)
   rules.sort_by(rule => if from_highest {
     (false, ~rule.high)
@@ -164,8 +175,19 @@ fn free_tags(group: Group, kind: Ignorable, count: Size, from_highest: Bool = fa
     (rule.is_only_at_end, rule.low)
   })
 
+  free_tags_of(group, rules, count, from_highest)
+}
+
+fn free_tags_of(
+  group: Group,
+  rules: [IgnorableTags],
+  count: Size,
+  from_highest: Bool,
+) -> List<u64> {
+  used = Set.of(group.items.filter_map(item => item.tag?.value))
   var tags = List<u64>()
   for rule in rules {
+    kind = rule.kind
     var offset: u64 = 0
     while tags.size < count and offset <= rule.high - rule.low {
       tag = if from_highest { rule.high - offset } else { rule.low + offset }
@@ -226,6 +248,7 @@ pub fn Change.describe(self, noun: Str = "field") -> Text {
       }
     }
     :add_highest_unknown => "unknown {noun} with the highest tag"
+    :add_unknown(tag) => "unknown {noun} with tag {tag}"
     :add_many(kind) => if kind is :filler { "many fillers" } else { "many unknown {noun}s" }
     :append(kind, size) => {
       what = if kind is :unknown { "unknown data" } else { "padding" }

@@ -31,6 +31,8 @@ test "an unknown field gets a tag that nothing else has" {
   expect changed(blocks, "0400 0300", :add(:unknown, :middle, 2)) == hex("0400 0502a5a5 0300")
   expect changed(blocks, "0300", :add_highest_unknown) == hex("0603a5a5a5 0300")
   expect changed(blocks, "0500", :add_many(:unknown)) == hex("0400 0600 0500")
+  expect changed(blocks, "0400", :add_unknown(5)) == hex("0503a5a5a5 0400")
+  expect changed(blocks, "0500", :add_unknown(5)) is none
   expect changed(blocks, "0400 0500 0600", :add(:unknown, :first, 0)) is none
 }
 

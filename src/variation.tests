@@ -306,6 +306,7 @@ test "the random drafts get every kind of change" {
     expect made.has(:add(:filler, place, 0))
   }
 
+  expect made.any(change => change is :add_unknown(_))
   expect made.has(:add_many(:unknown)) and made.has(:add_many(:filler))
   expect made.has(:append(:unknown, 20_000)) and made.has(:append(:padding, 20_000))
 }
