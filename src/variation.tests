@@ -44,6 +44,20 @@ test "a field that only a later repeat has is varied there" {
     == ["m.e: reserved bits 0x01 of `f` set"]
 }
 
+test "a range is tried in a later repeat if the first has no room" {
+  draft = draft_around("""
+    fields E tag u8 length u8
+      1 a bytes
+      allow unknown 10..19
+      allow unknown 30..39
+      max-size 5
+    fields M tag u8 length u8
+      1 e E
+    """)
+  names = planned(draft.messages, hex("01 09  01 05 0103616263  01 00"))
+  expect names.has("m.e: unknown field with tag 19") and names.has("m.e: unknown field with tag 30")
+}
+
 // The known fields of one entry in a list.
 type EntryTag = u8 where 1 <= it <= 3
 type Entry = List<EntryTag> where it.size <= 3
