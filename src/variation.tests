@@ -91,6 +91,57 @@ test "what would be tried on an entry by itself is tried on a list that has it" 
   }
 }
 
+// How many more bytes each entry of a list has room for.
+type Room = u8 where it <= 8
+type Rooms = List<Room> where it.size <= 3
+
+// Each entry is in a record of its own. `limit` is what stops it growing past 250 bytes.
+type Limit = entry_size | record_size | record_length
+
+test "what fits any one entry of a list is tried, whichever limit the others are near" (
+  rooms: Rooms,
+  limit: Limit,
+) {
+  messages = draft_of("""
+    fields E tag u8 length u8
+      1 a bytes
+      allow unknown 10..19
+      allow unknown 30..39 at-end
+      allow padding 0
+      allow filler 2
+      {if limit is :entry_size { "max-size 250" } else { "" }}
+    record R
+      head bytes 3
+      entry E length u16
+      {if limit is :record_size { "max-size 255" } else { "" }}
+    fields M tag u8 length {if limit is :record_length { "u8" } else { "u16" }}
+      1 record R
+    messages tag u8 length u16
+      1 m M
+    exchange
+      client m
+      server m
+    """).messages
+  records = rooms.map(room => {
+    header = if limit is :record_length { hex("01") } else { hex("01 00") }
+    concat([
+      header,
+      [255 - room, 0, 0, 0, 0, 250 - room, 1, 248 - room],
+      List.filled(248 - room, u8(7)),
+    ])
+  })
+
+  plans = (records + [records.join([])]).map(body => {
+    Set.of(planned(messages, concat([[1], u16(body.size).be_bytes(), body])))
+  })
+
+  var by_themselves = Set<Text>()
+  for alone in plans[..records.size] { by_themselves.add_all(alone) }
+  expect plans[records.size] == by_themselves
+  expect by_themselves.has("m.record.entry: unknown field with tag 30")
+    == rooms.any(room => room >= 5)
+}
+
 test "variations that give the same bytes are planned once" {
   draft = draft_around("fields M tag u8\n 1 a\n 2 b\n allow any-order")
   expect planned(draft.messages, hex("01 02  01 02")) == ["m: fields in reverse order"]
