@@ -3,12 +3,12 @@ import sha256
 import ./change { Change, changes_for }
 import ./description { Block }
 import ./meaning { is_legal_and_equivalent }
-import ./message { Group }
+import ./message { Group, Item }
 import ./values { is_faithful }
 
 // One change to the message at one step of the exchange. `path` names the fields that lead to the
 // block that's changed, and is empty for the stream itself. Where a field repeats, it means the
-// first in which the change makes a difference.
+// first in which the change makes a difference and has room.
 pub data Variation { step: Size, path: List<Text>, change: Change }
 
 // Returns none if the variation changes nothing in this message, or would make it illegal, as by
@@ -44,13 +44,20 @@ fn apply_at(edit group: Group, path: [Text], change: Change) -> Bool {
     var changed = copy inner
 
     // allow(may-not-terminate): each call goes one block deeper, and no block can hold itself.
-    if apply_at(edit changed, path[1..], change) {
+    if apply_at(edit changed, path[1..], change) and has_room(group.items[position], changed) {
       group.items[position].body = :group(changed)
       return true
     }
   }
 
   false
+}
+
+fn has_room(item: Item, contents: Group) -> Bool {
+  size = (contents.encode() else return false).size
+  if contents.block.max_size is some(limit) and size > limit { return false }
+  length = item.length else return true
+  length.with_value(u64(size)) is not none
 }
 
 // The variations that can be made to this message. No two of them give the same bytes.
