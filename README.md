@@ -84,6 +84,11 @@ whole messages that the description names count, whatever their bodies hold. Ign
 skipped, and counting stops at anything else. Sending fewer is no failure, and nor is anything that's
 sent there by the other side or in a plain run.
 
+A program that fails at random can be blamed, since three failures may fall that way by chance. So
+if a plain run has failed since the first that succeeded, the report's second line warns of it:
+
+    1 of 9 plain runs failed, so a FAILED entry may be chance.
+
 If the plain exchange changes, as when a client falls back to an older form, the report also lists
 the variations that were left without a verdict.
 

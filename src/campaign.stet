@@ -42,6 +42,8 @@ data Suspicion { failure: Outcome, faults: List<Fault>, confirmed: Size = 0 }
 pub type Campaign {
   pub readonly draft: Frozen<Description>,
   pub readonly run_count: Int = 0,
+  pub readonly plain_run_count: Int = 0,  // from the first that succeeded
+  pub readonly failed_plain_run_count: Int = 0,
   pub readonly baseline: Outcome? = none,  // The latest exchange that succeeded in a plain run.
   pub readonly phase: Phase = :unsteady,
   pub readonly trouble: Trouble? = none,  // of the latest plain run
@@ -423,6 +425,11 @@ fn Campaign.record_plain(edit self, outcome: Outcome) {
   }
 
   is_repeat = @baseline is not none
+  if is_repeat or outcome.fault is none {
+    @plain_run_count += 1
+    if outcome.fault is not none { @failed_plain_run_count += 1 }
+  }
+
   @trouble = if outcome.fault is some(fault) {
     :failed(fault)
   } else if @baseline is some(baseline) and departure(outcome, baseline) is some(path) {

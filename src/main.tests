@@ -238,6 +238,14 @@ test "a usual goodbye, a missing one and an ignorable message are all tolerated"
   expect report.contains("The server: 0 failed, 0 unclear, 7 tolerated")
 }
 
+test "the report warns of a plain run that failed, unless none had succeeded yet" with scenarios {
+  (bad_run, second_line) =
+    each((1, ""), (2, "1 of 3 plain runs failed, so a FAILED entry may be chance."))
+  report = report_on_server(ping_text, ping, [], (i, _) => [if i == bad_run { [] } else { pong }])
+  expect report.contains("The server: 0 failed, 0 unclear, 7 tolerated")
+  expect report.lines()[1] == second_line
+}
+
 // A draft with three ranges of unknown tags. `middle` has the line for the second.
 fn options_text(middle: Str) -> Text {
   """

@@ -18,7 +18,7 @@ pub fn report(state: Campaign) -> Text {
 
 fn progress(state: Campaign) -> Text {
   runs = state.run_count.with_noun("run", "runs")
-  status = if state.is_finished() {
+  var status: Text = if state.is_finished() {
     "Finished after {runs}."
   } else if state.phase is :planning {
     "Unfinished after {runs}. Listing the variations."
@@ -26,6 +26,11 @@ fn progress(state: Campaign) -> Text {
     "Unfinished after {runs}, with {state.untried.size.with_noun("variation", "variations")} to go."
   } else {
     "Unfinished after {runs}. Waiting for the same plain exchange to succeed twice."
+  }
+
+  (failed, plain) = (state.failed_plain_run_count, state.plain_run_count)
+  if failed > 0 {
+    status.add("\n{failed} of {plain} plain runs failed, so a FAILED entry may be chance.")
   }
 
   // If a variation crashes a side for good, this is the only sign of which one it was.

@@ -48,6 +48,42 @@ test "an unfinished report says what the relay is waiting for" {
     == "In the latest plain run, `answer` changed (if it may, mark it `varies`)."
 }
 
+test "the warning about chance comes before what else the report is waiting for" {
+  expect report_after(2, answers: ["02 01 07", ""]).lines()[1..3] == [
+    "1 of 2 plain runs failed, so a FAILED entry may be chance.",
+    "In the latest plain run, the server didn't send `answer` in time.",
+  ]
+}
+
+type Play = usual | other_answer | no_answer | no_ask
+
+test "the warning counts each run with no rewrite, from the first that succeeded" (plays: [Play]) {
+  var state = Campaign(Frozen.of(tiny_draft())), successes = List<Bool>()
+  for play in plays {
+    var exchange = Run(state.draft, state.next_trial())
+    sent = hex(if play is :no_ask { "" } else { "01 01 00  03 00" })
+    is_plain = exchange.receive(:client, sent) == sent
+    if play is not :no_answer {
+      _ = exchange.receive(
+        :server,
+        hex(if play is :other_answer { "02 01 08" } else { "02 01 07" }),
+      )
+    }
+
+    record_and_plan(edit state, exchange.finish())
+    if is_plain { successes.push(play is :usual | :other_answer) }
+  }
+
+  counted = successes[successes.find(true) else successes.size..]
+  failed = counted.count(has_succeeded => not has_succeeded)
+  if failed == 0 {
+    expect not report(state).contains("chance")
+  } else {
+    expect report(state).lines()[1]
+      == "{failed} of {counted.size} plain runs failed, so a FAILED entry may be chance."
+  }
+}
+
 test "a failure that hasn't been confirmed is only suspected" {
   expect report_after(4).lines()[1]
     == "Suspected, but not yet confirmed: step 1, ask: reserved bits 0x02 of `flags` set:"
