@@ -397,7 +397,7 @@ fn Relay.end_pair(edit self, edit tx: Tx) {
 
   @release_held_bytes(edit tx)
 
-  // These steps, and the one below, keep the proof quick.
+  // These steps, and those below, keep the proof quick.
   spec released = self
   prove keeps_bytes(old self, released)
   prove every id: LinkId {
@@ -410,6 +410,9 @@ fn Relay.end_pair(edit self, edit tx: Tx) {
   for id in [links.client, links.server] { tx.wake_all(id.changed()) }
 
   prove keeps_bytes(released, self)  // Closing the links drops nothing.
+  prove every id: LinkId {
+    if @links.get(id) is some(link) and link.outbox.is_last { link.stage is :over }
+  }
 
   // allow(slow-guard): the check is as large as one run's messages, and is made once for each run.
   if counts { @campaign.edit_value(state => state.record(outcome)) }
