@@ -41,8 +41,8 @@ None.
   description lets it be ignored. That goes for a side that has said its own part, too.
 - After the last step, messages of any size or number are counted. The reason for a failure there
   names the first that was one too many when it arrived.
-- If a confirming plain run sends as many of that message, the variation's runs are spoiled, and it's
-  tried again. A plain run after the verdict doesn't change it.
+- If a confirming plain run sends as many of that message, the variation's runs are spoiled, and
+  it's tried again. A plain run after the verdict doesn't change it.
 - What plain runs send after the last step is remembered for every exchange, in case it comes back.
 - The relay parses messages with up to 1 MiB of body and 10,000 fields. A step with a larger body
   fails the run, and more fields count as unparsable. Both pass through.
@@ -63,9 +63,9 @@ None.
 - An added unknown field never repeats a tag in its block, and added padding replaces the sender's.
   In the stream, though, the sender's own ignorable messages pass through, and aren't checked.
 - A variation whose runs are spoiled three times, as by a plain run that fails, is reported as unclear.
-- The report says how many plain runs have failed, if any has since the first that succeeded. Any
-  run that counts and had no rewrite is a plain one, and one that's just another exchange hasn't
-  failed. Runs after the campaign has finished are counted too, but don't get it printed again.
+- For the report's warning about chance, any run that counts and had no rewrite is a plain one, and
+  one that's just another exchange hasn't failed. Runs after the campaign has finished are counted
+  too, but don't get the report printed again.
 - If the plain exchange changes, the relay waits for it to repeat and plans again. Verdicts stay.
   A variation that isn't in the new plan is set aside until its exchange comes back. The report lists
   it, with its last failure if it had one.

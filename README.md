@@ -81,8 +81,8 @@ From the last step until the pair ends, the relay counts each side's further mes
 variation's receiver has sent too much if it sends one of them more often than in any plain run of
 that exchange, up to the verdict. So a second answer is a failure, and a usual goodbye isn't. Only
 whole messages that the description names count, whatever their bodies hold. Ignorable ones are
-skipped, and counting stops at anything else. Sending fewer is no failure, and nor is anything that's
-sent there by the other side or in a plain run.
+skipped, and counting stops at anything else. Sending fewer is no failure, and nor is anything
+that's sent there by the other side or in a plain run.
 
 A program that fails at random can be blamed, since three failures may fall that way by chance. So
 if a plain run has failed since the first that succeeded, the report's second line warns of it:

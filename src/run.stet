@@ -20,11 +20,7 @@ pub type Transcript = List<Frozen<Heard>>
 
 // A variation to make, as long as the run is the same exchange as `baseline`. `usual` is the most
 // that each side has sent after the last step, in the plain runs of that exchange.
-pub data Trial {
-  variation: Variation,
-  baseline: Transcript,
-  usual: PerSide<Counts> = nothing_further,
-}
+pub data Trial { variation: Variation, baseline: Transcript, usual: PerSide<Counts> }
 
 pub const nothing_further = PerSide { client: Counts {}, server: Counts {} }
 
@@ -39,8 +35,7 @@ pub type Problem =
   | illegal(message: Text, why: Text)
   | wrong_value(path: Text)
   | differed(path: Text)
-  // It sent this many after the last step, and that's too many.
-  | surplus(message: Text, count: Int)
+  | surplus(message: Text, count: Int)  // It sent too many after the last step.
 
 // A digest of the values of a run's steps.
 pub type ExchangeId = [u8; 32]
@@ -108,7 +103,7 @@ pub fn Run.steps_done(self) -> Size { @outcome.heard.count(heard => heard is not
 // Whether there has been a fault, or else every step.
 pub fn Run.is_past_steps(self) -> Bool { @outcome.fault is not none or @awaited() is none }
 
-// Whether nothing more that's sent could change if the run succeeds. The receiver of a rewrite can
+// Whether the run has succeeded or failed, whatever else is sent. The receiver of a rewrite can
 // still fail after the last step.
 pub fn Run.is_decided(self) -> Bool {
   if @outcome.fault is not none { return true }

@@ -25,7 +25,7 @@ fn varied_run(variation: Variation) -> Run {
   var control = plain_run()
   control.play([hello, welcome, reading, thanks])
   baseline = control.finish().heard.filter_map(heard => heard)
-  Run(Frozen.of(beacon()), Trial { variation, baseline })
+  Run(Frozen.of(beacon()), Trial { variation, baseline, usual: nothing_further })
 }
 
 fn with_byte(bytes: [u8], at: Size, byte: u8) -> List<u8> {
@@ -128,6 +128,7 @@ fn run_with_filler(senders: [Side], step: Size) -> Run {
   Run(draft, Trial {
     variation: Variation { step, path: [], change: :add(:filler, :first, 0) },
     baseline: control.finish().heard.filter_map(heard => heard),
+    usual: nothing_further,
   })
 }
 
