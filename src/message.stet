@@ -165,6 +165,8 @@ fn decode_tagged(block: Block, bytes: [u8], edit item_count: Int) -> List<Item> 
   var items = List<Item>(), rest = bytes, is_at_end = false
   while not rest.is_empty() {
     invariant is_at_end or every item in items { legal.may_precede_known(block, item) }
+
+    // The items so far are exactly the bytes that have been read.
     invariant items.flat_map(item => legal.item_bytes(block, item)) + rest == bytes
 
     count_item(block, edit item_count)

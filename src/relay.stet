@@ -232,6 +232,8 @@ pub fn Relay.receive(edit self, edit tx: Tx, id: LinkId, bytes: [u8]) {
 
   @deliver(edit tx, side.other(), Outbox { bytes: output })
   spec queued: [u8] = if (old @links).get(peer) is some(link) { link.outbox.bytes } else { [] }
+
+  // Only the peer's bytes change, and they keep what was already queued in front.
   prove @rewrite() == rewrite and keeps_other_bytes(old self, self, peer)
   prove if (old @links).has(peer) {
     @due_to(peer) == queued + arrived and (old self).due_to(peer) + bytes == queued + input
