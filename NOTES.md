@@ -17,6 +17,9 @@ None.
    any plain run.
 10. A side isn't blamed for a goodbye that it has also sent in a plain run of that exchange.
 11. Both ends of every unknown range are tried, wherever such a field fits.
+12. A rewrite never changes a header field of a known field or message, apart from its reserved bits.
+13. In a rewritten message, every length counts exactly what my description says, and every item is
+    aligned as it says.
 
 ## Other rules
 - "The same exchange" is one whose messages have the same known values, apart from the fields that
@@ -35,8 +38,11 @@ None.
 - A message is held until it's whole, in plain runs too. After a failure or the last step, bytes
   pass through as they come.
 - An expected message whose body can't be parsed still counts as its step, unless the step requires
-  a number of it. It isn't varied, and the report says why. All its bytes count as its value, unless
-  the whole message is marked `varies`.
+  a number of its body. It isn't varied, and the report says why. Its header fields count as usual.
+  All its other bytes, apart from the alignment bytes that follow it, count as its value. Nothing
+  counts if the whole message is marked `varies`.
+- A `whole` length in the stream is unreadable as soon as it's plain that it's less than its header,
+  even if the rest of the header hasn't come.
 - Before the last step, a message that the exchange doesn't expect fails the run, unless the
   description lets it be ignored. That goes for a side that has said its own part, too.
 - After the last step, messages of any size or number are counted. The reason for a failure there
@@ -45,7 +51,8 @@ None.
   it's tried again. A plain run after the verdict doesn't change it.
 - What plain runs send after the last step is remembered for every exchange, in case it comes back.
 - The relay parses messages with up to 1 MiB of body and 10,000 fields. A step with a larger body
-  fails the run, and more fields count as unparsable. Both pass through.
+  fails the run, and more fields count as unparsable. Both pass through. A message's own header and
+  alignment bytes aren't part of its body, and header fields aren't among the 10,000.
 - Each side's messages have to come in the exchange's order, but the two sides may overlap.
 - A sender that gives up while its rewritten message is unanswered isn't at fault. The receiver is.
   Only a step that the exchange lists after the rewritten one answers it.
@@ -60,8 +67,13 @@ None.
   already in that block of the message. Each gets a 3-byte field, or a bare tag in a list of codes,
   which goes first unless it's `at-end`. It's left out if another variation gives the same bytes.
 - A recalculated length is as short as it can be, but never shrinks where long numbers are allowed.
+- A `whole` length is only too long if its own value would fit in fewer bytes. So a varint 4040 is
+  legal where 3f would have done, and it stays until something that it counts changes size.
+- An item is resized if its header and value together change size, even by a multiple of `align`.
+- A variation of a message's own header fields or alignment bytes is reported under "the stream".
 - An added unknown field never repeats a tag in its block, and added padding replaces the sender's.
-  In the stream, though, the sender's own ignorable messages pass through, and aren't checked.
+  In the stream, though, the sender's own ignorable messages pass through, and aren't checked,
+  nor are their alignment bytes.
 - A variation whose runs are spoiled three times, as by a plain run that fails, is reported as unclear.
 - For the report's warning about chance, any run that counts and had no rewrite is a plain one, and
   one that's just another exchange hasn't failed. Runs after the campaign has finished are counted
@@ -72,4 +84,5 @@ None.
 - Findings are kept in memory, and the relay goes on relaying plain runs once it has finished.
   Restart it to test a mended implementation.
 - The two sides' ports accept bytes that look like HTTP, TLS or STUN, since a draft may.
+- Headers and other blocks share one set of names, and a block has one `align` line at most.
 - Checksums and signatures aren't recalculated, so grant no freedom in what one covers.
