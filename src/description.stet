@@ -28,7 +28,13 @@ pub data Block {
 }
 
 // What comes before each value in a block of tagged fields. With no length, there are no values.
-pub data Header { tag: Format, length: Format?, is_length_first: Bool = false }
+pub data Header {
+  tag: Format,
+  length: Format?,
+  is_length_first: Bool = false,
+  name: Text? = none,      // It has one if it's described by a `header` block.
+  is_whole: Bool = false,  // The length counts the header as well as the value.
+}
 
 pub data Field {
   name: Text,
@@ -65,6 +71,8 @@ pub type Ignorable = unknown | padding | filler
 pub data IgnorableTags { kind: Ignorable, low: u64, high: u64, is_only_at_end: Bool = false }
 
 pub fn IgnorableTags.has(self, tag: u64) -> Bool { @low <= tag <= @high }
+
+pub fn Block.has_whole_lengths(self) -> Bool { @header is some(header) and header.is_whole }
 
 pub fn Block.field_named(self, name: Str) -> read Field? {
   @fields.first_where(field => field.name == name)

@@ -63,8 +63,8 @@ pub fn Counter.receive(edit self, messages: Block, bytes: [u8]) {
       return
     }
 
-    @unfinished = Unfinished { name, bytes_to_come: head.body_size() }
-    rest = rest[head.size()..]
+    @unfinished = Unfinished { name, bytes_to_come: head.body_size }
+    rest = rest[head.size..]
   }
 }
 

@@ -56,9 +56,16 @@ pub spec fn has_shortest_numbers(item: Item) -> Bool {
     and (if item.body is :number(number) { number.has_fewest_bytes() })
 }
 
-// Whether the value is of its field's type, and any length counts it exactly.
+// What the item's length has to be, if it has one.
+pub spec fn counted_size(block: Block, item: Item) -> Int {
+  is_whole = block.header is some(header) and header.is_whole
+  body_bytes(item.body).size
+    + (if is_whole { head_bytes(block, item.tag, item.length).size } else { 0 })
+}
+
+// Whether the value is of its field's type, and any length is exact.
 pub spec fn has_legal_value(block: Block, item: Item) -> Bool {
-  (if item.length is some(length) { length.value == body_bytes(item.body).size })
+  (if item.length is some(length) { length.value == counted_size(block, item) })
     and match item.role {
       :known(index) =>
         index < block.fields.size and is_of_type(item.body, block.fields[index].content)

@@ -2,7 +2,7 @@
 // changes only what was edited, and the lengths around that.
 import ./description { Block, Content, Field, Header, Ignorable }
 import ./legal
-import ./number { Format, Number }
+import ./number { Format, Number, ReadError }
 
 // The tree takes far more memory than the bytes do, so a message with more isn't parsed.
 pub const max_items = 10_000
@@ -38,18 +38,14 @@ pub fn Group.find_all(self, name: Str) -> List<Size> {
 // Why some bytes aren't legal under the description.
 pub data Illegal { problem: Text }
 
-// The tag and the length that a tagged field begins with.
-pub data Head { tag: Number, length: Number? }
-
-pub fn Head.size(self) -> Int { @tag.width + (@length?.width else 0) }
-
-pub fn Head.body_size(self) -> u64 { @length?.value else 0 }
+// The header that a tagged field begins with.
+pub data Head { tag: Number, length: Number?, size: Size, body_size: u64 }
 
 // Fails with a number.ReadError.
 pub fn read_head(block: Block, bytes: [u8]) -> Head {
   claim if succeeds {
     bytes.starts_with(legal.head_bytes(block, result.tag, result.length))
-      and result.size() == legal.head_bytes(block, result.tag, result.length).size
+      and result.size == legal.head_bytes(block, result.tag, result.length).size
   }
 
   claim if succeeds and block.header is some(header) {
@@ -58,16 +54,45 @@ pub fn read_head(block: Block, bytes: [u8]) -> Head {
       and result.length?.format == (if is_bare { none } else { header.length })
   }
 
-  header = block.header else panic("a record has no tags")
-  length_format = header.length else return Head { tag: header.tag.read(bytes), length: none }
-  if header.is_length_first {
-    length = length_format.read(bytes)
-    return Head { tag: header.tag.read(bytes[length.width..]), length }
+  claim if succeeds {
+    if result.length is some(length) {
+      length.value == result.body_size + (if block.has_whole_lengths() { result.size } else { 0 })
+    } else {
+      result.body_size == 0
+    }
   }
 
-  tag = header.tag.read(bytes)
-  is_filler = block.ignorable(tag.value)?.kind == :filler
-  Head { tag, length: if is_filler { none } else { length_format.read(bytes[tag.width..]) } }
+  header = block.header else panic("a record has no tags")
+  var at: Size = 0, length: Number? = none
+  if header.is_length_first and header.length is some(format) {
+    length = read_length(header, format, header.tag.widths()[0], bytes, edit at)
+  }
+
+  tag = header.tag.read(bytes[at..])
+  at += tag.width
+  if not header.is_length_first
+      and header.length is some(format)
+      and block.ignorable(tag.value)?.kind != :filler {
+    length = read_length(header, format, tag.width, bytes, edit at)
+  }
+
+  counted = u64(if header.is_whole { at } else { 0 })
+  body_size = (length?.value else counted).checked_sub(counted) else fail ReadError.too_small
+  Head { tag, length, size: at, body_size }
+}
+
+// A length that's too small is refused at once, since the rest of its header may never come.
+fn read_length(
+  header: Header,
+  format: Format,
+  min_tag_width: Size,
+  bytes: [u8],
+  edit at: Size,
+) -> Number {
+  length = format.read(bytes[at..])
+  if header.is_whole and length.value < min_tag_width + length.width { fail ReadError.too_small }
+  at += length.width
+  length
 }
 
 // Reads all of `bytes` as a block. It fails unless they're legal.
@@ -171,12 +196,12 @@ fn decode_tagged(block: Block, bytes: [u8], edit item_count: Int) -> List<Item> 
 
     count_item(block, edit item_count)
     head = read_head(block, rest) catch _ { fail illegal(block, "a tag or a length is unreadable") }
-    Head { tag, length } = head
-    rest = rest[head.size()..]
-    if head.body_size() > rest.size { fail illegal(block, "tag {tag.value} is cut short") }
-    value = rest[..Int(head.body_size())]
+    Head { tag, length, .. } = head
+    rest = rest[head.size..]
+    if head.body_size > rest.size { fail illegal(block, "tag {tag.value} is cut short") }
+    value = rest[..Int(head.body_size)]
     rest = rest[value.size..]
-    if block.max_item_size is some(limit) and head.size() + value.size > limit {
+    if block.max_item_size is some(limit) and head.size + value.size > limit {
       fail illegal(block, "tag {tag.value} is over {limit} bytes")
     }
 
@@ -255,11 +280,7 @@ pub fn Group.encode(self) -> List<u8>? {
 
     body = try item.body.encode()
     length: Number? = if item.length is some(was) {
-      // A length whose contents have shrunk may only keep its width if it's allowed to be long.
-      try was.format.number(
-        u64(body.size),
-        if @block.freedoms.long_numbers { was.width } else { 1 },
-      )
+      try item.length_for(@block, was, body.size)
     } else {
       none
     }
@@ -273,6 +294,23 @@ pub fn Group.encode(self) -> List<u8>? {
   }
 
   out
+}
+
+// What the item's length `was` becomes for a body of this size, or none if it can't count that far.
+pub fn Item.length_for(self, block: Block, was: Number, body_size: Size) -> Number? {
+  // A length whose contents have shrunk may only keep its width if it's allowed to be long.
+  min_width = if block.freedoms.long_numbers { was.width } else { 1 }
+  if not block.has_whole_lengths() { return was.format.number(u64(body_size), min_width) }
+
+  // Since it counts itself, it may be right in two widths. The sender's choice stands.
+  others = (@tag?.width else 0) + body_size
+  if was.value == others + was.width { return was }
+  for width in was.format.widths() {
+    length = try was.format.number(u64(others + width), min_width)
+    if length.width == width { return length }
+  }
+
+  none
 }
 
 fn Body.encode(self) -> List<u8>? {

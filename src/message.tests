@@ -91,3 +91,37 @@ test "a damaged message is refused, or is encoded as it was written" (damage: [(
   root = decode(beacon().messages, bytes) catch _ { return }
   expect root.encode() == bytes
 }
+
+test "a whole length counts its header, and can't be less" {
+  fields = "header H\n length u8 whole\n tag leb128\nfields M header H\n 1 a bytes\n 128 b"
+  expect problem(fields, "03 01 ff  02 01  03 8001") == "legal"
+  expect problem(fields, "03 01") == "in M, tag 1 is cut short"
+  expect problem(fields, each("01 01", "00 01", "02 8001"))
+    == "in M, a tag or a length is unreadable"
+}
+
+fn whole_stream(format: Str) -> Frozen<Block> {
+  header = "header H\n tag u8\n length {format} whole"
+  draft_of("{header}\nmessages header H\n 1 m bytes\nexchange\n client m\n server m").messages
+}
+
+test "a whole length is as short as it can be, with its own width counted" {
+  (format, size, length) = each(
+    ("varint", 61, "3f"),
+    ("varint", 62, "4041"),
+    ("varint", 16_380, "7fff"),
+    ("varint", 16_381, "80004002"),
+    ("leb128", 125, "7f"),
+    ("leb128", 126, "8101"),
+    ("u8", 253, "ff"),
+    ("u8", 254, ""),
+  )
+  var root = decode(whole_stream(format), hex("01 02"))
+  root.items[0].body = :bytes(List.filled(size, u8(0)))
+  expect root.encode() == if length == "" { none } else { hex("01 {length} {"00".repeat(size)}") }
+}
+
+test "a whole length that's right in two widths keeps the sender's" {
+  bytes = hex("01 {each("3f", "4040")} {"00".repeat(61)}")
+  expect decode(whole_stream("varint"), bytes).encode() == bytes
+}

@@ -8,6 +8,8 @@ pub data Shape {
   tag: Text? = none,  // A record has none.
   length: Text? = none,
   is_length_first: Bool = false,
+  has_header_block: Bool = false,
+  is_whole: Bool = false,
   slots: List<Slot> = [],
   extras: List<Extra> = [],
   any_order: Bool = false,
@@ -74,6 +76,12 @@ fn random_list(edit rng: Rng, name: Str, depth: Int, length: Text?) -> Shape {
   shape.length = length
   shape.is_length_first = length is not none and one_in(edit rng, 4)
   shape.any_order = one_in(edit rng, 2)
+  if length is not none and one_in(edit rng, 3) {
+    shape.has_header_block = true
+    shape.is_whole = one_in(edit rng, 2)
+  }
+
+  may_have_filler = not shape.is_length_first and not shape.has_header_block
 
   // These straddle the tags at which a varint and a leb128 take a second byte.
   base = [0, 61, 125][rng.below(3)]
@@ -88,7 +96,7 @@ fn random_list(edit rng: Rng, name: Str, depth: Int, length: Text?) -> Shape {
   }
 
   for (word, low, high) in [("padding", 0, 0), ("filler", 4, 4), ("unknown", rng.below(6), 9)] {
-    if one_in(edit rng, 2) or (word == "filler" and shape.is_length_first) { continue }
+    if one_in(edit rng, 2) or (word == "filler" and not may_have_filler) { continue }
     shape.extras.push(Extra {
       word,
       low: base + low,
@@ -112,7 +120,7 @@ fn random_kind(edit rng: Rng, name: Str, depth: Int) -> Kind {
 pub fn Shape.draft(self) -> Text { "{@text()}exchange\n client f0\n server f0\n" }
 
 fn Shape.text(self) -> Text {
-  var above = "", lines = [@heading()] + List<Text>()
+  var above = @header_text(), lines = [@heading()] + List<Text>()
   for slot in @slots {
     if slot.value is :block(inner) { above.add(inner.text()) }
     kind = match slot.value {
@@ -148,12 +156,35 @@ fn Shape.text(self) -> Text {
 fn Shape.heading(self) -> Text {
   tag = @tag else return "record {@name}"
   start = if @name == "messages" { @name } else { "fields {@name}" }
+  if @has_header_block { return "{start} header {@name}_header" }
   length = @length else return "{start} tag {tag}"
   if @is_length_first {
     "{start} length {length} tag {tag}"
   } else {
     "{start} tag {tag} length {length}"
   }
+}
+
+// The header's parts, in the order that they're sent.
+type Part = tag(format: Text) | length(format: Text)
+
+fn Shape.parts(self) -> List<Part> {
+  var parts: List<Part> = [:tag(@tag else panic("a record"))]
+  if @length is some(format) {
+    parts.insert(if @is_length_first { 0 } else { 1 }, :length(format))
+  }
+
+  parts
+}
+
+fn Shape.header_text(self) -> Text {
+  if not @has_header_block { return "" }
+  lines = @parts().map(part => match part {
+    :tag(format) => "tag {format}"
+    :length(format) => "length {format} {if @is_whole { "whole" } else { "" }}"
+  })
+
+  "header {@name}_header\n  {lines.join("\n  ")}\n"
 }
 
 // A message that's usually legal, and often uses some freedoms already. It may be too large, or
@@ -197,10 +228,24 @@ fn Shape.random_contents(self, edit rng: Rng) -> List<u8> {
 
 fn Shape.tagged(self, edit rng: Rng, tag: Int, body: [u8]) -> List<u8> {
   name = spell(edit rng, @tag else panic("a record"), tag, @long_numbers)
-  format = @length else return name
   if @extra_for(tag)?.word == "filler" { return name }
-  length = spell(edit rng, format, body.size, @long_numbers)
-  if @is_length_first { concat([length, name, body]) } else { concat([name, length, body]) }
+
+  // It tries again until a whole length has counted its own width.
+  var head = List<u8>()
+  loop {
+    counted = head.size
+    head = []
+    for part in @parts() {
+      head.append(match part {
+        :tag(_) => name
+        :length(format) => {
+          spell(edit rng, format, body.size + (if @is_whole { counted } else { 0 }), @long_numbers)
+        }
+      })
+    }
+
+    if not @is_whole or head.size == counted { return head + body }
+  }
 }
 
 fn random_value(edit rng: Rng, kind: Kind, may_be_long: Bool) -> List<u8> {
@@ -265,7 +310,7 @@ fn fewest_bytes(format: Str, value: i128) -> Int {
 // The known values as text, or none if the bytes aren't legal.
 pub fn Shape.meaning(self, bytes: [u8], has_limits: Bool = true) -> Text? {
   if has_limits and @name != "messages" and @is_too_large(bytes.size) { return none }
-  if @tag is some(format) { return @list_meaning(format, bytes, has_limits) }
+  if @tag is not none { return @list_meaning(bytes, has_limits) }
 
   var at = 0, parts = List<Text>()
   for slot in @slots {
@@ -294,18 +339,21 @@ pub fn Shape.meaning(self, bytes: [u8], has_limits: Bool = true) -> Text? {
 
 fn Shape.is_too_large(self, size: Int) -> Bool { size > (@max_size else size) }
 
-fn Shape.list_meaning(self, tag_format: Str, bytes: [u8], has_limits: Bool) -> Text? {
+fn Shape.list_meaning(self, bytes: [u8], has_limits: Bool) -> Text? {
   var at = 0, parts = List<(Int, Text)>(), has_ended = false
   while at < bytes.size {
     start = at
-    var size: i128 = 0
-    if @is_length_first { size = try @number_at(try @length, bytes, edit at) }
-    tag = try Int.of(try @number_at(tag_format, bytes, edit at))
-    extra = @extra_for(tag)
-    if @length is some(format) and not @is_length_first and extra?.word != "filler" {
-      size = try @number_at(format, bytes, edit at)
+    var tag = -1, size: i128 = 0
+    for part in @parts() {
+      if @extra_for(tag)?.word == "filler" { break }
+      match part {
+        :tag(format) => tag = try Int.of(try @number_at(format, bytes, edit at))
+        :length(format) => size = try @number_at(format, bytes, edit at)
+      }
     }
 
+    if @is_whole { size -= at - start }
+    extra = @extra_for(tag)
     value = try take_bytes(bytes, edit at, size)
     if has_limits and @name == "messages" and @is_too_large(at - start) { return none }
     if extra is some(ignored) {
@@ -366,7 +414,7 @@ fn Shape.number_at(self, format: Str, bytes: [u8], edit at: Int) -> i128? {
 }
 
 fn take_bytes(bytes: [u8], edit at: Int, size: i128) -> List<u8>? {
-  if size > bytes.size - at { return none }
+  if size < 0 or size > bytes.size - at { return none }
   at += Int(size)
   copy bytes[at - Int(size)..at]
 }

@@ -141,7 +141,8 @@ pub fn Number.write(self, edit out: List<u8>) {
   }
 }
 
-pub type ReadError = cut_short | too_large
+// Only a length can be too small, by being less than the header that it counts.
+pub type ReadError = cut_short | too_large | too_small
 
 // Reads the number at the start of `bytes`.
 pub fn Format.read(self, bytes: [u8]) -> Number {

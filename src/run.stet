@@ -281,7 +281,7 @@ fn Run.check_awaited_side(edit self) {
 fn Run.next_message_size(edit self, sender: Side, input: [u8]) -> Size? {
   messages = @draft.messages
   head = message.read_head(messages, input) catch error {
-    if error is :too_large {
+    if error is not :cut_short {
       @set_fault(sender, :unexpected("an unreadable tag or length"))
     }
 
@@ -301,12 +301,12 @@ fn Run.next_message_size(edit self, sender: Side, input: [u8]) -> Size? {
     }
   }
 
-  if head.body_size() > max_message_size {
+  if head.body_size > max_message_size {
     @set_fault(sender, :unexpected("a message that's too large for the relay to parse"))
     return none
   }
 
-  size = head.size() + Int(head.body_size())
+  size = head.size + Int(head.body_size)
   if size <= input.size { size } else { none }
 }
 

@@ -279,3 +279,12 @@ test "whatever is sent, and however it's split, all of it arrives but for the re
     expect passed.client.replace(padded_reading, reading) == sent.client
   }
 }
+
+test "a whole length that's less than its header is unreadable, even if no more comes" {
+  header = "header H\n length u8 whole\n tag u16"
+  draft = draft_of("{header}\nmessages header H\n 1 m\nexchange\n client m\n server m")
+  bytes = hex(each("02", "02 00", "00 0001 61"))
+  var run = Run(Frozen.of(draft), none)
+  expect run.pass(:client, bytes) == bytes
+  expect run.fault() == "the client unexpectedly sent an unreadable tag or length"
+}

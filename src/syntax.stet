@@ -21,20 +21,24 @@ fn Line.error(self, problem: Str) -> SyntaxError { SyntaxError { line: @number, 
 
 // The blocks so far. A block can only hold earlier ones, so none can hold itself.
 type Blocks = Map<Text, Frozen<Block>>
+type Headers = Map<Text, Header>
 
 const name_characters = ascii_set_where(c => c is 'a'..='z' | 'A'..='Z' | '0'..='9' | '_' | '-')
 
 pub fn parse(text: Str) -> Description {
-  var blocks: Blocks = Map(), steps: List<Step>? = none
+  var blocks: Blocks = Map(), headers: Headers = Map(), steps: List<Step>? = none
   for section in split_sections(text) {
     head = section.head
     if head.words == ["exchange"] {
       messages = blocks.get("messages") else fail head.error("`messages` has to come first")
       if steps is not none { fail head.error("there's already an exchange") }
       steps = parse_exchange(section, messages)
+    } else if head.words is ["header", name] {
+      check_is_new(head, name, blocks, headers)
+      headers[name] = parse_header_block(section, parse_block_name(head, name))
     } else {
-      block = parse_block(section, blocks)
-      if blocks.has(block.name) { fail head.error("`{block.name}` is already described") }
+      block = parse_block(section, blocks, headers)
+      check_is_new(head, block.name, blocks, headers)
       blocks[block.name] = Frozen.of(block)
     }
   }
@@ -44,6 +48,10 @@ pub fn parse(text: Str) -> Description {
       else fail SyntaxError { line: text.lines().size + 1, problem: "expected `exchange`" },
     messages: blocks.get("messages") else panic("an exchange comes after the messages"),
   }
+}
+
+fn check_is_new(line: Line, name: Str, blocks: Blocks, headers: Headers) {
+  if blocks.has(name) or headers.has(name) { fail line.error("`{name}` is already described") }
 }
 
 fn split_sections(text: Str) -> List<Section> {
@@ -62,8 +70,8 @@ fn split_sections(text: Str) -> List<Section> {
   sections
 }
 
-fn parse_block(section: Section, blocks: Blocks) -> Block {
-  var block = parse_head(section.head)
+fn parse_block(section: Section, blocks: Blocks, headers: Headers) -> Block {
+  var block = parse_head(section.head, headers)
   for line in section.body {
     match line.words {
       ["allow", ..] => allow(edit block, line)
@@ -78,26 +86,65 @@ fn parse_block(section: Section, blocks: Blocks) -> Block {
   block
 }
 
-fn parse_head(line: Line) -> Block {
+fn parse_head(line: Line, headers: Headers) -> Block {
   match line.words {
     ["record", name] => Block { name: parse_block_name(line, name), header: none }
     ["fields", name, ..] => {
-      Block { name: parse_block_name(line, name), header: parse_header(line, line.words[2..]) }
+      Block {
+        name: parse_block_name(line, name),
+        header: parse_header(line, line.words[2..], headers),
+      }
     }
-    ["messages", ..] => Block { name: "messages", header: parse_header(line, line.words[1..]) }
-    else => fail line.error("expected `record NAME`, `fields NAME …`, `messages …` or `exchange`")
+    ["messages", ..] => Block {
+      name: "messages",
+      header: parse_header(line, line.words[1..], headers),
+    }
+    else => fail line.error(
+      "expected `header NAME`, `record NAME`, `fields NAME …`, `messages …` or `exchange`"
+    )
   }
 }
 
-fn parse_header(line: Line, words: [Text]) -> Header {
+fn parse_header(line: Line, words: [Text], headers: Headers) -> Header {
   match words {
+    ["header", name] => headers.get(name) else fail line.error("there's no header `{name}` above")
     ["tag", tag] => Header { tag: parse_format(line, tag), length: none }
     ["tag", tag, "length", length] | ["length", length, "tag", tag] => Header {
       tag: parse_format(line, tag),
       length: parse_format(line, length),
       is_length_first: words[0] == "length",
     }
-    else => fail line.error("expected `tag FORMAT length FORMAT`, in the order that they're sent")
+    else => fail line.error(
+      "expected `tag FORMAT length FORMAT`, in the order that they're sent, or `header NAME`"
+    )
+  }
+}
+
+fn parse_header_block(section: Section, name: Str) -> Header {
+  var tag: Format? = none, length: Format? = none, is_length_first = false, is_whole = false
+  for line in section.body {
+    match line.words {
+      ["tag", format] => {
+        if tag is not none { fail line.error("there's already a `tag`") }
+        tag = parse_format(line, format)
+      }
+      ["length", format] | ["length", format, "whole"] => {
+        if length is not none { fail line.error("there's already a `length`") }
+        length = parse_format(line, format)
+        is_length_first = tag is none
+        is_whole = line.words.size == 3
+      }
+      else => fail line.error("expected `tag FORMAT`, `length FORMAT` or `length FORMAT whole`")
+    }
+  }
+
+  if length is none { fail section.head.error("`{name}` needs a `length`") }
+  Header {
+    tag: tag else fail section.head.error("`{name}` needs a `tag`"),
+    length,
+    is_length_first,
+    name,
+    is_whole,
   }
 }
 
@@ -156,6 +203,10 @@ fn allow(edit block: Block, line: Line) {
       high = parse_value(line, last else first, header.tag)
       if low > high { fail line.error("the range is empty") }
       if kind is not :unknown and low != high { fail line.error("{kind.name} has just one tag") }
+      if kind is :filler and header.name is not none {
+        fail line.error("a block with a `header` can't have a filler")
+      }
+
       if kind is :filler and header.is_length_first {
         fail line.error("a filler needs the tag first")
       }

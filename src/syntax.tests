@@ -73,3 +73,24 @@ test "a description with words missing or swapped is read or refused" (edits: [(
 
   _ = problem(lines.map(line => line.join(" ")).join("\n"))
 }
+
+test "a header has one tag and one length" {
+  expect block_problem("header H\n length u8 whole\n tag varint") == "accepted"
+  expect block_problem("header H\n length u8") == "line 1: `H` needs a `tag`"
+  expect block_problem("header H\n tag u8") == "line 1: `H` needs a `length`"
+  expect block_problem("header H\n tag u8\n length u8\n tag u8")
+    == "line 4: there's already a `tag`"
+  expect block_problem("header H\n length u8\n length u8 whole\n tag u8")
+    == "line 3: there's already a `length`"
+}
+
+test "a header is only used as one, below it, and without fillers" {
+  header = "header H\n tag u8\n length u8"
+  expect block_problem("{header}\nfields F header H") == "accepted"
+  expect block_problem("fields F header H\n{header}") == "line 1: there's no header `H` above"
+  expect block_problem("record R\nfields F header R") == "line 2: there's no header `R` above"
+  expect block_problem("{header}\nrecord R\n a H").starts_with("line 5: `H` isn't")
+  expect block_problem("{header}\n{each(header, "record H")}") == "line 4: `H` is already described"
+  expect block_problem("{header}\nfields F header H\n allow filler 0")
+    == "line 5: a block with a `header` can't have a filler"
+}

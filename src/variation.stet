@@ -44,7 +44,8 @@ fn apply_at(edit group: Group, path: [Text], change: Change) -> Bool {
     var changed = copy inner
 
     // allow(may-not-terminate): each call goes one block deeper, and no block can hold itself.
-    if apply_at(edit changed, path[1..], change) and has_room(group.items[position], changed) {
+    if apply_at(edit changed, path[1..], change)
+        and has_room(group.block, group.items[position], changed) {
       group.items[position].body = :group(changed)
       return true
     }
@@ -53,11 +54,11 @@ fn apply_at(edit group: Group, path: [Text], change: Change) -> Bool {
   false
 }
 
-fn has_room(item: Item, contents: Group) -> Bool {
+fn has_room(block: Block, item: Item, contents: Group) -> Bool {
   size = (contents.encode() else return false).size
   if contents.block.max_size is some(limit) and size > limit { return false }
   length = item.length else return true
-  length.with_value(u64(size)) is not none
+  item.length_for(block, length, size) is not none
 }
 
 // The variations that can be made to this message. No two of them give the same bytes.

@@ -375,3 +375,25 @@ test "the random drafts get every kind of change" {
   expect made.has(:add_many(:unknown)) and made.has(:add_many(:filler))
   expect made.has(:append(:unknown, 20_000)) and made.has(:append(:padding, 20_000))
 }
+
+test "a repeat has no room if its whole length couldn't count its header too" {
+  draft = draft_of("""
+    header H
+      tag u8
+      length u8 whole
+    record E
+      a bytes length u8
+      allow padding
+    fields M header H
+      1 e E
+    messages tag u8 length u16
+      1 m M
+    exchange
+      client m
+      server m
+    """)
+  full = "01 ff fc {"07".repeat(252)}"
+  variation = Variation { step: 0, path: ["m", "e"], change: :append(:padding, 1) }
+  expect rewrite(draft.messages, hex("01 0102  {full}  01 03 00"), variation)
+    == hex("01 0103  {full}  01 04 00 00")
+}
