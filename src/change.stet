@@ -154,6 +154,7 @@ fn add(edit group: Group, kind: Ignorable, tags: [u64], place: Place?, size: Siz
       role: :ignorable(kind),
       tag: header.tag.number(tag) else panic("the description's tags fit their format"),
       length,
+      header_values: header.fields.map(field => field.added_value()),
       body: :bytes(contents(kind, size)),
     })
   }

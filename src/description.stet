@@ -1,7 +1,7 @@
 // What a committee says about its draft: the fields of its messages, the freedoms that it grants,
 // and the test exchange. syntax.stet reads one from a file.
 import ./legal
-import ./number { Format }
+import ./number { Format, Number }
 import ./side { Side }
 
 pub data Description { messages: Frozen<Block>, steps: List<Step> }
@@ -34,6 +34,42 @@ pub data Header {
   is_length_first: Bool = false,
   name: Text? = none,      // It has one if it's described by a `header` block.
   is_whole: Bool = false,  // The length counts the header as well as the value.
+
+  // The tag and the length are sent at `first_at` and `second_at` among these.
+  fields: List<HeaderField> = [],
+  first_at: Size = 0,
+  second_at: Size = 0,
+} where first_at <= second_at <= fields.size
+
+// `added` is what it holds in an item that the relay adds, if that isn't zeros.
+pub data HeaderField { name: Text, content: FixedContent, added: HeaderValue?, varies: Bool }
+
+pub type FixedContent = number(format: Format, reserved_bits: u64) | bytes(size: Size)
+pub type HeaderValue = number(Number) | bytes(List<u8>)
+
+pub fn HeaderField.size(self) -> Size {
+  match @content {
+    :number(format, _) => format.widths()[0]
+    :bytes(size) => size
+  }
+}
+
+pub fn HeaderField.reserved_bits(self) -> u64 {
+  if @content is :number(_, bits) { bits } else { 0 }
+}
+
+pub fn HeaderField.added_value(self) -> HeaderValue {
+  @added else match @content {
+    :number(format, _) => :number(format.zero())
+    :bytes(size) => :bytes(List.filled(size, u8(0)))
+  }
+}
+
+pub fn HeaderValue.size(self) -> Size {
+  match self {
+    :number(number) => number.width
+    :bytes(bytes) => bytes.size
+  }
 }
 
 pub data Field {
@@ -73,6 +109,10 @@ pub data IgnorableTags { kind: Ignorable, low: u64, high: u64, is_only_at_end: B
 pub fn IgnorableTags.has(self, tag: u64) -> Bool { @low <= tag <= @high }
 
 pub fn Block.has_whole_lengths(self) -> Bool { @header is some(header) and header.is_whole }
+
+pub fn Block.header_fields(self) -> [HeaderField] {
+  if @header is some(header) { header.fields } else { [] }
+}
 
 pub fn Block.field_named(self, name: Str) -> read Field? {
   @fields.first_where(field => field.name == name)

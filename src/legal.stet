@@ -1,7 +1,7 @@
 // What it means for a message to be legal under a description, as README.md has it. This is only
 // for claims. It says which trees are legal and what their bytes are, and calls none of the
 // decoder.
-import ./description { Block, Content, Field, Header, Ignorable }
+import ./description { Block, Content, Field, Header, HeaderField, HeaderValue, Ignorable }
 import ./message { Body, Group, Item }
 import ./number { Format, Number }
 
@@ -15,14 +15,27 @@ pub spec fn group_bytes(group: Group) -> [u8] {
 }
 
 pub spec fn item_bytes(block: Block, item: Item) -> [u8] {
-  head_bytes(block, item.tag, item.length) + body_bytes(item.body)
+  head_bytes(block, item.tag, item.length, item.header_values) + body_bytes(item.body)
 }
 
-pub spec fn head_bytes(block: Block, tag: Number?, length: Number?) -> [u8] {
-  if block.header is some(header) and header.is_length_first {
-    number_bytes(length) + number_bytes(tag)
-  } else {
-    number_bytes(tag) + number_bytes(length)
+pub spec fn head_bytes(block: Block, tag: Number?, length: Number?, values: [HeaderValue]) -> [u8] {
+  header = block.header else return number_bytes(tag) + number_bytes(length) + values_bytes(values)
+  (first_at, second_at) = (min(header.first_at, values.size), min(header.second_at, values.size))
+  values_bytes(values[..first_at])
+    + number_bytes(if header.is_length_first { length } else { tag })
+    + values_bytes(values[first_at..second_at])
+    + number_bytes(if header.is_length_first { tag } else { length })
+    + values_bytes(values[second_at..])
+}
+
+pub spec fn values_bytes(values: [HeaderValue]) -> [u8] {
+  values.flat_map(value => value_bytes(value))
+}
+
+pub spec fn value_bytes(value: HeaderValue) -> [u8] {
+  match value {
+    :number(number) => number.bytes()
+    :bytes(bytes) => bytes
   }
 }
 
@@ -60,7 +73,11 @@ pub spec fn has_shortest_numbers(item: Item) -> Bool {
 pub spec fn counted_size(block: Block, item: Item) -> Int {
   is_whole = block.header is some(header) and header.is_whole
   body_bytes(item.body).size
-    + (if is_whole { head_bytes(block, item.tag, item.length).size } else { 0 })
+    + (if is_whole {
+      head_bytes(block, item.tag, item.length, item.header_values).size
+    } else {
+      0
+    })
 }
 
 // Whether the value is of its field's type, and any length is exact.
@@ -86,10 +103,20 @@ pub spec fn is_of_type(body: Body, content: Content) -> Bool {
   }
 }
 
+pub spec fn are_of_types(values: [HeaderValue], fields: [HeaderField]) -> Bool {
+  values.size == fields.size and every i in 0..values.size {
+    match values[i] {
+      :number(number) => fields[i].content is :number(format, _) and number.format == format
+      :bytes(bytes) => fields[i].content is :bytes(size) and size == bytes.size
+    }
+  }
+}
+
 // A record has each of its fields in order, and then perhaps bytes that it's allowed to end with.
 pub spec fn is_legal_record(block: Block, items: [Item]) -> Bool {
   count = block.fields.size
   count <= items.size <= count + 1
+    and (every item in items { item.header_values.is_empty() })
     and (every i in 0..count { is_record_field(items[i], i, block.fields[i]) })
     and (if items.size > count { is_trailer(block, items[count]) })
 }
@@ -124,6 +151,7 @@ pub spec fn is_tagged_field(block: Block, header: Header, item: Item) -> Bool {
   item.tag is some(tag)
     and tag.format == header.tag
     and item.length?.format == (if is_bare { none } else { header.length })
+    and are_of_types(item.header_values, header.fields)
     and (item.length is not none or body_bytes(item.body).is_empty())
     and (if block.max_item_size is some(limit) { item_bytes(block, item).size <= limit })
     and match item.role {

@@ -1,5 +1,5 @@
 // What a message's known values are. This is only for claims, and calls nothing in values.stet.
-import ./description { Block, Field }
+import ./description { Block, Field, HeaderField, HeaderValue }
 import ./legal { is_reading }
 import ./message { Group, Item }
 import ./values { Content }
@@ -45,13 +45,41 @@ pub spec fn item_values(block: Block, item: Item, prefix: [u8], hides_varying: B
   field = block.fields.get(index) else return []
   path = prefix + field.name.bytes
   if hides_varying and field.varies { return [Known { path, content: :varies }] }
+  fields: [HeaderField] = if block.header is some(header) { header.fields } else { [] }
+  headed = header_values(fields, item.header_values, path, hides_varying)
   match item.body {
     :number(number) => {
       reserved: u64 = if field.content is :number(_, bits) { bits } else { 0 }
-      [Known { path, content: :number(number.value & ~reserved) }]
+      [Known { path, content: :number(number.value & ~reserved) }] + headed
     }
-    :bytes(bytes) => [Known { path, content: :bytes(bytes) }]
+    :bytes(bytes) => [Known { path, content: :bytes(bytes) }] + headed
     :group(inner) =>
-      [Known { path, content: :group }] + group_values(inner, path + ".", hides_varying)
+      [Known { path, content: :group }] + headed + group_values(inner, path + ".", hides_varying)
+  }
+}
+
+// So does each field of its header.
+pub spec fn header_values(
+  fields: [HeaderField],
+  values: [HeaderValue],
+  path: [u8],
+  hides_varying: Bool,
+) -> [Known] {
+  range_list(0, min(fields.size, values.size))
+    .map(i => header_value(fields[i], values[i], path, hides_varying))
+}
+
+pub spec fn header_value(
+  field: HeaderField,
+  value: HeaderValue,
+  headed: [u8],
+  hides_varying: Bool,
+) -> Known {
+  path = headed + "." + field.name.bytes
+  if hides_varying and field.varies { return Known { path, content: :varies } }
+  reserved: u64 = if field.content is :number(_, bits) { bits } else { 0 }
+  match value {
+    :number(number) => Known { path, content: :number(number.value & ~reserved) }
+    :bytes(bytes) => Known { path, content: :bytes(bytes) }
   }
 }

@@ -1,6 +1,6 @@
 // A message as a tree that keeps every detail of how it was written, so that encoding it again
 // changes only what was edited, and the lengths around that.
-import ./description { Block, Content, Field, Header, Ignorable }
+import ./description { Block, Content, Field, Header, HeaderField, HeaderValue, Ignorable }
 import ./legal
 import ./number { Format, Number, ReadError }
 
@@ -10,7 +10,13 @@ pub const max_items = 10_000
 pub data Group { block: Frozen<Block>, items: List<Item> }
 
 // An item's `length` only says how to write it. Its value is worked out again by `encode`.
-pub data Item { role: Role, tag: Number? = none, length: Number? = none, body: Body }
+pub data Item {
+  role: Role,
+  tag: Number? = none,
+  length: Number? = none,
+  header_values: List<HeaderValue> = [],
+  body: Body,
+}
 
 pub type Role = known(field_index: Size) | ignorable(Ignorable)
 
@@ -38,20 +44,27 @@ pub fn Group.find_all(self, name: Str) -> List<Size> {
 // Why some bytes aren't legal under the description.
 pub data Illegal { problem: Text }
 
-// The header that a tagged field begins with.
-pub data Head { tag: Number, length: Number?, size: Size, body_size: u64 }
+// The header that a tagged field begins with. `values` has one for each of its header fields.
+pub data Head {
+  tag: Number,
+  length: Number?,
+  values: List<HeaderValue>,
+  size: Size,
+  body_size: u64,
+}
 
 // Fails with a number.ReadError.
 pub fn read_head(block: Block, bytes: [u8]) -> Head {
   claim if succeeds {
-    bytes.starts_with(legal.head_bytes(block, result.tag, result.length))
-      and result.size == legal.head_bytes(block, result.tag, result.length).size
+    bytes.starts_with(legal.head_bytes(block, result.tag, result.length, result.values))
+      and result.size == legal.head_bytes(block, result.tag, result.length, result.values).size
   }
 
   claim if succeeds and block.header is some(header) {
     is_bare = block.ignorable(result.tag.value)?.kind == :filler and not header.is_length_first
     result.tag.format == header.tag
       and result.length?.format == (if is_bare { none } else { header.length })
+      and legal.are_of_types(result.values, header.fields)
   }
 
   claim if succeeds {
@@ -64,35 +77,54 @@ pub fn read_head(block: Block, bytes: [u8]) -> Head {
 
   header = block.header else panic("a record has no tags")
   var at: Size = 0, length: Number? = none
-  if header.is_length_first and header.length is some(format) {
-    length = read_length(header, format, header.tag.widths()[0], bytes, edit at)
+  var values = read_values(header.fields[..header.first_at], bytes, edit at)
+  between = header.fields[header.first_at..header.second_at]
+  if header.is_length_first {
+    length = read_length(header, header.tag.widths()[0], bytes, edit at)
+    values.append(read_values(between, bytes, edit at))
   }
 
   tag = header.tag.read(bytes[at..])
   at += tag.width
-  if not header.is_length_first
-      and header.length is some(format)
-      and block.ignorable(tag.value)?.kind != :filler {
-    length = read_length(header, format, tag.width, bytes, edit at)
+  if not header.is_length_first {
+    values.append(read_values(between, bytes, edit at))
+    if block.ignorable(tag.value)?.kind != :filler {
+      length = read_length(header, tag.width, bytes, edit at)
+    }
   }
 
+  values.append(read_values(header.fields[header.second_at..], bytes, edit at))
   counted = u64(if header.is_whole { at } else { 0 })
   body_size = (length?.value else counted).checked_sub(counted) else fail ReadError.too_small
-  Head { tag, length, size: at, body_size }
+  Head { tag, length, values, size: at, body_size }
 }
 
 // A length that's too small is refused at once, since the rest of its header may never come.
-fn read_length(
-  header: Header,
-  format: Format,
-  min_tag_width: Size,
-  bytes: [u8],
-  edit at: Size,
-) -> Number {
-  length = format.read(bytes[at..])
-  if header.is_whole and length.value < min_tag_width + length.width { fail ReadError.too_small }
+fn read_length(header: Header, min_tag_width: Size, bytes: [u8], edit at: Size) -> Number? {
+  length = (try header.length).read(bytes[at..])
+  if header.is_whole
+      and length.value
+        < min_tag_width + length.width + header.fields.sum(each => i128(each.size())) {
+    fail ReadError.too_small
+  }
+
   at += length.width
   length
+}
+
+fn read_values(fields: [HeaderField], bytes: [u8], edit at: Size) -> List<HeaderValue> {
+  var values = List<HeaderValue>()
+  for field in fields {
+    value: HeaderValue = match field.content {
+      :number(format, _) => :number(format.read(bytes[at..]))
+      :bytes(size) => :bytes(copy (bytes.slice(at, at + size) else fail ReadError.cut_short))
+    }
+
+    at += value.size()
+    values.push(value)
+  }
+
+  values
 }
 
 // Reads all of `bytes` as a block. It fails unless they're legal.
@@ -196,7 +228,7 @@ fn decode_tagged(block: Block, bytes: [u8], edit item_count: Int) -> List<Item> 
 
     count_item(block, edit item_count)
     head = read_head(block, rest) catch _ { fail illegal(block, "a tag or a length is unreadable") }
-    Head { tag, length, .. } = head
+    Head { tag, length, values: header_values, .. } = head
     rest = rest[head.size..]
     if head.body_size > rest.size { fail illegal(block, "tag {tag.value} is cut short") }
     value = rest[..Int(head.body_size)]
@@ -212,7 +244,7 @@ fn decode_tagged(block: Block, bytes: [u8], edit item_count: Int) -> List<Item> 
       }
 
       body = decode_body(block, field, value, edit item_count)
-      items.push(Item { role: :known(index), tag, length, body })
+      items.push(Item { role: :known(index), tag, length, header_values, body })
     } else {
       rule = block.ignorable(tag.value) else fail illegal(block, "tag {tag.value} isn't described")
       if rule.kind is :padding and not is_all_zeros(value) {
@@ -220,7 +252,13 @@ fn decode_tagged(block: Block, bytes: [u8], edit item_count: Int) -> List<Item> 
       }
 
       is_at_end = is_at_end or rule.is_only_at_end
-      items.push(Item { role: :ignorable(rule.kind), tag, length, body: :bytes(copy value) })
+      items.push(Item {
+        role: :ignorable(rule.kind),
+        tag,
+        length,
+        header_values,
+        body: :bytes(copy value),
+      })
     }
   }
 
@@ -271,7 +309,6 @@ fn illegal(block: Block, problem: Str) -> Illegal {
 pub fn Group.encode(self) -> List<u8>? {
   claim if legal.is_legal(self) { result == legal.group_bytes(self) }
 
-  is_length_first = @block.header?.is_length_first == true
   var out = List<u8>()
   for at, item in @items {
     invariant if legal.is_legal(self) {
@@ -286,14 +323,45 @@ pub fn Group.encode(self) -> List<u8>? {
     }
 
     prove if legal.is_legal(self) { length == item.length }  // This keeps the proof quick.
-    for part in if is_length_first { [length, item.tag] } else { [item.tag, length] } {
-      if part is some(present) { present.write(edit out) }
-    }
-
+    write_head(@block, item.tag, length, item.header_values, edit out)
     out.append(body)
   }
 
   out
+}
+
+fn write_head(
+  block: Block,
+  tag: Number?,
+  length: Number?,
+  values: [HeaderValue],
+  edit out: List<u8>,
+) {
+  claim out == old out + legal.head_bytes(block, tag, length, values)
+
+  (first, second) = if block.header?.is_length_first == true {
+    (length, tag)
+  } else {
+    (tag, length)
+  }
+
+  (first_at, second_at) = (block.header?.first_at else 0, block.header?.second_at else 0)
+  write_values(values[..first_at], edit out)
+  if first is some(number) { number.write(edit out) }
+  write_values(values[first_at..second_at], edit out)
+  if second is some(number) { number.write(edit out) }
+  write_values(values[second_at..], edit out)
+}
+
+fn write_values(values: [HeaderValue], edit out: List<u8>) {
+  claim out == old out + legal.values_bytes(values)
+
+  for value in values {
+    match value {
+      :number(number) => number.write(edit out)
+      :bytes(bytes) => out.extend(bytes)
+    }
+  }
 }
 
 // What the item's length `was` becomes for a body of this size, or none if it can't count that far.
@@ -303,7 +371,7 @@ pub fn Item.length_for(self, block: Block, was: Number, body_size: Size) -> Numb
   if not block.has_whole_lengths() { return was.format.number(u64(body_size), min_width) }
 
   // Since it counts itself, it may be right in two widths. The sender's choice stands.
-  others = (@tag?.width else 0) + body_size
+  others = (@tag?.width else 0) + @header_values.sum(value => value.size()) + body_size
   if was.value == others + was.width { return was }
   for width in was.format.widths() {
     length = try was.format.number(u64(others + width), min_width)

@@ -10,6 +10,7 @@ pub data Shape {
   is_length_first: Bool = false,
   has_header_block: Bool = false,
   is_whole: Bool = false,
+  header_slots: List<HeaderSlot> = [],
   slots: List<Slot> = [],
   extras: List<Extra> = [],
   any_order: Bool = false,
@@ -18,6 +19,9 @@ pub data Shape {
 }
 
 pub data Slot { name: Text, tag: Int, value: Kind, length: Text? = none }
+
+// A header field, which comes after none, one or both of the tag and the length.
+pub data HeaderSlot { slot: Slot, follows: Int, has_added: Bool }
 
 pub type Kind = number(format: Text, reserved: Int) | bytes(size: Int?) | block(Frozen<Shape>)
 
@@ -79,6 +83,9 @@ fn random_list(edit rng: Rng, name: Str, depth: Int, length: Text?) -> Shape {
   if length is not none and one_in(edit rng, 3) {
     shape.has_header_block = true
     shape.is_whole = one_in(edit rng, 2)
+    for i in 0..rng.below(4) {
+      shape.header_slots.push(random_header_slot(edit rng, "h{i}"))
+    }
   }
 
   may_have_filler = not shape.is_length_first and not shape.has_header_block
@@ -108,6 +115,20 @@ fn random_list(edit rng: Rng, name: Str, depth: Int, length: Text?) -> Shape {
   shape
 }
 
+fn random_header_slot(edit rng: Rng, name: Str) -> HeaderSlot {
+  value: Kind = if one_in(edit rng, 3) {
+    :bytes(rng.below(3))
+  } else {
+    :number(formats[rng.below(8)], [0, 0x03, 0xc0][rng.below(3)])
+  }
+
+  HeaderSlot {
+    slot: Slot { name, tag: 0, value },
+    follows: rng.below(3),
+    has_added: one_in(edit rng, 2),
+  }
+}
+
 fn random_kind(edit rng: Rng, name: Str, depth: Int) -> Kind {
   match rng.below(if depth > 0 { 6 } else { 4 }) {
     0 | 1 => :number(any_format(edit rng), [0, 0x03, 0xc0][rng.below(3)])
@@ -123,16 +144,7 @@ fn Shape.text(self) -> Text {
   var above = @header_text(), lines = [@heading()] + List<Text>()
   for slot in @slots {
     if slot.value is :block(inner) { above.add(inner.text()) }
-    kind = match slot.value {
-      :number(format, reserved) => if reserved == 0 {
-        format
-      } else {
-        "{format} reserved {reserved}"
-      }
-      :bytes(size) => if size is some(count) { "bytes {count}" } else { "bytes" }
-      :block(inner) => inner.name
-    }
-
+    kind = slot.value.words()
     lines.push(
       if @tag is none {
         "{slot.name} {kind}{slot.length.map(format => " length {format}") else ""}"
@@ -153,6 +165,22 @@ fn Shape.text(self) -> Text {
   "{above}{lines.join("\n  ")}\n"
 }
 
+fn Kind.words(self) -> Text {
+  match self {
+    :number(format, reserved) => if reserved == 0 { format } else { "{format} reserved {reserved}" }
+    :bytes(size) => if size is some(count) { "bytes {count}" } else { "bytes" }
+    :block(inner) => inner.name
+  }
+}
+
+fn Kind.fixed_size(self) -> Int {
+  match self {
+    :number(format, _) => fewest_bytes(format, 0)
+    :bytes(some(size)) => size
+    :bytes(none) | :block(_) => panic("it has no fixed size")
+  }
+}
+
 fn Shape.heading(self) -> Text {
   tag = @tag else return "record {@name}"
   start = if @name == "messages" { @name } else { "fields {@name}" }
@@ -166,12 +194,18 @@ fn Shape.heading(self) -> Text {
 }
 
 // The header's parts, in the order that they're sent.
-type Part = tag(format: Text) | length(format: Text)
+type Part = tag(format: Text) | length(format: Text) | field(HeaderSlot)
 
 fn Shape.parts(self) -> List<Part> {
   var parts: List<Part> = [:tag(@tag else panic("a record"))]
   if @length is some(format) {
     parts.insert(if @is_length_first { 0 } else { 1 }, :length(format))
+  }
+
+  for at in reverse 0..3 {
+    for each in @header_slots {
+      if each.follows == at { parts.insert(at, :field(each)) }
+    }
   }
 
   parts
@@ -182,6 +216,10 @@ fn Shape.header_text(self) -> Text {
   lines = @parts().map(part => match part {
     :tag(format) => "tag {format}"
     :length(format) => "length {format} {if @is_whole { "whole" } else { "" }}"
+    :field(HeaderSlot { slot, has_added, .. }) => {
+      added: Text = if slot.value is :bytes(some(size)) { "0x{"ee".repeat(size)}" } else { "12" }
+      "{slot.name} {slot.value.words()} {if has_added { "added {added}" } else { "" }}"
+    }
   })
 
   "header {@name}_header\n  {lines.join("\n  ")}\n"
@@ -238,6 +276,7 @@ fn Shape.tagged(self, edit rng: Rng, tag: Int, body: [u8]) -> List<u8> {
     for part in @parts() {
       head.append(match part {
         :tag(_) => name
+        :field(each) => random_value(edit rng, each.slot.value, false)
         :length(format) => {
           spell(edit rng, format, body.size + (if @is_whole { counted } else { 0 }), @long_numbers)
         }
@@ -343,12 +382,16 @@ fn Shape.list_meaning(self, bytes: [u8], has_limits: Bool) -> Text? {
   var at = 0, parts = List<(Int, Text)>(), has_ended = false
   while at < bytes.size {
     start = at
-    var tag = -1, size: i128 = 0
+    var tag = -1, size: i128 = 0, header = ""
     for part in @parts() {
       if @extra_for(tag)?.word == "filler" { break }
       match part {
         :tag(format) => tag = try Int.of(try @number_at(format, bytes, edit at))
         :length(format) => size = try @number_at(format, bytes, edit at)
+        :field(HeaderSlot { slot, .. }) => {
+          sent = try take_bytes(bytes, edit at, i128(slot.value.fixed_size()))
+          header.add(try @slot_meaning(slot, sent, has_limits))
+        }
       }
     }
 
@@ -362,7 +405,7 @@ fn Shape.list_meaning(self, bytes: [u8], has_limits: Bool) -> Text? {
     } else {
       if has_ended { return none }
       slot = try @slots.first_where(each => each.tag == tag)
-      parts.push((tag, try @slot_meaning(slot, value, has_limits)))
+      parts.push((tag, "[{header}]{try @slot_meaning(slot, value, has_limits)}"))
     }
   }
 

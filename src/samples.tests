@@ -48,3 +48,28 @@ pub fn record_and_plan(edit state: Campaign, outcome: Outcome) {
   exchange = state.exchange_to_plan() else return
   state.adopt_plan(exchange, campaign.plan_exchange(state.draft, exchange))
 }
+
+// A draft with headers like Diameter's and BGP's.
+pub const frames_text = """
+  header Pair
+    tag u8
+    flags u8 reserved 0x03
+    length u8 whole
+  header Frame
+    marker bytes 2 added 0xffff
+    length u16 whole
+    tag u8
+    channel u8
+  fields Pairs header Pair
+    1 name bytes
+    allow unknown 0x80..0xff
+  messages header Frame
+    1 ping Pairs
+    2 pong
+    allow unknown 0xf0..0xff
+  exchange
+    client ping
+    server pong
+  """
+
+pub const framed_ping = hex("ffff 000a 01 07  01 40 04 61")

@@ -1,7 +1,8 @@
 // Reads a description. README.md has the syntax.
 import codec
 import ./description {
-  Block, Condition, Content, Description, Field, Header, Ignorable, IgnorableTags, Step,
+  Block, Condition, Content, Description, Field, FixedContent, Header, HeaderField, HeaderValue,
+  Ignorable, IgnorableTags, Step,
 }
 import ./number { Format, format_named }
 import ./side { Side }
@@ -121,20 +122,33 @@ fn parse_header(line: Line, words: [Text], headers: Headers) -> Header {
 }
 
 fn parse_header_block(section: Section, name: Str) -> Header {
-  var tag: Format? = none, length: Format? = none, is_length_first = false, is_whole = false
+  var tag: Format? = none, length: Format? = none, is_whole = false
+  var fields = List<HeaderField>(), tag_at: Size = 0, length_at: Size = 0, is_length_first = false
   for line in section.body {
     match line.words {
       ["tag", format] => {
         if tag is not none { fail line.error("there's already a `tag`") }
         tag = parse_format(line, format)
+        tag_at = fields.size
       }
       ["length", format] | ["length", format, "whole"] => {
         if length is not none { fail line.error("there's already a `length`") }
         length = parse_format(line, format)
+        length_at = fields.size
         is_length_first = tag is none
         is_whole = line.words.size == 3
       }
-      else => fail line.error("expected `tag FORMAT`, `length FORMAT` or `length FORMAT whole`")
+      ["tag" | "length", ..] => {
+        fail line.error("expected `tag FORMAT`, `length FORMAT` or `length FORMAT whole`")
+      }
+      else => {
+        field = parse_header_field(line)
+        if fields.any(other => other.name == field.name) {
+          fail line.error("there's already a `{field.name}`")
+        }
+
+        fields.push(field)
+      }
     }
   }
 
@@ -145,6 +159,51 @@ fn parse_header_block(section: Section, name: Str) -> Header {
     is_length_first,
     name,
     is_whole,
+    fields,
+    first_at: min(tag_at, length_at),
+    second_at: max(tag_at, length_at),
+  }
+}
+
+fn parse_header_field(line: Line) -> HeaderField {
+  name = parse_name(line, line.words[0])
+  varies = line.words.size > 1 and line.words.last() == "varies"
+  words = line.words[1..line.words.size - Int(varies)]
+  has_added = words.size > 2 and words[words.size - 2] == "added"
+  content = parse_fixed_content(line, words[..words.size - (if has_added { 2 } else { 0 })])
+  HeaderField {
+    name,
+    content,
+    added: if has_added { parse_added(line, words[words.size - 1], content) } else { none },
+    varies,
+  }
+}
+
+fn parse_fixed_content(line: Line, words: [Text]) -> FixedContent {
+  if words is ["bytes", size] { return :bytes(parse_size(line, size)) }
+  if format_named(words.first() else "")?.widths().size == 1
+      and parse_content(line, words, Map()) is :number(format, reserved_bits) {
+    return :number(format, reserved_bits)
+  }
+
+  fail line.error("a header field is `bytes SIZE` or a format of fixed width")
+}
+
+fn parse_added(line: Line, word: Str, content: FixedContent) -> HeaderValue {
+  match content {
+    :number(format, reserved_bits) => {
+      value = parse_unreserved(line, word, format, reserved_bits)
+      :number(format.number(value) else panic("the value fits its format"))
+    }
+    :bytes(size) => {
+      if word.strip_prefix("0x") is some(digits)
+          and codec.from_hex(digits) is some(bytes)
+          and bytes.size == size {
+        return :bytes(bytes)
+      }
+
+      fail line.error("expected 0x and {2 * size} hex digits")
+    }
   }
 }
 
@@ -247,6 +306,14 @@ fn field_conflict(block: Block, latest: Field) -> Text? {
     if latest.tag is not none and field.tag == latest.tag { return "`{field.name}` has that tag" }
   }
 
+  if latest.content is :block(inner) {
+    for field in block.header_fields() {
+      if inner.field_named(field.name) is not none {
+        return "`{field.name}` is both a header field and a field of `{inner.name}`"
+      }
+    }
+  }
+
   freedoms = block.freedoms
   if latest.tag is some(tag) {
     is_taken = freedoms.ignorable_tags.any(rule => rule.kind is not :unknown and rule.has(tag))
@@ -301,8 +368,7 @@ fn parse_condition(line: Line, word: Str, message: Field) -> Condition {
   (path, some(text)) = word.cut('=') else fail line.error("expected FIELD=NUMBER")
   some(:number(format, reserved_bits)) = content_at(message.content, path)
     else fail line.error("`{message.name}` has no number `{path}`")
-  value = parse_value(line, text, format)
-  if (value & reserved_bits) != 0 { fail line.error("{text} has reserved bits") }
+  value = parse_unreserved(line, text, format, reserved_bits)
   Condition { path: "{message.name}.{path}", value }
 }
 
@@ -348,6 +414,12 @@ fn parse_hex(digits: Str) -> u64? {
 
 fn parse_value(line: Line, word: Str, format: Format) -> u64 {
   (format.number(parse_number(line, word)) else fail line.error("{word} is too large")).value
+}
+
+fn parse_unreserved(line: Line, word: Str, format: Format, reserved_bits: u64) -> u64 {
+  value = parse_value(line, word, format)
+  if (value & reserved_bits) != 0 { fail line.error("{word} has reserved bits") }
+  value
 }
 
 fn parse_size(line: Line, word: Str) -> Size {

@@ -1,4 +1,4 @@
-import ./samples { beacon_text }
+import ./samples { beacon_text, frames_text }
 
 const ending = "messages tag u8 length u8\n 1 ping\nexchange\n client ping\n server ping\n"
 
@@ -93,4 +93,27 @@ test "a header is only used as one, below it, and without fillers" {
   expect block_problem("{header}\n{each(header, "record H")}") == "line 4: `H` is already described"
   expect block_problem("{header}\nfields F header H\n allow filler 0")
     == "line 5: a block with a `header` can't have a filler"
+}
+
+test "a header field has a fixed size, a name of its own and an added value that fits" {
+  not_fixed = "line 3: a header field is `bytes SIZE` or a format of fixed width"
+  not_hex = "line 6: expected 0x and 4 hex digits"
+  (before, after, expected) = each(
+    ("0x03", "0x03 added 0xfc varies", "accepted"),
+    ("flags", "name", "accepted"),
+    ("  tag u8\n  flags", "  flags", "line 1: `Pair` needs a `tag`"),
+    ("flags u8 reserved 0x03", "flags varint", not_fixed),
+    ("flags u8", "flags leb128", not_fixed),
+    ("flags u8 reserved 0x03", "flags bytes", not_fixed),
+    ("flags u8 reserved 0x03", "flags", not_fixed),
+    ("0x03", "0x03 added 1", "line 3: 1 has reserved bits"),
+    ("0x03", "0x03 added 256", "line 3: 256 is too large"),
+    ("0xffff", "0xff", not_hex),
+    ("0xffff", "0xfff", not_hex),
+    ("0xffff", "0x00ffff", not_hex),
+    ("0xffff", "1234", not_hex),
+    ("channel", "marker", "line 9: there's already a `marker`"),
+    ("channel", "name", "line 14: `name` is both a header field and a field of `Pairs`"),
+  )
+  expect problem(frames_text.replace(before, after)) == expected
 }

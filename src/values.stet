@@ -1,6 +1,6 @@
 // What a message means: its known values, without anything that the draft lets a receiver ignore.
 import sha256 { Sha256 }
-import ./description { Block }
+import ./description { Block, HeaderValue }
 import ./meaning {
   Known, field_at, group_values, is_legal_and_equivalent, item_values, known_order,
 }
@@ -9,7 +9,7 @@ import ./message { Group }
 // A path is the names from the message down to the field, as in "hello.options.name".
 pub data Value { path: Text, content: Content }
 
-// A group's fields come right after it.
+// A field's header fields come right after it, and then its own fields if it's a group.
 pub type Content = number(u64) | bytes(List<u8>) | group | varies
 
 spec fn as_known(values: [Value]) -> [Known] {
@@ -50,17 +50,32 @@ fn collect(group: Group, prefix: Str, edit values: List<Value>, hides_varying: B
       continue
     }
 
-    match item.body {
-      :number(number) => {
-        values.push(Value { path, content: :number(number.value & ~field.reserved_bits()) })
-      }
-      :bytes(bytes) => values.push(Value { path, content: :bytes(bytes) })
-      :group(inner) => {
-        values.push(Value { path, content: :group })
-        collect(inner, "{path}.", edit values, hides_varying)
-      }
+    content: Content = match item.body {
+      :number(number) => :number(number.value & ~field.reserved_bits())
+      :bytes(bytes) => :bytes(bytes)
+      :group(_) => :group
     }
+
+    values.push(Value { path, content })
+    values.append(of_header(group.block, item.header_values, path, hides_varying))
+    if item.body is :group(inner) { collect(inner, "{path}.", edit values, hides_varying) }
   }
+}
+
+// The known values in the header of the field or message at `path`.
+pub fn of_header(block: Block, sent: [HeaderValue], path: Str, hides_varying: Bool) -> List<Value> {
+  var values = List<Value>()
+  for i, field in block.header_fields() {
+    content: Content = match sent[i] {
+      _ if hides_varying and field.varies => :varies
+      :number(number) => :number(number.value & ~field.reserved_bits())
+      :bytes(bytes) => :bytes(bytes)
+    }
+
+    values.push(Value { path: "{path}.{field.name}", content })
+  }
+
+  values
 }
 
 // Even where the order of the fields means nothing, that of one field's repeats may.

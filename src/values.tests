@@ -1,6 +1,6 @@
 import random
 import ./model
-import ./samples { beacon, draft_around, draft_of, hello, hex, thanks }
+import ./samples { beacon, draft_around, draft_of, framed_ping, frames_text, hello, hex, thanks }
 
 fn is_same_as_hello(bytes: Str) -> Bool { is_faithful(beacon().messages, hello, hex(bytes)) }
 
@@ -121,4 +121,30 @@ test "values have the same digest just if they're the same" (a: Short, b: Short)
   }) else panic("there are two")
 
   expect (digest(first) == digest(second)) == (a == b)
+}
+
+test "a known field's header fields are known values, apart from their reserved bits" {
+  bytes = hex("0000 0006 f0 09  ffff 000d 01 07  01 43 04 61  80 55 03")
+  values = known_values(message.decode(draft_of(frames_text).messages, bytes))
+  expect values.map(value => (value.path, value.content)) == [
+    ("ping", :group),
+    ("ping.marker", :bytes(hex("ffff"))),
+    ("ping.channel", :number(7)),
+    ("ping.name", :bytes(hex("61"))),
+    ("ping.name.flags", :number(0x40)),
+  ]
+}
+
+test "runs may differ in a header field if it varies, or what it heads does" {
+  (line, difference) = each(
+    ("channel u8", "ping.name.flags"),
+    ("reserved 0x03", "ping.channel"),
+    ("name bytes", "ping.channel"),
+    ("ping Pairs", ""),
+  )
+  messages = draft_of(frames_text.replace(line, "{line} varies")).messages
+  other = hex("ffff 000a 01 08  01 80 04 61")
+  values = [framed_ping, other].map(bytes => steady_values(message.decode(messages, bytes)))
+  expect (first_difference(values[0], values[1]) else "") == difference
+  expect not is_faithful(messages, framed_ping, other)
 }

@@ -2,7 +2,9 @@ import random
 import ./change { Part, Place }
 import ./model
 import ./syntax
-import ./samples { beacon, draft_around, draft_of, hello, hex, reading, thanks }
+import ./samples {
+  beacon, draft_around, draft_of, framed_ping, frames_text, hello, hex, reading, thanks,
+}
 
 fn planned(messages: Frozen<Block>, original: [u8]) -> List<Text> {
   plan(messages, 0, original).map(variation => "{variation}")
@@ -396,4 +398,22 @@ test "a repeat has no room if its whole length couldn't count its header too" {
   variation = Variation { step: 0, path: ["m", "e"], change: :append(:padding, 1) }
   expect rewrite(draft.messages, hex("01 0102  {full}  01 03 00"), variation)
     == hex("01 0103  {full}  01 04 00 00")
+}
+
+// The rewrite that has this name in the report.
+fn rewritten_as(draft: Str, original: [u8], name: Str) -> List<u8>? {
+  messages = draft_of(draft).messages
+  rewrite(messages, original, try plan(messages, 0, original).first_where(each => "{each}" == name))
+}
+
+test "what's added has each header field's added value, or else zeros" {
+  expect rewritten_as(frames_text, framed_ping, "the stream: 3-byte unknown message first")
+    == hex("ffff 0009 f0 00 a5a5a5") + framed_ping
+  expect rewritten_as(frames_text, framed_ping, "ping: 3-byte unknown field first")
+    == hex("ffff 0010 01 07  80 00 06 a5a5a5  01 40 04 61")
+
+  draft = frames_text.replace(" added 0xffff", "").replace("channel u8", "channel u16le added 9")
+  ping = hex("ffff 0007 01 0700")
+  expect rewritten_as(draft, ping, "the stream: empty unknown message first")
+    == hex("0000 0007 f0 0900") + ping
 }
