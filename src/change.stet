@@ -14,6 +14,7 @@ pub type Change =
   | add_unknown(tag: u64)
   | append(kind: Ignorable, size: Size)  // to a record
   | set_reserved(field: Text, bits: u64)
+  | set_header_reserved(field: Text, header_field: Text, bits: u64)
   | widen(field: Text, part: Part, is_widest: Bool)
 
 pub type Place = first | middle | last
@@ -40,13 +41,15 @@ pub fn changes_for(group: Group) -> List<Change> {
       }
     }
 
-    reserved = field.reserved_bits()
-    for i in 0..64 {
-      bit = u64(1) << i
-      if (reserved & bit) != 0 { changes.push(:set_reserved(field.name, bit)) }
+    for bits in masks_to_try(field.reserved_bits()) {
+      changes.push(:set_reserved(field.name, bits))
     }
 
-    if reserved != 0 { changes.push(:set_reserved(field.name, reserved)) }
+    for header_field in group.block.header_fields() {
+      for bits in masks_to_try(header_field.reserved_bits()) {
+        changes.push(:set_header_reserved(field.name, header_field.name, bits))
+      }
+    }
   }
 
   for kind in Ignorable.all {
@@ -73,6 +76,12 @@ pub fn changes_for(group: Group) -> List<Change> {
   }
 
   changes
+}
+
+// Each reserved bit by itself, and then all of them.
+fn masks_to_try(reserved: u64) -> List<u64> {
+  if reserved == 0 { return [] }
+  List.filled_by(64, i => u64(1) << i).filter(bit => (reserved & bit) != 0) + [reserved]
 }
 
 // Returns false, and may leave the group half changed, if the change can't be made.
@@ -106,6 +115,14 @@ pub fn Change.apply(self, edit group: Group) -> Bool {
       edit item = group.items[group.find(field) else return false]
       :number(number) = item.body else return false
       item.body = :number(number.with_value(number.value | bits) else return false)
+      true
+    }
+    :set_header_reserved(field, header_field, bits) => {
+      at = group.block.header_fields().find_where(each => each.name == header_field)
+        else return false
+      edit value = group.items[group.find(field) else return false].header_values[at]
+      :number(number) = value else return false
+      value = :number(number.with_value(number.value | bits) else return false)
       true
     }
     :widen(field, part, is_widest) => {
@@ -256,6 +273,9 @@ pub fn Change.describe(self, noun: Str = "field") -> Text {
       "{size}-byte {what} at the end"
     }
     :set_reserved(field, bits) => "reserved bits 0x{bits.hex(2)} of `{field}` set"
+    :set_header_reserved(field, header_field, bits) => {
+      Change.set_reserved("{field}.{header_field}", bits).describe()
+    }
     :widen(field, part, is_widest) => {
       "{part.name} of `{field}` in {if is_widest { "its longest" } else { "a longer" }} form"
     }

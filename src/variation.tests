@@ -364,6 +364,7 @@ test "the random drafts get every kind of change" {
   expect made.any(change => change is :move_first(_))
     and made.any(change => change is :move_last(_))
   expect made.any(change => change is :set_reserved(_, _))
+  expect made.any(change => change is :set_header_reserved(_, _, _))
   for part in Part.all {
     expect made.has(:widen("f0", part, false)) and made.has(:widen("f0", part, true))
   }
@@ -416,4 +417,19 @@ test "what's added has each header field's added value, or else zeros" {
   ping = hex("ffff 0007 01 0700")
   expect rewritten_as(draft, ping, "the stream: empty unknown message first")
     == hex("0000 0007 f0 0900") + ping
+}
+
+test "a header's reserved bits are set in the first of each known field or message" {
+  draft = frames_text.replace("channel u8", "channel u8 reserved 0x80")
+  ping = hex("ffff 0011 01 07  80 00 03  01 40 04 61  01 40 04 62")
+  expect planned(draft_of(draft).messages, ping).filter(name => name.contains("reserved")) == [
+    "the stream: reserved bits 0x80 of `ping.channel` set",
+    "ping: reserved bits 0x01 of `name.flags` set",
+    "ping: reserved bits 0x02 of `name.flags` set",
+    "ping: reserved bits 0x03 of `name.flags` set",
+  ]
+  expect rewritten_as(draft, ping, "ping: reserved bits 0x03 of `name.flags` set")
+    == hex("ffff 0011 01 07  80 00 03  01 43 04 61  01 40 04 62")
+  expect rewritten_as(draft, ping, "the stream: reserved bits 0x80 of `ping.channel` set")
+    == hex("ffff 0011 01 87") + ping[6..]
 }
