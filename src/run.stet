@@ -1,7 +1,7 @@
 // Follows one run of the test exchange, from the bytes that each side sends. It decides whether the
 // run succeeded, and makes at most one rewrite. After a fault or the last step, everything passes
 // through.
-import ./description { Description, Step }
+import ./description { Block, Condition, Description, Step }
 import ./further { Counter, Counts }
 import ./meaning { is_legal_and_equivalent }
 import ./message
@@ -11,8 +11,8 @@ import ./variation { Variation }
 
 pub const max_message_size = 1 << 20
 
-// A message as it arrived. One that couldn't be parsed has a `problem`, and its bytes are its
-// value unless it varies.
+// A message as it arrived. One that couldn't be parsed has a `problem`. Unless it varies, its
+// header fields are values as usual, and its other bytes are one value.
 pub data Heard { bytes: List<u8>, values: List<Value>, problem: Text? = none }
 
 // A message for each step of the exchange.
@@ -342,7 +342,7 @@ fn Run.hear(edit self, sender: Side, bytes: [u8]) -> List<u8>? {
     if @outcome.rewrite is not none {
       @set_fault(
         sender,
-        if heard.problem is some(why) {
+        if heard.problem is some(why) and path == @draft.steps[index].message {
           :illegal(@draft.steps[index].message, why)
         } else {
           :differed(path)
@@ -366,22 +366,41 @@ fn Run.hear(edit self, sender: Side, bytes: [u8]) -> List<u8>? {
 
 fn read_step(draft: Description, step: Step, bytes: [u8]) -> Heard fails Problem {
   root = message.decode(draft.messages, bytes) catch illegal {
-    if not step.conditions.is_empty() { fail Problem.illegal(step.message, illegal.problem) }
-
-    // Even if it varies, it mustn't pass for a legal message, whose content would be `:varies`.
-    varies = draft.messages.field_named(step.message)?.varies == true
-    whole = Value { path: step.message, content: :bytes(if varies { [] } else { copy bytes }) }
-    return Heard { bytes: copy bytes, values: [whole], problem: illegal.problem }
+    return read_unparsable_step(draft.messages, step, bytes, illegal.problem)
   }
 
-  known = values.known_values(root)
-  for condition in step.conditions {
+  check_conditions(step.conditions, values.known_values(root))
+  Heard { bytes: copy bytes, values: values.steady_values(root) }
+}
+
+fn read_unparsable_step(messages: Block, step: Step, bytes: [u8], problem: Str) -> Heard
+    fails Problem {
+  path = step.message
+  head = message.read_head(messages, bytes) catch _ { panic("the message is whole") }
+  known = values.of_header(messages, head.values, path, hides_varying: false)
+  readable = step.conditions.filter(condition => known.any(value => value.path == condition.path))
+  check_conditions(readable, known)
+  if readable != step.conditions { fail Problem.illegal(path, problem) }
+
+  // Even if it varies, it mustn't pass for a legal message, whose content would be `:varies`.
+  if messages.field_named(path)?.varies == true {
+    return Heard { bytes: copy bytes, values: [Value { path, content: :bytes([]) }], problem }
+  }
+
+  var unparsed = List<u8>()
+  head.tag.write(edit unparsed)
+  if head.length is some(length) { length.write(edit unparsed) }
+  unparsed.extend(bytes[head.size..][..Int(head.body_size)])
+  steady = values.of_header(messages, head.values, path, hides_varying: true)
+  Heard { bytes: copy bytes, values: [Value { path, content: :bytes(unparsed) }] + steady, problem }
+}
+
+fn check_conditions(conditions: [Condition], known: [Value]) fails Problem {
+  for condition in conditions {
     if not known.has(Value { path: condition.path, content: :number(condition.value) }) {
       fail Problem.wrong_value(condition.path)
     }
   }
-
-  Heard { bytes: copy bytes, values: values.steady_values(root) }
 }
 
 fn Run.vary(edit self, sender: Side, step: Size, original: [u8]) -> List<u8>? {

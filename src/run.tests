@@ -1,4 +1,6 @@
-import ./samples { beacon, draft_of, hello, hex, reading, thanks, welcome }
+import ./samples {
+  beacon, draft_of, framed_ping, frames_text, hello, hex, reading, thanks, welcome,
+}
 
 const padded_reading = hex("03 0005  00000125 00")
 const pad_reading = Variation { step: 2, path: ["reading"], change: :append(:padding, 1) }
@@ -287,4 +289,48 @@ test "a whole length that's less than its header is unreadable, even if no more 
   var run = Run(Frozen.of(draft), none)
   expect run.pass(:client, bytes) == bytes
   expect run.fault() == "the client unexpectedly sent an unreadable tag or length"
+}
+
+test "a required header field is checked even if the body can't be parsed" {
+  wrong_channel = "the client didn't send the expected `ping.channel`"
+  illegal = "the client sent an illegal `ping` (in Pairs, tag 2 isn't described)"
+  (conditions, ping, fault) = each(
+    ("channel=7", "07 01", "no fault"),
+    ("channel=7", "07 02", "no fault"),
+    ("channel=7", "08 01", wrong_channel),
+    ("channel=7", "08 02", wrong_channel),
+    ("channel=7 name.flags=0x40", "07 01", "no fault"),
+    ("channel=7 name.flags=0x40", "07 02", illegal),
+    ("name.flags=0", "07 01", "the client didn't send the expected `ping.name.flags`"),
+  )
+  draft =
+    frames_text.replace("channel=7", conditions).replace("u8\nf", "u8 {each("", "varies")}\nf")
+  var run = Run(Frozen.of(draft_of(draft)), none)
+  run.play([hex("ffff 000a 01 {ping} 40 04 61"), hex("ffff 0006 02 07")])
+  expect run.fault() == fault
+}
+
+test "an answer that's never parsed differs in its header fields as any other does" {
+  (channel, answer, fault) = each(
+    ("u8", "07 aa", "no fault"),
+    ("u8", "08 aa", "the server answered differently, at `pong.channel`"),
+    ("u8 varies", "08 aa", "no fault"),
+    ("u8 reserved 0x80", "87 aa", "no fault"),
+    (
+      "u8 varies",
+      "07 bb",
+      "the server sent an illegal `pong` (in messages, `pong` has the wrong size)",
+    ),
+  )
+  draft = Frozen.of(draft_of(frames_text.replace("channel u8", "channel {channel}")))
+  var control = Run(draft, none)
+  control.play([framed_ping, hex("ffff 0007 02 07 aa")])
+  var run = Run(draft, Trial {
+    variation: Variation { step: 0, path: [], change: :add_highest_unknown },
+    baseline: control.finish().heard.filter_map(heard => heard),
+    usual: nothing_further,
+  })
+
+  run.play([framed_ping, hex("ffff 0007 02 {answer}")])
+  expect run.outcome.rewrite is not none and run.fault() == fault
 }

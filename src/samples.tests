@@ -68,7 +68,7 @@ pub const frames_text = """
     2 pong
     allow unknown 0xf0..0xff
   exchange
-    client ping
+    client ping channel=7
     server pong
   """
 

@@ -360,26 +360,31 @@ fn parse_step(line: Line, messages: Block) -> Step {
   [side, message, ..] = line.words else fail line.error("expected a side and a message")
   sender = Side.from_name(side) else fail line.error("expected `client` or `server`")
   field = messages.field_named(message) else fail line.error("there's no message `{message}`")
-  conditions = line.words[2..].map(word => parse_condition(line, word, field))
+  conditions = line.words[2..].map(word => parse_condition(line, word, field, messages))
   Step { sender, message, conditions }
 }
 
-fn parse_condition(line: Line, word: Str, message: Field) -> Condition {
+fn parse_condition(line: Line, word: Str, message: Field, messages: Block) -> Condition {
   (path, some(text)) = word.cut('=') else fail line.error("expected FIELD=NUMBER")
-  some(:number(format, reserved_bits)) = content_at(message.content, path)
+  some(:number(format, reserved_bits)) = content_at(message.content, path, messages.header_fields())
     else fail line.error("`{message.name}` has no number `{path}`")
   value = parse_unreserved(line, text, format, reserved_bits)
   Condition { path: "{message.name}.{path}", value }
 }
 
-fn content_at(outer: Content, path: Str) -> Content? {
-  var content = outer
-  for name in path.split('.') {
-    :block(block) = content else return none
-    content = copy (try block.field_named(name)).content
+// `path` starts with one of the fields in `outer`, or in the header that comes before it.
+fn content_at(outer: Content, path: Str, header_fields: [HeaderField] = []) -> Content? {
+  if header_fields.first_where(field => field.name == path) is some(field) {
+    return match field.content {
+      :number(format, reserved_bits) => :number(format, reserved_bits)
+      :bytes(size) => :bytes(size)
+    }
   }
 
-  content
+  :block(block) = outer else return none
+  (name, rest) = path.cut('.')
+  content = (try block.field_named(name)).content
+  if rest is some(inner) { content_at(content, inner, block.header_fields()) } else { content }
 }
 
 fn parse_name(line: Line, word: Str) -> Text {

@@ -117,3 +117,16 @@ test "a header field has a fixed size, a name of its own and an added value that
   )
   expect problem(frames_text.replace(before, after)) == expected
 }
+
+test "an exchange can require a number in a header, at any depth" {
+  draft =
+    parse(frames_text.replace("=7", "=7 name.flags=0x40").replace("r pong", "r pong channel=0"))
+  expect draft.steps.flat_map(step => step.conditions.map(each => "{each.path}={each.value}"))
+    == ["ping.channel=7", "ping.name.flags=64", "pong.channel=0"]
+  for path in ["marker", "flags", "name.channel", "channel.flags", "length"] {
+    expect problem(frames_text.replace("channel=7", "{path}=0"))
+      == "line 18: `ping` has no number `{path}`"
+  }
+
+  expect problem(frames_text.replace("channel=7", "name.flags=1")) == "line 18: 1 has reserved bits"
+}
