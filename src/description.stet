@@ -25,7 +25,14 @@ pub data Block {
   freedoms: Freedoms = Freedoms {},
   max_size: Size? = none,
   max_item_size: Size? = none,  // The stream limits each message, with its header, instead.
+  alignment: Alignment = 1,
 }
+
+// Each item is followed by the bytes that bring its size to a multiple of this.
+pub type Alignment = Int where it is 1 | 2 | 4 | 8
+
+// How many alignment bytes follow an item of this size.
+pub fn Block.alignment_after(self, size: Size) -> Size { (-size).floor_mod(@alignment) }
 
 // What comes before each value in a block of tagged fields. With no length, there are no values.
 pub data Header {

@@ -22,8 +22,8 @@ pub fn Counts.raise_to(edit self, other: Counts) {
   for name, count in other.by_name { @by_name[name] = max(@of(name), count) }
 }
 
-// A message whose tag and length have arrived. An ignorable one has no name.
-data Unfinished { name: Text?, bytes_to_come: u64 }
+// A message whose header has arrived. An ignorable one has no name.
+data Unfinished { name: Text?, bytes_to_come: i128 }
 
 pub type Counter {
   usual: Counts,
@@ -44,7 +44,7 @@ pub fn Counter.receive(edit self, messages: Block, bytes: [u8]) {
   loop {
     if @unfinished.take() is some(Unfinished { name, bytes_to_come }) {
       if bytes_to_come > rest.size {
-        @unfinished = Unfinished { name, bytes_to_come: bytes_to_come - u64(rest.size) }
+        @unfinished = Unfinished { name, bytes_to_come: bytes_to_come - rest.size }
         return
       }
 
@@ -63,7 +63,7 @@ pub fn Counter.receive(edit self, messages: Block, bytes: [u8]) {
       return
     }
 
-    @unfinished = Unfinished { name, bytes_to_come: head.body_size }
+    @unfinished = Unfinished { name, bytes_to_come: i128(head.body_size) + head.alignment_size }
     rest = rest[head.size..]
   }
 }

@@ -15,6 +15,10 @@ pub spec fn group_bytes(group: Group) -> [u8] {
 }
 
 pub spec fn item_bytes(block: Block, item: Item) -> [u8] {
+  unaligned_bytes(block, item) + item.alignment
+}
+
+pub spec fn unaligned_bytes(block: Block, item: Item) -> [u8] {
   head_bytes(block, item.tag, item.length, item.header_values) + body_bytes(item.body)
 }
 
@@ -116,7 +120,7 @@ pub spec fn are_of_types(values: [HeaderValue], fields: [HeaderField]) -> Bool {
 pub spec fn is_legal_record(block: Block, items: [Item]) -> Bool {
   count = block.fields.size
   count <= items.size <= count + 1
-    and (every item in items { item.header_values.is_empty() })
+    and (every item in items { item.header_values.is_empty() and item.alignment.is_empty() })
     and (every i in 0..count { is_record_field(items[i], i, block.fields[i]) })
     and (if items.size > count { is_trailer(block, items[count]) })
 }
@@ -152,12 +156,20 @@ pub spec fn is_tagged_field(block: Block, header: Header, item: Item) -> Bool {
     and tag.format == header.tag
     and item.length?.format == (if is_bare { none } else { header.length })
     and are_of_types(item.header_values, header.fields)
+    and is_aligned(block, item)
     and (item.length is not none or body_bytes(item.body).is_empty())
     and (if block.max_item_size is some(limit) { item_bytes(block, item).size <= limit })
     and match item.role {
       :known(index) => index < block.fields.size and block.fields[index].tag == tag.value
       :ignorable(kind) => is_ignorable(block, kind, tag.value)
     }
+}
+
+// The item is followed by the fewest bytes that make its size a multiple of the block's alignment.
+pub spec fn is_aligned(block: Block, item: Item) -> Bool {
+  item.alignment.size < block.alignment
+    and item_bytes(block, item).size % block.alignment == 0
+    and every byte in item.alignment { byte == 0 }
 }
 
 // A range of unknown tags leaves out those of known fields, padding and fillers.

@@ -16,6 +16,7 @@ pub data Item {
   length: Number? = none,
   header_values: List<HeaderValue> = [],
   body: Body,
+  alignment: List<u8> = [],  // the sender's, which `encode` only keeps if the size is the same
 }
 
 pub type Role = known(field_index: Size) | ignorable(Ignorable)
@@ -51,6 +52,7 @@ pub data Head {
   values: List<HeaderValue>,
   size: Size,
   body_size: u64,
+  alignment_size: Size,  // of what follows the body
 }
 
 // Fails with a number.ReadError.
@@ -96,7 +98,8 @@ pub fn read_head(block: Block, bytes: [u8]) -> Head {
   values.append(read_values(header.fields[header.second_at..], bytes, edit at))
   counted = u64(if header.is_whole { at } else { 0 })
   body_size = (length?.value else counted).checked_sub(counted) else fail ReadError.too_small
-  Head { tag, length, values, size: at, body_size }
+  alignment_size = block.alignment_after(at + Int(body_size % 8))
+  Head { tag, length, values, size: at, body_size, alignment_size }
 }
 
 // A length that's too small is refused at once, since the rest of its header may never come.
@@ -230,11 +233,19 @@ fn decode_tagged(block: Block, bytes: [u8], edit item_count: Int) -> List<Item> 
     head = read_head(block, rest) catch _ { fail illegal(block, "a tag or a length is unreadable") }
     Head { tag, length, values: header_values, .. } = head
     rest = rest[head.size..]
-    if head.body_size > rest.size { fail illegal(block, "tag {tag.value} is cut short") }
+    if head.body_size > rest.size - head.alignment_size {
+      fail illegal(block, "tag {tag.value} is cut short")
+    }
+
     value = rest[..Int(head.body_size)]
-    rest = rest[value.size..]
-    if block.max_item_size is some(limit) and head.size + value.size > limit {
+    alignment = copy rest[value.size..][..head.alignment_size]
+    rest = rest[value.size + alignment.size..]
+    if block.max_item_size is some(limit) and head.size + value.size + alignment.size > limit {
       fail illegal(block, "tag {tag.value} is over {limit} bytes")
+    }
+
+    if not is_all_zeros(alignment) {
+      fail illegal(block, "the alignment bytes of tag {tag.value} aren't all zeros")
     }
 
     if block.fields.find_where(field => field.tag == tag.value) is some(index) {
@@ -244,7 +255,7 @@ fn decode_tagged(block: Block, bytes: [u8], edit item_count: Int) -> List<Item> 
       }
 
       body = decode_body(block, field, value, edit item_count)
-      items.push(Item { role: :known(index), tag, length, header_values, body })
+      items.push(Item { role: :known(index), tag, length, header_values, body, alignment })
     } else {
       rule = block.ignorable(tag.value) else fail illegal(block, "tag {tag.value} isn't described")
       if rule.kind is :padding and not is_all_zeros(value) {
@@ -258,6 +269,7 @@ fn decode_tagged(block: Block, bytes: [u8], edit item_count: Int) -> List<Item> 
         length,
         header_values,
         body: :bytes(copy value),
+        alignment,
       })
     }
   }
@@ -323,8 +335,15 @@ pub fn Group.encode(self) -> List<u8>? {
     }
 
     prove if legal.is_legal(self) { length == item.length }  // This keeps the proof quick.
+    start = out.size
     write_head(@block, item.tag, length, item.header_values, edit out)
     out.append(body)
+    alignment_size = @block.alignment_after(out.size - start)
+    if length == item.length and alignment_size == item.alignment.size {
+      out.extend(item.alignment)
+    } else {
+      out.grow_by(alignment_size, 0)
+    }
   }
 
   out

@@ -125,3 +125,18 @@ test "a whole length that's right in two widths keeps the sender's" {
   bytes = hex("01 {each("3f", "4040")} {"00".repeat(61)}")
   expect decode(whole_stream("varint"), bytes).encode() == bytes
 }
+
+test "every item is followed by the fewest zeros that align it, and a max-size counts them" {
+  fields = "fields M tag u8 length u8\n 1 a bytes\n align 4"
+  expect problem(fields, "01 00 0000  01 02 ffff  01 03 ffffff 000000") == "legal"
+  expect problem(fields, "01 01 ff") == "in M, tag 1 is cut short"
+  expect problem(fields, "01 02 ffff 00000000") == "in M, tag 0 isn't described"
+  expect problem(fields, "01 00 0001") == "in M, the alignment bytes of tag 1 aren't all zeros"
+  expect problem("{fields}\n max-size 3", "01 01 ff 00") == "in M, it's over 3 bytes"
+  expect problem("fields M tag u8\n 1 a\n align 2", "01 00  01 00") == "legal"
+
+  draft = draft_of("messages tag u8\n 1 m\n align 4\n max-size 3\nexchange\n client m\n server m")
+  expect decode(draft.messages, hex("01 000000")) fails Illegal {
+    problem: "in messages, tag 1 is over 3 bytes",
+  }
+}

@@ -16,6 +16,7 @@ pub data Shape {
   any_order: Bool = false,
   long_numbers: Bool = false,
   max_size: Int? = none,
+  align: Int = 1,
 }
 
 pub data Slot { name: Text, tag: Int, value: Kind, length: Text? = none }
@@ -88,7 +89,8 @@ fn random_list(edit rng: Rng, name: Str, depth: Int, length: Text?) -> Shape {
     }
   }
 
-  may_have_filler = not shape.is_length_first and not shape.has_header_block
+  if one_in(edit rng, 3) { shape.align = [2, 4, 8][rng.below(3)] }
+  may_have_filler = not shape.is_length_first and not shape.has_header_block and shape.align == 1
 
   // These straddle the tags at which a varint and a leb128 take a second byte.
   base = [0, 61, 125][rng.below(3)]
@@ -159,6 +161,7 @@ fn Shape.text(self) -> Text {
     lines.push("allow {extra.word} {tags} {if extra.at_end { "at-end" } else { "" }}")
   }
 
+  if @align > 1 { lines.push("align {@align}") }
   if @any_order { lines.push("allow any-order") }
   if @long_numbers { lines.push("allow long-numbers") }
   if @max_size is some(limit) { lines.push("max-size {limit}") }
@@ -283,8 +286,12 @@ fn Shape.tagged(self, edit rng: Rng, tag: Int, body: [u8]) -> List<u8> {
       })
     }
 
-    if not @is_whole or head.size == counted { return head + body }
+    if not @is_whole or head.size == counted { break }
   }
+
+  var out = head + body
+  while out.size % @align != 0 { out.push(0) }
+  out
 }
 
 fn random_value(edit rng: Rng, kind: Kind, may_be_long: Bool) -> List<u8> {
@@ -398,6 +405,10 @@ fn Shape.list_meaning(self, bytes: [u8], has_limits: Bool) -> Text? {
     if @is_whole { size -= at - start }
     extra = @extra_for(tag)
     value = try take_bytes(bytes, edit at, size)
+    while (at - start) % @align != 0 {
+      if (try take_bytes(bytes, edit at, 1)) != [0] { return none }
+    }
+
     if has_limits and @name == "messages" and @is_too_large(at - start) { return none }
     if extra is some(ignored) {
       if ignored.word == "padding" and value.any(byte => byte != 0) { return none }

@@ -306,7 +306,7 @@ fn Run.next_message_size(edit self, sender: Side, input: [u8]) -> Size? {
     return none
   }
 
-  size = head.size + Int(head.body_size)
+  size = head.size + Int(head.body_size) + head.alignment_size
   if size <= input.size { size } else { none }
 }
 

@@ -334,3 +334,40 @@ test "an answer that's never parsed differs in its header fields as any other do
   run.play([framed_ping, hex("ffff 0007 02 {answer}")])
   expect run.outcome.rewrite is not none and run.fault() == fault
 }
+
+fn aligned_run() -> Run {
+  stream = "messages tag u8 length leb128\n 1 m bytes\n align 4\n allow unknown 9"
+  Run(Frozen.of(draft_of("{stream}\nexchange\n client m\n server m")), none)
+}
+
+test "a message isn't whole until its alignment bytes have come, even one that's ignorable" {
+  var run = aligned_run()
+  expect run.pass(:client, hex("09 00 07")) == []
+  expect run.pass(:client, hex("07  01 01 61")) == hex("09 00 0707") and run.steps_done() == 0
+  expect run.pass(:client, hex("00")) == hex("01 01 61 00") and run.steps_done() == 1
+}
+
+test "nor does it count after the last step until then, whatever they are" {
+  (tail, count) = each(
+    ("01 00 00", 0),
+    ("01 00 0707", 1),
+    ("09 01 01 01  01 02 0101  01 01 61 00  01 01 61", 2),
+    ("01 ffffffffffffffffff01 00000000", 0),
+  )
+  var run = aligned_run()
+  run.play([hex("01 00 0000"), hex("01 00 0000")])
+  for piece in hex(tail).chunks(each(1, 3, 100)) { expect run.pass(:server, piece) == piece }
+  expect run.finish().further.server.of("m") == count
+}
+
+test "a message whose alignment bytes aren't zeros isn't parsed, and they aren't its value" {
+  heard = ["61 07", "61 08", "62 07", "61 00"].map(ending => {
+    var run = aligned_run()
+    bytes = hex("01 01 {ending}")
+    expect run.pass(:client, bytes) == bytes
+    run.finish().heard[0] else panic("it counts as its step")
+  })
+
+  expect heard[0].problem == "in messages, the alignment bytes of tag 1 aren't all zeros"
+  expect heard.map(each => each.values == heard[0].values) == [true, true, false, false]
+}

@@ -1,8 +1,8 @@
 // Reads a description. README.md has the syntax.
 import codec
 import ./description {
-  Block, Condition, Content, Description, Field, FixedContent, Header, HeaderField, HeaderValue,
-  Ignorable, IgnorableTags, Step,
+  Alignment, Block, Condition, Content, Description, Field, FixedContent, Header, HeaderField,
+  HeaderValue, Ignorable, IgnorableTags, Step,
 }
 import ./number { Format, format_named }
 import ./side { Side }
@@ -73,8 +73,15 @@ fn split_sections(text: Str) -> List<Section> {
 
 fn parse_block(section: Section, blocks: Blocks, headers: Headers) -> Block {
   var block = parse_head(section.head, headers)
+
+  // `align` is read first, since it decides what may be allowed. In a record, it's a field's name.
+  for line in section.body {
+    if line.words[0] == "align" and block.header is not none { align(edit block, line) }
+  }
+
   for line in section.body {
     match line.words {
+      ["align", ..] if block.header is not none => {}
       ["allow", ..] => allow(edit block, line)
       ["max-size", size] if block.name == "messages" => block.max_item_size = parse_size(line, size)
       ["max-size", size] => block.max_size = parse_size(line, size)
@@ -248,6 +255,17 @@ fn parse_content(line: Line, words: [Text], blocks: Blocks) -> Content {
   }
 }
 
+fn align(edit block: Block, line: Line) {
+  if block.alignment > 1 { fail line.error("there's already an `align`") }
+  if line.words is [_, word]
+      and Alignment.of(parse_size(line, word)) is some(alignment)
+      and alignment > 1 {
+    block.alignment = alignment
+  } else {
+    fail line.error("expected `align 2`, `align 4` or `align 8`")
+  }
+}
+
 fn allow(edit block: Block, line: Line) {
   is_only_at_end = line.words.last() == "at-end"
   words = line.words[1..line.words.size - (if is_only_at_end { 1 } else { 0 })]
@@ -262,8 +280,8 @@ fn allow(edit block: Block, line: Line) {
       high = parse_value(line, last else first, header.tag)
       if low > high { fail line.error("the range is empty") }
       if kind is not :unknown and low != high { fail line.error("{kind.name} has just one tag") }
-      if kind is :filler and header.name is not none {
-        fail line.error("a block with a `header` can't have a filler")
+      if kind is :filler and (header.name is not none or block.alignment > 1) {
+        fail line.error("a block with a `header` or `align` can't have a filler")
       }
 
       if kind is :filler and header.is_length_first {

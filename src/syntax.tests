@@ -92,7 +92,7 @@ test "a header is only used as one, below it, and without fillers" {
   expect block_problem("{header}\nrecord R\n a H").starts_with("line 5: `H` isn't")
   expect block_problem("{header}\n{each(header, "record H")}") == "line 4: `H` is already described"
   expect block_problem("{header}\nfields F header H\n allow filler 0")
-    == "line 5: a block with a `header` can't have a filler"
+    == "line 5: a block with a `header` or `align` can't have a filler"
 }
 
 test "a header field has a fixed size, a name of its own and an added value that fits" {
@@ -129,4 +129,21 @@ test "an exchange can require a number in a header, at any depth" {
   }
 
   expect problem(frames_text.replace("channel=7", "name.flags=1")) == "line 18: 1 has reserved bits"
+}
+
+test "a block of tagged fields is aligned to 2, 4 or 8 bytes, and then has no fillers" {
+  expect block_problem("fields F tag u8\n align {each(2, 4, 8)}") == "accepted"
+  expect block_problem("fields F tag u8\n 1 a\n align {each("", "0", "1", "3", "16", "4 4")}")
+    == "line 3: expected `align 2`, `align 4` or `align 8`"
+  expect block_problem("fields F tag u8\n align 2\n align 4")
+    == "line 3: there's already an `align`"
+  no_filler = "a block with a `header` or `align` can't have a filler"
+  expect block_problem("fields F tag u8\n align 2\n allow filler 0") == "line 3: {no_filler}"
+  expect block_problem("fields F tag u8\n allow filler 0\n align 2") == "line 2: {no_filler}"
+  expect block_problem("record R\n align 4").starts_with("line 2: `4` isn't")
+}
+
+test "the words for headers and alignment can still be names" {
+  expect block_problem("record header\n align u8\n added u8\nfields whole tag u8\n 1 align")
+    == "accepted"
 }
