@@ -16,6 +16,7 @@ pub type Change =
   | set_reserved(field: Text, bits: u64)
   | set_header_reserved(field: Text, header_field: Text, bits: u64)
   | widen(field: Text, part: Part, is_widest: Bool)
+  | fill_alignment
 
 pub type Place = first | middle | last
 pub type Part = tag | length | value
@@ -52,6 +53,7 @@ pub fn changes_for(group: Group) -> List<Change> {
     }
   }
 
+  if freedoms.any_alignment { changes.push(:fill_alignment) }
   for kind in Ignorable.all {
     if freedoms.allows_trailing(kind) {
       for size in trailer_sizes { changes.push(:append(kind, size)) }
@@ -127,6 +129,10 @@ pub fn Change.apply(self, edit group: Group) -> Bool {
     }
     :widen(field, part, is_widest) => {
       widen(edit group.items[group.find(field) else return false], part, is_widest)
+    }
+    :fill_alignment => {
+      for edit item in group.items { item.alignment = contents(:unknown, item.alignment.size) }
+      true
     }
   }
 }
@@ -233,6 +239,7 @@ fn contents(kind: Ignorable, size: Size) -> List<u8> {
 }
 
 fn widen(edit item: Item, part: Part, is_widest: Bool) -> Bool {
+  item.alignment = []  // It's resized, though its length may not show that, so it gets zeros.
   match part {
     :tag => item.tag = wider(item.tag else return false, is_widest) else return false
     :length => item.length = wider(item.length else return false, is_widest) else return false
@@ -279,5 +286,6 @@ pub fn Change.describe(self, noun: Str = "field") -> Text {
     :widen(field, part, is_widest) => {
       "{part.name} of `{field}` in {if is_widest { "its longest" } else { "a longer" }} form"
     }
+    :fill_alignment => "nonzero alignment bytes"
   }
 }

@@ -73,3 +73,15 @@ test "a record's reserved bits and its end" {
   expect changed(blocks, "01", :set_reserved("a", 0x80)) == hex("81")
   expect changed(blocks, "01", :append(:padding, 2)) == hex("01 0000")
 }
+
+test "alignment bytes stay with their item, unless it's resized by any amount" {
+  blocks = "fields M tag varint length varint\n 1 a\n 2 b\n align 4\n allow any-alignment"
+    + "\n allow any-order\n allow long-numbers\n allow unknown 9..10"
+  body = "80000001 00 070707  02 00 0808"
+  expect changed(blocks, body, :reverse_order) == hex("02 00 0808  80000001 00 070707")
+  expect changed(blocks, body, :add(:unknown, :last, 0)) == hex("{body}  09 00 0000")
+  expect changed(blocks, body, :widen("a", :tag, true))
+    == hex("c000000000000001 00 000000  02 00 0808")
+  expect changed(blocks, "09 01 01 07  02 00 0808", :fill_alignment)
+    == hex("09 01 01 a5  02 00 a5a5")
+}

@@ -94,7 +94,8 @@ pub type Content =
 
 pub data Freedoms {
   any_order: Bool = false,
-  long_numbers: Bool = false,  // The block's own numbers may take more bytes than they need.
+  long_numbers: Bool = false,   // The block's own numbers may take more bytes than they need.
+  any_alignment: Bool = false,  // The block's own alignment bytes needn't be zeros.
   ignorable_tags: List<IgnorableTags> = [],
   has_trailing_padding: Bool = false,  // A record may end with zeros.
   has_trailing_unknown: Bool = false,  // A record may end with any bytes.

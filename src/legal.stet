@@ -169,7 +169,7 @@ pub spec fn is_tagged_field(block: Block, header: Header, item: Item) -> Bool {
 pub spec fn is_aligned(block: Block, item: Item) -> Bool {
   item.alignment.size < block.alignment
     and item_bytes(block, item).size % block.alignment == 0
-    and every byte in item.alignment { byte == 0 }
+    and (block.freedoms.any_alignment or every byte in item.alignment { byte == 0 })
 }
 
 // A range of unknown tags leaves out those of known fields, padding and fillers.

@@ -244,7 +244,7 @@ fn decode_tagged(block: Block, bytes: [u8], edit item_count: Int) -> List<Item> 
       fail illegal(block, "tag {tag.value} is over {limit} bytes")
     }
 
-    if not is_all_zeros(alignment) {
+    if not block.freedoms.any_alignment and not is_all_zeros(alignment) {
       fail illegal(block, "the alignment bytes of tag {tag.value} aren't all zeros")
     }
 

@@ -17,6 +17,7 @@ pub data Shape {
   long_numbers: Bool = false,
   max_size: Int? = none,
   align: Int = 1,
+  any_alignment: Bool = false,
 }
 
 pub data Slot { name: Text, tag: Int, value: Kind, length: Text? = none }
@@ -90,6 +91,7 @@ fn random_list(edit rng: Rng, name: Str, depth: Int, length: Text?) -> Shape {
   }
 
   if one_in(edit rng, 3) { shape.align = [2, 4, 8][rng.below(3)] }
+  shape.any_alignment = shape.align > 1 and one_in(edit rng, 2)
   may_have_filler = not shape.is_length_first and not shape.has_header_block and shape.align == 1
 
   // These straddle the tags at which a varint and a leb128 take a second byte.
@@ -161,6 +163,7 @@ fn Shape.text(self) -> Text {
     lines.push("allow {extra.word} {tags} {if extra.at_end { "at-end" } else { "" }}")
   }
 
+  if @any_alignment { lines.push("allow any-alignment") }
   if @align > 1 { lines.push("align {@align}") }
   if @any_order { lines.push("allow any-order") }
   if @long_numbers { lines.push("allow long-numbers") }
@@ -290,7 +293,10 @@ fn Shape.tagged(self, edit rng: Rng, tag: Int, body: [u8]) -> List<u8> {
   }
 
   var out = head + body
-  while out.size % @align != 0 { out.push(0) }
+  while out.size % @align != 0 {
+    out.push(if @any_alignment { u8(rng.below(3)) } else { 0 })
+  }
+
   out
 }
 
@@ -406,7 +412,7 @@ fn Shape.list_meaning(self, bytes: [u8], has_limits: Bool) -> Text? {
     extra = @extra_for(tag)
     value = try take_bytes(bytes, edit at, size)
     while (at - start) % @align != 0 {
-      if (try take_bytes(bytes, edit at, 1)) != [0] { return none }
+      if (try take_bytes(bytes, edit at, 1)) != [0] and not @any_alignment { return none }
     }
 
     if has_limits and @name == "messages" and @is_too_large(at - start) { return none }

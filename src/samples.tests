@@ -73,3 +73,25 @@ pub const frames_text = """
   """
 
 pub const framed_ping = hex("ffff 000a 01 07  01 40 04 61")
+
+// A draft that's built like STUN.
+pub const stun_text = """
+  header Message
+    tag u16
+    length u16
+    cookie u32
+    id bytes 12 varies
+  fields Attributes tag u16 length u16
+    6 user bytes
+    0x24 priority u32
+    align 4
+    allow any-order
+    allow any-alignment
+    allow unknown 0x8000..0xffff
+  messages header Message
+    1 request Attributes
+    0x101 success
+  exchange
+    client request
+    server success
+  """

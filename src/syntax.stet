@@ -272,6 +272,10 @@ fn allow(edit block: Block, line: Line) {
   match (words, block.header) {
     (["long-numbers"], _) if not is_only_at_end => block.freedoms.long_numbers = true
     (["any-order"], some(_)) if not is_only_at_end => block.freedoms.any_order = true
+    (["any-alignment"], some(_)) if not is_only_at_end => {
+      if block.alignment == 1 { fail line.error("`any-alignment` needs an `align` line") }
+      block.freedoms.any_alignment = true
+    }
     (["padding"], none) => block.freedoms.has_trailing_padding = true
     (["unknown"], none) => block.freedoms.has_trailing_unknown = true
     ([word, tags], some(header)) if Ignorable.from_name(word) is some(kind) => {
@@ -292,7 +296,8 @@ fn allow(edit block: Block, line: Line) {
     }
     (_, none) => fail line.error("a record can allow `unknown`, `padding` or `long-numbers`")
     (_, some(_)) => fail line.error(
-      "expected `any-order`, `unknown TAGS`, `padding TAG`, `filler TAG` or `long-numbers`"
+      "expected `any-order`, `any-alignment`, `unknown TAGS`, `padding TAG`, `filler TAG` or "
+        + "`long-numbers`"
     )
   }
 }

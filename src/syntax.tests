@@ -1,4 +1,4 @@
-import ./samples { beacon_text, frames_text }
+import ./samples { beacon_text, frames_text, stun_text }
 
 const ending = "messages tag u8 length u8\n 1 ping\nexchange\n client ping\n server ping\n"
 
@@ -146,4 +146,12 @@ test "a block of tagged fields is aligned to 2, 4 or 8 bytes, and then has no fi
 test "the words for headers and alignment can still be names" {
   expect block_problem("record header\n align u8\n added u8\nfields whole tag u8\n 1 align")
     == "accepted"
+}
+
+test "any-alignment needs an `align`, above or below it" {
+  expect problem(stun_text) == "accepted"
+  expect block_problem("fields F tag u8\n allow any-alignment\n align 2") == "accepted"
+  expect problem(stun_text.replace("align 4", ""))
+    == "line 11: `any-alignment` needs an `align` line"
+  expect block_problem("record R\n allow any-alignment").starts_with("line 2: a record can allow")
 }

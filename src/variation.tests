@@ -344,6 +344,10 @@ fn vary_random_message(seed: u64) -> List<Change> {
     expect stream.meaning(proposal, has_limits: false) == expected
     if proposal != original and stream.meaning(proposal) is not none {
       expect rewrite(messages, original, variation) == proposal
+      if variation.change is not :fill_alignment {
+        check_alignment(message.decode(messages, original), message.decode(messages, proposal))
+      }
+
       made.push(variation.change)
     } else {
       expect rewrite(messages, original, variation) is none
@@ -353,6 +357,34 @@ fn vary_random_message(seed: u64) -> List<Change> {
   made
 }
 
+// The sender's alignment bytes stay with their item, and one that's added or resized has zeros.
+fn check_alignment(before: Group, after: Group) {
+  for item in after.items {
+    if item.role is :ignorable(_) { expect before.items.has(item) or is_zeroed(item) }
+  }
+
+  for item in before.items {
+    if item.role is :ignorable(:unknown) and item.tag is not none { expect after.items.has(item) }
+  }
+
+  for field in before.block.fields {
+    positions = after.find_all(field.name)
+    for repeat, position in before.find_all(field.name) {
+      (was, now) = (before.items[position], after.items[positions[repeat]])
+      is_resized = unaligned_size(before, was) != unaligned_size(after, now)
+      expect if is_resized { is_zeroed(now) } else { now.alignment == was.alignment }
+      if was.body is :group(a) and now.body is :group(b) { check_alignment(a, b) }
+    }
+  }
+}
+
+fn is_zeroed(item: Item) -> Bool { item.alignment.all(byte => byte == 0) }
+
+fn unaligned_size(group: Group, item: Item) -> Int {
+  bytes = Group { block: group.block, items: [item] }.encode() else panic("it was decoded")
+  bytes.size - item.alignment.size
+}
+
 test "under any draft, an independent reader finds each rewrite legal and the same" (seed: u64) {
   _ = vary_random_message(seed)
 }
@@ -360,7 +392,7 @@ test "under any draft, an independent reader finds each rewrite legal and the sa
 test "the random drafts get every kind of change" {
   var made = List<Change>()
   for seed in 0..200 { made.append(vary_random_message(u64(seed))) }
-  expect made.has(:reverse_order) and made.has(:add_highest_unknown)
+  expect made.has(:reverse_order) and made.has(:add_highest_unknown) and made.has(:fill_alignment)
   expect made.any(change => change is :move_first(_))
     and made.any(change => change is :move_last(_))
   expect made.any(change => change is :set_reserved(_, _))
@@ -432,4 +464,26 @@ test "a header's reserved bits are set in the first of each known field or messa
     == hex("ffff 0011 01 07  80 00 03  01 43 04 61  01 40 04 62")
   expect rewritten_as(draft, ping, "the stream: reserved bits 0x80 of `ping.channel` set")
     == hex("ffff 0011 01 87") + ping[6..]
+}
+
+test "nonzero alignment bytes are tried one block at a time, where that changes something" {
+  draft = """
+    fields M tag u8 length u8
+      1 a bytes
+      align 2
+      allow any-alignment
+    messages tag u8 length u8
+      1 m M
+      align 8
+      allow any-alignment
+    exchange
+      client m
+      server m
+    """
+  original = hex("01 04  01 01 61 00  0000")
+  expect rewritten_as(draft, original, "m: nonzero alignment bytes")
+    == hex("01 04  01 01 61 a5  0000")
+  expect rewritten_as(draft, original, "the stream: nonzero alignment bytes")
+    == hex("01 04  01 01 61 00  a5a5")
+  expect planned(draft_of(draft).messages, hex("01 06  01 00  01 01 61 a5")) == []
 }
