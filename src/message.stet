@@ -384,13 +384,13 @@ fn write_values(values: [HeaderValue], edit out: List<u8>) {
 }
 
 // What the item's length `was` becomes for a body of this size, or none if it can't count that far.
-pub fn Item.length_for(self, block: Block, was: Number, body_size: Size) -> Number? {
+fn Item.length_for(self, block: Block, was: Number, body_size: Size) -> Number? {
   // A length whose contents have shrunk may only keep its width if it's allowed to be long.
   min_width = if block.freedoms.long_numbers { was.width } else { 1 }
   if not block.has_whole_lengths() { return was.format.number(u64(body_size), min_width) }
 
   // Since it counts itself, it may be right in two widths. The sender's choice stands.
-  others = (@tag?.width else 0) + @header_values.sum(value => value.size()) + body_size
+  others = @head_size_without_length() + body_size
   if was.value == others + was.width { return was }
   for width in was.format.widths() {
     length = try was.format.number(u64(others + width), min_width)
@@ -398,6 +398,17 @@ pub fn Item.length_for(self, block: Block, was: Number, body_size: Size) -> Numb
   }
 
   none
+}
+
+// The item's size with a body of this size, and its alignment bytes, if its length can count that.
+pub fn Item.size_for(self, block: Block, body_size: Size) -> Size? {
+  var size = @head_size_without_length() + body_size
+  if @length is some(was) { size += (try @length_for(block, was, body_size)).width }
+  size + block.alignment_after(size)
+}
+
+fn Item.head_size_without_length(self) -> Size {
+  (@tag?.width else 0) + @header_values.sum(value => value.size())
 }
 
 fn Body.encode(self) -> List<u8>? {

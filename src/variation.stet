@@ -30,22 +30,35 @@ pub fn rewrite(messages: Frozen<Block>, original: [u8], variation: Variation) ->
 
 fn propose(messages: Frozen<Block>, original: [u8], variation: Variation) -> List<u8>? {
   var root = message.decode(messages, original) catch _ { return none }
-  if apply_at(edit root, variation.path, variation.change) { root.encode() } else { none }
+  enclosures: List<Enclosure>? = if is_aligned_along(messages, variation.path) { [] } else { none }
+  if apply_at(edit root, variation.path, variation.change, enclosures) {
+    root.encode()
+  } else {
+    none
+  }
 }
 
-fn apply_at(edit group: Group, path: [Text], change: Change) -> Bool {
+// Alignment makes one change grow a field's repeats by different amounts, so that any limit around
+// them may decide which has room. On a path that has it, `enclosures` leads from the stream to
+// `group`.
+fn apply_at(edit group: Group, path: [Text], change: Change, enclosures: List<Enclosure>?) -> Bool {
   [name, ..] = path else {
     before = group.encode()
-    return change.apply(edit group) and group.encode() != before
+    if not change.apply(edit group) { return false }
+    after = group.encode() else return false
+    return after != before
+      and (if enclosures is some(all) { can_hold(all, after.size) } else { true })
   }
 
+  group_size = if enclosures is none { 0 } else { size_of(group) }
   for position in group.find_all(name) {
-    :group(inner) = group.items[position].body else return false
+    item = group.items[position]
+    :group(inner) = item.body else return false
     var changed = copy inner
+    around = enclosures.map(outer => outer + [Enclosure(group.block, item, group_size)])
 
     // allow(may-not-terminate): each call goes one block deeper, and no block can hold itself.
-    if apply_at(edit changed, path[1..], change)
-        and has_room(group.block, group.items[position], changed) {
+    if apply_at(edit changed, path[1..], change, around) and has_room(group.block, item, changed) {
       group.items[position].body = :group(changed)
       return true
     }
@@ -54,11 +67,41 @@ fn apply_at(edit group: Group, path: [Text], change: Change) -> Bool {
   false
 }
 
+fn is_aligned_along(block: Block, path: [Text]) -> Bool {
+  if block.alignment > 1 { return true }
+  [name, ..] = path else return false
+  block.field_named(name)?.content is some(:block(inner)) and is_aligned_along(inner, path[1..])
+}
+
+// An item of `block` without its body, and the size of the items beside it.
+data Enclosure { block: Frozen<Block>, item: Item, size_beside: Int }
+
+fn Enclosure.new(block: Frozen<Block>, item: Item, group_size: Int) -> Enclosure {
+  size_beside = group_size - size_of(Group { block, items: [item] })
+  Enclosure { block, item: Item { ..item, body: :bytes([]) }, size_beside }
+}
+
+fn size_of(decoded: Group) -> Size {
+  (decoded.encode() else panic("it fit when it was read")).size
+}
+
+// Whether every length and max-size has room, if the innermost enclosure gets a body of this size.
+fn can_hold(enclosures: [Enclosure], body_size: Size) -> Bool {
+  var size = body_size
+  for enclosure in reverse enclosures {
+    size = enclosure.item.size_for(enclosure.block, size) else return false
+    if enclosure.block.max_item_size is some(limit) and size > limit { return false }
+    size += enclosure.size_beside
+    if enclosure.block.max_size is some(limit) and size > limit { return false }
+  }
+
+  true
+}
+
 fn has_room(block: Block, item: Item, contents: Group) -> Bool {
   size = (contents.encode() else return false).size
   if contents.block.max_size is some(limit) and size > limit { return false }
-  length = item.length else return true
-  item.length_for(block, length, size) is not none
+  item.size_for(block, size) is not none
 }
 
 // The variations that can be made to this message. No two of them give the same bytes.

@@ -487,3 +487,45 @@ test "nonzero alignment bytes are tried one block at a time, where that changes 
     == hex("01 04  01 01 61 00  a5a5")
   expect planned(draft_of(draft).messages, hex("01 06  01 00  01 01 61 a5")) == []
 }
+
+// The size of each entry's value. Five more bytes make an entry 8 larger if that's 0 or 4, and
+// else 4.
+type EntrySize = u8 where it <= 4
+type EntrySizes = List<EntrySize> where it.size <= 3
+type OuterLimit = list_size | message_size | message_length
+
+test "a range is tried in the first entry whose alignment leaves room in the whole message" (
+  sizes: EntrySizes,
+  limit: OuterLimit,
+) {
+  entries = sizes.map(size => concat([[1, 2 + size, 1, size], List.filled(size, u8(7))]))
+  list = entries.flat_map(aligned)
+  ballast = concat([[2, u8(246 - list.size)], List.filled(246 - list.size, u8(7))])
+  draft = """
+    fields E tag u8 length u8
+      1 a bytes
+      allow unknown 10..19
+    fields M tag u8 length u8
+      1 entry E
+      2 ballast bytes
+      align 4
+      {if limit is :list_size { "max-size 252" } else { "" }}
+    messages tag u8 length {if limit is :message_length { "u8" } else { "u16" }}
+      1 m M
+      {if limit is :message_size { "max-size 255" } else { "" }}
+    exchange
+      client m
+      server m
+    """
+  head = hex(if limit is :message_length { "01" } else { "01 00" })
+  expected = sizes.find_where(size => size % 4 != 0).map(at => {
+    var grown = copy entries
+    grown[at] = concat([[1, 7 + sizes[at], 19, 3, 0xa5, 0xa5, 0xa5], entries[at][2..]])
+    concat([head, [252], grown.flat_map(aligned), ballast])
+  })
+
+  original = concat([head, [248], list, ballast])
+  expect rewritten_as(draft, original, "m.entry: unknown field with the highest tag") == expected
+}
+
+fn aligned(item: List<u8>) -> List<u8> { item + List.filled(-item.size & 3, u8(0)) }
