@@ -19,6 +19,8 @@ def lines(pattern):
 DRAFTS = {
     "codes": "fields F tag u16\n" + lines("  {i} f{i}") + MESSAGES + EXCHANGE,
     "fields": "record R\n" + lines("  f{i} u8") + MESSAGES + EXCHANGE,
+    "header": "header H\n  tag u16\n  length u16\n" + lines("  h{i} u8") + "record R\n"
+    + lines("  f{i} u8") + "fields F header H\n  1 r R\n" + MESSAGES + EXCHANGE,
     "blocks": lines("record R{i}\n  f u8") + MESSAGES + EXCHANGE,
     "messages": MESSAGES + lines("  {i} m{i} bytes") + EXCHANGE,
     "ranges": MESSAGES + lines("  allow unknown {i}") + EXCHANGE,

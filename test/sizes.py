@@ -21,6 +21,28 @@ DRAFT.write_text(
 )
 ANSWER = bytes([2, 0, 0, 0, 0])
 
+ALIGNED_DRAFT = pathlib.Path("aligned.draft")
+ALIGNED_DRAFT.write_text(
+    "header Pair\n  tag u32\n  flags u8 reserved 0x1f\n  length u24 whole\n"
+    + "header Frame\n  version u8 added 1\n  length u24 whole\n  tag u32\n  id bytes 12 varies\n"
+    + "fields Inner header Pair\n  1 name bytes\n  align 4\n  allow unknown 200..300\n"
+    + "fields Body header Pair\n"
+    + "".join(f"  {tag} f{tag} Inner\n" for tag in range(1, 11))
+    + "  align 8\n  allow any-order\n  allow any-alignment\n"
+    + "messages header Frame\n  1 ask Body\n  2 answer\n  align 8\n  max-size 1048600\n"
+    + "exchange\n  client ask\n  server answer\n"
+)
+
+
+def pair(tag, value, alignment):
+    item = tag.to_bytes(4, "big") + (8 + len(value)).to_bytes(4, "big") + value
+    return item + bytes(-len(item) % alignment)
+
+
+def frame(tag, body):
+    head = b"\x01" + (20 + len(body)).to_bytes(3, "big") + tag.to_bytes(4, "big") + bytes(12)
+    return head + body + bytes(-(20 + len(body)) % 8)
+
 
 def varint(value):
     return bytes([value]) if value < 64 else (0x4000 | value).to_bytes(2, "big")
@@ -38,13 +60,13 @@ def send_and_close(connection, data):
     threading.Thread(target=send, daemon=True).start()
 
 
-def exchange(ask):
+def exchange(ask, answer=ANSWER):
     """Returns what reached the server."""
     with relay.dial(relay.CLIENT_PORT) as client, relay.dial(relay.SERVER_PORT) as server:
         send_and_close(client, ask)
         received = relay.read_all(server)
-        send_and_close(server, ANSWER)
-        assert relay.read_all(client) == ANSWER
+        send_and_close(server, answer)
+        assert relay.read_all(client) == answer
         return received
 
 
@@ -57,6 +79,20 @@ def largest_message():
     relay.wait_until(lambda: "variations to go" in relay.report())
     for _ in range(3):  # The first three variations reorder the fields.
         received = exchange(ask)
+        assert received != ask and sorted(received) == sorted(ask)
+    relay.wait_until(lambda: "The server: 0 failed, 0 unclear, 3 tolerated" in relay.report())
+
+
+def largest_aligned_message():
+    """It's at its max-size, so every repeat is searched for room in vain."""
+    body = b"".join(pair(i % 10 + 1, pair(1, b"a" * 185, 4), 8) for i in range(4_998))
+    body += pair(1, pair(1, b"a" * ((1 << 20) - len(body) - 16), 4), 8)
+    assert len(body) == 1 << 20
+    ask, answer = frame(1, body), frame(2, b"")
+    assert exchange(ask, answer) == ask and exchange(ask, answer * (1 << 20)) == ask
+    relay.wait_until(lambda: "variations to go" in relay.report())
+    for _ in range(3):  # The first three variations reorder the fields.
+        received = exchange(ask, answer)
         assert received != ask and sorted(received) == sorted(ask)
     relay.wait_until(lambda: "The server: 0 failed, 0 unclear, 3 tolerated" in relay.report())
 
@@ -111,14 +147,15 @@ def crowd_is_served_in_turn():
     assert sorted(heard) == [b"junk from %03d" % i for i in range(100)]
 
 
-for scene in [
-    largest_message,
-    large_part_waits_half_closed,
-    flood_is_echoed,
-    flood_follows_the_last_step,
-    crowd_is_served_in_turn,
+for draft, scene in [
+    (DRAFT, largest_message),
+    (ALIGNED_DRAFT, largest_aligned_message),
+    (DRAFT, large_part_waits_half_closed),
+    (DRAFT, flood_is_echoed),
+    (DRAFT, flood_follows_the_last_step),
+    (DRAFT, crowd_is_served_in_turn),
 ]:
-    with relay.running(DRAFT):
+    with relay.running(draft):
         start = time.monotonic()
         scene()
         print(f"{scene.__name__}: {time.monotonic() - start:.1f} s")
