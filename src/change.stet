@@ -279,13 +279,17 @@ pub fn Change.describe(self, noun: Str = "field") -> Text {
       what = if kind is :unknown { "unknown data" } else { "padding" }
       "{size}-byte {what} at the end"
     }
-    :set_reserved(field, bits) => "reserved bits 0x{bits.hex(2)} of `{field}` set"
+    :set_reserved(field, bits) => describe_reserved(field, bits)
     :set_header_reserved(field, header_field, bits) => {
-      Change.set_reserved("{field}.{header_field}", bits).describe()
+      describe_reserved("{field}.{header_field}", bits)
     }
     :widen(field, part, is_widest) => {
       "{part.name} of `{field}` in {if is_widest { "its longest" } else { "a longer" }} form"
     }
     :fill_alignment => "nonzero alignment bytes"
   }
+}
+
+fn describe_reserved(path: Str, bits: u64) -> Text {
+  "reserved bits 0x{bits.hex(2)} of `{path}` set"
 }

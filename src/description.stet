@@ -26,7 +26,7 @@ pub data Block {
   max_size: Size? = none,
   max_item_size: Size? = none,  // The stream limits each message, with its header, instead.
   alignment: Alignment = 1,
-}
+} where header is not none or alignment == 1
 
 // Each item is followed by the bytes that bring its size to a multiple of this.
 pub type Alignment = Int where it is 1 | 2 | 4 | 8

@@ -70,6 +70,11 @@ pub fn read_head(block: Block, bytes: [u8]) -> Head {
   }
 
   claim if succeeds {
+    result.alignment_size < block.alignment
+      and (result.size + result.body_size + result.alignment_size) % block.alignment == 0
+  }
+
+  claim if succeeds {
     if result.length is some(length) {
       length.value == result.body_size + (if block.has_whole_lengths() { result.size } else { 0 })
     } else {
@@ -78,46 +83,102 @@ pub fn read_head(block: Block, bytes: [u8]) -> Head {
   }
 
   header = block.header else panic("a record has no tags")
-  var at: Size = 0, length: Number? = none
-  var values = read_values(header.fields[..header.first_at], bytes, edit at)
-  between = header.fields[header.first_at..header.second_at]
+  var at: Size = 0, length: Number? = none, between = List<HeaderValue>()
+  before = read_values(header.fields[..header.first_at], bytes, edit at)
   if header.is_length_first {
     length = read_length(header, header.tag.widths()[0], bytes, edit at)
-    values.append(read_values(between, bytes, edit at))
+    between = read_values(header.fields[header.first_at..header.second_at], bytes, edit at)
   }
 
-  tag = header.tag.read(bytes[at..])
-  at += tag.width
+  tag = read_at(header.tag, bytes, edit at)
   if not header.is_length_first {
-    values.append(read_values(between, bytes, edit at))
+    between = read_values(header.fields[header.first_at..header.second_at], bytes, edit at)
     if block.ignorable(tag.value)?.kind != :filler {
       length = read_length(header, tag.width, bytes, edit at)
     }
   }
 
-  values.append(read_values(header.fields[header.second_at..], bytes, edit at))
+  after = read_values(header.fields[header.second_at..], bytes, edit at)
+  proof joins_in_place(block, header, tag, length, before, between, after)
+  values = before + between + after
+  prove bytes[..at] == legal.head_bytes(block, tag, length, values)
   counted = u64(if header.is_whole { at } else { 0 })
   body_size = (length?.value else counted).checked_sub(counted) else fail ReadError.too_small
   alignment_size = block.alignment_after(at + Int(body_size % 8))
   Head { tag, length, values, size: at, body_size, alignment_size }
 }
 
+// The three runs of header fields make one list, which is written with the tag and length in place.
+proof fn joins_in_place(
+  block: Block,
+  header: Header,
+  tag: Number?,
+  length: Number?,
+  before: [HeaderValue],
+  between: [HeaderValue],
+  after: [HeaderValue],
+) {
+  require block.header == header
+  require legal.are_of_types(before, header.fields[..header.first_at])
+  require legal.are_of_types(between, header.fields[header.first_at..header.second_at])
+  require legal.are_of_types(after, header.fields[header.second_at..])
+  claim legal.are_of_types(before + between + after, header.fields)
+  claim legal.head_bytes(block, tag, length, before + between + after)
+    == legal.values_bytes(before)
+      + legal.number_bytes(if header.is_length_first { length } else { tag })
+      + legal.values_bytes(between)
+      + legal.number_bytes(if header.is_length_first { tag } else { length })
+      + legal.values_bytes(after)
+
+  values = before + between + after
+  prove values[..header.first_at] == before
+  prove values[header.first_at..header.second_at] == between
+  prove values[header.second_at..] == after
+}
+
 // A length that's too small is refused at once, since the rest of its header may never come.
 fn read_length(header: Header, min_tag_width: Size, bytes: [u8], edit at: Size) -> Number? {
-  length = (try header.length).read(bytes[at..])
+  claim if succeeds {
+    has_read(bytes, old at, at, legal.number_bytes(result)) and result?.format == header.length
+  }
+
+  length = read_at(try header.length, bytes, edit at)
   if header.is_whole
       and length.value
         < min_tag_width + length.width + header.fields.sum(each => i128(each.size())) {
     fail ReadError.too_small
   }
 
-  at += length.width
   length
 }
 
+fn read_at(format: Format, bytes: [u8], edit at: Size) -> Number {
+  claim if succeeds {
+    has_read(bytes, old at, at, result.bytes()) and result.format == format
+  }
+
+  number = format.read(bytes[at..])
+  at += number.width
+  number
+}
+
+// Whether `part` is what lies between the two positions.
+spec fn has_read(bytes: [u8], from: Int, to: Int, part: [u8]) -> Bool {
+  if 0 <= from <= bytes.size {
+    from <= to <= bytes.size and bytes[..to] == bytes[..from] + part
+  }
+}
+
 fn read_values(fields: [HeaderField], bytes: [u8], edit at: Size) -> List<HeaderValue> {
+  claim if succeeds {
+    has_read(bytes, old at, at, legal.values_bytes(result)) and legal.are_of_types(result, fields)
+  }
+
   var values = List<HeaderValue>()
-  for field in fields {
+  for i, field in fields {
+    invariant has_read(bytes, old at, at, legal.values_bytes(values))
+    invariant legal.are_of_types(values, fields[..i])
+
     value: HeaderValue = match field.content {
       :number(format, _) => :number(format.read(bytes[at..]))
       :bytes(size) => :bytes(copy (bytes.slice(at, at + size) else fail ReadError.cut_short))
@@ -172,6 +233,7 @@ spec fn are_read(block: Block, items: [Item], bytes: [u8]) -> Bool {
 }
 
 fn decode_record(block: Block, bytes: [u8], edit item_count: Int) -> List<Item> fails Illegal {
+  proved require block.header is none
   claim if succeeds {
     legal.is_legal_record(block, result) and are_read(block, result, bytes)
   }
@@ -225,6 +287,11 @@ fn decode_tagged(block: Block, bytes: [u8], edit item_count: Int) -> List<Item> 
   var items = List<Item>(), rest = bytes, is_at_end = false
   while not rest.is_empty() {
     invariant is_at_end or every item in items { legal.may_precede_known(block, item) }
+
+    invariant every item in items {
+      legal.has_legal_value(block, item)
+        and (if block.header is some(header) { legal.is_tagged_field(block, header, item) })
+    }
 
     // The items so far are exactly the bytes that have been read.
     invariant items.flat_map(item => legal.item_bytes(block, item)) + rest == bytes
@@ -385,6 +452,14 @@ fn write_values(values: [HeaderValue], edit out: List<u8>) {
 
 // What the item's length `was` becomes for a body of this size, or none if it can't count that far.
 fn Item.length_for(self, block: Block, was: Number, body_size: Size) -> Number? {
+  // A length that's still right is kept.
+  claim if (block.freedoms.long_numbers or was.has_fewest_bytes())
+      and @length == was
+      and body_size == legal.body_bytes(@body).size
+      and was.value == legal.counted_size(block, self) {
+    result == was
+  }
+
   // A length whose contents have shrunk may only keep its width if it's allowed to be long.
   min_width = if block.freedoms.long_numbers { was.width } else { 1 }
   if not block.has_whole_lengths() { return was.format.number(u64(body_size), min_width) }
@@ -408,7 +483,16 @@ pub fn Item.size_for(self, block: Block, body_size: Size) -> Size? {
 }
 
 fn Item.head_size_without_length(self) -> Size {
-  (@tag?.width else 0) + @header_values.sum(value => value.size())
+  claim result == legal.number_bytes(@tag).size + legal.values_bytes(@header_values).size
+
+  var size: Size = @tag?.width else 0
+  for i, value in @header_values {
+    invariant size == legal.number_bytes(@tag).size + legal.values_bytes(@header_values[..i]).size
+
+    size += value.size()
+  }
+
+  size
 }
 
 fn Body.encode(self) -> List<u8>? {

@@ -396,18 +396,24 @@ fn parse_condition(line: Line, word: Str, message: Field, messages: Block) -> Co
 }
 
 // `path` starts with one of the fields in `outer`, or in the header that comes before it.
-fn content_at(outer: Content, path: Str, header_fields: [HeaderField] = []) -> Content? {
-  if header_fields.first_where(field => field.name == path) is some(field) {
-    return match field.content {
-      :number(format, reserved_bits) => :number(format, reserved_bits)
-      :bytes(size) => :bytes(size)
+fn content_at(outer: Content, path: Str, outer_header: [HeaderField] = []) -> Content? {
+  var content = outer, header = copy outer_header
+  for name in path.split('.') {
+    if header.first_where(field => field.name == name)?.content is some(fixed) {
+      content = match fixed {
+        :number(format, reserved_bits) => :number(format, reserved_bits)
+        :bytes(size) => :bytes(size)
+      }
+
+      header = []
+    } else {
+      :block(block) = content else return none
+      header = copy block.header_fields()
+      content = copy (try block.field_named(name)).content
     }
   }
 
-  :block(block) = outer else return none
-  (name, rest) = path.cut('.')
-  content = (try block.field_named(name)).content
-  if rest is some(inner) { content_at(content, inner, block.header_fields()) } else { content }
+  content
 }
 
 fn parse_name(line: Line, word: Str) -> Text {

@@ -2,7 +2,7 @@
 import sha256 { Sha256 }
 import ./description { Block, HeaderValue }
 import ./meaning {
-  Known, field_at, group_values, is_legal_and_equivalent, item_values, known_order,
+  Known, field_at, group_values, header_values, is_legal_and_equivalent, item_values, known_order,
 }
 import ./message { Group }
 
@@ -64,8 +64,13 @@ fn collect(group: Group, prefix: Str, edit values: List<Value>, hides_varying: B
 
 // The known values in the header of the field or message at `path`.
 pub fn of_header(block: Block, sent: [HeaderValue], path: Str, hides_varying: Bool) -> List<Value> {
+  claim as_known(result) == header_values(block.header_fields(), sent, path, hides_varying)
+
   var values = List<Value>()
   for i, field in block.header_fields() {
+    invariant i <= sent.size
+      and as_known(values) == header_values(block.header_fields(), sent, path, hides_varying)[..i]
+
     content: Content = match sent[i] {
       _ if hides_varying and field.varies => :varies
       :number(number) => :number(number.value & ~field.reserved_bits())

@@ -67,10 +67,15 @@ fn apply_at(edit group: Group, path: [Text], change: Change, enclosures: List<En
   false
 }
 
-fn is_aligned_along(block: Block, path: [Text]) -> Bool {
-  if block.alignment > 1 { return true }
-  [name, ..] = path else return false
-  block.field_named(name)?.content is some(:block(inner)) and is_aligned_along(inner, path[1..])
+fn is_aligned_along(messages: Frozen<Block>, path: [Text]) -> Bool {
+  var block = messages
+  for name in path {
+    if block.alignment > 1 { return true }
+    some(:block(inner)) = block.field_named(name)?.content else return false
+    block = inner
+  }
+
+  block.alignment > 1
 }
 
 // An item of `block` without its body, and the size of the items beside it.
