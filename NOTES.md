@@ -61,6 +61,9 @@ None.
 - Only fields that the plain exchange contains are varied. Where a field repeats, a change to
   the field itself is made to the first, and one inside it to the first that it fits. The repeats
   of one field always keep their order.
+- If no block on the way to a change is aligned, a repeat is chosen by its own length and
+  `max-size`. A change that then outgrows a limit further out is left out, unless it's the end of
+  an unknown range.
 - Added fields have up to 20,000 bytes. A variation that would outgrow a length, a `max-size` or the
   relay's 10,000 fields is left out.
 - The ends of an unknown range are its lowest and highest tags that are unknown there and aren't

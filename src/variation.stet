@@ -28,19 +28,35 @@ pub fn rewrite(messages: Frozen<Block>, original: [u8], variation: Variation) ->
   }
 }
 
+// One change may grow a field's repeats by different amounts, so that a limit far out decides which
+// has room. That's usual with alignment. Otherwise it's only heeded to save the end of a range.
 fn propose(messages: Frozen<Block>, original: [u8], variation: Variation) -> List<u8>? {
-  var root = message.decode(messages, original) catch _ { return none }
-  enclosures: List<Enclosure>? = if is_aligned_along(messages, variation.path) { [] } else { none }
-  if apply_at(edit root, variation.path, variation.change, enclosures) {
-    root.encode()
-  } else {
-    none
+  if not is_aligned_along(messages, variation.path) {
+    proposal = apply(messages, original, variation, enclosures: none)
+    if variation.change is not :add_unknown(_) or is_legal(messages, proposal) { return proposal }
   }
+
+  apply(messages, original, variation, enclosures: [])
 }
 
-// Alignment makes one change grow a field's repeats by different amounts, so that any limit around
-// them may decide which has room. On a path that has it, `enclosures` leads from the stream to
-// `group`.
+fn is_legal(messages: Frozen<Block>, proposal: List<u8>?) -> Bool {
+  _ = message.decode(messages, proposal else return false) catch _ { return false }
+  true
+}
+
+fn apply(
+  messages: Frozen<Block>,
+  original: [u8],
+  variation: Variation,
+  enclosures: List<Enclosure>?,
+) -> List<u8>? {
+  var root = message.decode(messages, original) catch _ { return none }
+  if not apply_at(edit root, variation.path, variation.change, enclosures) { return none }
+  root.encode()
+}
+
+// `enclosures` leads from the stream to `group`. If it's none, a repeat is chosen by its own
+// limits.
 fn apply_at(edit group: Group, path: [Text], change: Change, enclosures: List<Enclosure>?) -> Bool {
   [name, ..] = path else {
     before = group.encode()

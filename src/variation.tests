@@ -529,3 +529,24 @@ test "a range is tried in the first entry whose alignment leaves room in the who
 }
 
 fn aligned(item: List<u8>) -> List<u8> { item + List.filled(-item.size & 3, u8(0)) }
+
+test "a range is tried in a later repeat if the first's length would widen past a limit" {
+  draft = """
+    fields E tag u8 length u8
+      1 a bytes
+      allow unknown 10..19
+    fields M tag u8 length varint
+      1 e E
+      max-size 69
+    messages tag u8 length u8
+      1 m M
+    exchange
+      client m
+      server m
+    """
+  first = "01 3c  01 3a {"07".repeat(58)}"
+  for tag in [10, 19] {
+    expect rewritten_as(draft, hex("01 40  {first}  01 00"), "m.e: unknown field with tag {tag}")
+      == hex("01 45  {first}  01 05 {tag.hex(2)} 03 a5a5a5")
+  }
+}
