@@ -44,6 +44,7 @@ only use those above it. [examples/beacon.draft](examples/beacon.draft) is a who
 | `fields NAME tag FORMAT length FORMAT`: tagged fields, which may be missing or repeat | `TAG NAME TYPE`, or `TAG NAME` for one with no value |
 | `fields NAME tag FORMAT`: a list of codes, such as cipher suites | `TAG NAME` |
 | `messages tag FORMAT length FORMAT`: the stream itself | as in `fields` |
+| `header NAME`: any other header for `fields` or `messages` | see [below](#headers-and-alignment) |
 | `exchange`: the test, which comes after `messages` | `client MESSAGE` or `server MESSAGE`, and any numbers that it must have, as in `status=0` |
 
 - A FORMAT is `u8`, `u16`, `u24`, `u32`, `u64`, `u16le`, `u32le`, `u64le`, `varint` (QUIC's) or
@@ -61,11 +62,62 @@ only use those above it. [examples/beacon.draft](examples/beacon.draft) is a who
 | `allow filler TAG` | Adding that tag by itself, with no length, once and many times |
 | `allow unknown` or `allow padding`, in a record | Adding other bytes, or zeros, after the last field |
 | `allow long-numbers` | Writing the block's own varint and leb128 tags, lengths and values in more bytes |
+| `allow any-alignment`, with `align` | Setting all the block's own alignment bytes to a5 |
 | `FORMAT reserved MASK`, as a TYPE | Setting each of those bits, and all of them |
 
 Add `at-end` to `unknown`, `padding` or `filler` if no known field may follow it. Two ranges of
 unknown tags can only overlap if they agree on that. In `messages`, those three freedoms add a
 message before the real one.
+
+### Headers and alignment
+A STUN message has more in its header than a tag and a length, and its attributes are aligned:
+
+    header Message
+      tag u16
+      length u16
+      cookie u32 added 0x2112a442
+      id bytes 12 varies
+
+    fields Attributes tag u16 length u16
+      6 user bytes
+      0x24 priority u32
+      align 4
+      allow any-order
+      allow any-alignment
+      allow unknown 0x8000..0xffff
+
+    messages header Message
+      1 request Attributes
+      0x101 success
+
+    exchange
+      client request cookie=0x2112a442
+      server success
+
+A `header` block lists a header's parts in the order that they're sent. `fields NAME header HEADER`
+and `messages header HEADER` use it in place of `tag … length …`.
+
+| Line | Meaning |
+|-|-|
+| `tag FORMAT`, once | The tag |
+| `length FORMAT`, once | The length of the value. With `whole` after it, as for RADIUS, BGP or Diameter, it counts the entire header too, itself included |
+| `NAME TYPE`, then perhaps `added VALUE`, then perhaps `varies` | A header field. TYPE is `bytes SIZE` or a format of fixed width, which may have `reserved` bits |
+
+- The header fields of a known field or message are known values, with paths like `request.cookie`.
+  So none may share its name with another, or with a field of a value that it heads. A rewrite only
+  ever changes their reserved bits. A message's are read even if its body can't be parsed.
+- In a field or message that the relay adds, each holds its `added` value, or else zeros. For
+  `bytes`, VALUE is 0x and two hex digits a byte.
+- A `whole` length that's less than its header can't be parsed.
+
+`align N`, in `fields` or `messages`, follows each item with the fewest bytes that bring its size,
+with its header, to a multiple of N. N is 2, 4 or 8. So the user "ann" is `0006 0003 616e6e 00`.
+- An item's own length never counts its alignment bytes. Enclosing lengths and `max-size` do, and a
+  message isn't whole until they've arrived. They're never known values.
+- They have to be zeros, or the message can't be parsed, unless the block has `allow any-alignment`.
+  In other variations the sender's stay with their item, and an added or resized item gets zeros.
+
+A block that has a `header` or `align` can't `allow filler`.
 
 ## How it judges
 A run succeeds when every message of the exchange has arrived. Variations begin once two plain runs
@@ -99,11 +151,14 @@ with an acknowledgment, which its sender only sends once it has read everything.
 **Rewrites.** Each one is checked before it's sent, by decoding it again.
 - Proved: a run can't skip that check, and bytes only pass it if they're legal and have the same
   known values as the original. [legal.stet](src/legal.stet) and [meaning.stet](src/meaning.stet)
-  define those two things, without the code. Numbers are read and written as their formats say, and
-  encoding a decoded message gives its bytes back.
+  define those two things, without the code. So every length in a rewrite counts just what it should,
+  every item is aligned, and a known field's header fields only change in their reserved bits.
+  Numbers are read and written as their formats say, and encoding a decoded message gives its bytes
+  back.
 - Only tested: that a description's text is read as it says, that a message can be read in just one
   way, that every legal message is accepted, and that a change gives a rewrite that passes the
   check. Those are tested on random drafts, against a reader that shares no code with the relay.
+  Also only tested: what an added header holds, and which alignment bytes are kept.
 
 **Bytes.**
 - Proved: what a run passes on or still holds is exactly what it was sent, in order, apart from one
@@ -133,9 +188,9 @@ with an acknowledgment, which its sender only sends once it has read everything.
   the list of those set aside.
 - Checked as each run is recorded: that a varied run belongs to the current exchange and variation,
   and that it has failed if its receiver sent too much.
-- Only tested: following the exchange's steps and their values, which side any other run failed at,
-  that a run isn't counted if a shutdown cuts it short or a side gave up before it began, and that a
-  campaign comes to an end.
+- Only tested: where each message in the stream ends, following the exchange's steps and their
+  values, which side any other run failed at, that a run isn't counted if a shutdown cuts it short
+  or a side gave up before it began, and that a campaign comes to an end.
 
 In those proofs, "sent" means put in the receiver's outbox. The relay can't see whether it was read.
 
