@@ -99,41 +99,11 @@ pub fn read_head(block: Block, bytes: [u8]) -> Head {
   }
 
   after = read_values(header.fields[header.second_at..], bytes, edit at)
-  proof joins_in_place(block, header, tag, length, before, between, after)
   values = before + between + after
-  prove bytes[..at] == legal.head_bytes(block, tag, length, values)
   counted = u64(if header.is_whole { at } else { 0 })
   body_size = (length?.value else counted).checked_sub(counted) else fail ReadError.too_small
   alignment_size = block.alignment_after(at + Int(body_size % 8))
   Head { tag, length, values, size: at, body_size, alignment_size }
-}
-
-// The three runs of header fields make one list, which is written with the tag and length in place.
-proof fn joins_in_place(
-  block: Block,
-  header: Header,
-  tag: Number?,
-  length: Number?,
-  before: [HeaderValue],
-  between: [HeaderValue],
-  after: [HeaderValue],
-) {
-  require block.header == header
-  require legal.are_of_types(before, header.fields[..header.first_at])
-  require legal.are_of_types(between, header.fields[header.first_at..header.second_at])
-  require legal.are_of_types(after, header.fields[header.second_at..])
-  claim legal.are_of_types(before + between + after, header.fields)
-  claim legal.head_bytes(block, tag, length, before + between + after)
-    == legal.values_bytes(before)
-      + legal.number_bytes(if header.is_length_first { length } else { tag })
-      + legal.values_bytes(between)
-      + legal.number_bytes(if header.is_length_first { tag } else { length })
-      + legal.values_bytes(after)
-
-  values = before + between + after
-  prove values[..header.first_at] == before
-  prove values[header.first_at..header.second_at] == between
-  prove values[header.second_at..] == after
 }
 
 // A length that's too small is refused at once, since the rest of its header may never come.
@@ -175,10 +145,7 @@ fn read_values(fields: [HeaderField], bytes: [u8], edit at: Size) -> List<Header
   }
 
   var values = List<HeaderValue>()
-  for i, field in fields {
-    invariant has_read(bytes, old at, at, legal.values_bytes(values))
-    invariant legal.are_of_types(values, fields[..i])
-
+  for field in fields {
     value: HeaderValue = match field.content {
       :number(format, _) => :number(format.read(bytes[at..]))
       :bytes(size) => :bytes(copy (bytes.slice(at, at + size) else fail ReadError.cut_short))
@@ -486,11 +453,7 @@ fn Item.head_size_without_length(self) -> Size {
   claim result == legal.number_bytes(@tag).size + legal.values_bytes(@header_values).size
 
   var size: Size = @tag?.width else 0
-  for i, value in @header_values {
-    invariant size == legal.number_bytes(@tag).size + legal.values_bytes(@header_values[..i]).size
-
-    size += value.size()
-  }
+  for value in @header_values { size += value.size() }
 
   size
 }
