@@ -17,7 +17,8 @@ None.
    any plain run.
 10. A side isn't blamed for a goodbye that it has also sent in a plain run of that exchange.
 11. Both ends of every unknown range are tried, wherever such a field fits.
-12. A rewrite never changes a header field of a known field or message, apart from its reserved bits.
+12. A rewrite never changes a header field of a known field or message, apart from its reserved
+    bits.
 13. In a rewritten message, every length counts exactly what my description says, and every item is
     aligned as it says.
 

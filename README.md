@@ -151,10 +151,10 @@ with an acknowledgment, which its sender only sends once it has read everything.
 **Rewrites.** Each one is checked before it's sent, by decoding it again.
 - Proved: a run can't skip that check, and bytes only pass it if they're legal and have the same
   known values as the original. [legal.stet](src/legal.stet) and [meaning.stet](src/meaning.stet)
-  define those two things, without the code. So every length in a rewrite counts just what it should,
-  every item is aligned, and a known field's header fields only change in their reserved bits.
-  Numbers are read and written as their formats say, and encoding a decoded message gives its bytes
-  back.
+  define those two things, without the code. So every length in a rewrite counts just what it
+  should, every item is aligned, and a known field's header fields only change in their reserved
+  bits. Numbers are read and written as their formats say, and encoding a decoded message gives its
+  bytes back.
 - Only tested: that a description's text is read as it says, that a message can be read in just one
   way, that every legal message is accepted, and that a change gives a rewrite that passes the
   check. Those are tested on random drafts, against a reader that shares no code with the relay.
