@@ -406,6 +406,12 @@ fn Relay.end_pair(edit self, edit tx: Tx) {
     if @links.get(id) is some(link) { @due_to(id) == link.outbox.bytes }
   }
 
+  prove every id: LinkId {
+    if @links.get(id) is some(link) and link.outbox.is_last {
+      link.stage is :over or id == links.client or id == links.server
+    }
+  }
+
   @pair = none
   if edit @links.get_to_edit(links.client) is some(link) { link.close() }
   if edit @links.get_to_edit(links.server) is some(link) { link.close() }
@@ -414,6 +420,8 @@ fn Relay.end_pair(edit self, edit tx: Tx) {
   prove keeps_bytes(released, self)  // Closing the links drops nothing.
   prove every id: LinkId {
     if @links.get(id) is some(link) and link.outbox.is_last { link.stage is :over }
+  } by {
+    cases id == links.client or id == links.server
   }
 
   // allow(slow-guard): the check is as large as one run's messages, and is made once for each run.
