@@ -1,7 +1,10 @@
 # Notes
 
 ## Open questions
-None.
+- May a `last` field follow an `at-end` item? What's added to the end of a block is meant to go just
+  before its `last` field, but `at-end` says that no known field may follow. Rule 1 wins for now.
+  Where the `last` field is present, a variation that adds an `at-end` item is left out, or goes to
+  a repeat of the block that lacks the field. A message that has both in one block can't be parsed.
 
 ## Rules that must always hold
 1. A message that the relay rewrites is still legal under my description.
@@ -21,6 +24,9 @@ None.
     bits.
 13. In a rewritten message, every length counts exactly what my description says, and every item is
     aligned as it says.
+14. In a rewritten message, nothing follows a field marked `last` in its block.
+15. A description that marks no field `last` gives the same rewrites and reports as it did before
+    there was such a mark.
 
 ## Other rules
 - "The same exchange" is one whose messages have the same known values, apart from the fields that
@@ -89,4 +95,6 @@ None.
   Restart it to test a mended implementation.
 - The two sides' ports accept bytes that look like HTTP, TLS or STUN, since a draft may.
 - Headers and other blocks share one set of names, and a block has one `align` line at most.
+- A field or a block may be named `last`. Below a block of that name, `last` means the block
+  wherever a TYPE can stand, so an empty end marker is written `9 end bytes 0 last` there.
 - Checksums and signatures aren't recalculated, so grant no freedom in what one covers.
