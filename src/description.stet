@@ -85,6 +85,7 @@ pub data Field {
   content: Content,
   length: Format? = none,  // In a record, the length that comes before the content.
   varies: Bool = false,    // It may differ from one run to the next, as a nonce does.
+  is_last: Bool = false,   // Nothing may follow it in its block, as with an end marker.
 }
 
 pub type Content =

@@ -288,6 +288,10 @@ fn decode_tagged(block: Block, bytes: [u8], edit item_count: Int) -> List<Item> 
         fail illegal(block, "`{field.name}` follows what has to be at the end")
       }
 
+      if field.is_last and not rest.is_empty() {
+        fail illegal(block, "something follows `{field.name}`, which has to be last")
+      }
+
       body = decode_body(block, field, value, edit item_count)
       items.push(Item { role: :known(index), tag, length, header_values, body, alignment })
     } else {

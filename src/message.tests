@@ -140,3 +140,23 @@ test "every item is followed by the fewest zeros that align it, and a max-size c
     problem: "in messages, tag 1 is over 3 bytes",
   }
 }
+
+test "a last field may be missing, but nothing in its block may follow it" {
+  fields = "fields M tag u8 length u8\n 9 end last\n 1 a"
+    + "\n allow unknown 8\n allow padding 7\n allow filler 0"
+  expect problem(fields, "0100 0800 0700 00") == "legal"
+  expect problem(fields, "0100 0800 0700 00 0900") == "legal"
+  expect problem(fields, "0900 {each("0100", "0800", "0700", "00", "0900")}")
+    == "in M, something follows `end`, which has to be last"
+}
+
+test "its own alignment bytes may, and so may what comes after its block" {
+  codes = "fields C tag u8\n 9 end last\n align 2"
+  expect problem("{codes}\nrecord M\n c C length u8\n allow padding", "02 0900 00") == "legal"
+  expect problem("{codes}\nfields M tag u8 length u8\n 1 c C", "01 02 0900  01 02 0900") == "legal"
+}
+
+test "like any known field, it can't follow what has to be at the end" {
+  expect problem("fields M tag u8\n 9 end last\n allow unknown 8 at-end", "08 09")
+    == "in M, `end` follows what has to be at the end"
+}

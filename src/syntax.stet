@@ -25,6 +25,7 @@ type Blocks = Map<Text, Frozen<Block>>
 type Headers = Map<Text, Header>
 
 const name_characters = ascii_set_where(c => c is 'a'..='z' | 'A'..='Z' | '0'..='9' | '_' | '-')
+const misplaced_last = "only a field of a `fields` block can be `last`"
 
 pub fn parse(text: Str) -> Description {
   var blocks: Blocks = Map(), headers: Headers = Map(), steps: List<Step>? = none
@@ -174,6 +175,7 @@ fn parse_header_block(section: Section, name: Str) -> Header {
 
 fn parse_header_field(line: Line) -> HeaderField {
   name = parse_name(line, line.words[0])
+  if line.words[1..].last() == "last" { fail line.error(misplaced_last) }
   varies = line.words.size > 1 and line.words.last() == "varies"
   words = line.words[1..line.words.size - Int(varies)]
   has_added = words.size > 2 and words[words.size - 2] == "added"
@@ -215,8 +217,14 @@ fn parse_added(line: Line, word: Str, content: FixedContent) -> HeaderValue {
 }
 
 fn parse_field(line: Line, block: Block, blocks: Blocks) -> Field {
-  varies = line.words.size > 1 and line.words.last() == "varies"
-  words = line.words[..line.words.size - (if varies { 1 } else { 0 })]
+  is_last = is_marked_last(line, block, blocks)
+  if is_last and (block.header is none or block.name == "messages") {
+    fail line.error(misplaced_last)
+  }
+
+  unmarked = line.words[..line.words.size - Int(is_last)]
+  varies = unmarked.size > 1 and unmarked.last() == "varies"
+  words = unmarked[..unmarked.size - Int(varies)]
   if block.header is some(header) {
     [tag, name, ..] = words else fail line.error("expected a tag and a name")
     if header.length is none and words.size > 2 {
@@ -228,6 +236,7 @@ fn parse_field(line: Line, block: Block, blocks: Blocks) -> Field {
       tag: parse_value(line, tag, header.tag),
       content: if words.size == 2 { :bytes(0) } else { parse_content(line, words[2..], blocks) },
       varies,
+      is_last,
     }
   }
 
@@ -238,6 +247,18 @@ fn parse_field(line: Line, block: Block, blocks: Blocks) -> Field {
     length: if has_length { parse_format(line, words[words.size - 1]) } else { none },
     varies,
   }
+}
+
+// A line may also end with `last` because that's the field's name, or the block that it holds.
+fn is_marked_last(line: Line, block: Block, blocks: Blocks) -> Bool {
+  (type_at, can_have_type) = if block.header is some(header) {
+    (2, header.length is not none)
+  } else {
+    (1, true)
+  }
+
+  earliest = if can_have_type and blocks.has("last") { type_at + 1 } else { type_at }
+  line.words.size > earliest and line.words.last() == "last"
 }
 
 fn parse_content(line: Line, words: [Text], blocks: Blocks) -> Content {
@@ -327,6 +348,7 @@ fn field_conflict(block: Block, latest: Field) -> Text? {
   for field in earlier {
     if field.name == latest.name { return "there's already a `{field.name}`" }
     if latest.tag is not none and field.tag == latest.tag { return "`{field.name}` has that tag" }
+    if latest.is_last and field.is_last { return "`{field.name}` is already `last`" }
   }
 
   if latest.content is :block(inner) {

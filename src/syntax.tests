@@ -1,4 +1,4 @@
-import ./samples { beacon_text, frames_text, stun_text }
+import ./samples { beacon_text, draft_around, frames_text, stun_text }
 
 const ending = "messages tag u8 length u8\n 1 ping\nexchange\n client ping\n server ping\n"
 
@@ -154,4 +154,50 @@ test "any-alignment needs an `align`, above or below it" {
   expect problem(stun_text.replace("align 4", ""))
     == "line 11: `any-alignment` needs an `align` line"
   expect block_problem("record R\n allow any-alignment").starts_with("line 2: a record can allow")
+}
+
+// The field with tag 9 in the block `M`.
+fn ninth_field(blocks: Str) -> Field {
+  some(:block(block)) = draft_around(blocks).messages.field_named("m")?.content else panic("no M")
+  block.field_tagged(9) else panic("no such field")
+}
+
+test "a tagged field or a code may be marked last, after any `varies`" {
+  (lengths, content) = each(("", ""), ("length u8", ""), ("length u8", "u8 reserved 0x80"))
+  blocks = "fields M tag u8 {lengths}\n 9 end {content} {each("", "varies")}"
+  unmarked = ninth_field(blocks)
+  expect not unmarked.is_last
+  expect ninth_field("{blocks} last") == Field { ..unmarked, is_last: true }
+}
+
+test "a block has one last field at most, and only if it's a `fields` block" {
+  expect block_problem("fields F tag u8\n 1 a last\n 2 b\n 3 c last")
+    == "line 4: `a` is already `last`"
+  expect block_problem("fields F tag u8 length u8\n 1 a {each("last varies", "last last")}")
+    == "line 2: `last` isn't a number format, `bytes` or a block above this one"
+
+  misplaced = "line 2: only a field of a `fields` block can be `last`"
+  for line in ["a u8 last", "a bytes 2 varies last", "a last"] {
+    expect block_problem("record R\n {line}") == misplaced
+    expect block_problem("header H\n {line}\n tag u8\n length u8") == misplaced
+    expect problem("messages tag u8 length u8\n 1 {line}") == misplaced
+  }
+}
+
+test "`last` can still be the name of a field or a block" {
+  fields = "fields M tag u8 length u8"
+  expect ninth_field("{fields}\n 9 last") == Field { name: "last", tag: 9, content: :bytes(0) }
+  expect ninth_field("{fields}\n 9 last last").is_last
+  expect problem(ending.replace("ping", "last")) == "accepted"
+  expect block_problem("header last\n tag u8\n length u8\n last u8\nfields F header last")
+    == "accepted"
+
+  named = "record last\n last u8"
+  expect block_problem("{named}\nrecord R\n a last") == "accepted"
+  expect problem("{named}\n{ending.replace("1 ping", "1 ping last")}") == "accepted"
+  holder = ninth_field("{named}\n{fields}\n 9 end last")
+  expect holder.content is :block(_) and not holder.is_last
+  expect ninth_field("{named}\n{fields}\n 9 end last last") == Field { ..holder, is_last: true }
+  expect ninth_field("{named}\n{fields}\n 9 end bytes 0 last").is_last
+  expect ninth_field("{named}\nfields M tag u8\n 9 end last").is_last
 }
