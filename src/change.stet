@@ -35,7 +35,10 @@ pub fn changes_for(group: Group) -> List<Change> {
   if freedoms.any_order { changes.push(:reverse_order) }
   for field in group.block.fields {
     if group.find(field.name) is none { continue }
-    if freedoms.any_order { changes += [:move_first(field.name), :move_last(field.name)] }
+    if freedoms.any_order and not field.is_last {
+      changes += [:move_first(field.name), :move_last(field.name)]
+    }
+
     if freedoms.long_numbers {
       for part in Part.all {
         changes += [:widen(field.name, part, false), :widen(field.name, part, true)]
@@ -137,12 +140,13 @@ pub fn Change.apply(self, edit group: Group) -> Bool {
   }
 }
 
-// Sorts the known fields by rank, and leaves the rest where they are. The sort is stable, so the
-// repeats of a field keep their order.
+// Sorts the known fields by rank, apart from one that's marked `last`, and leaves the rest where
+// they are. The sort is stable, so the repeats of a field keep their order.
 fn reorder(edit group: Group, rank: fn(Text) -> Int) -> Bool {
   var positions = List<Size>(), ranked = List<(Int, Item)>()
   for position, item in group.items {
     field = group.field(item) else continue
+    if field.is_last { continue }
     positions.push(position)
     ranked.push((rank(field.name), item))
   }
@@ -160,15 +164,20 @@ fn add(edit group: Group, kind: Ignorable, tags: [u64], place: Place?, size: Siz
   chosen = place else earliest
   if earliest is :last and chosen is not :last { return false }
 
+  // What's `at-end` can't go before a known field, and nothing can go after an end marker.
+  has_marker = group.items.last() is some(item) and group.field(item)?.is_last == true
+  if earliest is :last and has_marker { return false }
+
   // Many drafts forbid a tag to appear twice, so new padding takes the place of any that's there.
   if kind is :padding {
     group.items.retain(item => item.role != :ignorable(:padding))
   }
 
+  count = group.items.size - Int(has_marker)
   at = match chosen {
     :first => 0
-    :middle => if group.items.size >= 2 { group.items.size / 2 } else { return false }
-    :last => group.items.size
+    :middle => if count >= 2 { count / 2 } else { return false }
+    :last => count
   }
 
   length = if kind is :filler { none } else { header.length.map(format => format.zero()) }

@@ -85,3 +85,36 @@ test "alignment bytes stay with their item, unless it's resized by any amount" {
   expect changed(blocks, "09 01 01 07  02 00 0808", :fill_alignment)
     == hex("09 01 01 a5  02 00 a5a5")
 }
+
+// The tags of a block's items: three known fields, an unknown one, padding and a filler.
+type ItemTag = u8 where 1 <= it <= 6
+type ItemTags = List<ItemTag> where it.size <= 5
+
+test "a block is changed as if its last field weren't there, which then follows" (tags: ItemTags) {
+  blocks = "fields M tag u8 length u16\n 9 end last\n 1 a\n 2 b\n 3 c\n allow any-order"
+    + "\n allow unknown 4..12\n allow padding 5\n allow filler 6"
+  body = tags.map(tag => "{tag.hex(2)} {if tag == 6 { "" } else { "0000" }}").join("")
+  changes = changes_for(group_of(blocks, body))
+  expect changes_for(group_of(blocks, "{body} 09 0000")) == changes
+  for change in changes {
+    without = changed(blocks, body, change)
+    expect without == changed(blocks.replace(" last", ""), body, change)
+    expect changed(blocks, "{body} 09 0000", change) == without.map(bytes => bytes + hex("09 0000"))
+  }
+}
+
+test "what may only be at the end has no place beside a last field" {
+  kind = each(Ignorable.all)
+  blocks = "fields M tag u8\n 1 a\n 9 end last\n allow {kind.name} 8 at-end"
+  expect changed(blocks, "01", :add(kind, :last, 0)) == hex("01 08")
+  expect changed(blocks, "01 09", :add(kind, each(Place.all), 0)) is none
+}
+
+test "a last field's own numbers and alignment bytes are changed like any other's" {
+  blocks = "{tagged}\n 9 end varint last\n align 4\n allow long-numbers\n allow any-alignment"
+  body = "09 01 05 00"
+  expect changes_for(group_of(blocks, body))
+    == changes_for(group_of(blocks.replace(" last", ""), body))
+  expect changed(blocks, body, :widen("end", :value, false)) == hex("09 02 4005")
+  expect changed(blocks, body, :fill_alignment) == hex("09 01 05 a5")
+}

@@ -550,3 +550,34 @@ test "a range is tried in a later repeat if the first's length would widen past 
       == hex("01 45  {first}  01 05 {tag.hex(2)} 03 a5a5a5")
   }
 }
+
+test "a last field's contents are varied, and keep their own last code last" {
+  draft = draft_around("""
+    fields C tag u8
+      1 a
+      2 b
+      9 stop last
+      allow any-order
+    fields M tag u8 length u8
+      9 end C last
+    """)
+  original = hex("01 05  09 03 01 02 09")
+  expect plan(draft.messages, 0, original).map(each => rewrite(draft.messages, original, each))
+    == [hex("01 05  09 03 02 01 09")]
+}
+
+test "a range that's kept at the end is tried in the first repeat that lacks its last field" {
+  draft = draft_around("""
+    fields E tag u8
+      9 end last
+      allow unknown 10..19 at-end
+    fields M tag u8 length u8
+      1 e E
+    """)
+  expect planned(draft.messages, hex("01 03  01 01 09")) == []
+
+  original = hex("01 05  01 01 09  01 00")
+  tried =
+    plan(draft.messages, 0, original).filter_map(each => rewrite(draft.messages, original, each))
+  for tag in ["0a", "13"] { expect tried.has(hex("01 06  01 01 09  01 01 {tag}")) }
+}
