@@ -20,7 +20,7 @@ pub data Shape {
   any_alignment: Bool = false,
 }
 
-pub data Slot { name: Text, tag: Int, value: Kind, length: Text? = none }
+pub data Slot { name: Text, tag: Int, value: Kind, length: Text? = none, is_last: Bool = false }
 
 // A header field, which comes after none, one or both of the tag and the length.
 pub data HeaderSlot { slot: Slot, follows: Int, has_added: Bool }
@@ -106,6 +106,10 @@ fn random_list(edit rng: Rng, name: Str, depth: Int, length: Text?) -> Shape {
     shape.slots.push(Slot { name: "f{i}", tag: base + 1 + i, value })
   }
 
+  if name != "messages" and one_in(edit rng, 3) {
+    shape.slots[rng.below(shape.slots.size)].is_last = true
+  }
+
   for (word, low, high) in [("padding", 0, 0), ("filler", 4, 4), ("unknown", rng.below(6), 9)] {
     if one_in(edit rng, 2) or (word == "filler" and not may_have_filler) { continue }
     shape.extras.push(Extra {
@@ -154,6 +158,7 @@ fn Shape.text(self) -> Text {
         "{slot.name} {kind}{slot.length.map(format => " length {format}") else ""}"
       } else {
         "{slot.tag} {slot.name} {if @length is none { "" } else { kind }}"
+          + (if slot.is_last { " last" } else { "" })
       }
     )
   }
@@ -232,7 +237,7 @@ fn Shape.header_text(self) -> Text {
 }
 
 // A message that's usually legal, and often uses some freedoms already. It may be too large, or
-// have a field after one that has to be at the end.
+// have a field after one that has to be at the end or last.
 pub fn Shape.random_message(self, edit rng: Rng) -> List<u8> {
   body = random_value(edit rng, @slots[0].value, @long_numbers)
   @tagged(edit rng, @slots[0].tag, body)
@@ -252,6 +257,7 @@ fn Shape.random_contents(self, edit rng: Rng) -> List<u8> {
   } else {
     for _ in 0..rng.below(5) {
       slot = @slots[rng.below(@slots.size)]
+      if slot.is_last and not one_in(edit rng, 10) { continue }
       body = random_value(edit rng, slot.value, @long_numbers)
       out.append(@tagged(edit rng, slot.tag, body))
     }
@@ -265,6 +271,11 @@ fn Shape.random_contents(self, edit rng: Rng) -> List<u8> {
     if @tag is none { return out + body }
     field = @tagged(edit rng, extra.high, body)
     out = if extra.at_end or one_in(edit rng, 2) { out + field } else { field + out }
+  }
+
+  if @slots.first_where(each => each.is_last) is some(marker) and not one_in(edit rng, 4) {
+    body = random_value(edit rng, marker.value, @long_numbers)
+    out.append(@tagged(edit rng, marker.tag, body))
   }
 
   out
@@ -422,6 +433,7 @@ fn Shape.list_meaning(self, bytes: [u8], has_limits: Bool) -> Text? {
     } else {
       if has_ended { return none }
       slot = try @slots.first_where(each => each.tag == tag)
+      if slot.is_last and at < bytes.size { return none }
       parts.push((tag, "[{header}]{try @slot_meaning(slot, value, has_limits)}"))
     }
   }
