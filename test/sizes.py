@@ -21,6 +21,9 @@ DRAFT.write_text(
 )
 ANSWER = bytes([2, 0, 0, 0, 0])
 
+MARKED_DRAFT = pathlib.Path("marked.draft")
+MARKED_DRAFT.write_text(DRAFT.read_text().replace("messages", "  101 end last\nmessages"))
+
 ALIGNED_DRAFT = pathlib.Path("aligned.draft")
 ALIGNED_DRAFT.write_text(
     "header Pair\n  tag u32\n  flags u8 reserved 0x1f\n  length u24 whole\n"
@@ -70,17 +73,21 @@ def exchange(ask, answer=ANSWER):
         return received
 
 
-def largest_message():
+def largest_message(ending=b""):
     body = b"".join(field(i % FIELD_COUNT + 1, 101) for i in range(9_950))
-    body += field(1, (1 << 20) - len(body) - 3)
+    body += field(1, (1 << 20) - len(body) - len(ending) - 3) + ending
     assert len(body) == 1 << 20
     ask = b"\x01" + len(body).to_bytes(4, "big") + body
     assert exchange(ask) == ask and exchange(ask) == ask
     relay.wait_until(lambda: "variations to go" in relay.report())
     for _ in range(3):  # The first three variations reorder the fields.
         received = exchange(ask)
-        assert received != ask and sorted(received) == sorted(ask)
+        assert received != ask and sorted(received) == sorted(ask) and received.endswith(ending)
     relay.wait_until(lambda: "The server: 0 failed, 0 unclear, 3 tolerated" in relay.report())
+
+
+def largest_marked_message():
+    largest_message(ending=field(101, 0))
 
 
 def largest_aligned_message():
@@ -149,6 +156,7 @@ def crowd_is_served_in_turn():
 
 for draft, scene in [
     (DRAFT, largest_message),
+    (MARKED_DRAFT, largest_marked_message),
     (ALIGNED_DRAFT, largest_aligned_message),
     (DRAFT, large_part_waits_half_closed),
     (DRAFT, flood_is_echoed),
