@@ -140,13 +140,20 @@ pub spec fn is_trailer(block: Block, item: Item) -> Bool {
   }
 }
 
-// A block of tagged fields has no known field after one that has to be at the end.
+// A block of tagged fields has nothing after a field that's marked `last`, and no known field after
+// one that has to be at the end.
 pub spec fn is_legal_list(block: Block, header: Header, items: [Item]) -> Bool {
-  (every item in items { is_tagged_field(block, header, item) }) and every j in 0..items.size {
-    if items[j].role is :known(_) {
-      every i in 0..j { may_precede_known(block, items[i]) }
+  (every item in items { is_tagged_field(block, header, item) })
+    and (every i in 0..items.size - 1 { not is_marked_last(block, items[i]) })
+    and every j in 0..items.size {
+      if items[j].role is :known(_) {
+        every i in 0..j { may_precede_known(block, items[i]) }
+      }
     }
-  }
+}
+
+pub spec fn is_marked_last(block: Block, item: Item) -> Bool {
+  item.role is :known(index) and index < block.fields.size and block.fields[index].is_last
 }
 
 pub spec fn is_tagged_field(block: Block, header: Header, item: Item) -> Bool {

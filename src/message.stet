@@ -254,6 +254,7 @@ fn decode_tagged(block: Block, bytes: [u8], edit item_count: Int) -> List<Item> 
   var items = List<Item>(), rest = bytes, is_at_end = false
   while not rest.is_empty() {
     invariant is_at_end or every item in items { legal.may_precede_known(block, item) }
+    invariant rest.is_empty() or every item in items { not legal.is_marked_last(block, item) }
 
     invariant every item in items {
       legal.has_legal_value(block, item)
