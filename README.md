@@ -52,6 +52,7 @@ only use those above it. [examples/beacon.draft](examples/beacon.draft) is a who
 - A TYPE is a FORMAT, `bytes`, `bytes SIZE` or a block. In a record, `bytes` or a block needs a
   `length` unless nothing can follow it.
 - End a field's line with `varies` if it differs between runs, as a nonce does.
+- In `fields`, add `last` after any `varies` if the field [has to come last](#end-markers).
 - `max-size BYTES` limits a block, or in `messages`, each message with its header.
 
 | Freedom | What the relay tries |
@@ -119,6 +120,25 @@ with its header, to a multiple of N. N is 2, 4 or 8. So the user "ann" is `0006 
 
 A block that has a `header` or `align` can't `allow filler`.
 
+### End markers
+One field of a `fields` block may be marked `last`, even in a list of codes. A message can't be, and
+nor can a field of a record or a header.
+
+    fields Options tag u8 length u8
+      1 name bytes
+      2 mode u8
+      9 end last
+      allow any-order
+      allow unknown 0x80..0xff
+
+The field may be missing, and then the mark changes nothing. Where it's present:
+- Nothing else in its block may follow it, not even a repeat of it, or the message can't be parsed.
+  Its own alignment bytes may, and so may whatever comes after the block.
+- It's never moved. The other items are reordered and added as if it weren't there, and it comes
+  after them all. So "3-byte unknown field last" turns `010161 0900` into `010161 8003a5a5a5 0900`.
+- Its own reserved bits, long numbers, alignment bytes and contents are varied as usual.
+- It's still a known field, so it can't follow an `at-end` item, and none is added to its block.
+
 ## How it judges
 A run succeeds when every message of the exchange has arrived. Variations begin once two plain runs
 have succeeded with the same known values.
@@ -152,13 +172,14 @@ with an acknowledgment, which its sender only sends once it has read everything.
 - Proved: a run can't skip that check, and bytes only pass it if they're legal and have the same
   known values as the original. [legal.stet](src/legal.stet) and [meaning.stet](src/meaning.stet)
   define those two things, without the code. So every length in a rewrite counts just what it
-  should, every item is aligned, and a known field's header fields only change in their reserved
-  bits. Numbers are read and written as their formats say, and encoding a decoded message gives its
-  bytes back.
+  should, every item is aligned, nothing follows a `last` field in its block, and a known field's
+  header fields only change in their reserved bits. Numbers are read and written as their formats
+  say, and encoding a decoded message gives its bytes back.
 - Only tested: that a description's text is read as it says, that a message can be read in just one
   way, that every legal message is accepted, and that a change gives a rewrite that passes the
   check. Those are tested on random drafts, against a reader that shares no code with the relay.
-  Also only tested: what an added header holds, and which alignment bytes are kept.
+  Also only tested: what an added header holds, which alignment bytes are kept, and that the items
+  before a `last` field are varied as if it weren't there.
 
 **Bytes.**
 - Proved: what a run passes on or still holds is exactly what it was sent, in order, apart from one
