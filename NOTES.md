@@ -95,6 +95,6 @@
   Restart it to test a mended implementation.
 - The two sides' ports accept bytes that look like HTTP, TLS or STUN, since a draft may.
 - Headers and other blocks share one set of names, and a block has one `align` line at most.
-- A field or a block may be named `last`. Below a `record last` or `fields last`, the word means that
-  block wherever a TYPE can stand, so an empty end marker is written `9 end bytes 0 last` there.
+- A field or a block may be named `last`. Below a `record last` or `fields last`, the word means
+  that block wherever a TYPE can stand, so an empty end marker there is `9 end bytes 0 last`.
 - Checksums and signatures aren't recalculated, so grant no freedom in what one covers.
