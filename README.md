@@ -181,39 +181,43 @@ with an acknowledgment, which its sender only sends once it has read everything.
   Also only tested: what an added header holds, which alignment bytes are kept, and that the items
   before a `last` field are varied as if it weren't there.
 
-**Bytes.**
-- Proved: what a run passes on or still holds is exactly what it was sent, in order, apart from one
-  rewrite at most. From there, nothing that's on its way to an open connection is dropped, reordered
-  or given to another, and a connection isn't told that nothing will follow while anything is held
-  for it. When a side hangs up, or the relay stops reading from it, all that's held goes to the
-  other's outbox. Each piece that's read is handed over once, and each outbox is written whole and
-  in order, until a write fails.
-- Only tested: the calls that join those two loops to the shared state, that the loops are woken and
-  keep running, and that they finish their writing in a shutdown or for a side that pauses.
+**Bytes.** The relay holds a message until it's whole, and then queues it for the other side.
+- Proved: what it queues or still holds is exactly what it took in, in order, apart from one rewrite
+  at most in each run. Nothing that's on its way to an open connection is dropped, reordered or
+  given to another. When a side hangs up, or the relay stops reading from it, all that's held from
+  it is queued before the other side is told that nothing will follow.
+- Proved: each piece that's read from a socket is handed on once, and each queue is written whole
+  and in order, until a write fails. But nothing is taken in once the pair's time has run out.
+- Only tested: that the reading and writing are joined up to the right queues, that they keep going,
+  and that the writing finishes in a shutdown or for a side that pauses.
 
-**Verdicts.**
-- Proved: a side is blamed only if three runs failed at that side after it was sent the variation,
-  and a plain run of the same exchange succeeded before the first, after it, and after the last.
+**Verdicts.** These proofs start from the relay's record of each run: its messages, whether it
+failed, and whose fault that was. That the record is right is only tested, unless it's listed here.
+- Proved: a side is FAILED only if it was sent the variation in three runs that are recorded as its
+  fault, and a plain run succeeded before the first, after it, and after the last. Those six runs
+  had the same known values, but a failed run is only compared on the messages that came before its
+  fault. So it isn't proved that the side really failed, or that the whole exchange was the same.
+  [REVIEWS.md](REVIEWS.md) has cases in which a correct server is blamed.
 - Proved: a variation is only ok if a run that was sent it got through every step, with the same
-  values as a plain run that succeeded. A varied run only succeeds if the receiver takes a step
-  after the rewrite, which the exchange lists later too. If it hangs up first, and the run hasn't
-  already failed, the fault is its own.
-- Proved, of the counts after the last step: a variation is only ok if its receiver sent no more of
-  each message than it had in some plain run of that exchange. And if the reason for FAILED is too
-  many of a message, no plain run of that exchange up to the verdict had as many. The counting is
-  only tested, and so are the digest that tells exchanges apart here, that sending too much gets a
-  side blamed, and that the two failures before the reported one are held to the same plain runs.
-- Proved: each variation of the latest plan is still in line or has a verdict, and the campaign
-  isn't finished until they all have one. A variation that has a verdict isn't chosen again, and
-  later runs don't change the verdict. One from an earlier plan is in line, has a verdict or is on
-  the list of those set aside.
-- Checked as each run is recorded: that a varied run belongs to the current exchange and variation,
-  and that it has failed if its receiver sent too much.
+  known values as a plain run that succeeded. Its receiver also has to have answered, by sending a
+  later step of the exchange after the rewrite.
+- Proved: a receiver that hangs up before it answers is recorded as at fault, unless the run has
+  already failed. That nothing later in the run changes this is only tested.
+- Proved, of messages after the last step: a variation is only ok if its receiver sent no more of
+  each than in some plain run of that exchange. If it's FAILED for too many of one, no such plain run
+  up to the verdict had as many. That covers only the last of the three failures. Counting the
+  messages, keeping each exchange's counts apart, and blaming a side that sends too many are only
+  tested.
+- Proved: no planned variation is lost. It's waiting its turn, has a verdict, or is set aside
+  because the exchange changed. The campaign isn't finished until all of the latest plan have a
+  verdict. A verdict is final, and its variation isn't tried again.
+- Checked as each run is recorded, which the proofs above rely on: that a varied run belongs to the
+  current exchange and variation, and that it has failed if its receiver sent too much.
 - Only tested: where each message in the stream ends, following the exchange's steps and their
-  values, which side any other run failed at, that a run isn't counted if a shutdown cuts it short
-  or a side gave up before it began, and that a campaign comes to an end.
+  values, that a run isn't counted if a shutdown cuts it short or a side gave up before it began,
+  and that a campaign comes to an end.
 
-In those proofs, "sent" means put in the receiver's outbox. The relay can't see whether it was read.
+In those proofs, "sent" means queued for the receiver. The relay can't see whether it was read.
 
 Also only tested: which variations are found, pairing, time limits and the report.
 
