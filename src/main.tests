@@ -548,17 +548,18 @@ test "chatter earns no more time" with scenarios {
 // `received` has what reached the server in each run.
 data Played { report: Text = "", received: List<List<u8>> = [] }
 
-// Plays runs until the campaign has finished, or for 50. The client sends the pieces that `request`
-// gives for the run's number, and hangs up once the server has sent what `serve` returns.
+// Plays runs until the campaign has finished, or for `max_runs`. The client sends the pieces that
+// `request` gives for the run's number, and hangs up once the server has sent what `serve` returns.
 fn play_campaign(
   draft: Str,
   request: fn(Int) -> List<List<u8>>,
   serve: fn([u8]) -> List<u8>,
+  max_runs: Int = 50,
 ) -> Played {
   var played = Played {}
   with_draft(draft, "--timeout 1m", () => {
     since = checkpoint()
-    for i in 0..50 {
+    for i in 0..max_runs {
       dial_server("server")
       for piece in request(i) { _ = send("client", piece) }
       received = receive("server")
@@ -844,6 +845,119 @@ test "a message with something after its end marker passes through" with scenari
   expect played.report.starts_with("Finished after 2 runs.")
   expect played.report.contains("The server: 0 failed, 0 unclear, 0 tolerated")
   expect played.report.contains("Not varied:\n  step 1, ping: it couldn't be parsed")
+}
+
+// It has 17 variations, of which 7 add an unknown option.
+const unmarked_text = marker_text.replace("  9 end last\n", "")
+const three_options = "010161 020107 030102"
+const options_ping = hex("01 0009 {three_options}")
+
+// Only the relay's unknown options have these bytes.
+fn has_unknown_option(received: [u8]) -> Bool { received.has(0xa5) or received.contains([0x80, 0]) }
+
+// The lines that the report has below the variation's own.
+fn details_of(report: Str, heading: Str) -> Text {
+  lines = report.lines()
+  below = lines[(lines.find(heading) else panic("no such entry")) + 1..]
+  below[..below.find_where(line => not line.starts_with("    ")) else below.size].join("\n")
+}
+
+shared port Memory = HangUps { count_run, runs_since_latest }
+
+// What the two sides remember from one run to the next.
+type HangUps { runs_since: Int? = none }
+
+fn HangUps.count_run(edit self, has_hung_up: Bool) {
+  @runs_since = if has_hung_up { 0 } else { @runs_since.map(runs => runs + 1) }
+}
+
+fn HangUps.runs_since_latest(self) -> Int? { @runs_since }
+
+// The server hangs up on an unknown option in version 2. The client then sends version 1 for this
+// many runs.
+fn report_on_fallback(runs: Int) -> Text {
+  draft = unmarked_text
+    .replace("messages", "record Ping\n  version u8\n  options Options\nmessages")
+    .replace("ping Options", "ping Ping")
+  with Memory = HangUps {} {
+    play_campaign(
+      draft,
+      _ => {
+        has_fallen_back = Memory.runs_since_latest() is some(since) and since < runs
+        [hex("01 000a {if has_fallen_back { "01" } else { "02" }} {three_options}")]
+      },
+      received => {
+        hangs_up = received[3] == 2 and has_unknown_option(received)
+        Memory.count_run(hangs_up)
+        if hangs_up { [] } else { pong }
+      },
+      max_runs: 120,
+    ).report
+  }
+}
+
+const hang_up_reason = "the server hung up without sending `pong`"
+
+test "a failure isn't cleared by a pass after the client has fallen back" with scenarios {
+  report = report_on_fallback(runs: 1000)
+  expect report.contains("The server: 0 failed, 1 unclear, 16 tolerated")
+  expect details_of(report, "  unclear step 1, ping.options: 3-byte unknown field first")
+    .contains(hang_up_reason)
+  expect report.lines()[1].starts_with("The plain exchange changed at `ping.version`")
+}
+
+test "a client that falls back for one run at a time doesn't hide the hang-ups" with scenarios {
+  report = report_on_fallback(runs: 1)
+  expect report.contains("The server: 0 failed, 7 unclear, 10 tolerated")
+  for heading in report.lines().filter(line => line.starts_with("  unclear")) {
+    details = details_of(report, heading)
+    expect details.contains("`ping.version` changed") and details.contains(hang_up_reason)
+  }
+}
+
+test "with no fallback, the server fails and nothing has changed" with scenarios {
+  report = report_on_fallback(runs: 0)
+  expect report.contains("The server: 7 failed, 0 unclear, 10 tolerated")
+  expect not report.contains("changed")
+}
+
+// The server gives the `usual` answer until its first unknown option, and `broken` from then on.
+fn report_on_breakage(draft: Str, usual: Str, broken: Str) -> Text {
+  var is_broken = false
+  play_campaign(
+    draft,
+    _ => [options_ping],
+    received => {
+      is_broken = is_broken or has_unknown_option(received)
+      hex(if is_broken { broken } else { usual })
+    },
+    max_runs: 30,
+  ).report
+}
+
+test "a variation that changes the server's answer for good isn't ok" with scenarios {
+  draft = unmarked_text.replace("2 pong", "2 pong u8")
+  report = report_on_breakage(draft, "02 0001 00", "02 0001 01")
+  expect report.contains("The server: 0 failed, 1 unclear, 16 tolerated")
+  expect details_of(report, "  unclear step 1, ping: 3-byte unknown field first")
+    .contains("the server answered differently")
+  expect report.lines()[1].starts_with("The plain exchange changed at `pong`")
+}
+
+test "a variation that breaks the server for good is named" with scenarios {
+  report = report_on_breakage(unmarked_text, "02 0000", "")
+  expect report.starts_with("Unfinished after 30 runs")
+  expect report.contains("The server: 0 failed, 0 unclear, 5 tolerated")
+  expect details_of(report, "  step 1, ping: 3-byte unknown field first").contains(hang_up_reason)
+}
+
+test "a failure in an outage is cleared by a pass in the same exchange" with scenarios {
+  report = report_on_server(unmarked_text, options_ping, [], (i, _) => {
+    [if 5 <= i <= 12 { [] } else { pong }]
+  })
+
+  expect report.contains("The server: 0 failed, 0 unclear, 17 tolerated")
+  expect report.lines()[1].ends_with("may be chance.") and not report.contains("hung up")
 }
 
 test "a bad header or alignment stops the relay from starting" with scenarios {
