@@ -1,4 +1,4 @@
-import ./run { Run }
+import ./run { Outcome, Run }
 import ./samples { draft_around, hex, record_and_plan, tiny_draft }
 
 // The server doesn't answer if flag 2 is set, and the client quits if just flag 1 is.
@@ -146,6 +146,70 @@ test "however the exchange changes, a finished report names each planned variati
   (state, planned) = campaign_with(choices.size + 25, (i, _) => choices[min(i, choices.size - 1)])
   expect state.is_finished()
   for variation in planned { expect report(state).count("step 1, {variation}\n") == 1 }
+}
+
+type Reaction = copes | ignores_variations | hangs_up_on_variations | is_down
+type Answer = u8 where it <= 2
+
+// How the server behaves for some runs. Each `answer` makes another exchange.
+data Mood { answer: Answer, reaction: Reaction, runs: Spell }
+type Moods = List<Mood> where it.size <= 8
+
+// What an onlooker knows of a campaign. An exchange is known by its answer.
+data Onlooker {
+  exchange: Answer? = none,
+  has_repeated: Bool = false,
+  has_changed: Bool = false,
+  failures: List<(Text, Answer?, Text)> = [],  // the variation, the exchange and the fault
+}
+
+fn Onlooker.watch(edit self, outcome: Outcome, answer: Answer) {
+  if outcome.rewrite is some(rewrite) {
+    if outcome.fault is some(fault) {
+      @failures.push(("{rewrite.variation}", @exchange, "{fault}"))
+    }
+  } else if outcome.fault is none {
+    if @exchange == answer { @has_repeated = true } else if @has_repeated { @has_changed = true }
+    @exchange = answer
+  }
+}
+
+// The line that names the variation, and those that are indented below it.
+fn entry_for(text: Str, variation: Str) -> Text {
+  lines = text.lines()
+  rest = lines[(lines.find_where(line => line.contains(variation)) else return "")..]
+  detail_count = rest[1..].find_where(line => not line.starts_with("    ")) else rest.size - 1
+  rest[..1 + detail_count].join("\n")
+}
+
+test "a failure stays in the report until the variation passes in that exchange" (moods: Moods) {
+  var state = Campaign(Frozen.of(tiny_draft())), seen = Onlooker {}
+  for mood in moods.flat_map(each => List.filled(each.runs, each)) {
+    var exchange = Run(state.draft, state.next_trial())
+    is_varied = exchange.receive(:client, hex("01 01 00"))[2] != 0
+    if mood.reaction is :copes or (mood.reaction is not :is_down and not is_varied) {
+      _ = exchange.receive(:server, [2, 1, mood.answer])
+      _ = exchange.receive(:client, hex("03 00"))
+    } else if mood.reaction is not :ignores_variations {
+      exchange.hang_up(:server)
+    }
+
+    earlier = report(state)
+    seen.watch(exchange.finish(), mood.answer)
+    record_and_plan(edit state, exchange.outcome)
+    text = report(state)
+    for (variation, failed_in, _) in seen.failures {
+      entry = entry_for(text, variation)
+      if not entry.starts_with("  ok") {
+        expect entry.contains(seen.failures.last_where(each => each.0 == variation)?.2 else "?")
+      } else if entry != entry_for(earlier, variation) {
+        expect failed_in == seen.exchange
+      }
+    }
+
+    top = text.cut_text("\n\n").0
+    expect top.contains("The plain exchange changed at `answer`") == seen.has_changed
+  }
 }
 
 expect preview(List.filled(49, u8(1))) == "{"01".repeat(48)}... (49 bytes)"
