@@ -25,8 +25,9 @@
 13. In a rewritten message, every length counts exactly what my description says, and every item is
     aligned as it says.
 14. In a rewritten message, nothing follows a field marked `last` in its block.
-15. A description that marks no field `last` gives the same rewrites and reports as it did before
-    there was such a mark.
+15. The `last` mark changes no rewrite or report of a description that doesn't use it.
+16. A variation that my program failed is never called ok because it passed in another exchange, and
+    the report names it until it has a verdict.
 
 ## Other rules
 - "The same exchange" is one whose messages have the same known values, apart from the fields that
@@ -90,7 +91,12 @@
   too, but don't get the report printed again.
 - If the plain exchange changes, the relay waits for it to repeat and plans again. Verdicts stay.
   A variation that isn't in the new plan is set aside until its exchange comes back. The report lists
-  it, with its last failure if it had one.
+  it, with its latest failure if it had one.
+- A variation that has failed in two exchanges can't become ok in either. A surplus message is such a
+  failure even if a plain run later excuses it.
+- The report's line about a changed exchange appears for any change once two plain runs have agreed,
+  even if no rewrite has been sent yet. A change after the campaign has finished only gets the report
+  printed again if it adds a verdict or sets a variation aside.
 - Findings are kept in memory, and the relay goes on relaying plain runs once it has finished.
   Restart it to test a mended implementation.
 - The two sides' ports accept bytes that look like HTTP, TLS or STUN, since a draft may.

@@ -143,11 +143,11 @@ The field may be missing, and then the mark changes nothing. Where it's present:
 A run succeeds when every message of the exchange has arrived. Variations begin once two plain runs
 have succeeded with the same known values.
 - **ok:** the exchange succeeded with the variation, every answer was the usual one, and its
-  receiver didn't go on to send too much.
+  receiver didn't go on to send too much. Nor had its receiver failed it in any other exchange.
 - **FAILED:** the side that received the variation hung up, went silent, answered differently or
   sent too much. It did so three times, and a plain run succeeded before the first, after it, and
   after the last.
-- **unclear:** anything else, with the reason.
+- **unclear:** anything else, with the reason, and with its receiver's latest failure if it had one.
 
 From the last step until the pair ends, the relay counts each side's further messages by name. The
 variation's receiver has sent too much if it sends one of them more often than in any plain run of
@@ -161,8 +161,14 @@ if a plain run has failed since the first that succeeded, the report's second li
 
     1 of 9 plain runs failed, so a FAILED entry may be chance.
 
-If the plain exchange changes, as when a client falls back to an older form, the report also lists
-the variations that were left without a verdict.
+A variation that has failed but has no verdict yet is named too, with its latest failure. That shows
+which one it was if a side stays broken.
+
+If the plain exchange changes after variations have begun, as when a client falls back to an older
+form, a line near the top names the field of the latest change. The report also lists the variations
+that were left without a verdict.
+
+    The plain exchange changed at `ping.version` after variations had begun.
 
 A message is only varied if its receiver sends something later in the exchange. So end the exchange
 with an acknowledgment, which its sender only sends once it has read everything.
@@ -201,6 +207,8 @@ failed, and whose fault that was. That the record is right is only tested, unles
 - Proved: a variation is only ok if a run that was sent it got through every step, with the same
   known values as a plain run that succeeded. Its receiver also has to have answered, by sending a
   later step of the exchange after the rewrite.
+- Proved: each failure of a variation is remembered with its exchange, and the variation isn't then
+  called ok in another. Exchanges are told apart by a digest of their values, which is only tested.
 - Proved: a receiver that hangs up before it answers is recorded as at fault, unless the run has
   already failed. That nothing later in the run changes this is only tested.
 - Proved, of messages after the last step: a variation is only ok if its receiver sent no more of

@@ -21,7 +21,8 @@ pub data Finding { variation: Variation, verdict: Verdict }
 pub type Verdict = tolerated | blamed(fault: Fault, rewrite: Frozen<Rewrite>) | unclear(Doubt)
 
 pub type Doubt =
-  | intermittent  // It failed, and then passed.
+  | intermittent      // It failed, and then passed.
+  | passed_elsewhere  // It passed, but had failed in another exchange.
   | sender_failed(Fault)
   | plain_run(Trouble)
   | excused(Fault)  // A later plain run did the same.
@@ -39,6 +40,9 @@ pub type Phase =
 // `faults` has one for each of its failures, of which `failure` is the latest.
 data Suspicion { failure: Outcome, faults: List<Fault>, confirmed: Size = 0 }
 
+// How a variation's receiver has failed it, whether that was confirmed or not.
+data Failures { latest: Fault, exchanges: List<ExchangeId> = [] }
+
 pub type Campaign {
   pub readonly draft: Frozen<Description>,
   pub readonly run_count: Int = 0,
@@ -46,11 +50,12 @@ pub type Campaign {
   pub readonly failed_plain_run_count: Int = 0,
   pub readonly baseline: Outcome? = none,  // The latest exchange that succeeded in a plain run.
   pub readonly phase: Phase = :unsteady,
-  pub readonly trouble: Trouble? = none,  // of the latest plain run
+  pub readonly trouble: Trouble? = none,     // of the latest plain run
+  pub readonly latest_change: Text? = none,  // of the baseline, since it first succeeded twice
   pub readonly untried: List<Variation> = [],
   pub readonly findings: List<Finding> = [],
   pub readonly set_aside: List<Variation> = [],  // They have no verdict, and aren't in this plan.
-  pub readonly last_failures: Map<Variation, Fault> = Map(),  // whether confirmed or not
+  failures: Map<Variation, Failures> = Map(),
   suspicion: Suspicion? = none,
   setbacks: Map<Variation, Int> = Map(),
 
@@ -189,6 +194,16 @@ spec fn is_unusual(fault: Fault, runs: [Outcome], exchange: ExchangeId) -> Bool 
   }
 }
 
+spec fn Campaign.has_failed_in(self, variation: Variation, exchange: ExchangeId) -> Bool {
+  @failures.get(variation) is some(failures) and failures.exchanges.has(exchange)
+}
+
+// Whether the variation has failed in any exchange but the baseline's.
+spec fn Campaign.has_failed_elsewhere(self, variation: Variation) -> Bool {
+  @failures.get(variation) is some(failures)
+    and any exchange in failures.exchanges { @baseline?.exchange != exchange }
+}
+
 spec fn has_verdict(findings: [Finding], variation: Variation) -> Bool {
   any finding in findings { finding.variation == variation }
 }
@@ -258,6 +273,10 @@ pub fn Campaign.suspect(self) -> (Variation, Fault)? {
   (@untried[0], fault)
 }
 
+pub fn Campaign.latest_failure(self, variation: Variation) -> Fault? {
+  @failures.get(variation)?.latest
+}
+
 pub fn Campaign.next_trial(self) -> Trial? {
   variation = try @next_variation()
   baseline = try @baseline
@@ -317,9 +336,29 @@ pub fn Campaign.record(edit self, outcome: Outcome) {
   proved require outcome.fault is not none or is_success(outcome)
   claim @history == old @history + [outcome] and @plan == old @plan and @all_plans == old @all_plans
 
-  // A variation that passes, and hasn't just failed, is called tolerated at once.
-  claim if outcome.rewrite is some(rewrite) and outcome.fault is none and old @suspicion is none {
+  // A variation that passes is called tolerated at once, unless it has just failed, or has ever
+  // failed in another exchange.
+  claim if outcome.rewrite is some(rewrite)
+      and outcome.fault is none
+      and old @suspicion is none
+      and not (old self).has_failed_elsewhere(rewrite.variation) {
     @findings == old @findings + [Finding { variation: rewrite.variation, verdict: :tolerated }]
+  }
+
+  // A pass in one exchange never clears a failure in another.
+  claim every finding in @findings[(old @findings).size..] {
+    if finding.verdict is :tolerated { not (old self).has_failed_elsewhere(finding.variation) }
+  }
+
+  // Each failure is remembered for good, with the exchange in which it happened.
+  claim if outcome.rewrite is some(rewrite) and is_failure_of(outcome, rewrite.variation) {
+    @latest_failure(rewrite.variation) == outcome.fault
+      and old @baseline is some(control)
+      and @has_failed_in(rewrite.variation, control.exchange)
+  }
+
+  claim every variation: Variation, exchange: ExchangeId {
+    if (old self).has_failed_in(variation, exchange) { @has_failed_in(variation, exchange) }
   }
 
   // A side isn't blamed for a goodbye that it has also sent in a plain run of that exchange.
@@ -402,10 +441,17 @@ fn Campaign.record_varied(edit self, outcome: Outcome, rewrite: Rewrite) {
   proved require outcome.fault is not none or sent_no_more(outcome, @history)
   proved require if is_failure_of(outcome, rewrite.variation) { @has_more_evidence() }
 
-  fault = outcome.fault
-    else return @conclude(if @suspicion is none { :tolerated } else { :unclear(:intermittent) })
+  exchange = (@baseline else panic("a varied run has a baseline")).exchange
+  fault = outcome.fault else {
+    if @suspicion is not none { return @conclude(:unclear(:intermittent)) }
+    is_cleared = (@failures.get(rewrite.variation)?.exchanges else []).all(each => each == exchange)
+    return @conclude(if is_cleared { :tolerated } else { :unclear(:passed_elsewhere) })
+  }
+
   if fault.side != rewrite.receiver { return @set_back(:sender_failed(fault)) }
-  @last_failures[rewrite.variation] = fault
+  edit failures = @failures.get_or_insert(rewrite.variation, Failures { latest: fault })
+  failures.latest = fault
+  failures.exchanges.push_unique(exchange)
   @suspicion = if @suspicion is some(earlier) {
     Suspicion {
       failure: outcome,
@@ -440,7 +486,8 @@ fn Campaign.record_plain(edit self, outcome: Outcome) {
 
   if copy @trouble is some(trouble) {
     if outcome.was_trial or @suspicion is not none { @set_back(:plain_run(trouble)) }
-    if trouble is :differed(_) {
+    if trouble is :differed(path) {
+      if @phase is not :unsteady or @latest_change is not none { @latest_change = path }
       @baseline = outcome
       @phase = :unsteady
     }

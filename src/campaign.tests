@@ -38,6 +38,7 @@ fn Campaign.verdicts(self) -> List<Text> {
         :tolerated => "tolerated"
         :blamed(fault, _) => "blames the {fault.side.name}"
         :unclear(:intermittent) => "intermittent"
+        :unclear(:passed_elsewhere) => "passed elsewhere"
         :unclear(:sender_failed(_)) => "sender failed"
         :unclear(:plain_run(_)) => "plain run"
         :unclear(:excused(_)) => "excused"
@@ -92,7 +93,11 @@ test "a side that fails every nth time isn't blamed, and the campaign still ends
 test "a server that changes its answer for good isn't blamed" {
   change = each(0..6)
   campaign = after_runs(20, (i, _) => if i < change { :fine } else { :other_answer })
-  expect campaign.verdicts() == ["1 tolerated", "2 tolerated", "3 tolerated"]
+
+  // The variation that got the first such answer has failed, in an exchange that never comes back.
+  expect campaign.verdicts() == List.filled_by(3, i => {
+    "{i + 1} {if i + 2 == change { "passed elsewhere" } else { "tolerated" }}"
+  })
 }
 
 test "a failure of the side that didn't receive the variation blames nobody" {

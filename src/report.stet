@@ -2,6 +2,7 @@
 import codec
 import ./campaign { Campaign, Doubt, Finding, Trouble }
 import ./side { Side }
+import ./variation { Variation }
 
 const max_bytes_shown = 48
 
@@ -9,7 +10,17 @@ pub fn report(state: Campaign) -> Text {
   var sections: List<Text> = [progress(state)]
   for side in Side.all { sections.push(side_report(state, side)) }
 
-  if not state.set_aside.is_empty() { sections.push(set_aside_report(state)) }
+  // If a variation breaks a side for good, this is the only sign of which one it was.
+  suspect = state.suspect()?.0
+  waiting = state.untried.filter(each => each != suspect and state.latest_failure(each) is not none)
+  if not waiting.is_empty() {
+    sections.push(undecided_report(state, "No verdict yet, after a failure:", waiting))
+  }
+
+  if not state.set_aside.is_empty() {
+    heading = "No verdict, since the plain exchange changed:"
+    sections.push(undecided_report(state, heading, state.set_aside))
+  }
 
   gaps = unvaried_steps(state)
   if not gaps.is_empty() { sections.push((["Not varied:"] + gaps).join("\n")) }
@@ -33,7 +44,10 @@ fn progress(state: Campaign) -> Text {
     status.add("\n{failed} of {plain} plain runs failed, so a FAILED entry may be chance.")
   }
 
-  // If a variation crashes a side for good, this is the only sign of which one it was.
+  if state.latest_change is some(path) {
+    status.add("\nThe plain exchange changed at `{path}` after variations had begun.")
+  }
+
   if state.suspect() is some((suspect, fault)) {
     return "{status}\nSuspected, but not yet confirmed: step {suspect.step + 1}, {suspect}: {fault}."
   }
@@ -50,14 +64,14 @@ fn side_report(state: Campaign, side: Side) -> Text {
   unclear = findings.count(finding => label(finding) is :unclear)
   tolerated = findings.size - failed - unclear
   heading = "The {side.name}: {failed} failed, {unclear} unclear, {tolerated} tolerated"
-  ([heading] + findings.flat_map(finding_lines)).join("\n")
+  ([heading] + findings.flat_map(finding => finding_lines(state, finding))).join("\n")
 }
 
-fn set_aside_report(state: Campaign) -> Text {
-  var text = "No verdict, since the plain exchange changed:"
-  for variation in state.set_aside {
+fn undecided_report(state: Campaign, heading: Str, variations: [Variation]) -> Text {
+  var text = Text(heading)
+  for variation in variations {
     text.add("\n  step {variation.step + 1}, {variation}")
-    if state.last_failures.get(variation) is some(fault) { text.add("\n    unconfirmed: {fault}") }
+    if state.latest_failure(variation) is some(fault) { text.add("\n    unconfirmed: {fault}") }
   }
 
   text
@@ -77,9 +91,13 @@ fn label(finding: Finding) -> Label {
   }
 }
 
-fn finding_lines(finding: Finding) -> List<Text> {
+fn finding_lines(state: Campaign, finding: Finding) -> List<Text> {
   details: List<Text> = match finding.verdict {
     :tolerated => []
+    :unclear(doubt) if state.latest_failure(finding.variation) is some(fault) => [
+      describe_doubt(doubt),
+      "latest failure: {fault}",
+    ]
     :unclear(doubt) => [describe_doubt(doubt)]
     :blamed(fault, rewrite) => [
       "{fault}",
@@ -95,6 +113,7 @@ fn finding_lines(finding: Finding) -> List<Text> {
 fn describe_doubt(doubt: Doubt) -> Text {
   match doubt {
     :intermittent => "it failed, but passed when it was tried again"
+    :passed_elsewhere => "it passed, but had failed in another exchange"
     :sender_failed(fault) => "{fault}, though it wasn't the one sent the variation"
     :plain_run(trouble) => "without the variation, {describe_trouble(trouble)}"
     :excused(fault) => "{fault}, but then did so without the variation too"

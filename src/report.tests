@@ -148,6 +148,21 @@ test "however the exchange changes, a finished report names each planned variati
   for variation in planned { expect report(state).count("step 1, {variation}\n") == 1 }
 }
 
+test "the report names the latest change of the exchange, below the warning about chance" {
+  var state = Campaign(Frozen.of(tiny_draft()))
+  for (flags, answer) in [(0, "07"), (0, "07"), (0, "08"), (4, "08"), (4, ""), (4, "08")] {
+    var exchange = Run(state.draft, none)
+    _ = exchange.receive(:client, [1, 1, u8(flags), 3, 0])
+    _ = exchange.receive(:server, hex("02 01 {answer}"))
+    state.record(exchange.finish())
+  }
+
+  expect report(state).lines()[1..3] == [
+    "1 of 6 plain runs failed, so a FAILED entry may be chance.",
+    "The plain exchange changed at `ask.flags` after variations had begun.",
+  ]
+}
+
 type Reaction = copes | ignores_variations | hangs_up_on_variations | is_down
 type Answer = u8 where it <= 2
 
