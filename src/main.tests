@@ -1,4 +1,5 @@
 // These tests run the real main on a simulated network and clock.
+import random
 import tasks
 import server/scenarios { checkpoint, close, connect_to, send_sigterm, wait, write_bytes }
 import ./samples { framed_ping, frames_text, hex, stun_text, tiny_text }
@@ -958,6 +959,78 @@ test "a failure in an outage is cleared by a pass in the same exchange" with sce
 
   expect report.contains("The server: 0 failed, 0 unclear, 17 tolerated")
   expect report.lines()[1].ends_with("may be chance.") and not report.contains("hung up")
+}
+
+const pipelined_text = unmarked_text.replace("2 pong", "2 pong\n  3 get u8\n  4 got\n  5 alert")
+  + "\n  client get\n  server got"
+
+const got = hex("04 0000")
+
+// The client sends `request` and `get` in one write. The server answers both, unless it's brittle
+// and is sent an unknown option.
+fn report_on_pipeline(draft: Str, request: [u8], is_brittle: Bool, get: fn(Int) -> u8) -> Text {
+  play_campaign(
+    draft,
+    i => [concat([request, [3, 0, 1, get(i)]])],
+    received => if is_brittle and has_unknown_option(received) { [] } else { pong + got },
+    max_runs: 200,
+  ).report
+}
+
+test "a server isn't blamed when the client changes what it sends ahead" with scenarios {
+  draft = pipelined_text.replace("ping Options", "ping u8 reserved 0x80")
+  report = report_on_pipeline(draft, hex("01 0001 00"), false, i => u8(Int(i is 2 | 4 | 5)))
+  expect report.starts_with("Finished")
+  expect report.contains("The server: 0 failed, 0 unclear, 1 tolerated")
+}
+
+test "nor when it does so at random" with scenarios {
+  var rng = random.new(each(0..5))
+  report = report_on_pipeline(pipelined_text, options_ping, false, _ => u8(Int(rng.below(10) < 4)))
+  expect report.contains("The server: 0 failed")
+}
+
+test "if it does so for good, the new exchange is tested" with scenarios {
+  report = report_on_pipeline(pipelined_text, options_ping, false, i => u8(Int(i >= 2)))
+  expect report.contains("The server: 0 failed, 0 unclear, 17 tolerated")
+  expect report.lines()[1].starts_with("The plain exchange changed at `get`")
+}
+
+test "if it does so in every varied run, the reason names the field" with scenarios {
+  draft = pipelined_text.replace("ping Options", "ping u8 reserved 0x80")
+  report = report_on_pipeline(draft, hex("01 0001 00"), false, i => u8(Int(i is 2 | 4 | 6)))
+  expect report.starts_with("Finished after 7 runs.")
+  expect details_of(report, "  unclear step 1, the stream: reserved bits 0x80 of `ping` set").trim()
+    == "the client changed `get` before the rewrite was answered"
+}
+
+test "a server that hangs up on a client which sends ahead is still blamed" with scenarios {
+  expect report_on_pipeline(pipelined_text, options_ping, true, _ => 0)
+    .contains("The server: 7 failed, 0 unclear, 10 tolerated")
+}
+
+test "so is a silent one, on which the client gives up with an alert" with scenarios {
+  with_draft(pipelined_text, "", () => {
+    for _ in 0..50 {
+      dial_server("server")
+      _ = send("client", options_ping)
+      if has_unknown_option(receive("server")) {
+        _ = send("client", hex("05 0000"))
+      } else {
+        _ = send("server", pong)
+        _ = send("client", hex("03 0001 00"))
+        _ = send("server", got)
+      }
+
+      close("client")
+      close("server")
+      wait(100ms)
+    }
+
+    report = read_report()
+    expect report.contains("The server: 7 failed, 0 unclear, 10 tolerated")
+    expect report.count("the server didn't send `pong` in time") == 7
+  })
 }
 
 test "a bad header or alignment stops the relay from starting" with scenarios {
