@@ -1,5 +1,6 @@
 import ./run { Run }
-import ./samples { hex, record_and_plan, tiny_draft }
+import ./samples { draft_of, hex, record_and_plan, tiny_draft }
+import ./side { Side }
 
 // How the two implementations behave in one run.
 type Behavior = fine | server_fails | client_fails | client_never_starts | other_answer
@@ -149,4 +150,53 @@ test "runs go on during planning, and a plan for an exchange that has changed is
   campaign.adopt_plan(second, plan_exchange(campaign.draft, second))
   campaign.record(second)  // This run began before the plan was ready.
   expect campaign.untried.size == 3 and campaign.setbacks.is_empty()
+}
+
+// The forms that a sender's second message may take. The exchange may rule out `unwanted`.
+table Request | bytes: Str {
+  usual       | "03 02 00 00"
+  other       | "03 02 00 01"
+  unwanted    | "03 02 01 00"
+  unparsable  | "03 01 00"
+}
+
+// What the sender does in a varied run, and in a plain one.
+data Habit { varied: Request, plain: Request, sends_ahead: Bool }
+type Habits = List<Habit> where 1 <= it.size <= 4
+
+test "a receiver that always answers never fails, whatever its peer's next step holds" (
+  sender: Side,
+  has_condition: Bool,
+  is_listed_before_answer: Bool,
+  habits: Habits,
+) {
+  receiver = sender.other()
+  get = " {sender.name} get {if has_condition { "kind=0" } else { "" }}"
+  pong = " {receiver.name} pong"
+  draft = "record Get\n kind u8\n key u8\nmessages tag u8 length u8\n 1 ping u8 reserved 3\n 2 pong"
+    + "\n 3 get Get\nexchange\n {sender.name} ping\n"
+    + if is_listed_before_answer { "{get}\n{pong}" } else { "{pong}\n{get}" }
+  var campaign = Campaign(Frozen.of(draft_of(draft))), plain_request = Request.usual
+  for i in 0..30 {
+    habit = habits[i % habits.size]
+    var exchange = Run(campaign.draft, campaign.next_trial())
+    is_varied = exchange.receive(sender, hex("01 01 00")) != hex("01 01 00")
+    request = if i < 2 { Request.usual } else if is_varied { habit.varied } else { habit.plain }
+    if habit.sends_ahead { _ = exchange.receive(sender, hex(request.bytes)) }
+    _ = exchange.receive(receiver, hex("02 00"))
+    if not habit.sends_ahead { _ = exchange.receive(sender, hex(request.bytes)) }
+
+    outcome = exchange.finish()
+    record_and_plan(edit campaign, outcome)
+    expect outcome.fault?.side != receiver
+    if not is_varied {
+      plain_request = request
+    } else if request != plain_request and habit.sends_ahead {
+      expect campaign.next_trial() is none
+    } else if request == plain_request {
+      expect outcome.fault is none
+    }
+  }
+
+  expect not campaign.has_blame()
 }
