@@ -28,6 +28,7 @@
 15. The `last` mark changes no rewrite or report of a description that doesn't use it.
 16. A variation that my program failed is never called ok because it passed in another exchange, and
     the report names it until it has a verdict.
+17. My program is never blamed for its peer's changing the exchange.
 
 ## Other rules
 - "The same exchange" is one whose messages have the same known values, apart from the fields that
@@ -63,7 +64,10 @@
   alignment bytes aren't part of its body, and header fields aren't among the 10,000.
 - Each side's messages have to come in the exchange's order, but the two sides may overlap.
 - A sender that gives up while its rewritten message is unanswered isn't at fault. The receiver is.
-  Only a step that the exchange lists after the rewritten one answers it.
+  It gives up by hanging up, or by sending a message that isn't its next step. Only a step that the
+  exchange lists after the rewritten one answers it.
+- A step that a sender sends ahead of the answer also has other values if it lacks a number that the
+  exchange requires, or can no longer be parsed.
 - A receiver that hangs up before it has answered is at fault, whoever's turn it is. Once it has
   answered, the fault is with the side whose turn it is, since the other may just have given up.
 - Only fields that the plain exchange contains are varied. Where a field repeats, a change to

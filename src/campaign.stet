@@ -24,6 +24,7 @@ pub type Doubt =
   | intermittent      // It failed, and then passed.
   | passed_elsewhere  // It passed, but had failed in another exchange.
   | sender_failed(Fault)
+  | spoiled(Fault)  // It counts against nobody.
   | plain_run(Trouble)
   | excused(Fault)  // A later plain run did the same.
   | never_made
@@ -57,6 +58,7 @@ pub type Campaign {
   pub readonly set_aside: List<Variation> = [],  // They have no verdict, and aren't in this plan.
   failures: Map<Variation, Failures> = Map(),
   suspicion: Suspicion? = none,
+  may_have_changed: Bool = false,  // The latest run was a varied one, and another exchange.
   setbacks: Map<Variation, Int> = Map(),
 
   // The most that each side has sent after the last step in a plain run. An exchange may come back,
@@ -225,6 +227,7 @@ spec fn is_failure_of(outcome: Outcome, tried: Variation) -> Bool {
     and rewrite.variation == tried
     and outcome.fault is some(fault)
     and fault.side == rewrite.receiver
+    and fault.problem is not :changed_ahead(_)
 }
 
 // Whether each step that `outcome` got through has the same values in `control`.
@@ -255,11 +258,14 @@ pub fn Campaign.next_variation(self) -> Variation? {
   }
 
   // While the plain exchange works and nothing is suspected, no variation is left waiting.
-  claim if @phase is :varying and @trouble is none and @suspicion is none {
+  claim if @phase is :varying
+      and @trouble is none
+      and @suspicion is none
+      and not @may_have_changed {
     (result is none) == @untried.is_empty()
   }
 
-  if @phase is not :varying or @trouble is not none { return none }
+  if @phase is not :varying or @trouble is not none or @may_have_changed { return none }
   if @confirming_run() == :plain { return none }
   @untried.first()
 }
@@ -368,6 +374,10 @@ pub fn Campaign.record(edit self, outcome: Outcome) {
     }
   }
 
+  // If a varied run was another exchange, the next one is plain.
+  claim @may_have_changed == (outcome.fault?.problem is some(:changed_ahead(_)))
+  claim if @may_have_changed { @next_variation() is none }
+
   // A verdict is final.
   claim @findings.starts_with(old @findings)
 
@@ -388,6 +398,7 @@ pub fn Campaign.record(edit self, outcome: Outcome) {
 
   @history = proof_only(@history + [outcome])
   @run_count += 1
+  @may_have_changed = outcome.fault?.problem is some(:changed_ahead(_))
   if outcome.rewrite is some(rewrite) {
     @record_varied(outcome, rewrite)
   } else {
@@ -448,6 +459,7 @@ fn Campaign.record_varied(edit self, outcome: Outcome, rewrite: Rewrite) {
     return @conclude(if is_cleared { :tolerated } else { :unclear(:passed_elsewhere) })
   }
 
+  if fault.problem is :changed_ahead(_) { return @set_back(:spoiled(fault)) }
   if fault.side != rewrite.receiver { return @set_back(:sender_failed(fault)) }
   edit failures = @failures.get_or_insert(rewrite.variation, Failures { latest: fault })
   failures.latest = fault

@@ -41,6 +41,7 @@ fn Campaign.verdicts(self) -> List<Text> {
         :unclear(:intermittent) => "intermittent"
         :unclear(:passed_elsewhere) => "passed elsewhere"
         :unclear(:sender_failed(_)) => "sender failed"
+        :unclear(:spoiled(_)) => "spoiled"
         :unclear(:plain_run(_)) => "plain run"
         :unclear(:excused(_)) => "excused"
         :unclear(:never_made) => "never made"

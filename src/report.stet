@@ -115,6 +115,7 @@ fn describe_doubt(doubt: Doubt) -> Text {
     :intermittent => "it failed, but passed when it was tried again"
     :passed_elsewhere => "it passed, but had failed in another exchange"
     :sender_failed(fault) => "{fault}, though it wasn't the one sent the variation"
+    :spoiled(fault) => "{fault}"
     :plain_run(trouble) => "without the variation, {describe_trouble(trouble)}"
     :excused(fault) => "{fault}, but then did so without the variation too"
     :never_made => "it didn't fit the later messages, or came too late to be answered"

@@ -36,6 +36,7 @@ pub type Problem =
   | wrong_value(path: Text)
   | differed(path: Text)
   | surplus(message: Text, count: Int)  // It sent too many after the last step.
+  | changed_ahead(path: Text)  // It made the run another exchange before its rewrite was answered.
 
 // A digest of the values of a run's steps.
 pub type ExchangeId = [u8; 32]
@@ -317,6 +318,11 @@ fn Run.hear(edit self, sender: Side, bytes: [u8]) -> List<u8>? {
     @is_rewrite_answered == old @is_rewrite_answered
   }
 
+  // Whatever one side's step holds, it can't put the other at fault, unless that has hung up.
+  claim if old @outcome.fault is none and @outcome.fault?.side == sender.other() {
+    @has_hung_up(sender.other())
+  }
+
   claim if result is some(rewritten) {
     old @outcome.rewrite is none
       and @outcome.rewrite is some(rewrite)
@@ -333,14 +339,14 @@ fn Run.hear(edit self, sender: Side, bytes: [u8]) -> List<u8>? {
 
   index = @next_step_of(sender) else panic("only an expected message is heard")
   heard = read_step(@draft, @draft.steps[index], bytes) catch problem {
-    @set_fault(sender, problem)
+    @reject_step(sender, problem)
     return none
   }
 
   if @trial is some(trial)
       and first_difference(trial.baseline[index].values, heard.values) is some(path) {
     if @outcome.rewrite is not none {
-      @set_fault(
+      @reject_step(
         sender,
         if heard.problem is some(why) and path == @draft.steps[index].message {
           :illegal(@draft.steps[index].message, why)
@@ -426,6 +432,16 @@ fn Run.vary(edit self, sender: Side, step: Size, original: [u8]) -> List<u8>? {
   rewritten
 }
 
+// The side has sent its next step, so it hasn't given up, whatever is wrong with that.
+fn Run.reject_step(edit self, side: Side, take problem: Problem) {
+  if @owes_answer(side.other())
+      and problem is :differed(path) | :wrong_value(path) | :illegal(path, _) {
+    @outcome.fault = Fault { side, problem: :changed_ahead(path) }
+  } else {
+    @outcome.fault = Fault { side, problem }
+  }
+}
+
 fn Run.set_fault(edit self, side: Side, take problem: Problem) {
   // A sender that complains while its rewritten message is unanswered has run out of patience.
   if @owes_answer(side.other()) and @awaited() is some(step) and step.sender != side {
@@ -450,6 +466,7 @@ pub Fault is Shown {
       :illegal(name, why) => "sent an illegal `{name}` ({why})"
       :wrong_value(path) => "didn't send the expected `{path}`"
       :differed(path) => "answered differently, at `{path}`"
+      :changed_ahead(path) => "changed `{path}` before the rewrite was answered"
     }
 
     "the {@side.name} {deed}"
