@@ -1033,6 +1033,48 @@ test "so is a silent one, on which the client gives up with an alert" with scena
   })
 }
 
+const greeting_text = unmarked_text.replace("ping", "hello").replace("pong", "hi")
+
+// Each side sends as soon as it dials. The server sends `ack` for an unvaried `hello`, and hangs
+// up.
+fn report_on_greetings(draft: Str, first: Side, ack: [u8]) -> Text {
+  var report = ""
+  with_draft(draft, "", () => {
+    since = checkpoint()
+    for _ in 0..100 {
+      var arrived = PerSide<List<u8>> { client: [], server: [] }
+      for side in [first, first.other()] {
+        if side is :server { connect_to("server", 7000) }
+        arrived.of(side).append(send(side.name, if side is :server { pong } else { options_ping }))
+      }
+
+      for side in Side.all { arrived.of(side).append(receive(side.name)) }
+      expect arrived.client == pong
+      if arrived.server == options_ping { _ = send("server", ack) }
+      close("server")
+      close("client")
+      wait(100ms)
+      if since.output().contains("Finished") { break }
+    }
+
+    report = read_report()
+  })
+
+  report
+}
+
+test "a greeting that came before the client dialed doesn't answer its rewrite" with scenarios {
+  report = report_on_greetings(greeting_text, :server, [])
+  expect report.contains("The server: 0 failed, 17 unclear, 0 tolerated")
+  expect report.count("or came too late to be answered") == 17
+}
+
+test "a later step does, whichever side dials first" with scenarios {
+  draft = greeting_text.replace("2 hi", "2 hi\n  3 ack") + "\n  server ack"
+  expect report_on_greetings(draft, each(Side.all), hex("03 0000"))
+    .contains("The server: 17 failed, 0 unclear, 0 tolerated")
+}
+
 test "a bad header or alignment stops the relay from starting" with scenarios {
   (draft, before, after, line) = each(
     (frames_text, "  tag u8\n  flags", "  flags", 1),
