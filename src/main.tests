@@ -1075,6 +1075,61 @@ test "a later step does, whichever side dials first" with scenarios {
     .contains("The server: 17 failed, 0 unclear, 0 tolerated")
 }
 
+// What a receiver sends before its answer.
+table Opening | bytes: Str {
+  nothing     | ""
+  ignorable   | "09 02 0000"
+  greeting    | "03 02 0000"
+}
+
+type EarlySize = Int where 0 <= it <= 7
+
+test "an answer only counts if none of it had come when its pair began" (
+  receiver: Side,
+  first: Side,
+  opening: Opening,
+  early_size: EarlySize,
+  waits_in_line: Bool,
+) with scenarios {
+  sender = receiver.other()
+  draft = "messages tag u8 length u8\n 1 ask u8 reserved 1\n 2 answer u8\n 3 greeting u16"
+    + (if opening is :greeting {
+      "\nexchange\n {receiver.name} greeting"
+    } else {
+      "\n allow unknown 9\nexchange"
+    })
+    + "\n {sender.name} ask\n {receiver.name} answer"
+  (ask, part) = (hex("01 01 00"), hex("{opening.bytes} 02 01 07"))
+  early = part.first_items(early_size)
+
+  // A message whose header is cut short may be the answer.
+  may_be_answer = early.size > hex(opening.bytes).size or early == [9]
+
+  // If they wait in line, each pair dials while the one before it is still open.
+  dial_order = if waits_in_line { [first, first.other()] } else { [receiver, sender] }
+  with_draft(draft, "", () => {
+    for i in 0..5 {
+      if i > 0 and not waits_in_line { close_pair(i - 1) }
+      for side in dial_order {
+        if side is :server { connect_to("server {i}", 7000) }
+        _ = send("{side.name} {i}", if side == receiver { early } else { ask })
+      }
+
+      if i > 0 and waits_in_line { close_pair(i - 1) }
+      _ = send("{receiver.name} {i}", part[early.size..])
+    }
+
+    report = read_report()
+    expect report.contains("\n  ok ") == not may_be_answer
+    expect not report.contains("chance") and not report.contains("Suspected")
+  })
+}
+
+fn close_pair(number: Int) {
+  for side in Side.all { close("{side.name} {number}") }
+  wait(100ms)
+}
+
 test "a bad header or alignment stops the relay from starting" with scenarios {
   (draft, before, after, line) = each(
     (frames_text, "  tag u8\n  flags", "  flags", 1),
