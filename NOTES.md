@@ -29,6 +29,7 @@
 16. A variation that my program failed is never called ok because it passed in another exchange, and
     the report names it until it has a verdict.
 17. My program is never blamed for its peer's changing the exchange.
+18. Nothing that arrived before the other side connected makes a variation ok.
 
 ## Other rules
 - "The same exchange" is one whose messages have the same known values, apart from the fields that
@@ -68,6 +69,9 @@
   exchange lists after the rewritten one answers it.
 - A step that a sender sends ahead of the answer also has other values if it lacks a number that the
   exchange requires, or can no longer be parsed.
+- What a variation's receiver sent while its pair waited in line doesn't answer it either. Up to
+  8 MiB of that is read before anything from the other side. A message whose header is then cut
+  short is taken for its next step.
 - A receiver that hangs up before it has answered is at fault, whoever's turn it is. Once it has
   answered, the fault is with the side whose turn it is, since the other may just have given up.
 - Only fields that the plain exchange contains are varied. Where a field repeats, a change to

@@ -177,6 +177,12 @@ that were left without a verdict.
 A message is only varied if its receiver sends something later in the exchange. So end the exchange
 with an acknowledgment, which its sender only sends once it has read everything.
 
+A message that reached the relay before the other side connected, even in part, never answers a
+rewrite. It still counts as its step, and a variation that nothing else could answer is unclear. But
+the relay can't tell when an answer crosses the rewrite on the wire. So if a side sends a step
+without waiting, as with a greeting, a variation may be ok though it was never read. The remedy is a
+later step, which that side only sends once it has read the varied message.
+
 ## What's proved and what's tested
 **Rewrites.** Each one is checked before it's sent, by decoding it again.
 - Proved: a run can't skip that check, and bytes only pass it if they're legal and have the same
@@ -210,7 +216,8 @@ failed, and whose fault that was. That the record is right is only tested, unles
   [REVIEWS.md](REVIEWS.md) has cases in which a correct server is blamed.
 - Proved: a variation is only ok if a run that was sent it got through every step, with the same
   known values as a plain run that succeeded. Its receiver also has to have answered, by sending a
-  later step of the exchange after the rewrite.
+  later step of the exchange that the relay finished reading after the rewrite. That it reads what
+  came before the pair began first, and doesn't take that for an answer, is only tested.
 - Proved: each failure of a variation is remembered with its exchange, and the variation isn't then
   called ok in another. Exchanges are told apart by a digest of their values, which is only tested.
 - Proved: a receiver that hangs up before it answers is recorded as at fault, unless the run has

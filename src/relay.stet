@@ -55,6 +55,10 @@ data Pair {
 
   // The run says nothing of the sides, since the relay cut it short or one gave up before it began.
   is_void: Bool,
+
+  // The receiver of the planned rewrite, until what it had already sent has been taken in. The
+  // other side isn't read before then, so that none of that can pass for an answer.
+  read_first: Side?,
 }
 
 // What's large is in a Table or a Frozen, since every change copies the rest.
@@ -189,11 +193,28 @@ fn Relay.may_talk(self, id: LinkId) -> Bool {
   link.stage is :paired and @pair is some(pair) and not pair.run.has_hung_up(link.side)
 }
 
-// Whether the connection's peer is too far behind to be given more.
+pub fn Relay.is_read_first(self, id: LinkId) -> Bool {
+  @may_talk(id) and @pair?.read_first == @links.at(id).side
+}
+
+// All that the connection had sent when its pair began has been taken in.
+pub fn Relay.end_early_input(edit self, edit tx: Tx, id: LinkId) {
+  claim keeps_bytes(old self, self)
+
+  if not @is_read_first(id) { return }
+  side = @links.at(id).side
+  edit pair = @pair else panic("a paired link has a pair")
+  pair.run.edit_value(exchange => exchange.end_early_input(side))
+  pair.read_first = none
+  tx.wake_all(pair.links.of(side.other()).changed())
+}
+
+// Whether the connection's peer has to be read first, or is too far behind to be given more.
 pub fn Relay.must_pause(self, id: LinkId) -> Bool {
   link = @links.at(id)
   if link.stage is not :paired { return false }
   pair = @pair else panic("a paired link has a pair")
+  if pair.read_first == link.side.other() { return true }
   peer = @links.get(pair.links.of(link.side.other())) else return false
   peer.outbox.bytes.size >= max_outbox_size
 }
@@ -375,10 +396,12 @@ fn Relay.start_pair(edit self, edit tx: Tx) {
 
   // A void run isn't varied. That might crash a side, and nothing would be learned from it.
   is_void = @links.at(client).has_given_up or @links.at(server).has_given_up
+  exchange = Run(@campaign.draft, if is_void { none } else { @campaign.next_trial() })
   @pair = Pair {
     links: PerSide { client, server },
     deadline: Clock.monotonic() + @timeout,
-    run: Frozen.of(Run(@campaign.draft, if is_void { none } else { @campaign.next_trial() })),
+    read_first: exchange.planned_receiver(),
+    run: Frozen.of(exchange),
     is_void,
   }
 

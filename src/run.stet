@@ -58,6 +58,7 @@ pub type Run {
   pub readonly outcome: Outcome,
   further: PerSide<Counter>,
   is_rewrite_answered: Bool = false,
+  early_step: Size? = none,  // The receiver had begun to send it when the run began.
   has_hung_up: PerSide<Bool> = PerSide { client: false, server: false },
 
   // The start of each side's next message. Every run holds a message back until it's whole, so
@@ -72,12 +73,13 @@ pub type Run {
   }
 
   // A rewrite is the planned one, it changes the message, and its receiver owes an answer to it.
-  // An answer is a step that comes later in the exchange.
+  // An answer is a step that comes later in the exchange, and that wasn't begun early.
   claim if @outcome.rewrite is some(rewrite) {
     @trial?.variation == rewrite.variation
       and rewrite.rewritten != rewrite.original
       and any i in 0..@draft.steps.size {
         i > rewrite.variation.step
+          and i != @early_step
           and @draft.steps[i].sender == rewrite.receiver
           and (@outcome.heard[i] is not none) == @is_rewrite_answered
       }
@@ -117,6 +119,27 @@ pub fn Run.is_decided(self) -> Bool {
 }
 
 pub fn Run.has_hung_up(self, side: Side) -> Bool { @has_hung_up.of(side) }
+
+// The side that's to be sent a rewrite, if one is planned.
+pub fn Run.planned_receiver(self) -> Side? {
+  @draft.steps[(try @trial).variation.step].sender.other()
+}
+
+// The receiver's bytes so far were all sent before the run began. So a step that they've only begun
+// can't answer a rewrite, any more than the whole ones can.
+pub fn Run.end_early_input(edit self, receiver: Side) {
+  require @outcome.rewrite is none
+
+  begun = @held.of(receiver)
+  if begun.is_empty() or starts_ignorable(@draft.messages, begun) { return }
+  @early_step = @next_step_of(receiver)
+}
+
+// It's false if the header hasn't all come.
+fn starts_ignorable(messages: Block, bytes: [u8]) -> Bool {
+  head = message.read_head(messages, bytes) catch _ { return false }
+  messages.ignorable(head.tag.value) is not none
+}
 
 // Takes in bytes from `sender`, and returns those that are now due to the other side.
 pub fn Run.receive(edit self, sender: Side, bytes: [u8]) -> List<u8> {
@@ -259,14 +282,16 @@ fn Run.next_step_of(self, side: Side) -> Size? {
   none
 }
 
-// Whether `side` has yet to take a step that the exchange lists after `earlier`.
-fn Run.has_step_after(self, side: Side, earlier: Size) -> Bool {
+// Whether `side` has yet to take a step that would answer the step `asked`.
+fn Run.may_answer(self, side: Side, asked: Size) -> Bool {
   for i, step in @draft.steps {
-    if i > earlier and step.sender == side and @outcome.heard[i] is none { return true }
+    if @is_answer(i, asked) and step.sender == side and @outcome.heard[i] is none { return true }
   }
 
   false
 }
+
+fn Run.is_answer(self, step: Size, asked: Size) -> Bool { step > asked and step != @early_step }
 
 fn Run.owes_answer(self, side: Side) -> Bool {
   @outcome.rewrite?.receiver == side and not @is_rewrite_answered
@@ -360,7 +385,9 @@ fn Run.hear(edit self, sender: Side, bytes: [u8]) -> List<u8>? {
     @trial = none  // It's another exchange, so a failure would say nothing about the variation.
   }
 
-  if @outcome.rewrite is some(made) and made.receiver == sender and index > made.variation.step {
+  if @outcome.rewrite is some(made)
+      and made.receiver == sender
+      and @is_answer(index, made.variation.step) {
     @is_rewrite_answered = true
   }
 
@@ -425,7 +452,7 @@ fn Run.vary(edit self, sender: Side, step: Size, original: [u8]) -> List<u8>? {
 
   // Only what the receiver says afterward can show that it coped.
   receiver = sender.other()
-  if @has_hung_up(receiver) or not @has_step_after(receiver, step) { return none }
+  if @has_hung_up(receiver) or not @may_answer(receiver, step) { return none }
 
   rewritten = try variation.rewrite(@draft.messages, original, planned)
   @outcome.rewrite = Rewrite { variation: planned, receiver, original: copy original, rewritten }

@@ -9,6 +9,10 @@ import ./side { Side }
 const read_size = 64 << 10
 const shutdown_check_interval = 500ms
 
+// More than the system holds for a connection that isn't being read. It keeps one that never stops
+// sending from shutting out its peer.
+const max_early_size = 8 << 20
+
 // The least time that a side has to read what's left for it once its pair has ended.
 const last_read_time = 30s
 
@@ -30,6 +34,7 @@ pub fn handle_connection(edit connection: listener.Connection, side: Side, timeo
   member = Member { id: change(Shared, (state, tx) => state.join(edit tx, side)) }
   id = member.id
   if not wait_for_peer(edit connection, id, timeout) { return }
+  if is_read_first(id) { read_early_input(edit connection, id) }
 
   // A write's usual limit would cut off a side that pauses within a long timeout.
   patience = shared_state.read(Shared, state => state.longest_pair()) + last_read_time
@@ -74,9 +79,36 @@ fn has_peer(id: LinkId) -> Bool {
   shared_state.read(Shared, state => state.stage(id) is not :waiting)
 }
 
+fn is_read_first(id: LinkId) -> Bool { shared_state.read(Shared, state => state.is_read_first(id)) }
+
 fn is_over(id: LinkId) -> Bool { shared_state.read(Shared, state => state.stage(id) is :over) }
 
 fn may_read(id: LinkId) -> Bool { shared_state.read(Shared, state => not state.must_pause(id)) }
+
+// Hands over what has already arrived. It never waits, since the peer is waiting for it. If the
+// connection has ended, `read_input` finds that out again.
+fn read_early_input(edit connection: listener.Connection, id: LinkId) {
+  // Each piece that's read is handed over once, as it is, before the next is read.
+  claim before hand_over(link, bytes) {
+    link == id
+      and hand_over.calls.size + 1 == read_more.calls.size
+      and last read_more returned piece
+      and piece == bytes
+  }
+
+  claim before read_more(_, _, _) { hand_over.calls.size == read_more.calls.size }
+  claim read_more failed _ or hand_over.calls.size == read_more.calls.size
+
+  var size = 0
+  while size < max_early_size {
+    bytes = read_more(edit connection, id, 0s) catch _ { break }
+    hand_over(id, bytes)
+    if bytes.is_empty() { break }
+    size += bytes.size
+  }
+
+  change(Shared, (state, tx) => state.end_early_input(edit tx, id))
+}
 
 // This doesn't fail, since that would cancel the writing.
 fn read_input(edit connection: listener.Connection, id: LinkId) {
@@ -90,11 +122,11 @@ fn read_input(edit connection: listener.Connection, id: LinkId) {
       and piece == bytes
   }
 
-  claim before read_more(_, _) { hand_over.calls.size == read_more.calls.size }
+  claim before read_more(_, _, _) { hand_over.calls.size == read_more.calls.size }
   claim read_more failed _ or hand_over.calls.size == read_more.calls.size
 
   while id.changed().wait_until(forever, () => may_read(id)) and not is_over(id) {
-    bytes = read_more(edit connection, id) catch reason {
+    bytes = read_more(edit connection, id, shutdown_check_interval) catch reason {
       return if reason is :closed | :aborted {
         change(Shared, (state, tx) => state.hang_up(edit tx, id))
       } else {
@@ -112,13 +144,13 @@ fn hand_over(id: LinkId, bytes: [u8]) {
   }
 }
 
-// Returns no bytes if none came soon. In a shutdown it only takes what has already arrived.
-fn read_more(edit connection: listener.Connection, id: LinkId) -> List<u8> {
+// Returns no bytes if none came in time. In a shutdown it only takes what has already arrived.
+fn read_more(edit connection: listener.Connection, id: LinkId, timeout: Duration) -> List<u8> {
   claim if succeeds { connection.consumed == old connection.consumed + result }
   claim if fails { connection.consumed == old connection.consumed }
 
   is_draining = listener.is_draining()
-  patience = if is_draining { 0s } else { shutdown_check_interval }
+  patience = if is_draining { 0s } else { timeout }
   match connection.wait_for_input_or(id.changed(), patience, () => is_over(id)) {
     :input => connection.read_some(read_size)
     :timed_out if is_draining => fail listener.EndReason.draining

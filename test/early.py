@@ -22,7 +22,8 @@ def message(tag, size):
 def greet(greeting):
     hello = message(1, 1)
     with relay.dial(relay.SERVER_PORT) as server:
-        writer = threading.Thread(target=server.sendall, args=[greeting])
+        server.sendall(greeting[:80_000])  # More might block until the client has dialed.
+        writer = threading.Thread(target=server.sendall, args=[greeting[80_000:]])
         writer.start()
         time.sleep(0.1)
         with relay.dial(relay.CLIENT_PORT) as client, client.makefile("rb") as stream:
@@ -34,7 +35,9 @@ def greet(greeting):
 
 for banner_size, hi_size in [(0, 0), (70_000, 0), (0, 1 << 20)]:
     with relay.running(DRAFT):
-        for _ in range(8):
+        for _ in range(50):
             greet(message(2, banner_size) + message(3, hi_size))
-        report = relay.report()
+            report = relay.report()
+            if report.startswith("Finished"):
+                break
         assert "The server: 0 failed, 1 unclear, 0 tolerated" in report, (banner_size, report)
