@@ -55,20 +55,12 @@ def field(tag, size):
     return varint(tag) + varint(size) + bytes([tag]) * size
 
 
-def send_and_close(connection, data):
-    def send():
-        connection.sendall(data)
-        connection.shutdown(socket.SHUT_WR)
-
-    threading.Thread(target=send, daemon=True).start()
-
-
 def exchange(ask, answer=ANSWER):
     """Returns what reached the server."""
     with relay.dial(relay.CLIENT_PORT) as client, relay.dial(relay.SERVER_PORT) as server:
-        send_and_close(client, ask)
+        relay.send_and_close(client, ask)
         received = relay.read_all(server)
-        send_and_close(server, answer)
+        relay.send_and_close(server, answer)
         assert relay.read_all(client) == answer
         return received
 
@@ -109,11 +101,11 @@ def large_part_waits_half_closed():
     body = b"".join(field(i % FIELD_COUNT + 1, 101) for i in range(800))
     ask = b"\x01" + len(body).to_bytes(4, "big") + body
     with relay.dial(relay.CLIENT_PORT) as client:
-        send_and_close(client, ask)
+        relay.send_and_close(client, ask)
         time.sleep(1)
         with relay.dial(relay.SERVER_PORT) as server:
             assert relay.read_all(server) == ask
-            send_and_close(server, ANSWER)
+            relay.send_and_close(server, ANSWER)
             assert relay.read_all(client) == ANSWER
     relay.wait_until(lambda: relay.report().startswith("Unfinished after 1 run."))
 
@@ -128,7 +120,7 @@ def flood_is_echoed():
             server.shutdown(socket.SHUT_WR)
 
         threading.Thread(target=echo, daemon=True).start()
-        send_and_close(client, flood)
+        relay.send_and_close(client, flood)
         time.sleep(0.5)  # Every buffer fills while the client isn't reading.
         assert relay.read_all(client) == flood
 
@@ -136,9 +128,9 @@ def flood_is_echoed():
 def flood_follows_the_last_step():
     flood = ANSWER * (5 << 20) + b"\x01" + (32 << 20).to_bytes(4, "big") + bytes(32 << 20)
     with relay.dial(relay.CLIENT_PORT) as client, relay.dial(relay.SERVER_PORT) as server:
-        send_and_close(client, bytes([1, 0, 0, 0, 0]))
+        relay.send_and_close(client, bytes([1, 0, 0, 0, 0]))
         relay.read_all(server)
-        send_and_close(server, flood)
+        relay.send_and_close(server, flood)
         assert relay.read_all(client) == flood
 
 

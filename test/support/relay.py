@@ -4,6 +4,7 @@ import os
 import socket
 import subprocess
 import tempfile
+import threading
 import time
 
 CLIENT_PORT = int(os.environ["PORT"])
@@ -28,6 +29,14 @@ def running(draft_path):
 
 def dial(port):
     return socket.create_connection(("127.0.0.1", port), timeout=120)
+
+
+def send_and_close(connection, data):
+    def send():
+        connection.sendall(data)
+        connection.shutdown(socket.SHUT_WR)
+
+    threading.Thread(target=send, daemon=True).start()
 
 
 def read_all(connection):
