@@ -1,5 +1,6 @@
-import ./run { Outcome, Run }
-import ./samples { draft_around, hex, record_and_plan, tiny_draft }
+import ./message { max_items }
+import ./run { Outcome, Run, max_message_size }
+import ./samples { draft_around, draft_of, hex, record_and_plan, tiny_draft }
 
 // The server doesn't answer if flag 2 is set, and the client quits if just flag 1 is.
 fn report_after(runs: Int, ask: Str = "01 01 00", answers: [Str] = ["02 01 07"]) -> Text {
@@ -224,6 +225,68 @@ test "a failure stays in the report until the variation passes in that exchange"
 
     top = text.cut_text("\n\n").0
     expect top.contains("The plain exchange changed at `answer`") == seen.has_changed
+  }
+}
+
+// The ways for a message to be too large for the relay.
+type Excess = step_bytes | step_fields | ignorable_bytes
+
+// How much larger than that message the draft's `max-size` is.
+type Room = Int where -1 <= it <= 1
+
+test "a message that's only too large for the relay counts against nobody in a varied run" (
+  side: Side,
+  excess: Excess,
+  room: Room?,
+  has_condition: Bool,
+) {
+  body_size = if excess is :step_fields { max_items + 1 } else { max_message_size + 1 }
+  size = (5 + body_size).round_up(4)
+  limit = if room is some(more) { "max-size {size + more}" } else { "" }
+  condition = if has_condition { "first=7" } else { "" }
+  draft = """
+    fields Codes tag u8
+      1 code
+    record List
+      first u8
+      codes Codes
+    messages tag u8 length u32
+      1 ask u8 reserved 1
+      2 list List
+      allow unknown 9
+      align 4
+      {limit}
+    exchange
+      client ask
+      server list {condition}
+      client list {condition}
+    """
+  (ask, list) = (hex("01 00000001 00 0000"), hex("02 00000001 07 0000"))
+  var large = hex("{if excess is :ignorable_bytes { "09" } else { "02" }} {body_size.hex(8)} 07")
+  if excess is :step_fields {
+    large.grow_to(5 + body_size, 1)
+    large.grow_to(size, 0)
+  }
+
+  var state = Campaign(Frozen.of(draft_of(draft)))
+  for _ in 0..100 {
+    var exchange = Run(state.draft, state.next_trial())
+    if exchange.receive(:client, ask) != ask {
+      expect exchange.receive(side, large) + exchange.release(side) == large
+    }
+
+    for each in [Side.server, Side.client] { _ = exchange.receive(each, list) }
+    record_and_plan(edit state, exchange.finish())
+    if not state.findings.is_empty() { break }
+  }
+
+  entry = entry_for(report(state), "{state.findings[0].variation}")
+  if room == -1 {
+    expect entry.starts_with(if side is :server { "  FAILED" } else { "  unclear" })
+    expect entry.lines()[1].trim().starts_with("the {side.name} ")
+  } else {
+    expect entry.starts_with("  unclear") and entry.lines().size == 2
+    expect entry.ends_with("the {side.name} sent a message that's too large for the relay to parse")
   }
 }
 

@@ -237,6 +237,14 @@ test "a message that's too large to hold passes through at once" {
   expect run.pass(:client, start) == start and run.is_decided()
 }
 
+test "in a plain run, that's its sender's fault" {
+  draft = draft_of("messages tag u8 length u32\n 1 m bytes\nexchange\n client m\n server m")
+  var run = Run(Frozen.of(draft), none)
+  run.play([hex("01 00000000"), hex("01 00100001")])
+  expect run.fault()
+    == "the server unexpectedly sent a message that's too large for the relay to parse"
+}
+
 test "after the last step, a message counts even if it was begun before, or is very large" {
   draft = draft_of("messages tag u8 length u32\n 1 m bytes\nexchange\n client m\n server m")
   var run = Run(Frozen.of(draft), none)
