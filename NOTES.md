@@ -28,7 +28,8 @@
 15. The `last` mark changes no rewrite or report of a description that doesn't use it.
 16. A variation that my program failed is never called ok because it passed in another exchange, and
     the report names it until it has a verdict.
-17. My program is never blamed for its peer's changing the exchange.
+17. My program is never blamed for its peer's changing the exchange, or for the relay's own size
+    limit.
 18. Nothing that arrived before the other side connected makes a variation ok.
 
 ## Other rules
@@ -61,8 +62,11 @@
   it's tried again. A plain run after the verdict doesn't change it.
 - What plain runs send after the last step is remembered for every exchange, in case it comes back.
 - The relay parses messages with up to 1 MiB of body and 10,000 fields. A step with a larger body
-  fails the run, and more fields count as unparsable. Both pass through. A message's own header and
-  alignment bytes aren't part of its body, and header fields aren't among the 10,000.
+  fails a plain run, and more fields count as unparsable. Both pass through. A message's own header
+  and alignment bytes aren't part of its body, and header fields aren't among the 10,000.
+- After a rewrite, an ignorable message of over 1 MiB is too large for the relay just as a step is,
+  and so is a step with over 10,000 fields that differs from the usual one. A body of over 1 MiB is
+  judged by its length alone, before it has come.
 - Each side's messages have to come in the exchange's order, but the two sides may overlap.
 - A sender that gives up while its rewritten message is unanswered isn't at fault. The receiver is.
   It gives up by hanging up, or by sending a message that isn't its next step. Only a step that the

@@ -158,7 +158,9 @@ that's sent there by the other side or in a plain run.
 
 If the sender of a rewritten message sends its next step with other values before the answer has
 come, the run is another exchange, and counts against nobody. A plain run comes next, and the
-variation is tried again later. If its runs are spoiled three times, it's unclear.
+variation is tried again later. Nor does a varied run count against anyone if a step is too large for
+the relay, which parses up to 1 MiB and 10,000 fields, unless it also breaks the `max-size` in
+`messages`. A variation whose runs are spoiled three times is unclear.
 
 A program that fails at random can be blamed, since three failures may fall that way by chance. So
 if a plain run has failed since the first that succeeded, the report's second line warns of it:
@@ -223,8 +225,8 @@ failed, and whose fault that was. That the record is right is only tested, unles
 - Proved: a receiver that hangs up before it answers is recorded as at fault, unless the run has
   already failed. That nothing later in the run changes this is only tested.
 - Proved: whatever a side's step holds, reading it can't put the other side at fault, unless that
-  one has hung up. A run that's recorded as another exchange is never one of the three failures, and
-  the next run is plain.
+  one has hung up. A run that's recorded as another exchange or as too large for the relay is never
+  one of the three failures, and after another exchange the next run is plain.
 - Proved, of messages after the last step: a variation is only ok if its receiver sent no more of
   each than in some plain run of that exchange. If it's FAILED for too many of one, no such plain run
   up to the verdict had as many. That covers only the last of the three failures. Counting the

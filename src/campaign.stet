@@ -227,7 +227,7 @@ spec fn is_failure_of(outcome: Outcome, tried: Variation) -> Bool {
     and rewrite.variation == tried
     and outcome.fault is some(fault)
     and fault.side == rewrite.receiver
-    and fault.problem is not :changed_ahead(_)
+    and not (fault.problem is :too_large | :changed_ahead(_))
 }
 
 // Whether each step that `outcome` got through has the same values in `control`.
@@ -376,7 +376,7 @@ pub fn Campaign.record(edit self, outcome: Outcome) {
 
   // If a varied run was another exchange, the next one is plain.
   claim @may_have_changed == (outcome.fault?.problem is some(:changed_ahead(_)))
-  claim if @may_have_changed { @next_variation() is none }
+  claim if outcome.fault?.problem is some(:changed_ahead(_)) { @next_variation() is none }
 
   // A verdict is final.
   claim @findings.starts_with(old @findings)
@@ -459,7 +459,7 @@ fn Campaign.record_varied(edit self, outcome: Outcome, rewrite: Rewrite) {
     return @conclude(if is_cleared { :tolerated } else { :unclear(:passed_elsewhere) })
   }
 
-  if fault.problem is :changed_ahead(_) { return @set_back(:spoiled(fault)) }
+  if fault.problem is :too_large | :changed_ahead(_) { return @set_back(:spoiled(fault)) }
   if fault.side != rewrite.receiver { return @set_back(:sender_failed(fault)) }
   edit failures = @failures.get_or_insert(rewrite.variation, Failures { latest: fault })
   failures.latest = fault

@@ -42,8 +42,9 @@ pub fn Group.find_all(self, name: Str) -> List<Size> {
   positions
 }
 
-// Why some bytes aren't legal under the description.
-pub data Illegal { problem: Text }
+// Why some bytes aren't legal under the description. If they have too many fields, they may be
+// legal, but the relay can't tell.
+pub data Illegal { problem: Text, has_too_many_fields: Bool = false }
 
 // The header that a tagged field begins with. `values` has one for each of its header fields.
 pub data Head {
@@ -346,7 +347,8 @@ fn read_number(block: Block, format: Format, bytes: [u8]) -> Number fails Illega
 fn count_item(block: Block, edit item_count: Int) fails Illegal {
   item_count += 1
   if item_count > max_items {
-    fail illegal(block, "the message has over {max_items} fields")
+    error = illegal(block, "the message has over {max_items} fields")
+    fail Illegal { ..error, has_too_many_fields: true }
   }
 }
 

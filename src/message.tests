@@ -137,6 +137,7 @@ test "every item is followed by the fewest zeros that align it, and a max-size c
 
   draft = draft_of("messages tag u8\n 1 m\n align 4\n max-size 3\nexchange\n client m\n server m")
   expect decode(draft.messages, hex("01 000000")) fails Illegal {
+    has_too_many_fields: false,
     problem: "in messages, tag 1 is over 3 bytes",
   }
 }

@@ -277,10 +277,10 @@ test "a message that's only too large for the relay counts against nobody in a v
 
     for each in [Side.server, Side.client] { _ = exchange.receive(each, list) }
     record_and_plan(edit state, exchange.finish())
-    if not state.findings.is_empty() { break }
+    if state.is_finished() { break }
   }
 
-  entry = entry_for(report(state), "{state.findings[0].variation}")
+  entry = entry_for(report(state), "reserved bits 0x01 of `ask` set")
   if room == -1 {
     expect entry.starts_with(if side is :server { "  FAILED" } else { "  unclear" })
     expect entry.lines()[1].trim().starts_with("the {side.name} ")

@@ -4,12 +4,14 @@
 import ./description { Block, Condition, Description, Step }
 import ./further { Counter, Counts }
 import ./meaning { is_legal_and_equivalent }
-import ./message
+import ./message { Head }
 import ./side { PerSide, Side }
 import ./values { Value, first_difference, is_faithful }
 import ./variation { Variation }
 
 pub const max_message_size = 1 << 20
+
+const too_large_text = "a message that's too large for the relay to parse"
 
 // A message as it arrived. One that couldn't be parsed has a `problem`. Unless it varies, its
 // header fields are values as usual, and its other bytes are one value.
@@ -26,6 +28,7 @@ pub const nothing_further = PerSide { client: Counts {}, server: Counts {} }
 
 pub data Rewrite { variation: Variation, receiver: Side, original: List<u8>, rewritten: List<u8> }
 
+// Why a run didn't succeed. One that's `:too_large` or `:changed_ahead` counts against nobody.
 pub data Fault { side: Side, problem: Problem }
 
 pub type Problem =
@@ -36,6 +39,7 @@ pub type Problem =
   | wrong_value(path: Text)
   | differed(path: Text)
   | surplus(message: Text, count: Int)  // It sent too many after the last step.
+  | too_large  // In a varied run, it broke a limit of the relay's that the draft doesn't have.
   | changed_ahead(path: Text)  // It made the run another exchange before its rewrite was answered.
 
 // A digest of the values of a run's steps.
@@ -307,10 +311,7 @@ fn Run.check_awaited_side(edit self) {
 fn Run.next_message_size(edit self, sender: Side, input: [u8]) -> Size? {
   messages = @draft.messages
   head = message.read_head(messages, input) catch error {
-    if error is not :cut_short {
-      @set_fault(sender, :unexpected("an unreadable tag or length"))
-    }
-
+    if error is not :cut_short { @reject_message(sender, "an unreadable tag or length") }
     return none
   }
 
@@ -319,16 +320,14 @@ fn Run.next_message_size(edit self, sender: Side, input: [u8]) -> Size? {
     name = messages.field_tagged(tag)?.name
     expected = @next_step_of(sender).map(step => copy @draft.steps[step].message)
     if name is none or name != expected {
-      @set_fault(
-        sender,
-        :unexpected(if name is some(known) { "`{known}`" } else { "a message with tag {tag}" }),
-      )
+      what = if name is some(known) { "`{known}`" } else { "a message with tag {tag}" }
+      @reject_message(sender, what)
       return none
     }
   }
 
   if head.body_size > max_message_size {
-    @set_fault(sender, :unexpected("a message that's too large for the relay to parse"))
+    @reject_large_message(sender, head)
     return none
   }
 
@@ -364,7 +363,7 @@ fn Run.hear(edit self, sender: Side, bytes: [u8]) -> List<u8>? {
 
   index = @next_step_of(sender) else panic("only an expected message is heard")
   heard = read_step(@draft, @draft.steps[index], bytes) catch problem {
-    @reject_step(sender, problem)
+    @reject_step(sender, bytes, problem)
     return none
   }
 
@@ -373,6 +372,7 @@ fn Run.hear(edit self, sender: Side, bytes: [u8]) -> List<u8>? {
     if @outcome.rewrite is not none {
       @reject_step(
         sender,
+        bytes,
         if heard.problem is some(why) and path == @draft.steps[index].message {
           :illegal(@draft.steps[index].message, why)
         } else {
@@ -460,8 +460,12 @@ fn Run.vary(edit self, sender: Side, step: Size, original: [u8]) -> List<u8>? {
 }
 
 // The side has sent its next step, so it hasn't given up, whatever is wrong with that.
-fn Run.reject_step(edit self, side: Side, take problem: Problem) {
-  if @owes_answer(side.other())
+fn Run.reject_step(edit self, side: Side, bytes: [u8], take problem: Problem) {
+  if @outcome.rewrite is not none
+      and problem is :illegal(_, _)
+      and has_too_many_fields(@draft.messages, bytes) {
+    @outcome.fault = Fault { side, problem: :too_large }
+  } else if @owes_answer(side.other())
       and problem is :differed(path) | :wrong_value(path) | :illegal(path, _) {
     @outcome.fault = Fault { side, problem: :changed_ahead(path) }
   } else {
@@ -469,12 +473,31 @@ fn Run.reject_step(edit self, side: Side, take problem: Problem) {
   }
 }
 
-fn Run.set_fault(edit self, side: Side, take problem: Problem) {
+fn has_too_many_fields(messages: Frozen<Block>, bytes: [u8]) -> Bool {
+  _ = message.decode(messages, bytes) catch illegal { return illegal.has_too_many_fields }
+  false
+}
+
+fn Run.reject_large_message(edit self, side: Side, head: Head) {
+  size = i128(head.body_size) + head.size + head.alignment_size
+  problem: Problem = if @outcome.rewrite is none {
+    :unexpected(too_large_text)
+  } else if @draft.messages.max_item_size is some(limit) and size > limit {
+    :unexpected("{too_large_text}, and over its `max-size`")
+  } else {
+    :too_large
+  }
+
+  @outcome.fault = Fault { side, problem }
+}
+
+// The side has sent `what` in place of its next step.
+fn Run.reject_message(edit self, side: Side, what: Str) {
   // A sender that complains while its rewritten message is unanswered has run out of patience.
   if @owes_answer(side.other()) and @awaited() is some(step) and step.sender != side {
     @outcome.fault = Fault { side: step.sender, problem: :silent(step.message) }
   } else {
-    @outcome.fault = Fault { side, problem }
+    @outcome.fault = Fault { side, problem: :unexpected(what) }
   }
 }
 
@@ -493,6 +516,7 @@ pub Fault is Shown {
       :illegal(name, why) => "sent an illegal `{name}` ({why})"
       :wrong_value(path) => "didn't send the expected `{path}`"
       :differed(path) => "answered differently, at `{path}`"
+      :too_large => "sent {too_large_text}"
       :changed_ahead(path) => "changed `{path}` before the rewrite was answered"
     }
 
