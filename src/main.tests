@@ -1153,6 +1153,20 @@ test "so does a second `last`, or one on a message or in a record" with scenario
   expect_refusal(draft.replace(field, "{field} last"), line)
 }
 
+test "so does a second `max-size` in one block, even if the two agree" with scenarios {
+  record = "record B\n  a u8\n  allow padding\n  max-size 2\n  max-size 1000\n"
+  expect_refusal(record + ping_text.replace("ping bytes", "ping B"), 5)
+  expect_refusal(unmarked_text.replace("2 pong", "2 pong\n  max-size 50\n  max-size 50"), 12)
+}
+
+test "each block may have its own" with scenarios {
+  draft = unmarked_text
+    .replace("u8\n  1", "u8\n  max-size 2000\n  1")
+    .replace("2 pong", "2 pong\n  max-size 50")
+  played = play_campaign(draft, _ => [options_ping], _ => pong)
+  expect played.report.starts_with("Finished") and played.received.all(bytes => bytes.size <= 50)
+}
+
 fn expect_refusal(draft: Str, line: Int) {
   scenarios.run(main, autostart: false, files: [("tiny.draft", draft)], () => {
     result = scenarios.run_command(arguments)
