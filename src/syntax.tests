@@ -156,6 +156,45 @@ test "any-alignment needs an `align`, above or below it" {
   expect block_problem("record R\n allow any-alignment").starts_with("line 2: a record can allow")
 }
 
+// A line that gives a block one setting, and so could replace an earlier one.
+table Setting | line: Str    | word: Str {
+  small       | "max-size 2" | "max-size"
+  large       | "max-size 9" | "max-size"
+  narrow      | "align 2"    | "align"
+  wide        | "align 8"    | "align"
+}
+
+type Settings = List<Setting> where it.size <= 3
+
+test "a block's settings are all kept, or the first that repeats one is refused" (
+  settings: Settings,
+) {
+  head = each("record M", "fields M tag u8", "messages tag u8")
+  given = settings.filter(setting => head != "record M" or setting.word != "align")
+  block = "{head}{given.map(setting => "\n {setting.line}").join("")}"
+  is_stream = head.starts_with("messages")
+  text = if is_stream {
+    ending.replace("messages tag u8 length u8", block)
+  } else {
+    "{block}\n{ending.replace("1 ping", "1 ping M")}"
+  }
+
+  for i, setting in given {
+    if given[..i].any(earlier => earlier.word == setting.word) {
+      expect problem(text).starts_with("line {i + 2}: there's already a")
+      return
+    }
+  }
+
+  messages = parse(text).messages
+  parsed = if messages.fields[0].content is :block(inner) { inner } else { messages }
+  kept = [
+    "max-size {(if is_stream { parsed.max_item_size } else { parsed.max_size }) else 0}",
+    "align {parsed.alignment}",
+  ]
+  expect given.all(setting => kept.has(setting.line))
+}
+
 // The field with tag 9 in the block `M`.
 fn ninth_field(blocks: Str) -> Field {
   some(:block(block)) = draft_around(blocks).messages.field_named("m")?.content else panic("no M")
