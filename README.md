@@ -53,7 +53,8 @@ only use those above it. [examples/beacon.draft](examples/beacon.draft) is a who
   `length` unless nothing can follow it.
 - End a field's line with `varies` if it differs between runs, as a nonce does.
 - In `fields`, add `last` after any `varies` if the field [has to come last](#end-markers).
-- `max-size BYTES` limits a block, or in `messages`, each message with its header.
+- `max-size BYTES` limits a block, or in `messages`, each message with its header. A block has one
+  such line at most.
 
 | Freedom | What the relay tries |
 |-|-|

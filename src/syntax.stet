@@ -84,8 +84,7 @@ fn parse_block(section: Section, blocks: Blocks, headers: Headers) -> Block {
     match line.words {
       ["align", ..] if block.header is not none => {}
       ["allow", ..] => allow(edit block, line)
-      ["max-size", size] if block.name == "messages" => block.max_item_size = parse_size(line, size)
-      ["max-size", size] => block.max_size = parse_size(line, size)
+      ["max-size", size] => limit_size(edit block, line, size)
       else => block.fields.push(parse_field(line, block, blocks))
     }
 
@@ -274,6 +273,12 @@ fn parse_content(line: Line, words: [Text], blocks: Blocks) -> Content {
     }
     else => fail line.error("expected a number format, `bytes` or a block")
   }
+}
+
+fn limit_size(edit block: Block, line: Line, size: Str) {
+  edit limit = if block.name == "messages" { block.max_item_size } else { block.max_size }
+  if limit is not none { fail line.error("there's already a `max-size`") }
+  limit = parse_size(line, size)
 }
 
 fn align(edit block: Block, line: Line) {
