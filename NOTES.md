@@ -1,10 +1,7 @@
 # Notes
 
 ## Open questions
-- May a `last` field follow an `at-end` item? What's added to the end of a block is meant to go just
-  before its `last` field, but `at-end` says that no known field may follow. Rule 1 wins for now.
-  Where the `last` field is present, a variation that adds an `at-end` item is left out, or goes to
-  a repeat of the block that lacks the field. A message that has both in one block can't be parsed.
+None.
 
 ## Rules that must always hold
 1. A message that the relay rewrites is still legal under my description.
@@ -31,6 +28,7 @@
 17. My program is never blamed for its peer's changing the exchange, or for the relay's own size
     limit.
 18. Nothing that arrived before the other side connected makes a variation ok.
+19. A `last` field never follows an `at-end` item.
 
 ## Other rules
 - "The same exchange" is one whose messages have the same known values, apart from the fields that
@@ -113,6 +111,9 @@
   Restart it to test a mended implementation.
 - The two sides' ports accept bytes that look like HTTP, TLS or STUN, since a draft may.
 - Headers and other blocks share one set of names, and a block has one `align` line at most.
+- Where a block's `last` field is present, a variation that adds an `at-end` item is left out, or
+  goes to a repeat of the block that lacks the field. A message that has both in one block can't be
+  parsed.
 - A field or a block may be named `last`. Below a `record last` or `fields last`, the word means
   that block wherever a TYPE can stand, so an empty end marker there is `9 end bytes 0 last`.
 - Checksums and signatures aren't recalculated, so grant no freedom in what one covers.
