@@ -102,11 +102,11 @@ None.
 - If the plain exchange changes, the relay waits for it to repeat and plans again. Verdicts stay.
   A variation that isn't in the new plan is set aside until its exchange comes back. The report lists
   it, with its latest failure if it had one.
-- A variation that has failed in two exchanges can't become ok in either. A surplus message is such a
-  failure even if a plain run later excuses it.
+- A variation that has failed in two exchanges can't become ok in either. Sending too much is such
+  a failure even if a plain run later excuses it.
 - The report's line about a changed exchange appears for any change once two plain runs have agreed,
-  even if no rewrite has been sent yet. A change after the campaign has finished only gets the report
-  printed again if it adds a verdict or sets a variation aside.
+  even if no rewrite has been sent yet. A change after the campaign has finished only gets the
+  report printed again if it adds a verdict or sets a variation aside.
 - Findings are kept in memory, and the relay goes on relaying plain runs once it has finished.
   Restart it to test a mended implementation.
 - The two sides' ports accept bytes that look like HTTP, TLS or STUN, since a draft may.

@@ -159,8 +159,8 @@ that's sent there by the other side or in a plain run.
 
 If the sender of a rewritten message sends its next step with other values before the answer has
 come, the run is another exchange, and counts against nobody. A plain run comes next, and the
-variation is tried again later. Nor does a varied run count against anyone if a step is too large for
-the relay, which parses up to 1 MiB and 10,000 fields, unless it also breaks the `max-size` in
+variation is tried again later. Nor does a varied run count against anyone if a step is too large
+for the relay, which parses up to 1 MiB and 10,000 fields, unless it also breaks the `max-size` in
 `messages`. A variation whose runs are spoiled three times is unclear.
 
 A program that fails at random can be blamed, since three failures may fall that way by chance. So
@@ -219,15 +219,15 @@ failed, and whose fault that was. That the record is right is only tested, unles
   [REVIEWS.md](REVIEWS.md) has cases in which a correct server is blamed.
 - Proved: a variation is only ok if a run that was sent it got through every step, with the same
   known values as a plain run that succeeded. Its receiver also has to have answered, by sending a
-  later step of the exchange that the relay finished reading after the rewrite. That it reads what
-  came before the pair began first, and doesn't take that for an answer, is only tested.
+  later step of the exchange that the relay took in after the rewrite. It's only tested that this
+  is never a step which had arrived before the pair began.
 - Proved: each failure of a variation is remembered with its exchange, and the variation isn't then
   called ok in another. Exchanges are told apart by a digest of their values, which is only tested.
 - Proved: a receiver that hangs up before it answers is recorded as at fault, unless the run has
   already failed. That nothing later in the run changes this is only tested.
-- Proved: whatever a side's step holds, reading it can't put the other side at fault, unless that
-  one has hung up. A run that's recorded as another exchange or as too large for the relay is never
-  one of the three failures, and after another exchange the next run is plain.
+- Proved: whatever a side's step of up to 1 MiB holds, it can't put the other side at fault, unless
+  that one has hung up. A run that's recorded as another exchange or as too large for the relay is
+  never one of the three failures, and after another exchange the next run is plain.
 - Proved, of messages after the last step: a variation is only ok if its receiver sent no more of
   each than in some plain run of that exchange. If it's FAILED for too many of one, no such plain run
   up to the verdict had as many. That covers only the last of the three failures. Counting the

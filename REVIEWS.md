@@ -1,4 +1,6 @@
 # Reviews
+The bugs below are mended, apart from the minor one about a record's padding. So are the first
+review's point 3 and the second's points 1 and 4, and NOTES.md has the rule on `last` and `at-end`.
 
 ## 2027-01-08, after end markers
 I ran the built relay against small clients and servers on real sockets.

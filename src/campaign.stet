@@ -316,7 +316,7 @@ pub fn plan_exchange(draft: Description, exchange: Outcome) -> List<Variation> {
 
 // Does nothing if the exchange has changed in the meantime.
 pub fn Campaign.adopt_plan(edit self, exchange: Outcome, planned: [Variation]) {
-  claim @findings == old @findings and @history == old @history
+  claim @findings == old @findings and @history == old @history and @failures == old @failures
   claim if (old self).exchange_to_plan() == exchange {
     @plan == planned and @all_plans == old @all_plans + planned and @phase is :varying
   } else {
