@@ -3,6 +3,7 @@ import ./campaign { Campaign, Finding }
 import ./run { Run }
 import ./samples { draft_of, hex, record_and_plan }
 import ./side { PerSide, Side }
+import ./variation { Variation }
 
 // It has four variations, and they all go to `receiver`.
 fn campaign_for(receiver: Side) -> Campaign {
@@ -157,6 +158,7 @@ test "each verdict holds against all the plain runs of its exchange up to then" 
   tails: Tails,
 ) {
   var state = campaign_for(:server), plain = List<(u8, Tail)>(), varied = List<Tail>()
+  var failures = List<(Variation, u8)>()  // with the answer of the exchange
   for _ in 0..150 {
     verdict_count = state.findings.size
     if state.next_trial() is none {
@@ -167,14 +169,22 @@ test "each verdict holds against all the plain runs of its exchange up to then" 
     } else {
       varied.push(tails[varied.size % tails.size])
       answer = plain[plain.size - 1].0
+      so_far = plain.filter(each => each.0 == answer).map(each => each.1)
+      if not surplus(varied[varied.size - 1], so_far).is_empty() {
+        failures.push((state.untried[0], answer))
+      }
+
       play(edit state, answer, PerSide { client: silence, server: varied[varied.size - 1] })
     }
 
-    verdict = state.findings.get(verdict_count)?.verdict else continue
+    Finding { variation, verdict } = state.findings.get(verdict_count) else continue
+    has_failed_elsewhere =
+      failures.any(each => each.0 == variation and each.1 != plain[plain.size - 1].0)
     usual = plain.filter(each => each.0 == plain[plain.size - 1].0).map(each => each.1)
     found = varied.last_items(3).map(tail => surplus(tail, usual)).reversed()
     match verdict {
-      :tolerated => expect found[0].is_empty()
+      :tolerated => expect found[0].is_empty() and not has_failed_elsewhere
+      :unclear(:passed_elsewhere) => expect found[0].is_empty() and has_failed_elsewhere
       :blamed(fault, _) => {
         expect found.size == 3 and found.all(names => not names.is_empty())
         expect found[0].any(name => "{fault}" == "the server unexpectedly sent `{name}`")
