@@ -1,34 +1,23 @@
 # Notes
 
-## Open questions
-None.
-
 ## Rules that must always hold
-1. A message that the relay rewrites is still legal under my description.
-2. A rewritten message has the same known values as the one that was sent.
+1. A message that the relay rewrites is still legal under my description. Every length in it counts
+   exactly what the description says, and every item is aligned as it says. Nothing follows a field
+   marked `last` in its block, and such a field never follows an `at-end` item.
+2. A rewritten message has the same known values as the one that was sent. Those include the header
+   fields of a known field or message, apart from their reserved bits.
 3. My program is blamed for a variation only if it received it and failed, and the same exchange
-   succeeded without it.
-4. What the relay can't parse reaches the other side byte for byte, and in order.
-5. A run has one variation at most, so a finding has one cause.
-6. A variation that has a verdict isn't tried again.
-7. A variation is only called ok if it was sent and the exchange succeeded.
+   succeeded without it. It's never blamed for a goodbye that it has also sent in a plain run of
+   that exchange, for its peer's changing the exchange, or for the relay's own size limit.
+4. A variation is only called ok if it was sent and the exchange succeeded, and its receiver didn't
+   go on to send more of some message than it had in any plain run. Nothing that arrived before the
+   other side connected makes it ok. Nor does a pass in one exchange if my program failed it in
+   another, and the report names a variation that it failed until that has a verdict.
+5. What the relay can't parse reaches the other side byte for byte, and in order.
+6. A run has one variation at most, so a finding has one cause.
+7. A variation that has a verdict isn't tried again.
 8. No planned variation is lost: it gets a verdict, or the report says that it has none.
-9. A variation isn't called ok if its receiver went on to send more of some message than it had in
-   any plain run.
-10. A side isn't blamed for a goodbye that it has also sent in a plain run of that exchange.
-11. Both ends of every unknown range are tried, wherever such a field fits.
-12. A rewrite never changes a header field of a known field or message, apart from its reserved
-    bits.
-13. In a rewritten message, every length counts exactly what my description says, and every item is
-    aligned as it says.
-14. In a rewritten message, nothing follows a field marked `last` in its block.
-15. The `last` mark changes no rewrite or report of a description that doesn't use it.
-16. A variation that my program failed is never called ok because it passed in another exchange, and
-    the report names it until it has a verdict.
-17. My program is never blamed for its peer's changing the exchange, or for the relay's own size
-    limit.
-18. Nothing that arrived before the other side connected makes a variation ok.
-19. A `last` field never follows an `at-end` item.
+9. Both ends of every unknown range are tried, wherever such a field fits.
 
 ## Other rules
 - "The same exchange" is one whose messages have the same known values, apart from the fields that
@@ -92,10 +81,10 @@ None.
   legal where 3f would have done, and it stays until something that it counts changes size.
 - An item is resized if its header and value together change size, even by a multiple of `align`.
 - A variation of a message's own header fields or alignment bytes is reported under "the stream".
-- An added unknown field never repeats a tag in its block, and added padding replaces the sender's.
-  In the stream, though, the sender's own ignorable messages pass through, and aren't checked,
-  nor are their alignment bytes.
-- A variation whose runs are spoiled three times, as by a plain run that fails, is reported as unclear.
+- An added unknown field never repeats a tag in its block. Added padding replaces the sender's in a
+  `fields` block, but follows it in a record, where the two together have to fit any `max-size`.
+- In the stream, the sender's own padding and other ignorable messages pass through, and aren't
+  checked, nor are their alignment bytes.
 - For the report's warning about chance, any run that counts and had no rewrite is a plain one, and
   one that's just another exchange hasn't failed. Runs after the campaign has finished are counted
   too, but don't get the report printed again.

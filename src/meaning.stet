@@ -6,7 +6,7 @@ import ./values { Content }
 
 pub spec data Known { path: [u8], content: Content }
 
-// Rules 1 and 2: both are legal, and they have the same known values.
+// Whether both are legal, and have the same known values, as NOTES.md requires of a rewrite.
 pub spec fn is_legal_and_equivalent(block: Frozen<Block>, original: [u8], rewritten: [u8]) -> Bool {
   opaque
 
