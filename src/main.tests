@@ -1167,10 +1167,11 @@ test "each block may have its own" with scenarios {
   expect played.report.starts_with("Finished") and played.received.all(bytes => bytes.size <= 50)
 }
 
-fn expect_refusal(draft: Str, line: Int) {
+fn expect_refusal(draft: Str, line: Int, problem: Str = "") {
   scenarios.run(main, autostart: false, files: [("tiny.draft", draft)], () => {
     result = scenarios.run_command(arguments)
     expect result.exit_code == 2 and result.stderr.contains("line {line}:")
+    expect result.stderr.contains(problem)
   })
 }
 
@@ -1179,5 +1180,209 @@ test "a bad description stops the relay from starting" with scenarios {
     result = scenarios.run_command(arguments)
     expect result.exit_code == 2
     expect result.stderr.contains("line 2") and result.stderr.contains("`u9` isn't a number format")
+  })
+}
+
+// Its one variation sets the reserved bit of `ping`.
+const flag_text = """
+  messages tag u8 length u16
+    1 ping u8 reserved 0x80
+    2 pong u8
+  exchange
+    client ping
+    server pong
+  """
+
+const flag_variation = "step 1, the stream: reserved bits 0x80 of `ping` set"
+const flag_ping = hex("01 0001 00")
+const flag_pong = hex("02 0001 00")
+
+test "the stream can't allow any order, anything at its end or a range of padding" with scenarios {
+  (line, problem) = each(
+    ("allow any-order", "the order of the messages is the exchange's"),
+    ("allow unknown 8..9 at-end", "the stream has no end"),
+    ("allow padding 8..9", "padding has just one tag"),
+  )
+  expect_refusal(flag_text.replace("exchange", "  {line}\nexchange"), 4, problem)
+}
+
+test "a record can't be named `messages`" with scenarios {
+  expect_refusal("record messages\n{flag_text}", 1, "`messages` already has a meaning")
+}
+
+test "a record's fields may be named `varies` and `length`" with scenarios {
+  with_draft("record R\n  varies u8 varies\n  length bytes length u8\n{flag_text}", "", () => {
+    expect read_report().starts_with("Unfinished after 0 runs.")
+  })
+}
+
+test "the exit code is 2 for a timeout of 0, or a draft that doesn't exist" with scenarios {
+  command = each("{arguments} --timeout 0s", arguments.replace("tiny", "missing"))
+  scenarios.run(main, autostart: false, files: [("tiny.draft", flag_text)], () => {
+    expect scenarios.run_command(command).exit_code == 2
+  })
+}
+
+test "the exit code is 1 if the client's port is in use" with scenarios {
+  scenarios.run(main, autostart: false, files: [("tiny.draft", flag_text)], () => {
+    scenarios.listen_at("another program", 8090)
+    expect scenarios.run_command(arguments).exit_code == 1
+  })
+}
+
+// The record in `ping` has these `limits`, and the client pads it with four zeros.
+fn play_padded_record(limits: Str) -> Played {
+  draft =
+    "record P\n  a u8\n  allow padding\n  {limits}\n" + flag_text.replace("u8 reserved 0x80", "P")
+  play_campaign(draft, _ => [hex("01 0005 07 00000000")], _ => flag_pong)
+}
+
+test "a record's added padding follows the sender's" with scenarios {
+  expect play_padded_record("").rewrites().map(bytes => bytes.size - 3) == [6, 8, 205, 1005, 20_005]
+}
+
+test "a record gets no padding if the sender's has taken it to its `max-size`" with scenarios {
+  played = play_padded_record("max-size 5")
+  expect played.rewrites().is_empty()
+  expect played.report.contains("step 1, ping: the description allows it no other form")
+}
+
+// What reached the server in each varied run, if the client always sent the same.
+fn Played.rewrites(self) -> List<List<u8>> { @received.filter(bytes => bytes != @received[0]) }
+
+test "padding only passes over a repeat for a limit further out if there's alignment"
+    with scenarios {
+  is_aligned = each(false, true)
+  draft = """
+    fields E tag u8 length u8
+      1 a bytes
+      allow padding 0
+    fields M tag u8 length varint
+      1 e E
+      max-size 69
+    messages tag u8 length u8
+      1 ping M
+      2 pong
+      {if is_aligned { "align 2" } else { "" }}
+    exchange
+      client ping
+      server pong
+    """
+  field = "013a {"07".repeat(58)}"
+  played = play_campaign(draft, _ => [hex("01 40  013c {field}  0100")], _ => hex("02 00"))
+  in_first = hex("01 42  013e 0000 {field}  0100")
+  in_second = hex("01 45  013c {field}  0105 0003000000  00")
+  expect played.rewrites() == if is_aligned { [in_second, in_first] } else { [in_first] }
+}
+
+test "a variation that fails just once is unclear, with that failure" with scenarios {
+  var has_hung_up = false
+  played = play_campaign(
+    flag_text,
+    _ => [flag_ping],
+    received => {
+      if received == flag_ping or has_hung_up { return flag_pong }
+      has_hung_up = true
+      []
+    },
+  )
+
+  expect details_of(played.report, "  unclear {flag_variation}").lines().map(line => line.trim())
+    == ["it failed, but passed when it was tried again", "latest failure: {hang_up_reason}"]
+}
+
+test "a variation after which every run fails is listed as having no verdict" with scenarios {
+  var is_broken = false
+  played = play_campaign(
+    flag_text,
+    _ => [flag_ping],
+    received => {
+      is_broken = is_broken or received != flag_ping
+      if is_broken { [] } else { flag_pong }
+    },
+  )
+
+  expect played.report.contains(
+    "\nNo verdict yet, after a failure:\n  {flag_variation}\n    unconfirmed: {hang_up_reason}\n"
+  )
+}
+
+test "a variation that has failed in two exchanges isn't ok in the first" with scenarios {
+  var hang_ups = 0
+  played = play_campaign(
+    flag_text,
+    _ => [flag_ping],
+    received => {
+      if received != flag_ping and hang_ups < 2 {
+        hang_ups += 1
+        return []
+      }
+
+      if hang_ups == 1 { hex("02 0001 01") } else { flag_pong }
+    },
+  )
+
+  expect played.rewrites().size == 3
+  expect details_of(played.report, "  unclear {flag_variation}").lines().map(line => line.trim())
+    == ["it passed, but had failed in another exchange", "latest failure: {hang_up_reason}"]
+}
+
+// A draft whose messages can be too large for the relay. `line` is added to the stream.
+fn wide_text(line: Str) -> Text {
+  flag_text.replace("u16", "u32").replace("2 pong u8", "2 pong bytes\n  {line}")
+}
+
+const wide_ping = hex("01 00000001 00")
+const wide_pong = hex("02 00000000")
+const too_large_reason = "unexpectedly sent a message that's too large for the relay to parse"
+
+test "an answer that's too large for the relay fails if it's over its `max-size` too"
+    with scenarios {
+  played = play_campaign(
+    wide_text("max-size 2000000"),
+    _ => [wide_ping],
+    received => if received == wide_ping { wide_pong } else { hex("02 00200000") },
+  )
+  expect details_of(played.report, "  FAILED  {flag_variation}").lines()[0].trim()
+    == "the server {too_large_reason}, and over its `max-size`"
+}
+
+test "padding that's too large for the relay fails a plain run" with scenarios {
+  played = play_campaign(
+    wide_text("allow padding 9"),
+    _ => [hex("09 00100001"), wide_ping],
+    _ => wide_pong,
+  )
+  expect played.report.lines()[1] == "In the latest plain run, the client {too_large_reason}."
+}
+
+fn play_answered_runs(count: Int, request: Str) {
+  for _ in 0..count {
+    dial_server("server")
+    _ = send("client", hex(request))
+    _ = send("server", flag_pong)
+    close("server")
+    close("client")
+    wait(100ms)
+  }
+}
+
+test "a finished report is printed again only if a change of the exchange adds to it"
+    with scenarios {
+  with_draft(unmarked_text.replace("2 pong", "2 pong u8"), "", () => {
+    first = checkpoint()
+    play_answered_runs(20, "01 0003 010161")
+    expect first.output().count("Finished") == 1 and first.output().contains(" 10 tolerated")
+
+    second = checkpoint()
+    play_answered_runs(20, "01 0009 010161 020107 030102")
+    expect second.output().count("Finished") == 1 and second.output().contains(" 17 tolerated")
+    expect second.output().contains("The plain exchange changed at `ping.mode`")
+
+    third = checkpoint()
+    play_answered_runs(5, "01 0009 010162 020107 030102")
+    expect read_report().contains("The plain exchange changed at `ping.name`")
+    send_sigterm()
+    expect third.output() == "" and third.exit_codes() == [0]
   })
 }
