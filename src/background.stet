@@ -3,8 +3,8 @@ import cores
 import shared_state { change }
 import tasks
 import ./campaign
+import ./outcome { Outcome }
 import ./relay { Shared, progressed }
-import ./run { Outcome }
 
 pub fn work() { _ = tasks.all(keep_time, make_plans) }
 

@@ -1,7 +1,8 @@
 // Chooses the variation for each run, and reaches a verdict on it from how the runs go.
 import ./description { Description }
 import ./further { Counts }
-import ./run { ExchangeId, Fault, Outcome, Rewrite, Trial, nothing_further }
+import ./outcome { ExchangeId, Fault, Outcome, Rewrite, nothing_further }
+import ./run { Trial }
 import ./side { PerSide, Side }
 import ./values { first_difference }
 import ./variation { Variation }

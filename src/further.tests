@@ -1,5 +1,6 @@
 // Whole campaigns in which the sides go on sending after the exchange's last step.
 import ./campaign { Campaign, Finding }
+import ./report { describe_fault }
 import ./run { Run }
 import ./samples { draft_of, hex, record_and_plan }
 import ./side { PerSide, Side }
@@ -87,7 +88,7 @@ fn play(edit state: Campaign, answer: u8, tails: PerSide<Tail>, read_size: ReadS
 fn summary(finding: Finding) -> Text {
   match finding.verdict {
     :tolerated => "ok"
-    :blamed(fault, _) => "{fault}"
+    :blamed(fault, _) => describe_fault(fault)
     :unclear(_) => "unclear"
   }
 }
@@ -187,7 +188,9 @@ test "each verdict holds against all the plain runs of its exchange up to then" 
       :unclear(:passed_elsewhere) => expect found[0].is_empty() and has_failed_elsewhere
       :blamed(fault, _) => {
         expect found.size == 3 and found.all(names => not names.is_empty())
-        expect found[0].any(name => "{fault}" == "the server unexpectedly sent `{name}`")
+        expect found[0].any(
+          name => describe_fault(fault) == "the server unexpectedly sent `{name}`"
+        )
       }
       :unclear(_) => expect tails.size > 1 or oddities.size > 2
     }

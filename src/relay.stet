@@ -5,7 +5,8 @@ import shared_state { KeyQueue, SharedState, Table, Tx, Visitor }
 import tasks
 import ./campaign { Campaign }
 import ./description { Description }
-import ./run { Outcome, Rewrite, Run, is_spliced }
+import ./outcome { Outcome, Rewrite }
+import ./run { Run, is_spliced }
 import ./side { PerSide, Side }
 import ./variation { Variation }
 

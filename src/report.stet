@@ -1,10 +1,12 @@
 // Puts a campaign's findings into words.
 import codec
 import ./campaign { Campaign, Doubt, Finding, Trouble }
+import ./outcome { Fault }
 import ./side { Side }
 import ./variation { Variation }
 
 const max_bytes_shown = 48
+const too_large_text = "a message that's too large for the relay to parse"
 
 pub fn report(state: Campaign) -> Text {
   var sections: List<Text> = [progress(state)]
@@ -49,7 +51,8 @@ fn progress(state: Campaign) -> Text {
   }
 
   if state.suspect() is some((suspect, fault)) {
-    return "{status}\nSuspected, but not yet confirmed: step {suspect.step + 1}, {suspect}: {fault}."
+    suspicion = "step {suspect.step + 1}, {suspect}: {describe_fault(fault)}"
+    return "{status}\nSuspected, but not yet confirmed: {suspicion}."
   }
 
   trouble = state.trouble else return status
@@ -71,7 +74,9 @@ fn undecided_report(state: Campaign, heading: Str, variations: [Variation]) -> T
   var text = Text(heading)
   for variation in variations {
     text.add("\n  step {variation.step + 1}, {variation}")
-    if state.latest_failure(variation) is some(fault) { text.add("\n    unconfirmed: {fault}") }
+    if state.latest_failure(variation) is some(fault) {
+      text.add("\n    unconfirmed: {describe_fault(fault)}")
+    }
   }
 
   text
@@ -96,11 +101,11 @@ fn finding_lines(state: Campaign, finding: Finding) -> List<Text> {
     :tolerated => []
     :unclear(doubt) if state.latest_failure(finding.variation) is some(fault) => [
       describe_doubt(doubt),
-      "latest failure: {fault}",
+      "latest failure: {describe_fault(fault)}",
     ]
     :unclear(doubt) => [describe_doubt(doubt)]
     :blamed(fault, rewrite) => [
-      "{fault}",
+      describe_fault(fault),
       "original  {preview(rewrite.original)}",
       "rewritten {preview(rewrite.rewritten)}",
     ]
@@ -114,19 +119,38 @@ fn describe_doubt(doubt: Doubt) -> Text {
   match doubt {
     :intermittent => "it failed, but passed when it was tried again"
     :passed_elsewhere => "it passed, but had failed in another exchange"
-    :sender_failed(fault) => "{fault}, though it wasn't the one sent the variation"
-    :spoiled(fault) => "{fault}"
+    :sender_failed(fault) => "{describe_fault(fault)}, though it wasn't the one sent the variation"
+    :spoiled(fault) => describe_fault(fault)
     :plain_run(trouble) => "without the variation, {describe_trouble(trouble)}"
-    :excused(fault) => "{fault}, but then did so without the variation too"
+    :excused(fault) => "{describe_fault(fault)}, but then did so without the variation too"
     :never_made => "it didn't fit the later messages, or came too late to be answered"
   }
 }
 
 fn describe_trouble(trouble: Trouble) -> Text {
   match trouble {
-    :failed(fault) => "{fault}"
+    :failed(fault) => describe_fault(fault)
     :differed(path) => "`{path}` changed (if it may, mark it `varies`)"
   }
+}
+
+pub fn describe_fault(fault: Fault) -> Text {
+  deed = match fault.problem {
+    :hung_up(awaited) => "hung up without sending `{awaited}`"
+    :silent(awaited) => "didn't send `{awaited}` in time"
+    :unexpected(:named(name)) | :surplus(name, _) => "unexpectedly sent `{name}`"
+    :unexpected(:undescribed(tag)) => "unexpectedly sent a message with tag {tag}"
+    :unexpected(:unreadable) => "unexpectedly sent an unreadable tag or length"
+    :oversized => "unexpectedly sent {too_large_text}"
+    :over_max_size => "unexpectedly sent {too_large_text}, and over its `max-size`"
+    :illegal(name, why) => "sent an illegal `{name}` ({why})"
+    :wrong_value(path) => "didn't send the expected `{path}`"
+    :differed(path) => "answered differently, at `{path}`"
+    :too_large => "sent {too_large_text}"
+    :changed_ahead(path) => "changed `{path}` before the rewrite was answered"
+  }
+
+  "the {fault.side.name} {deed}"
 }
 
 fn preview(bytes: [u8]) -> Text {

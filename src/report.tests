@@ -1,5 +1,6 @@
 import ./message { max_items }
-import ./run { Outcome, Run, max_message_size }
+import ./outcome { Outcome }
+import ./run { Run, max_message_size }
 import ./samples { draft_around, draft_of, hex, record_and_plan, tiny_draft }
 
 // The server doesn't answer if flag 2 is set, and the client quits if just flag 1 is.
@@ -182,7 +183,7 @@ data Onlooker {
 fn Onlooker.watch(edit self, outcome: Outcome, answer: Answer) {
   if outcome.rewrite is some(rewrite) {
     if outcome.fault is some(fault) {
-      @failures.push(("{rewrite.variation}", @exchange, "{fault}"))
+      @failures.push(("{rewrite.variation}", @exchange, describe_fault(fault)))
     }
   } else if outcome.fault is none {
     if @exchange == answer { @has_repeated = true } else if @has_repeated { @has_changed = true }

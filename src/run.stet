@@ -5,17 +5,12 @@ import ./description { Block, Condition, Description, Step }
 import ./further { Counter, Counts }
 import ./meaning { is_legal_and_equivalent }
 import ./message { Head }
+import ./outcome { Fault, Heard, Outcome, Problem, Rewrite, Stray, nothing_further }
 import ./side { PerSide, Side }
 import ./values { Value, first_difference, is_faithful }
 import ./variation { Variation }
 
 pub const max_message_size = 1 << 20
-
-const too_large_text = "a message that's too large for the relay to parse"
-
-// A message as it arrived. One that couldn't be parsed has a `problem`. Unless it varies, its
-// header fields are values as usual, and its other bytes are one value.
-pub data Heard { bytes: List<u8>, values: List<Value>, problem: Text? = none }
 
 // A message for each step of the exchange.
 pub type Transcript = List<Frozen<Heard>>
@@ -23,38 +18,6 @@ pub type Transcript = List<Frozen<Heard>>
 // A variation to make, as long as the run is the same exchange as `baseline`. `usual` is the most
 // that each side has sent after the last step, in the plain runs of that exchange.
 pub data Trial { variation: Variation, baseline: Transcript, usual: PerSide<Counts> }
-
-pub const nothing_further = PerSide { client: Counts {}, server: Counts {} }
-
-pub data Rewrite { variation: Variation, receiver: Side, original: List<u8>, rewritten: List<u8> }
-
-// Why a run didn't succeed. One that's `:too_large` or `:changed_ahead` counts against nobody.
-pub data Fault { side: Side, problem: Problem }
-
-pub type Problem =
-  | hung_up(awaited: Text)
-  | silent(awaited: Text)
-  | unexpected(what: Text)
-  | illegal(message: Text, why: Text)
-  | wrong_value(path: Text)
-  | differed(path: Text)
-  | surplus(message: Text, count: Int)  // It sent too many after the last step.
-  | too_large  // In a varied run, it broke a limit of the relay's that the draft doesn't have.
-  | changed_ahead(path: Text)  // It made the run another exchange before its rewrite was answered.
-
-// A digest of the values of a run's steps.
-pub type ExchangeId = [u8; 32]
-
-// How a run went. `heard` has the steps that went as they should, which is all of them unless
-// there's a fault.
-pub data Outcome {
-  heard: List<Frozen<Heard>?>,
-  was_trial: Bool,  // A rewrite was planned, though it may not have been made.
-  rewrite: Rewrite? = none,
-  fault: Fault? = none,
-  further: PerSide<Counts> = nothing_further,  // what was sent after the last step
-  exchange: ExchangeId = [0; 32],
-}
 
 pub type Run {
   pub readonly draft: Frozen<Description>,
@@ -311,7 +274,7 @@ fn Run.check_awaited_side(edit self) {
 fn Run.next_message_size(edit self, sender: Side, input: [u8]) -> Size? {
   messages = @draft.messages
   head = message.read_head(messages, input) catch error {
-    if error is not :cut_short { @reject_message(sender, "an unreadable tag or length") }
+    if error is not :cut_short { @reject_message(sender, :unreadable) }
     return none
   }
 
@@ -320,8 +283,7 @@ fn Run.next_message_size(edit self, sender: Side, input: [u8]) -> Size? {
     name = messages.field_tagged(tag)?.name
     expected = @next_step_of(sender).map(step => copy @draft.steps[step].message)
     if name is none or name != expected {
-      what = if name is some(known) { "`{known}`" } else { "a message with tag {tag}" }
-      @reject_message(sender, what)
+      @reject_message(sender, if name is some(known) { :named(known) } else { :undescribed(tag) })
       return none
     }
   }
@@ -481,9 +443,9 @@ fn has_too_many_fields(messages: Frozen<Block>, bytes: [u8]) -> Bool {
 fn Run.reject_large_message(edit self, side: Side, head: Head) {
   size = i128(head.body_size) + head.size + head.alignment_size
   problem: Problem = if @outcome.rewrite is none {
-    :unexpected(too_large_text)
+    :oversized
   } else if @draft.messages.max_item_size is some(limit) and size > limit {
-    :unexpected("{too_large_text}, and over its `max-size`")
+    :over_max_size
   } else {
     :too_large
   }
@@ -492,34 +454,11 @@ fn Run.reject_large_message(edit self, side: Side, head: Head) {
 }
 
 // The side has sent `what` in place of its next step.
-fn Run.reject_message(edit self, side: Side, what: Str) {
+fn Run.reject_message(edit self, side: Side, take what: Stray) {
   // A sender that complains while its rewritten message is unanswered has run out of patience.
   if @owes_answer(side.other()) and @awaited() is some(step) and step.sender != side {
     @outcome.fault = Fault { side: step.sender, problem: :silent(step.message) }
   } else {
     @outcome.fault = Fault { side, problem: :unexpected(what) }
-  }
-}
-
-// Whether the fault was only to send what has since turned out to be usual.
-pub fn Fault.is_excused_by(self, usual: PerSide<Counts>) -> Bool {
-  @problem is :surplus(name, count) and count <= usual.of(@side).of(name)
-}
-
-pub Fault is Shown {
-  fn text(self) -> Text {
-    deed = match @problem {
-      :hung_up(awaited) => "hung up without sending `{awaited}`"
-      :silent(awaited) => "didn't send `{awaited}` in time"
-      :unexpected(what) => "unexpectedly sent {what}"
-      :surplus(name, _) => "unexpectedly sent `{name}`"
-      :illegal(name, why) => "sent an illegal `{name}` ({why})"
-      :wrong_value(path) => "didn't send the expected `{path}`"
-      :differed(path) => "answered differently, at `{path}`"
-      :too_large => "sent {too_large_text}"
-      :changed_ahead(path) => "changed `{path}` before the rewrite was answered"
-    }
-
-    "the {@side.name} {deed}"
   }
 }

@@ -1,3 +1,4 @@
+import ./report { describe_fault }
 import ./samples {
   beacon, draft_of, framed_ping, frames_text, hello, hex, reading, thanks, welcome,
 }
@@ -21,7 +22,7 @@ fn Run.play(edit self, messages: [List<u8>]) {
   }
 }
 
-fn Run.fault(edit self) -> Text { @finish().fault.map(fault => "{fault}") else "no fault" }
+fn Run.fault(edit self) -> Text { @finish().fault.map(describe_fault) else "no fault" }
 
 fn varied_run(variation: Variation) -> Run {
   var control = plain_run()

@@ -2,7 +2,7 @@
 import codec
 import ./campaign { Campaign }
 import ./description { Description }
-import ./run { Outcome }
+import ./outcome { Outcome }
 import ./syntax
 
 pub const beacon_text: Str = embed "../examples/beacon.draft"

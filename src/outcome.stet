@@ -1,0 +1,50 @@
+// The record of how a run went, from which the campaign reaches its verdicts.
+import ./further { Counts }
+import ./side { PerSide, Side }
+import ./values { Value }
+import ./variation { Variation }
+
+// `heard` has the steps that went as they should, which is all of them unless there's a fault.
+pub data Outcome {
+  heard: List<Frozen<Heard>?>,
+  was_trial: Bool,  // A rewrite was planned, though it may not have been made.
+  rewrite: Rewrite? = none,
+  fault: Fault? = none,
+  further: PerSide<Counts> = nothing_further,  // what was sent after the last step
+  exchange: ExchangeId = [0; 32],
+}
+
+pub const nothing_further = PerSide { client: Counts {}, server: Counts {} }
+
+// A digest of the values of a run's steps.
+pub type ExchangeId = [u8; 32]
+
+// A message as it arrived. One that couldn't be parsed has a `problem`. Unless it varies, its
+// header fields are values as usual, and its other bytes are one value.
+pub data Heard { bytes: List<u8>, values: List<Value>, problem: Text? = none }
+
+pub data Rewrite { variation: Variation, receiver: Side, original: List<u8>, rewritten: List<u8> }
+
+// Why a run didn't succeed. One that's `:too_large` or `:changed_ahead` counts against nobody.
+pub data Fault { side: Side, problem: Problem }
+
+pub type Problem =
+  | hung_up(awaited: Text)
+  | silent(awaited: Text)
+  | unexpected(Stray)
+  | oversized      // In a plain run, it sent a message that's too large for the relay.
+  | over_max_size  // In a varied run, it sent one that's too large for the draft as well.
+  | illegal(message: Text, why: Text)
+  | wrong_value(path: Text)
+  | differed(path: Text)
+  | surplus(message: Text, count: Int)  // It sent too many after the last step.
+  | too_large  // In a varied run, it broke a limit of the relay's that the draft doesn't have.
+  | changed_ahead(path: Text)  // It made the run another exchange before its rewrite was answered.
+
+// A message that's neither its sender's next step nor ignorable.
+pub type Stray = named(Text) | undescribed(tag: u64) | unreadable
+
+// Whether the fault was only to send what has since turned out to be usual.
+pub fn Fault.is_excused_by(self, usual: PerSide<Counts>) -> Bool {
+  @problem is :surplus(name, count) and count <= usual.of(@side).of(name)
+}
