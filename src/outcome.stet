@@ -1,5 +1,6 @@
 // The record of how a run went, from which the campaign reaches its verdicts.
 import ./further { Counts }
+import ./message { Illegal }
 import ./side { PerSide, Side }
 import ./values { Value }
 import ./variation { Variation }
@@ -19,9 +20,9 @@ pub const nothing_further = PerSide { client: Counts {}, server: Counts {} }
 // A digest of the values of a run's steps.
 pub type ExchangeId = [u8; 32]
 
-// A message as it arrived. One that couldn't be parsed has a `problem`. Unless it varies, its
-// header fields are values as usual, and its other bytes are one value.
-pub data Heard { bytes: List<u8>, values: List<Value>, problem: Text? = none }
+// A message as it arrived. If it couldn't be parsed, `illegal` says why. Unless it varies, its
+// header fields are then values as usual, and its other bytes are one value.
+pub data Heard { bytes: List<u8>, values: List<Value>, illegal: Illegal? = none }
 
 pub data Rewrite { variation: Variation, receiver: Side, original: List<u8>, rewritten: List<u8> }
 

@@ -175,8 +175,8 @@ fn why_unvaried(state: Campaign, step: Size) -> Text? {
     return "the {receiver.name} sends nothing afterward that would show how it coped"
   }
 
-  if (try state.baseline).heard[step]?.problem is some(problem) {
-    return "it couldn't be parsed, and passed through ({problem})"
+  if (try state.baseline).heard[step]?.illegal is some(illegal) {
+    return "it couldn't be parsed, and passed through ({illegal.problem})"
   }
 
   has_variation = state.untried.any(each => each.step == step)

@@ -1,6 +1,7 @@
 import ./message { max_items }
 import ./outcome { Outcome }
-import ./run { Run, max_message_size }
+import ./reading { max_message_size }
+import ./run { Run }
 import ./samples { draft_around, draft_of, hex, record_and_plan, tiny_draft }
 
 // The server doesn't answer if flag 2 is set, and the client quits if just flag 1 is.

@@ -1,16 +1,15 @@
 // Follows one run of the test exchange, from the bytes that each side sends. It decides whether the
 // run succeeded, and makes at most one rewrite. After a fault or the last step, everything passes
 // through.
-import ./description { Block, Condition, Description, Step }
+import ./description { Block, Description, Step }
 import ./further { Counter, Counts }
 import ./meaning { is_legal_and_equivalent }
-import ./message { Head }
-import ./outcome { Fault, Heard, Outcome, Problem, Rewrite, Stray, nothing_further }
+import ./message
+import ./outcome { Fault, Heard, Outcome, Rewrite, nothing_further }
+import ./reading { Frame, Misstep }
 import ./side { PerSide, Side }
-import ./values { Value, first_difference, is_faithful }
+import ./values { is_faithful }
 import ./variation { Variation }
-
-pub const max_message_size = 1 << 20
 
 // A message for each step of the exchange.
 pub type Transcript = List<Frozen<Heard>>
@@ -144,9 +143,14 @@ pub fn Run.receive(edit self, sender: Side, bytes: [u8]) -> List<u8> {
       @outcome.rewrite == old @outcome.rewrite and output == input[..at]
     }
 
-    size = @next_message_size(sender, input[at..]) else break
+    frame = @next_frame(sender, input[at..]) catch misstep {
+      @outcome.fault = @judge_misstep(sender, misstep)
+      break
+    }
+
+    Frame { size, is_step } = frame else break
     whole = input[at..at + size]
-    if @hear(sender, whole) is some(rewritten) {
+    if is_step and @take_step(sender, whole) is some(rewritten) {
       spec spliced_at = at
       output.append(rewritten)
     } else {
@@ -270,35 +274,15 @@ fn Run.check_awaited_side(edit self) {
   }
 }
 
-// Returns none if the message isn't whole yet, or if its start is already a fault.
-fn Run.next_message_size(edit self, sender: Side, input: [u8]) -> Size? {
-  messages = @draft.messages
-  head = message.read_head(messages, input) catch error {
-    if error is not :cut_short { @reject_message(sender, :unreadable) }
-    return none
-  }
-
-  tag = head.tag.value
-  if messages.ignorable(tag) is none {
-    name = messages.field_tagged(tag)?.name
-    expected = @next_step_of(sender).map(step => copy @draft.steps[step].message)
-    if name is none or name != expected {
-      @reject_message(sender, if name is some(known) { :named(known) } else { :undescribed(tag) })
-      return none
-    }
-  }
-
-  if head.body_size > max_message_size {
-    @reject_large_message(sender, head)
-    return none
-  }
-
-  size = head.size + Int(head.body_size) + head.alignment_size
-  if size <= input.size { size } else { none }
+// The message that `input` begins with, if it's whole.
+fn Run.next_frame(self, sender: Side, input: [u8]) -> Frame? fails Misstep {
+  reading.read_frame(@draft.messages, input, name => {
+    @next_step_of(sender) is some(step) and @draft.steps[step].message == name
+  })
 }
 
-// Takes in one whole message, and returns what to send in its place if it's to be rewritten.
-fn Run.hear(edit self, sender: Side, bytes: [u8]) -> List<u8>? {
+// Takes in the sender's next step, and returns what to send in its place if it's to be rewritten.
+fn Run.take_step(edit self, sender: Side, bytes: [u8]) -> List<u8>? {
   claim @held == old @held and @has_hung_up == old @has_hung_up and identical(@draft, old @draft)
   claim if old @outcome.rewrite?.receiver != sender {
     @is_rewrite_answered == old @is_rewrite_answered
@@ -320,82 +304,39 @@ fn Run.hear(edit self, sender: Side, bytes: [u8]) -> List<u8>? {
     @outcome.rewrite == old @outcome.rewrite
   }
 
-  head = message.read_head(@draft.messages, bytes) catch _ { panic("the message is whole") }
-  if @draft.messages.ignorable(head.tag.value) is not none { return none }
-
-  index = @next_step_of(sender) else panic("only an expected message is heard")
-  heard = read_step(@draft, @draft.steps[index], bytes) catch problem {
-    @reject_step(sender, bytes, problem)
+  step = @next_step_of(sender) else panic("only an expected message is a step")
+  heard = @check_step(step, bytes) catch misstep {
+    @outcome.fault = @judge_misstep(sender, misstep)
     return none
   }
 
-  if @trial is some(trial)
-      and first_difference(trial.baseline[index].values, heard.values) is some(path) {
-    if @outcome.rewrite is not none {
-      @reject_step(
-        sender,
-        bytes,
-        if heard.problem is some(why) and path == @draft.steps[index].message {
-          :illegal(@draft.steps[index].message, why)
-        } else {
-          :differed(path)
-        },
-      )
-      return none
-    }
-
-    @trial = none  // It's another exchange, so a failure would say nothing about the variation.
-  }
-
-  if @outcome.rewrite is some(made)
-      and made.receiver == sender
-      and @is_answer(index, made.variation.step) {
-    @is_rewrite_answered = true
-  }
-
-  @outcome.heard[index] = Frozen.of(heard)
-  rewritten = @vary(sender, index, bytes)
+  @record_step(sender, step, heard)
+  rewritten = @vary(sender, step, bytes)
   @check_awaited_side()
   rewritten
 }
 
-fn read_step(draft: Description, step: Step, bytes: [u8]) -> Heard fails Problem {
-  root = message.decode(draft.messages, bytes) catch illegal {
-    return read_unparsable_step(draft.messages, step, bytes, illegal.problem)
+// Reads a step, and holds it to the trial's baseline. If it differs before the rewrite, the trial
+// is dropped, since a failure in another exchange would say nothing about the variation.
+fn Run.check_step(edit self, step: Size, bytes: [u8]) -> Heard fails Misstep {
+  heard = reading.read_step(@draft.messages, @draft.steps[step], bytes)
+  if @trial is some(trial)
+      and reading.compare_step(@draft.steps[step], trial.baseline[step], heard) is some(misstep) {
+    if @outcome.rewrite is not none { fail misstep }
+    @trial = none
   }
 
-  check_conditions(step.conditions, values.known_values(root))
-  Heard { bytes: copy bytes, values: values.steady_values(root) }
+  heard
 }
 
-fn read_unparsable_step(messages: Block, step: Step, bytes: [u8], problem: Str) -> Heard
-    fails Problem {
-  path = step.message
-  head = message.read_head(messages, bytes) catch _ { panic("the message is whole") }
-  known = values.of_header(messages, head.values, path, hides_varying: false)
-  readable = step.conditions.filter(condition => known.any(value => value.path == condition.path))
-  check_conditions(readable, known)
-  if readable != step.conditions { fail Problem.illegal(path, problem) }
-
-  // Even if it varies, it mustn't pass for a legal message, whose content would be `:varies`.
-  if messages.field_named(path)?.varies == true {
-    return Heard { bytes: copy bytes, values: [Value { path, content: :bytes([]) }], problem }
+fn Run.record_step(edit self, sender: Side, step: Size, take heard: Heard) {
+  if @outcome.rewrite is some(made)
+      and made.receiver == sender
+      and @is_answer(step, made.variation.step) {
+    @is_rewrite_answered = true
   }
 
-  var unparsed = List<u8>()
-  head.tag.write(edit unparsed)
-  if head.length is some(length) { length.write(edit unparsed) }
-  unparsed.extend(bytes[head.size..][..Int(head.body_size)])
-  steady = values.of_header(messages, head.values, path, hides_varying: true)
-  Heard { bytes: copy bytes, values: [Value { path, content: :bytes(unparsed) }] + steady, problem }
-}
-
-fn check_conditions(conditions: [Condition], known: [Value]) fails Problem {
-  for condition in conditions {
-    if not known.has(Value { path: condition.path, content: :number(condition.value) }) {
-      fail Problem.wrong_value(condition.path)
-    }
-  }
+  @outcome.heard[step] = Frozen.of(heard)
 }
 
 fn Run.vary(edit self, sender: Side, step: Size, original: [u8]) -> List<u8>? {
@@ -421,44 +362,31 @@ fn Run.vary(edit self, sender: Side, step: Size, original: [u8]) -> List<u8>? {
   rewritten
 }
 
-// The side has sent its next step, so it hasn't given up, whatever is wrong with that.
-fn Run.reject_step(edit self, side: Side, bytes: [u8], take problem: Problem) {
-  if @outcome.rewrite is not none
-      and problem is :illegal(_, _)
-      and has_too_many_fields(@draft.messages, bytes) {
-    @outcome.fault = Fault { side, problem: :too_large }
-  } else if @owes_answer(side.other())
-      and problem is :differed(path) | :wrong_value(path) | :illegal(path, _) {
-    @outcome.fault = Fault { side, problem: :changed_ahead(path) }
-  } else {
-    @outcome.fault = Fault { side, problem }
-  }
-}
+fn Run.judge_misstep(self, sender: Side, misstep: Misstep) -> Fault {
+  is_varied = @outcome.rewrite is not none
+  is_ahead = @owes_answer(sender.other())
+  match misstep {
+    // A sender that complains while its rewritten message is unanswered has run out of patience.
+    :stray(_) if is_ahead and @awaited() is some(step) and step.sender != sender => Fault {
+      side: step.sender,
+      problem: :silent(step.message),
+    }
+    :stray(what) => Fault { side: sender, problem: :unexpected(what) }
+    :oversized(_) if not is_varied => Fault { side: sender, problem: :oversized }
+    :oversized(true) => Fault { side: sender, problem: :over_max_size }
+    :oversized(false) => Fault { side: sender, problem: :too_large }
+    :illegal(_, why) if is_varied and why.has_too_many_fields => Fault {
+      side: sender,
+      problem: :too_large,
+    }
 
-fn has_too_many_fields(messages: Frozen<Block>, bytes: [u8]) -> Bool {
-  _ = message.decode(messages, bytes) catch illegal { return illegal.has_too_many_fields }
-  false
-}
-
-fn Run.reject_large_message(edit self, side: Side, head: Head) {
-  size = i128(head.body_size) + head.size + head.alignment_size
-  problem: Problem = if @outcome.rewrite is none {
-    :oversized
-  } else if @draft.messages.max_item_size is some(limit) and size > limit {
-    :over_max_size
-  } else {
-    :too_large
-  }
-
-  @outcome.fault = Fault { side, problem }
-}
-
-// The side has sent `what` in place of its next step.
-fn Run.reject_message(edit self, side: Side, take what: Stray) {
-  // A sender that complains while its rewritten message is unanswered has run out of patience.
-  if @owes_answer(side.other()) and @awaited() is some(step) and step.sender != side {
-    @outcome.fault = Fault { side: step.sender, problem: :silent(step.message) }
-  } else {
-    @outcome.fault = Fault { side, problem: :unexpected(what) }
+    // It has sent its next step, so it hasn't given up, whatever is wrong with that.
+    :illegal(path, _) | :wrong_value(path) | :differed(path) if is_ahead => Fault {
+      side: sender,
+      problem: :changed_ahead(path),
+    }
+    :illegal(name, why) => Fault { side: sender, problem: :illegal(name, why.problem) }
+    :wrong_value(path) => Fault { side: sender, problem: :wrong_value(path) }
+    :differed(path) => Fault { side: sender, problem: :differed(path) }
   }
 }

@@ -2,6 +2,7 @@ import ./report { describe_fault }
 import ./samples {
   beacon, draft_of, framed_ping, frames_text, hello, hex, reading, thanks, welcome,
 }
+import ./values { Value }
 
 const padded_reading = hex("03 0005  00000125 00")
 const pad_reading = Variation { step: 2, path: ["reading"], change: :append(:padding, 1) }
@@ -204,7 +205,7 @@ test "a message that can't be parsed passes through, and still counts as its ste
   run.play([[], welcome, reading, thanks])
   outcome = run.finish()
   expect outcome.fault is none
-  expect outcome.heard[0]?.problem == "in Options, tag 127 isn't described"
+  expect outcome.heard[0]?.illegal?.problem == "in Options, tag 127 isn't described"
 }
 
 // The values of a run in which the client sends a `token`, which is legal if it has one byte.
@@ -377,6 +378,6 @@ test "a message whose alignment bytes aren't zeros isn't parsed, and they aren't
     run.finish().heard[0] else panic("it counts as its step")
   })
 
-  expect heard[0].problem == "in messages, the alignment bytes of tag 1 aren't all zeros"
+  expect heard[0].illegal?.problem == "in messages, the alignment bytes of tag 1 aren't all zeros"
   expect heard.map(each => each.values == heard[0].values) == [true, true, false, false]
 }
