@@ -1,7 +1,7 @@
 // Chooses the variation for each run, and reaches a verdict on it from how the runs go.
 import ./description { Description }
 import ./further { Counts }
-import ./outcome { ExchangeId, Fault, Outcome, Rewrite, nothing_further }
+import ./outcome { ExchangeId, Failure, Fault, Mishap, Outcome, Rewrite, nothing_further }
 import ./run { Trial }
 import ./side { PerSide, Side }
 import ./values { first_difference }
@@ -25,13 +25,13 @@ pub type Doubt =
   | intermittent      // It failed, and then passed.
   | passed_elsewhere  // It passed, but had failed in another exchange.
   | sender_failed(Fault)
-  | spoiled(Fault)  // It counts against nobody.
+  | mishap(Mishap)
   | plain_run(Trouble)
   | excused(Fault)  // A later plain run did the same.
   | never_made
 
 // What was wrong with a plain run.
-pub type Trouble = failed(Fault) | differed(path: Text)
+pub type Trouble = failed(Failure) | differed(path: Text)
 
 pub type Phase =
   | unsteady  // The baseline has succeeded once at most.
@@ -74,7 +74,7 @@ pub type Campaign {
   claim every finding in @findings {
     if finding.verdict is :blamed(fault, _) {
       any failure in @history {
-        failure.fault == fault
+        failure.fault() == fault
           and is_failure_of(failure, finding.variation)
           and any control in @history {
             is_plain_success(control) and is_same_exchange(failure, control)
@@ -110,7 +110,7 @@ pub type Campaign {
       and @history.has(suspicion.failure)
       and @untried.first() is some(current)
       and is_failure_of(suspicion.failure, current)
-      and suspicion.faults.last() == suspicion.failure.fault
+      and suspicion.faults.last() == suspicion.failure.fault()
       and @baseline is some(control)
       and is_same_exchange(suspicion.failure, control)
       and suspicion.confirmed < 4
@@ -212,7 +212,7 @@ spec fn has_verdict(findings: [Finding], variation: Variation) -> Bool {
 }
 
 spec fn is_success(outcome: Outcome) -> Bool {
-  outcome.fault is none and every step in outcome.heard { step is not none }
+  outcome.failure is none and every step in outcome.heard { step is not none }
 }
 
 spec fn is_plain_success(outcome: Outcome) -> Bool {
@@ -226,9 +226,8 @@ spec fn is_success_of(outcome: Outcome, tried: Variation) -> Bool {
 spec fn is_failure_of(outcome: Outcome, tried: Variation) -> Bool {
   outcome.rewrite is some(rewrite)
     and rewrite.variation == tried
-    and outcome.fault is some(fault)
+    and outcome.failure is some(:fault(fault))
     and fault.side == rewrite.receiver
-    and not (fault.problem is :too_large | :changed_ahead(_))
 }
 
 // Whether each step that `outcome` got through has the same values in `control`.
@@ -276,7 +275,7 @@ fn Campaign.confirming_run(self) -> RunKind? { confirmation[(try @suspicion).con
 
 // The variation that has failed but isn't blamed yet, and how it failed.
 pub fn Campaign.suspect(self) -> (Variation, Fault)? {
-  fault = try (try @suspicion).failure.fault
+  fault = try (try @suspicion).failure.fault()
   (@untried[0], fault)
 }
 
@@ -340,13 +339,13 @@ pub fn Campaign.adopt_plan(edit self, exchange: Outcome, planned: [Variation]) {
 // Takes in how the run that was given `next_trial` went.
 pub fn Campaign.record(edit self, outcome: Outcome) {
   require @could_be_next(outcome)
-  proved require outcome.fault is not none or is_success(outcome)
+  proved require outcome.failure is not none or is_success(outcome)
   claim @history == old @history + [outcome] and @plan == old @plan and @all_plans == old @all_plans
 
   // A variation that passes is called tolerated at once, unless it has just failed, or has ever
   // failed in another exchange.
   claim if outcome.rewrite is some(rewrite)
-      and outcome.fault is none
+      and outcome.failure is none
       and old @suspicion is none
       and not (old self).has_failed_elsewhere(rewrite.variation) {
     @findings == old @findings + [Finding { variation: rewrite.variation, verdict: :tolerated }]
@@ -359,7 +358,7 @@ pub fn Campaign.record(edit self, outcome: Outcome) {
 
   // Each failure is remembered for good, with the exchange in which it happened.
   claim if outcome.rewrite is some(rewrite) and is_failure_of(outcome, rewrite.variation) {
-    @latest_failure(rewrite.variation) == outcome.fault
+    @latest_failure(rewrite.variation) == outcome.fault()
       and old @baseline is some(control)
       and @has_failed_in(rewrite.variation, control.exchange)
   }
@@ -376,8 +375,8 @@ pub fn Campaign.record(edit self, outcome: Outcome) {
   }
 
   // If a varied run was another exchange, the next one is plain.
-  claim @may_have_changed == (outcome.fault?.problem is some(:changed_ahead(_)))
-  claim if outcome.fault?.problem is some(:changed_ahead(_)) { @next_variation() is none }
+  claim @may_have_changed == (outcome.failure is some(:mishap(:changed_ahead(_, _))))
+  claim if outcome.failure is some(:mishap(:changed_ahead(_, _))) { @next_variation() is none }
 
   // A verdict is final.
   claim @findings.starts_with(old @findings)
@@ -390,7 +389,7 @@ pub fn Campaign.record(edit self, outcome: Outcome) {
     }
   }
 
-  if outcome.rewrite is none and outcome.fault is none and outcome.further != nothing_further {
+  if outcome.rewrite is none and outcome.failure is none and outcome.further != nothing_further {
     var usual = @usual_in(outcome)
     usual.client.raise_to(outcome.further.client)
     usual.server.raise_to(outcome.further.server)
@@ -399,7 +398,7 @@ pub fn Campaign.record(edit self, outcome: Outcome) {
 
   @history = proof_only(@history + [outcome])
   @run_count += 1
-  @may_have_changed = outcome.fault?.problem is some(:changed_ahead(_))
+  @may_have_changed = outcome.failure is some(:mishap(:changed_ahead(_, _)))
   if outcome.rewrite is some(rewrite) {
     @record_varied(outcome, rewrite)
   } else {
@@ -419,7 +418,7 @@ fn Campaign.could_be_next(self, outcome: Outcome) -> Bool {
   usual = copy @usual_in(outcome).of(rewrite.receiver)
   @next_variation() == rewrite.variation
     and departure(outcome, baseline) is none
-    and (outcome.fault is not none or outcome.further.of(rewrite.receiver).is_within(usual))
+    and (outcome.failure is not none or outcome.further.of(rewrite.receiver).is_within(usual))
 }
 
 // Where the messages of `outcome` first differ from those of `baseline`, if they do.
@@ -446,21 +445,25 @@ spec fn Campaign.has_more_evidence(self) -> Bool {
 
 fn Campaign.record_varied(edit self, outcome: Outcome, rewrite: Rewrite) {
   proved require @history.has(outcome) and outcome.rewrite == rewrite
-  proved require outcome.fault is not none or is_success(outcome)
+  proved require outcome.failure is not none or is_success(outcome)
   proved require @phase is :varying and @untried.first() == rewrite.variation
   proved require @baseline is some(control) and is_same_exchange(outcome, control)
   proved require @confirming_run() != :plain
-  proved require outcome.fault is not none or sent_no_more(outcome, @history)
+  proved require outcome.failure is not none or sent_no_more(outcome, @history)
   proved require if is_failure_of(outcome, rewrite.variation) { @has_more_evidence() }
 
   exchange = (@baseline else panic("a varied run has a baseline")).exchange
-  fault = outcome.fault else {
+  failure = outcome.failure else {
     if @suspicion is not none { return @conclude(:unclear(:intermittent)) }
     is_cleared = (@failures.get(rewrite.variation)?.exchanges else []).all(each => each == exchange)
     return @conclude(if is_cleared { :tolerated } else { :unclear(:passed_elsewhere) })
   }
 
-  if fault.problem is :too_large | :changed_ahead(_) { return @set_back(:spoiled(fault)) }
+  fault = match failure {
+    :fault(fault) => fault
+    :mishap(mishap) => return @set_back(:mishap(mishap))
+  }
+
   if fault.side != rewrite.receiver { return @set_back(:sender_failed(fault)) }
   edit failures = @failures.get_or_insert(rewrite.variation, Failures { latest: fault })
   failures.latest = fault
@@ -478,19 +481,19 @@ fn Campaign.record_varied(edit self, outcome: Outcome, rewrite: Rewrite) {
 
 fn Campaign.record_plain(edit self, outcome: Outcome) {
   proved require @history.has(outcome) and outcome.rewrite is none
-  proved require outcome.fault is not none or is_success(outcome)
+  proved require outcome.failure is not none or is_success(outcome)
   proved require if not outcome.was_trial and @suspicion is not none and is_success(outcome) {
     @baseline is some(control) and (@has_more_evidence() or not is_same_exchange(outcome, control))
   }
 
   is_repeat = @baseline is not none
-  if is_repeat or outcome.fault is none {
+  if is_repeat or outcome.failure is none {
     @plain_run_count += 1
-    if outcome.fault is not none { @failed_plain_run_count += 1 }
+    if outcome.failure is not none { @failed_plain_run_count += 1 }
   }
 
-  @trouble = if outcome.fault is some(fault) {
-    :failed(fault)
+  @trouble = if outcome.failure is some(failure) {
+    :failed(failure)
   } else if @baseline is some(baseline) and departure(outcome, baseline) is some(path) {
     :differed(path)
   } else {
@@ -530,7 +533,7 @@ fn Campaign.confirm(edit self) {
     return
   }
 
-  Outcome { fault: some(fault), rewrite: some(rewrite), .. } =
+  Outcome { failure: some(:fault(fault)), rewrite: some(rewrite), .. } =
     suspicion.failure else panic("only a varied run that failed is suspect")
   @conclude(:blamed(fault, Frozen.of(rewrite)))
 }
@@ -547,7 +550,7 @@ fn Campaign.set_back(edit self, take doubt: Doubt) {
 fn Campaign.conclude(edit self, take verdict: Verdict) {
   proved require if verdict is :blamed(fault, _) {
     @suspicion is some(suspicion)
-      and suspicion.failure.fault == fault
+      and suspicion.failure.fault() == fault
       and suspicion.confirmed == 3
       and @has_more_evidence()
   }

@@ -1,3 +1,4 @@
+import ./report { describe_failure }
 import ./run { Run }
 import ./samples { draft_of, hex, record_and_plan, tiny_draft }
 import ./side { Side }
@@ -41,7 +42,7 @@ fn Campaign.verdicts(self) -> List<Text> {
         :unclear(:intermittent) => "intermittent"
         :unclear(:passed_elsewhere) => "passed elsewhere"
         :unclear(:sender_failed(_)) => "sender failed"
-        :unclear(:spoiled(_)) => "spoiled"
+        :unclear(:mishap(_)) => "mishap"
         :unclear(:plain_run(_)) => "plain run"
         :unclear(:excused(_)) => "excused"
         :unclear(:never_made) => "never made"
@@ -189,13 +190,16 @@ test "a receiver that always answers never fails, whatever its peer's next step 
 
     outcome = exchange.finish()
     record_and_plan(edit campaign, outcome)
-    expect outcome.fault?.side != receiver
+    if outcome.failure is some(failure) {
+      expect describe_failure(failure).starts_with("the {sender.name} ")
+    }
+
     if not is_varied {
       plain_request = request
     } else if request != plain_request and habit.sends_ahead {
       expect campaign.next_trial() is none
     } else if request == plain_request {
-      expect outcome.fault is none
+      expect outcome.failure is none
     }
   }
 

@@ -5,12 +5,12 @@ import ./side { PerSide, Side }
 import ./values { Value }
 import ./variation { Variation }
 
-// `heard` has the steps that went as they should, which is all of them unless there's a fault.
+// `heard` has the steps that went as they should, which is all of them unless there's a failure.
 pub data Outcome {
   heard: List<Frozen<Heard>?>,
   was_trial: Bool,  // A rewrite was planned, though it may not have been made.
   rewrite: Rewrite? = none,
-  fault: Fault? = none,
+  failure: Failure? = none,
   further: PerSide<Counts> = nothing_further,  // what was sent after the last step
   exchange: ExchangeId = [0; 32],
 }
@@ -26,7 +26,10 @@ pub data Heard { bytes: List<u8>, values: List<Value>, illegal: Illegal? = none 
 
 pub data Rewrite { variation: Variation, receiver: Side, original: List<u8>, rewritten: List<u8> }
 
-// Why a run didn't succeed. One that's `:too_large` or `:changed_ahead` counts against nobody.
+// Why a run didn't succeed.
+pub type Failure = fault(Fault) | mishap(Mishap)
+
+// A failure that counts against a side.
 pub data Fault { side: Side, problem: Problem }
 
 pub type Problem =
@@ -39,11 +42,19 @@ pub type Problem =
   | wrong_value(path: Text)
   | differed(path: Text)
   | surplus(message: Text, count: Int)  // It sent too many after the last step.
-  | too_large  // In a varied run, it broke a limit of the relay's that the draft doesn't have.
-  | changed_ahead(path: Text)  // It made the run another exchange before its rewrite was answered.
 
 // A message that's neither its sender's next step nor ignorable.
 pub type Stray = named(Text) | undescribed(tag: u64) | unreadable
+
+// A failure of a varied run that counts against nobody.
+pub type Mishap =
+  | too_large(sender: Side)  // A message broke a limit of the relay's that the draft doesn't have.
+  | changed_ahead(sender: Side, path: Text)  // It became another exchange before the answer came.
+
+// The run's failure, if that counts against a side.
+pub fn Outcome.fault(self) -> Fault? {
+  if @failure is some(:fault(fault)) { fault } else { none }
+}
 
 // Whether the fault was only to send what has since turned out to be usual.
 pub fn Fault.is_excused_by(self, usual: PerSide<Counts>) -> Bool {

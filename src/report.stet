@@ -1,7 +1,7 @@
 // Puts a campaign's findings into words.
 import codec
 import ./campaign { Campaign, Doubt, Finding, Trouble }
-import ./outcome { Fault }
+import ./outcome { Failure, Fault, Mishap }
 import ./side { Side }
 import ./variation { Variation }
 
@@ -120,7 +120,7 @@ fn describe_doubt(doubt: Doubt) -> Text {
     :intermittent => "it failed, but passed when it was tried again"
     :passed_elsewhere => "it passed, but had failed in another exchange"
     :sender_failed(fault) => "{describe_fault(fault)}, though it wasn't the one sent the variation"
-    :spoiled(fault) => describe_fault(fault)
+    :mishap(mishap) => describe_mishap(mishap)
     :plain_run(trouble) => "without the variation, {describe_trouble(trouble)}"
     :excused(fault) => "{describe_fault(fault)}, but then did so without the variation too"
     :never_made => "it didn't fit the later messages, or came too late to be answered"
@@ -129,8 +129,15 @@ fn describe_doubt(doubt: Doubt) -> Text {
 
 fn describe_trouble(trouble: Trouble) -> Text {
   match trouble {
-    :failed(fault) => describe_fault(fault)
+    :failed(failure) => describe_failure(failure)
     :differed(path) => "`{path}` changed (if it may, mark it `varies`)"
+  }
+}
+
+pub fn describe_failure(failure: Failure) -> Text {
+  match failure {
+    :fault(fault) => describe_fault(fault)
+    :mishap(mishap) => describe_mishap(mishap)
   }
 }
 
@@ -146,11 +153,18 @@ pub fn describe_fault(fault: Fault) -> Text {
     :illegal(name, why) => "sent an illegal `{name}` ({why})"
     :wrong_value(path) => "didn't send the expected `{path}`"
     :differed(path) => "answered differently, at `{path}`"
-    :too_large => "sent {too_large_text}"
-    :changed_ahead(path) => "changed `{path}` before the rewrite was answered"
   }
 
   "the {fault.side.name} {deed}"
+}
+
+fn describe_mishap(mishap: Mishap) -> Text {
+  match mishap {
+    :too_large(sender) => "the {sender.name} sent {too_large_text}"
+    :changed_ahead(sender, path) => {
+      "the {sender.name} changed `{path}` before the rewrite was answered"
+    }
+  }
 }
 
 fn preview(bytes: [u8]) -> Text {

@@ -183,10 +183,10 @@ data Onlooker {
 
 fn Onlooker.watch(edit self, outcome: Outcome, answer: Answer) {
   if outcome.rewrite is some(rewrite) {
-    if outcome.fault is some(fault) {
-      @failures.push(("{rewrite.variation}", @exchange, describe_fault(fault)))
+    if outcome.failure is some(failure) {
+      @failures.push(("{rewrite.variation}", @exchange, describe_failure(failure)))
     }
-  } else if outcome.fault is none {
+  } else if outcome.failure is none {
     if @exchange == answer { @has_repeated = true } else if @has_repeated { @has_changed = true }
     @exchange = answer
   }

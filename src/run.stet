@@ -1,11 +1,13 @@
-// Follows one run of the test exchange, from the bytes that each side sends. It decides whether the
-// run succeeded, and makes at most one rewrite. After a fault or the last step, everything passes
+// Follows one run of the test exchange, from the bytes that each side sends. It makes at most one
+// rewrite, and records how the run went. After a failure or the last step, everything passes
 // through.
+part blame
+
 import ./description { Block, Description, Step }
 import ./further { Counter, Counts }
 import ./meaning { is_legal_and_equivalent }
 import ./message
-import ./outcome { Fault, Heard, Outcome, Rewrite, nothing_further }
+import ./outcome { Failure, Fault, Heard, Outcome, Problem, Rewrite, nothing_further }
 import ./reading { Frame, Misstep }
 import ./side { PerSide, Side }
 import ./values { is_faithful }
@@ -64,18 +66,18 @@ pub fn Run.new(draft: Frozen<Description>, take trial: Trial?) -> Run {
 pub fn is_whole_part(draft: Frozen<Description>, side: Side, bytes: [u8]) -> Bool {
   var exchange = Run(draft, none)
   _ = exchange.receive(side, bytes)
-  exchange.outcome.fault is none and exchange.next_step_of(side) is none
+  exchange.outcome.failure is none and exchange.next_step_of(side) is none
 }
 
 pub fn Run.steps_done(self) -> Size { @outcome.heard.count(heard => heard is not none) }
 
-// Whether there has been a fault, or else every step.
-pub fn Run.is_past_steps(self) -> Bool { @outcome.fault is not none or @awaited() is none }
+// Whether there has been a failure, or else every step.
+pub fn Run.is_past_steps(self) -> Bool { @outcome.failure is not none or @awaited() is none }
 
 // Whether the run has succeeded or failed, whatever else is sent. The receiver of a rewrite can
 // still fail after the last step.
 pub fn Run.is_decided(self) -> Bool {
-  if @outcome.fault is not none { return true }
+  if @outcome.failure is not none { return true }
   @awaited() is none
     and if @outcome.rewrite?.receiver is some(receiver) {
       @has_hung_up(receiver) or @further.of(receiver).first_surplus is not none
@@ -144,7 +146,7 @@ pub fn Run.receive(edit self, sender: Side, bytes: [u8]) -> List<u8> {
     }
 
     frame = @next_frame(sender, input[at..]) catch misstep {
-      @outcome.fault = @judge_misstep(sender, misstep)
+      @outcome.failure = @judge_misstep(sender, misstep)
       break
     }
 
@@ -190,25 +192,17 @@ pub fn Run.release(edit self, sender: Side) -> List<u8> {
   if @is_past_steps() or @has_hung_up(sender) { replace(edit @held.of(sender), []) } else { [] }
 }
 
-// A side may hang up once it has said its part. If it hasn't, that's a fault when its turn comes,
-// and not before: it may only be giving up on an answer that the other side owes. But one that
-// leaves a rewrite unanswered is at fault at once, since its peer may now give up too.
 pub fn Run.hang_up(edit self, side: Side) {
   claim @held == old @held and @outcome.rewrite == old @outcome.rewrite
   claim @is_rewrite_answered == old @is_rewrite_answered
 
   // A receiver that leaves a rewrite unanswered can't put the fault on its sender.
   claim if @outcome.rewrite?.receiver == side and not @is_rewrite_answered {
-    old @outcome.fault is not none or @outcome.fault?.side == side
+    old @outcome.failure is not none or @outcome.fault()?.side == side
   }
 
   @has_hung_up.of(side) = true
-  if @outcome.fault is none and @owes_answer(side) {
-    step = @next_step_of(side) else panic("an answer is a step")
-    @outcome.fault = Fault { side, problem: :hung_up(@draft.steps[step].message) }
-  }
-
-  @check_awaited_side()
+  if @outcome.failure is none { @outcome.failure = @judge_hang_ups() }
 }
 
 // Stops waiting, and returns how the run went.
@@ -217,25 +211,16 @@ pub fn Run.finish(edit self) -> Outcome {
   claim result == @outcome and result.rewrite == old @outcome.rewrite
 
   // A run only succeeds if every step of the exchange happened.
-  claim if result.fault is none {
+  claim if result.failure is none {
     every step in result.heard { step is not none }
   }
 
   // And if it has a rewrite, only if the receiver took a step after that.
-  claim if result.fault is none and result.rewrite is not none { old @is_rewrite_answered }
+  claim if result.failure is none and result.rewrite is not none { old @is_rewrite_answered }
 
-  if @outcome.fault is none and @awaited() is some(step) {
-    @outcome.fault = Fault { side: step.sender, problem: :silent(step.message) }
-  }
-
+  if @outcome.failure is none { @outcome.failure = @judge_ending() }
   @outcome.exchange = values.digest(@outcome.heard.flat_map(step => step?.values else []))
   @outcome.further = PerSide { client: @further.client.counts, server: @further.server.counts }
-  if @outcome.fault is none
-      and @outcome.rewrite?.receiver is some(side)
-      and @further.of(side).first_surplus is some(name) {
-    @outcome.fault = Fault { side, problem: :surplus(name, @further.of(side).counts.of(name)) }
-  }
-
   @outcome
 }
 
@@ -264,16 +249,6 @@ fn Run.may_answer(self, side: Side, asked: Size) -> Bool {
 
 fn Run.is_answer(self, step: Size, asked: Size) -> Bool { step > asked and step != @early_step }
 
-fn Run.owes_answer(self, side: Side) -> Bool {
-  @outcome.rewrite?.receiver == side and not @is_rewrite_answered
-}
-
-fn Run.check_awaited_side(edit self) {
-  if @outcome.fault is none and @awaited() is some(step) and @has_hung_up(step.sender) {
-    @outcome.fault = Fault { side: step.sender, problem: :hung_up(step.message) }
-  }
-}
-
 // The message that `input` begins with, if it's whole.
 fn Run.next_frame(self, sender: Side, input: [u8]) -> Frame? fails Misstep {
   reading.read_frame(@draft.messages, input, name => {
@@ -289,7 +264,7 @@ fn Run.take_step(edit self, sender: Side, bytes: [u8]) -> List<u8>? {
   }
 
   // Whatever one side's step holds, it can't put the other at fault, unless that has hung up.
-  claim if old @outcome.fault is none and @outcome.fault?.side == sender.other() {
+  claim if old @outcome.failure is none and @outcome.fault()?.side == sender.other() {
     @has_hung_up(sender.other())
   }
 
@@ -306,13 +281,13 @@ fn Run.take_step(edit self, sender: Side, bytes: [u8]) -> List<u8>? {
 
   step = @next_step_of(sender) else panic("only an expected message is a step")
   heard = @check_step(step, bytes) catch misstep {
-    @outcome.fault = @judge_misstep(sender, misstep)
+    @outcome.failure = @judge_misstep(sender, misstep)
     return none
   }
 
   @record_step(sender, step, heard)
   rewritten = @vary(sender, step, bytes)
-  @check_awaited_side()
+  if @outcome.failure is none { @outcome.failure = @judge_hang_ups() }
   rewritten
 }
 
@@ -330,6 +305,8 @@ fn Run.check_step(edit self, step: Size, bytes: [u8]) -> Heard fails Misstep {
 }
 
 fn Run.record_step(edit self, sender: Side, step: Size, take heard: Heard) {
+  proved require step < @draft.steps.size and @draft.steps[step].sender == sender
+
   if @outcome.rewrite is some(made)
       and made.receiver == sender
       and @is_answer(step, made.variation.step) {
@@ -360,33 +337,4 @@ fn Run.vary(edit self, sender: Side, step: Size, original: [u8]) -> List<u8>? {
   rewritten = try variation.rewrite(@draft.messages, original, planned)
   @outcome.rewrite = Rewrite { variation: planned, receiver, original: copy original, rewritten }
   rewritten
-}
-
-fn Run.judge_misstep(self, sender: Side, misstep: Misstep) -> Fault {
-  is_varied = @outcome.rewrite is not none
-  is_ahead = @owes_answer(sender.other())
-  match misstep {
-    // A sender that complains while its rewritten message is unanswered has run out of patience.
-    :stray(_) if is_ahead and @awaited() is some(step) and step.sender != sender => Fault {
-      side: step.sender,
-      problem: :silent(step.message),
-    }
-    :stray(what) => Fault { side: sender, problem: :unexpected(what) }
-    :oversized(_) if not is_varied => Fault { side: sender, problem: :oversized }
-    :oversized(true) => Fault { side: sender, problem: :over_max_size }
-    :oversized(false) => Fault { side: sender, problem: :too_large }
-    :illegal(_, why) if is_varied and why.has_too_many_fields => Fault {
-      side: sender,
-      problem: :too_large,
-    }
-
-    // It has sent its next step, so it hasn't given up, whatever is wrong with that.
-    :illegal(path, _) | :wrong_value(path) | :differed(path) if is_ahead => Fault {
-      side: sender,
-      problem: :changed_ahead(path),
-    }
-    :illegal(name, why) => Fault { side: sender, problem: :illegal(name, why.problem) }
-    :wrong_value(path) => Fault { side: sender, problem: :wrong_value(path) }
-    :differed(path) => Fault { side: sender, problem: :differed(path) }
-  }
 }

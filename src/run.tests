@@ -1,4 +1,4 @@
-import ./report { describe_fault }
+import ./report { describe_failure }
 import ./samples {
   beacon, draft_of, framed_ping, frames_text, hello, hex, reading, thanks, welcome,
 }
@@ -23,7 +23,7 @@ fn Run.play(edit self, messages: [List<u8>]) {
   }
 }
 
-fn Run.fault(edit self) -> Text { @finish().fault.map(describe_fault) else "no fault" }
+fn Run.fault(edit self) -> Text { @finish().failure.map(describe_failure) else "no fault" }
 
 fn varied_run(variation: Variation) -> Run {
   var control = plain_run()
@@ -54,7 +54,7 @@ test "only the planned message is rewritten, whatever the nonces are" {
   expect run.pass(:client, reading) == padded_reading
   expect run.pass(:server, thanks) == thanks
   outcome = run.finish()
-  expect outcome.fault is none and outcome.rewrite?.receiver == :server
+  expect outcome.failure is none and outcome.rewrite?.receiver == :server
 }
 
 test "another exchange isn't varied" {
@@ -187,7 +187,7 @@ test "in any exchange, a receiver that never answers is at fault, whatever the s
   run.react(receiver, reactions.0)
   run.react(sender, reactions.1)
   outcome = run.finish()
-  expect outcome.rewrite?.receiver == receiver and outcome.fault?.side == receiver
+  expect outcome.rewrite?.receiver == receiver and outcome.fault()?.side == receiver
 }
 
 test "a side may hang up once it has said its part" {
@@ -204,7 +204,7 @@ test "a message that can't be parsed passes through, and still counts as its ste
   expect run.pass(:client, odd) == odd
   run.play([[], welcome, reading, thanks])
   outcome = run.finish()
-  expect outcome.fault is none
+  expect outcome.failure is none
   expect outcome.heard[0]?.illegal?.problem == "in Options, tag 127 isn't described"
 }
 
@@ -258,7 +258,7 @@ test "after the last step, a message counts even if it was begun before, or is v
   }
 
   outcome = run.finish()
-  expect outcome.fault is none and outcome.further.client.of("m") == 1
+  expect outcome.failure is none and outcome.further.client.of("m") == 1
 }
 
 type Piece = hello | welcome | reading | thanks | junk(List<u8>)
