@@ -173,29 +173,14 @@ fn tags_in(bytes: [u8]) -> List<u8> {
   tags
 }
 
-// Plays runs until the campaign has finished, and returns its report. The client sends `request`,
-// reads once, sends `farewell` and hangs up. `serve` is given the run's number and all that has
-// reached the server, and returns its answers. There's a pause after the first.
-fn report_on_server(
-  draft: Str,
-  request: [u8],
-  farewell: [u8],
-  serve: fn(Int, [u8]) -> List<List<u8>>,
-) -> Text {
+// Plays runs until the campaign has finished, or for `max_runs`, and returns its report. `play`
+// plays both sides of one run. It's given the run's number, counting from 1 as the report does.
+fn play_campaign(draft: Str, play: fn(Int), max_runs: Int = 50) -> Text {
   var report = ""
-  with_draft(draft, "", () => {
+  with_draft(draft, "--timeout 1m", () => {
     since = checkpoint()
-    for i in 1..=50 {
-      _ = send("client", request)
-      connect_to("server", 7000)
-      var received = receive("server")
-      _ = send("server", serve(i, received)[0])
-      _ = send("client", farewell)
-      received.append(receive("server"))
-      _ = send("server", serve(i, received)[1..].join([]))
-      close("client")
-      close("server")
-      wait(100ms)
+    for run in 1..=max_runs {
+      play(run)
       if since.output().contains("Finished") { break }
     }
 
@@ -203,6 +188,34 @@ fn report_on_server(
   })
 
   report
+}
+
+// Ends a run, in which the connections are named after their sides.
+fn hang_up_both(first: Side) {
+  close(first.name)
+  close(first.other().name)
+  wait(100ms)
+}
+
+// In each run the client sends `request`, reads once, sends `farewell` and hangs up. `serve` is
+// given the run's number and all that has reached the server, and returns its answers. There's a
+// pause after the first.
+fn report_on_server(
+  draft: Str,
+  request: [u8],
+  farewell: [u8],
+  serve: fn(Int, [u8]) -> List<List<u8>>,
+) -> Text {
+  play_campaign(draft, run => {
+    _ = send("client", request)
+    connect_to("server", 7000)
+    var received = receive("server")
+    _ = send("server", serve(run, received)[0])
+    _ = send("client", farewell)
+    received.append(receive("server"))
+    _ = send("server", serve(run, received)[1..].join([]))
+    hang_up_both(first: :client)
+  })
 }
 
 test "a server that answers an unknown message as well as the real one fails" with scenarios {
@@ -242,7 +255,8 @@ test "a usual goodbye, a missing one and an ignorable message are all tolerated"
 test "the report warns of a plain run that failed, unless none had succeeded yet" with scenarios {
   (bad_run, second_line) =
     each((1, ""), (2, "1 of 3 plain runs failed, so a FAILED entry may be chance."))
-  report = report_on_server(ping_text, ping, [], (i, _) => [if i == bad_run { [] } else { pong }])
+  report =
+    report_on_server(ping_text, ping, [], (run, _) => [if run == bad_run { [] } else { pong }])
   expect report.contains("The server: 0 failed, 0 unclear, 7 tolerated")
   expect report.lines()[1] == second_line
 }
@@ -547,35 +561,29 @@ test "chatter earns no more time" with scenarios {
 }
 
 // `received` has what reached the server in each run.
-data Played { report: Text = "", received: List<List<u8>> = [] }
+data Played { report: Text, received: List<List<u8>> }
 
-// Plays runs until the campaign has finished, or for `max_runs`. The client sends the pieces that
-// `request` gives for the run's number, and hangs up once the server has sent what `serve` returns.
-fn play_campaign(
+// Plays one run, and returns what reached the server. The client sends its request in these pieces,
+// and hangs up once the server has sent what `serve` returns.
+fn play_request(pieces: [List<u8>], serve: fn([u8]) -> List<u8>) -> List<u8> {
+  dial_server("server")
+  for piece in pieces { _ = send("client", piece) }
+  received = receive("server")
+  _ = send("server", serve(received))
+  hang_up_both(first: :server)
+  received
+}
+
+// Plays a campaign of such runs. `request` is given the run's number.
+fn play_requests(
   draft: Str,
   request: fn(Int) -> List<List<u8>>,
   serve: fn([u8]) -> List<u8>,
   max_runs: Int = 50,
 ) -> Played {
-  var played = Played {}
-  with_draft(draft, "--timeout 1m", () => {
-    since = checkpoint()
-    for i in 0..max_runs {
-      dial_server("server")
-      for piece in request(i) { _ = send("client", piece) }
-      received = receive("server")
-      played.received.push(received)
-      _ = send("server", serve(received))
-      close("server")
-      close("client")
-      wait(100ms)
-      if since.output().contains("Finished") { break }
-    }
-
-    played.report = read_report()
-  })
-
-  played
+  var received = List<List<u8>>()
+  report = play_campaign(draft, run => received.push(play_request(request(run), serve)), max_runs)
+  Played { report, received }
 }
 
 // What reached the server in the run that tried this variation, if all of them were tolerated.
@@ -586,9 +594,9 @@ fn Played.rewrite(self, name: Str) -> List<u8> {
 
 // `user` is that attribute's length, value and alignment bytes. Each run has another ID.
 fn play_stun(draft: Str, user: Str, accepts: fn([u8]) -> Bool) -> Played {
-  play_campaign(
+  play_requests(
     draft,
-    i => [hex("0001 0010 2112a442 {i.hex(24)}  0006 {user}  0024 0004 00000001")],
+    run => [hex("0001 0010 2112a442 {run.hex(24)}  0006 {user}  0024 0004 00000001")],
     request => if accepts(request) { hex("0101 0000") + request[4..20] } else { [] },
   )
 }
@@ -602,7 +610,7 @@ test "a careful STUN server tolerates every variation" with scenarios {
     == hex("0001 0018 2112a442  8000 0003 a5a5a5 00  0006 0003 616e6e 00  0024 0004 00000001")
   expect without_id(played.rewrite("request: nonzero alignment bytes"))
     == hex("0001 0010 2112a442  0006 0003 616e6e a5  0024 0004 00000001")
-  for i, request in played.received { expect request[8..20] == hex(i.hex(24)) }
+  for i, request in played.received { expect request[8..20] == hex((i + 1).hex(24)) }
 }
 
 test "there's one fewer if the request has no alignment bytes" with scenarios {
@@ -643,14 +651,15 @@ test "unless they have to be zeros, and then the request passes through" with sc
   expect played.report.contains("The server: 0 failed, 0 unclear, 0 tolerated")
   expect played.report.contains("Not varied:\n  step 1, request: it couldn't be parsed")
   for i, request in played.received {
-    expect request == hex("0001 0010 2112a442 {i.hex(24)}  0006 0003 616e6e 07  0024 0004 00000001")
+    id = (i + 1).hex(24)
+    expect request == hex("0001 0010 2112a442 {id}  0006 0003 616e6e 07  0024 0004 00000001")
   }
 }
 
 const framed_pong = hex("ffff 0006 02 07")
 
 test "a careful server tolerates every variation of headers with whole lengths" with scenarios {
-  played = play_campaign(frames_text, _ => [framed_ping], _ => framed_pong)
+  played = play_requests(frames_text, _ => [framed_ping], _ => framed_pong)
   expect played.report.contains("The server: 0 failed, 0 unclear, 16 tolerated")
   expect played.report.count("step 1, the stream: ") == 7
   expect played.rewrite("the stream: 3-byte unknown message first")
@@ -662,7 +671,7 @@ test "a careful server tolerates every variation of headers with whole lengths" 
 }
 
 test "one that answers on the channel of an unknown message fails" with scenarios {
-  report = play_campaign(
+  report = play_requests(
     frames_text,
     _ => [framed_ping],
     received => { concat([framed_pong[..5], received[5..6]]) },
@@ -672,7 +681,7 @@ test "one that answers on the channel of an unknown message fails" with scenario
 }
 
 test "so does one that answers every frame" with scenarios {
-  report = play_campaign(
+  report = play_requests(
     frames_text,
     _ => [framed_ping],
     received => {
@@ -694,7 +703,7 @@ test "a frame on the wrong channel, or shorter than its header, passes through" 
     ("ffff 000a 01 08  01 40 04 61", "didn't send the expected `ping.channel`"),
     ("ffff 0005 01 07  61", "unexpectedly sent an unreadable tag or length"),
   )
-  played = play_campaign(frames_text, _ => [hex(frame)], _ => framed_pong)
+  played = play_requests(frames_text, _ => [hex(frame)], _ => framed_pong)
   expect played.received.all(bytes => bytes == hex(frame))
   expect played.report.contains("the client {fault}")
 }
@@ -719,7 +728,7 @@ const varint_text = """
 test "a whole varint counts its own width, and the stream stays aligned" with scenarios {
   text = "61".repeat(60)
   piece_size = each(64, 1)
-  played = play_campaign(
+  played = play_requests(
     varint_text,
     _ => hex("01 3e {text} 0000").chunks(piece_size).map(piece => copy piece),
     _ => hex("02 02 0000"),
@@ -765,7 +774,7 @@ const marked_ping = "01 000b 010161 020107 030102 0900"
 
 // The server hangs up if anything follows `end` in the options, whose length is at `length_at`.
 fn play_marked(draft: Str, request: Str, length_at: Int = 1, alignment: Int = 1) -> Played {
-  play_campaign(
+  play_requests(
     draft,
     _ => [hex(request)],
     received => {
@@ -841,7 +850,7 @@ test "a record's padding may follow the block that an end marker closes" with sc
 
 test "a message with something after its end marker passes through" with scenarios {
   request = hex(each("01 0005 0900 010161", "01 0004 0900 8000", "01 0004 0900 0900"))
-  played = play_campaign(marker_text, _ => [request], _ => pong)
+  played = play_requests(marker_text, _ => [request], _ => pong)
   expect played.received == [request, request]
   expect played.report.starts_with("Finished after 2 runs.")
   expect played.report.contains("The server: 0 failed, 0 unclear, 0 tolerated")
@@ -863,38 +872,21 @@ fn details_of(report: Str, heading: Str) -> Text {
   below[..below.find_where(line => not line.starts_with("    ")) else below.size].join("\n")
 }
 
-shared port Memory = HangUps { count_run, runs_since_latest }
-
-// What the two sides remember from one run to the next.
-type HangUps { runs_since: Int? = none }
-
-fn HangUps.count_run(edit self, has_hung_up: Bool) {
-  @runs_since = if has_hung_up { 0 } else { @runs_since.map(runs => runs + 1) }
-}
-
-fn HangUps.runs_since_latest(self) -> Int? { @runs_since }
-
 // The server hangs up on an unknown option in version 2. The client then sends version 1 for this
 // many runs.
 fn report_on_fallback(runs: Int) -> Text {
   draft = unmarked_text
     .replace("messages", "record Ping\n  version u8\n  options Options\nmessages")
     .replace("ping Options", "ping Ping")
-  with Memory = HangUps {} {
-    play_campaign(
-      draft,
-      _ => {
-        has_fallen_back = Memory.runs_since_latest() is some(since) and since < runs
-        [hex("01 000a {if has_fallen_back { "01" } else { "02" }} {three_options}")]
-      },
-      received => {
-        hangs_up = received[3] == 2 and has_unknown_option(received)
-        Memory.count_run(hangs_up)
-        if hangs_up { [] } else { pong }
-      },
-      max_runs: 120,
-    ).report
-  }
+  var hung_up_in: Int? = none
+  play_campaign(draft, max_runs: 120, run => {
+    version = if hung_up_in is some(latest) and run <= latest + runs { "01" } else { "02" }
+    _ = play_request([hex("01 000a {version} {three_options}")], received => {
+      if received[3] != 2 or not has_unknown_option(received) { return pong }
+      hung_up_in = run
+      []
+    })
+  })
 }
 
 const hang_up_reason = "the server hung up without sending `pong`"
@@ -925,7 +917,7 @@ test "with no fallback, the server fails and nothing has changed" with scenarios
 // The server gives the `usual` answer until its first unknown option, and `broken` from then on.
 fn report_on_breakage(draft: Str, usual: Str, broken: Str) -> Text {
   var is_broken = false
-  play_campaign(
+  play_requests(
     draft,
     _ => [options_ping],
     received => {
@@ -953,8 +945,8 @@ test "a variation that breaks the server for good is named" with scenarios {
 }
 
 test "a failure in an outage is cleared by a pass in the same exchange" with scenarios {
-  report = report_on_server(unmarked_text, options_ping, [], (i, _) => {
-    [if 5 <= i <= 12 { [] } else { pong }]
+  report = report_on_server(unmarked_text, options_ping, [], (run, _) => {
+    [if 5 <= run <= 12 { [] } else { pong }]
   })
 
   expect report.contains("The server: 0 failed, 0 unclear, 17 tolerated")
@@ -969,9 +961,9 @@ const got = hex("04 0000")
 // The client sends `request` and `get` in one write. The server answers both, unless it's brittle
 // and is sent an unknown option.
 fn report_on_pipeline(draft: Str, request: [u8], is_brittle: Bool, get: fn(Int) -> u8) -> Text {
-  play_campaign(
+  play_requests(
     draft,
-    i => [concat([request, [3, 0, 1, get(i)]])],
+    run => [concat([request, [3, 0, 1, get(run)]])],
     received => if is_brittle and has_unknown_option(received) { [] } else { pong + got },
     max_runs: 200,
   ).report
@@ -979,7 +971,7 @@ fn report_on_pipeline(draft: Str, request: [u8], is_brittle: Bool, get: fn(Int) 
 
 test "a server isn't blamed when the client changes what it sends ahead" with scenarios {
   draft = pipelined_text.replace("ping Options", "ping u8 reserved 0x80")
-  report = report_on_pipeline(draft, hex("01 0001 00"), false, i => u8(Int(i is 2 | 4 | 5)))
+  report = report_on_pipeline(draft, hex("01 0001 00"), false, run => u8(Int(run is 3 | 5 | 6)))
   expect report.starts_with("Finished")
   expect report.contains("The server: 0 failed, 0 unclear, 1 tolerated")
 }
@@ -991,14 +983,14 @@ test "nor when it does so at random" with scenarios {
 }
 
 test "if it does so for good, the new exchange is tested" with scenarios {
-  report = report_on_pipeline(pipelined_text, options_ping, false, i => u8(Int(i >= 2)))
+  report = report_on_pipeline(pipelined_text, options_ping, false, run => u8(Int(run >= 3)))
   expect report.contains("The server: 0 failed, 0 unclear, 17 tolerated")
   expect report.lines()[1].starts_with("The plain exchange changed at `get`")
 }
 
 test "if it does so in every varied run, the reason names the field" with scenarios {
   draft = pipelined_text.replace("ping Options", "ping u8 reserved 0x80")
-  report = report_on_pipeline(draft, hex("01 0001 00"), false, i => u8(Int(i is 2 | 4 | 6)))
+  report = report_on_pipeline(draft, hex("01 0001 00"), false, run => u8(Int(run is 3 | 5 | 7)))
   expect report.starts_with("Finished after 7 runs.")
   expect details_of(report, "  unclear step 1, the stream: reserved bits 0x80 of `ping` set").trim()
     == "the client changed `get` before the rewrite was answered"
@@ -1010,27 +1002,22 @@ test "a server that hangs up on a client which sends ahead is still blamed" with
 }
 
 test "so is a silent one, on which the client gives up with an alert" with scenarios {
-  with_draft(pipelined_text, "", () => {
-    for _ in 0..50 {
-      dial_server("server")
-      _ = send("client", options_ping)
-      if has_unknown_option(receive("server")) {
-        _ = send("client", hex("05 0000"))
-      } else {
-        _ = send("server", pong)
-        _ = send("client", hex("03 0001 00"))
-        _ = send("server", got)
-      }
-
-      close("client")
-      close("server")
-      wait(100ms)
+  report = play_campaign(pipelined_text, _ => {
+    dial_server("server")
+    _ = send("client", options_ping)
+    if has_unknown_option(receive("server")) {
+      _ = send("client", hex("05 0000"))
+    } else {
+      _ = send("server", pong)
+      _ = send("client", hex("03 0001 00"))
+      _ = send("server", got)
     }
 
-    report = read_report()
-    expect report.contains("The server: 7 failed, 0 unclear, 10 tolerated")
-    expect report.count("the server didn't send `pong` in time") == 7
+    hang_up_both(first: :client)
   })
+
+  expect report.contains("The server: 7 failed, 0 unclear, 10 tolerated")
+  expect report.count("the server didn't send `pong` in time") == 7
 }
 
 const greeting_text = unmarked_text.replace("ping", "hello").replace("pong", "hi")
@@ -1038,29 +1025,18 @@ const greeting_text = unmarked_text.replace("ping", "hello").replace("pong", "hi
 // Each side sends as soon as it dials. The server sends `ack` for an unvaried `hello`, and hangs
 // up.
 fn report_on_greetings(draft: Str, first: Side, ack: [u8]) -> Text {
-  var report = ""
-  with_draft(draft, "", () => {
-    since = checkpoint()
-    for _ in 0..100 {
-      var arrived = PerSide<List<u8>> { client: [], server: [] }
-      for side in [first, first.other()] {
-        if side is :server { connect_to("server", 7000) }
-        arrived.of(side).append(send(side.name, if side is :server { pong } else { options_ping }))
-      }
-
-      for side in Side.all { arrived.of(side).append(receive(side.name)) }
-      expect arrived.client == pong
-      if arrived.server == options_ping { _ = send("server", ack) }
-      close("server")
-      close("client")
-      wait(100ms)
-      if since.output().contains("Finished") { break }
+  play_campaign(draft, max_runs: 100, _ => {
+    var arrived = PerSide<List<u8>> { client: [], server: [] }
+    for side in [first, first.other()] {
+      if side is :server { connect_to("server", 7000) }
+      arrived.of(side).append(send(side.name, if side is :server { pong } else { options_ping }))
     }
 
-    report = read_report()
+    for side in Side.all { arrived.of(side).append(receive(side.name)) }
+    expect arrived.client == pong
+    if arrived.server == options_ping { _ = send("server", ack) }
+    hang_up_both(first: :server)
   })
-
-  report
 }
 
 test "a greeting that came before the client dialed doesn't answer its rewrite" with scenarios {
@@ -1163,7 +1139,7 @@ test "each block may have its own" with scenarios {
   draft = unmarked_text
     .replace("u8\n  1", "u8\n  max-size 2000\n  1")
     .replace("2 pong", "2 pong\n  max-size 50")
-  played = play_campaign(draft, _ => [options_ping], _ => pong)
+  played = play_requests(draft, _ => [options_ping], _ => pong)
   expect played.report.starts_with("Finished") and played.received.all(bytes => bytes.size <= 50)
 }
 
@@ -1234,7 +1210,7 @@ test "the exit code is 1 if the client's port is in use" with scenarios {
 fn play_padded_record(limits: Str) -> Played {
   draft =
     "record P\n  a u8\n  allow padding\n  {limits}\n" + flag_text.replace("u8 reserved 0x80", "P")
-  play_campaign(draft, _ => [hex("01 0005 07 00000000")], _ => flag_pong)
+  play_requests(draft, _ => [hex("01 0005 07 00000000")], _ => flag_pong)
 }
 
 test "a record's added padding follows the sender's" with scenarios {
@@ -1269,7 +1245,7 @@ test "padding only passes over a repeat for a limit further out if there's align
       server pong
     """
   field = "013a {"07".repeat(58)}"
-  played = play_campaign(draft, _ => [hex("01 40  013c {field}  0100")], _ => hex("02 00"))
+  played = play_requests(draft, _ => [hex("01 40  013c {field}  0100")], _ => hex("02 00"))
   in_first = hex("01 42  013e 0000 {field}  0100")
   in_second = hex("01 45  013c {field}  0105 0003000000  00")
   expect played.rewrites() == if is_aligned { [in_second, in_first] } else { [in_first] }
@@ -1277,7 +1253,7 @@ test "padding only passes over a repeat for a limit further out if there's align
 
 test "a variation that fails just once is unclear, with that failure" with scenarios {
   var has_hung_up = false
-  played = play_campaign(
+  played = play_requests(
     flag_text,
     _ => [flag_ping],
     received => {
@@ -1293,7 +1269,7 @@ test "a variation that fails just once is unclear, with that failure" with scena
 
 test "a variation after which every run fails is listed as having no verdict" with scenarios {
   var is_broken = false
-  played = play_campaign(
+  played = play_requests(
     flag_text,
     _ => [flag_ping],
     received => {
@@ -1309,7 +1285,7 @@ test "a variation after which every run fails is listed as having no verdict" wi
 
 test "a variation that has failed in two exchanges isn't ok in the first" with scenarios {
   var hang_ups = 0
-  played = play_campaign(
+  played = play_requests(
     flag_text,
     _ => [flag_ping],
     received => {
@@ -1338,7 +1314,7 @@ const too_large_reason = "unexpectedly sent a message that's too large for the r
 
 test "an answer that's too large for the relay fails if it's over its `max-size` too"
     with scenarios {
-  played = play_campaign(
+  played = play_requests(
     wide_text("max-size 2000000"),
     _ => [wide_ping],
     received => if received == wide_ping { wide_pong } else { hex("02 00200000") },
@@ -1348,7 +1324,7 @@ test "an answer that's too large for the relay fails if it's over its `max-size`
 }
 
 test "padding that's too large for the relay fails a plain run" with scenarios {
-  played = play_campaign(
+  played = play_requests(
     wide_text("allow padding 9"),
     _ => [hex("09 00100001"), wide_ping],
     _ => wide_pong,
@@ -1357,14 +1333,7 @@ test "padding that's too large for the relay fails a plain run" with scenarios {
 }
 
 fn play_answered_runs(count: Int, request: Str) {
-  for _ in 0..count {
-    dial_server("server")
-    _ = send("client", hex(request))
-    _ = send("server", flag_pong)
-    close("server")
-    close("client")
-    wait(100ms)
-  }
+  for _ in 0..count { _ = play_request([hex(request)], _ => flag_pong) }
 }
 
 test "a finished report is printed again only if a change of the exchange adds to it"

@@ -34,10 +34,6 @@ def greet(greeting):
 
 
 for banner_size, hi_size in [(0, 0), (70_000, 0), (0, 1 << 20)]:
-    with relay.running(DRAFT):
-        for _ in range(50):
-            greet(message(2, banner_size) + message(3, hi_size))
-            report = relay.report()
-            if report.startswith("Finished"):
-                break
-        assert "The server: 0 failed, 1 unclear, 0 tolerated" in report, (banner_size, report)
+    greeting = message(2, banner_size) + message(3, hi_size)
+    report = relay.play_campaign(DRAFT, lambda: greet(greeting))
+    assert "The server: 0 failed, 1 unclear, 0 tolerated" in report, (banner_size, report)

@@ -13,20 +13,18 @@ DRAFT.write_text(
 )
 
 
+def echo(put):
+    with relay.dial(relay.CLIENT_PORT) as client, relay.dial(relay.SERVER_PORT) as server:
+        relay.send_and_close(client, put)
+        answer = b"\x02" + relay.read_all(server)[1:]
+        relay.send_and_close(server, answer)
+        assert relay.read_all(client) == answer
+
+
 def campaign(body_size):
     put = b"\x01" + body_size.to_bytes(4, "big") + (body_size - 4).to_bytes(4, "big")
     put += b"a" * (body_size - 4)
-    with relay.running(DRAFT):
-        for _ in range(500):
-            with relay.dial(relay.CLIENT_PORT) as client, relay.dial(relay.SERVER_PORT) as server:
-                relay.send_and_close(client, put)
-                echo = b"\x02" + relay.read_all(server)[1:]
-                relay.send_and_close(server, echo)
-                assert relay.read_all(client) == echo
-            report = relay.report()
-            if report.startswith("Finished"):
-                break
-    return report
+    return relay.play_campaign(DRAFT, lambda: echo(put), max_runs=500)
 
 
 report = campaign(1_040_000)

@@ -28,9 +28,6 @@ def answer_everything_slowly():
                 time.sleep(0.05)
 
 
-with relay.running(DRAFT):
-    for _ in range(50):
-        answer_everything_slowly()
-    report = relay.report()
-    assert "The server: 7 failed, 0 unclear, 0 tolerated" in report, report
-    assert report.count("the server unexpectedly sent `pong`\n") == 7, report
+report = relay.play_campaign(DRAFT, answer_everything_slowly)
+assert "The server: 7 failed, 0 unclear, 0 tolerated" in report, report
+assert report.count("the server unexpectedly sent `pong`\n") == 7, report

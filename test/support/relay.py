@@ -54,3 +54,14 @@ def wait_until(condition):
     while not condition():
         assert time.monotonic() < deadline, "timed out"
         time.sleep(0.05)
+
+
+def play_campaign(draft_path, play_run, max_runs=50):
+    """Calls play_run until the campaign has finished, or max_runs times, and returns the report."""
+    with running(draft_path):
+        for _ in range(max_runs):
+            play_run()
+            text = report()
+            if text.startswith("Finished"):
+                break
+    return text
