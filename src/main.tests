@@ -2,7 +2,7 @@
 import random
 import tasks
 import server/scenarios { checkpoint, close, connect_to, send_sigterm, wait, write_bytes }
-import ./samples { framed_ping, frames_text, hex, stun_text, tiny_text }
+import ./samples { entry_for, framed_ping, frames_text, hex, stun_text, tiny_text }
 import ./side { PerSide }
 
 const arguments = "--draft tiny.draft --client 127.0.0.1:8090 --server 127.0.0.1:7000"
@@ -262,7 +262,7 @@ test "the report warns of a plain run that failed, unless none had succeeded yet
 }
 
 // A draft with three ranges of unknown tags. `middle` has the line for the second.
-fn options_text(middle: Str) -> Text {
+fn ranges_text(middle: Str) -> Text {
   """
     fields Options tag u8 length u8
       1 name bytes
@@ -292,7 +292,7 @@ fn option_tags(message: [u8]) -> List<u8> {
 }
 
 test "a server that refuses one range of unknown tags fails at both of its ends" with scenarios {
-  draft = options_text("allow unknown 120..130")
+  draft = ranges_text("allow unknown 120..130")
   report = report_on_server(draft, named_ping, [], (_, received) => {
     [if option_tags(received).any(tag => 120 <= tag <= 130) { [] } else { pong }]
   })
@@ -307,7 +307,7 @@ test "a server that refuses one range of unknown tags fails at both of its ends"
 
 test "the ends of a range pass over a known tag, and go last if they have to" with scenarios {
   var seen = List<List<u8>>()
-  draft = options_text("allow unknown 120..130 at-end\n  120 extra bytes")
+  draft = ranges_text("allow unknown 120..130 at-end\n  120 extra bytes")
   report = report_on_server(draft, named_ping, [], (_, received) => {
     seen.push(option_tags(received))
     [pong]
@@ -749,12 +749,12 @@ test "a whole varint counts its own width, and the stream stays aligned" with sc
   }
 }
 
-const marker_text = """
+// With `options_ping` it has 17 variations, of which 7 add an unknown option.
+const options_text = """
   fields Options tag u8 length u8
     1 name bytes
     2 mode u8
     3 zone u8
-    9 end last
     allow any-order
     allow unknown 0x80..0xff
     allow padding 0
@@ -765,6 +765,8 @@ const marker_text = """
     client ping
     server pong
   """
+
+const marker_text = options_text.replace("3 zone u8", "3 zone u8\n  9 end last")
 
 const marker_in_record_text = marker_text
   .replace("messages", "record Ping\n  options Options length u16\n  allow padding\nmessages")
@@ -857,25 +859,16 @@ test "a message with something after its end marker passes through" with scenari
   expect played.report.contains("Not varied:\n  step 1, ping: it couldn't be parsed")
 }
 
-// It has 17 variations, of which 7 add an unknown option.
-const unmarked_text = marker_text.replace("  9 end last\n", "")
 const three_options = "010161 020107 030102"
 const options_ping = hex("01 0009 {three_options}")
 
 // Only the relay's unknown options have these bytes.
 fn has_unknown_option(received: [u8]) -> Bool { received.has(0xa5) or received.contains([0x80, 0]) }
 
-// The lines that the report has below the variation's own.
-fn details_of(report: Str, heading: Str) -> Text {
-  lines = report.lines()
-  below = lines[(lines.find(heading) else panic("no such entry")) + 1..]
-  below[..below.find_where(line => not line.starts_with("    ")) else below.size].join("\n")
-}
-
 // The server hangs up on an unknown option in version 2. The client then sends version 1 for this
 // many runs.
 fn report_on_fallback(runs: Int) -> Text {
-  draft = unmarked_text
+  draft = options_text
     .replace("messages", "record Ping\n  version u8\n  options Options\nmessages")
     .replace("ping Options", "ping Ping")
   var hung_up_in: Int? = none
@@ -894,8 +887,11 @@ const hang_up_reason = "the server hung up without sending `pong`"
 test "a failure isn't cleared by a pass after the client has fallen back" with scenarios {
   report = report_on_fallback(runs: 1000)
   expect report.contains("The server: 0 failed, 1 unclear, 16 tolerated")
-  expect details_of(report, "  unclear step 1, ping.options: 3-byte unknown field first")
-    .contains(hang_up_reason)
+  expect entry_for(report, "ping.options: 3-byte unknown field first").lines() == [
+    "  unclear step 1, ping.options: 3-byte unknown field first",
+    "            it passed, but had failed in another exchange",
+    "            latest failure: {hang_up_reason}",
+  ]
   expect report.lines()[1].starts_with("The plain exchange changed at `ping.version`")
 }
 
@@ -903,8 +899,8 @@ test "a client that falls back for one run at a time doesn't hide the hang-ups" 
   report = report_on_fallback(runs: 1)
   expect report.contains("The server: 0 failed, 7 unclear, 10 tolerated")
   for heading in report.lines().filter(line => line.starts_with("  unclear")) {
-    details = details_of(report, heading)
-    expect details.contains("`ping.version` changed") and details.contains(hang_up_reason)
+    entry = entry_for(report, heading)
+    expect entry.contains("`ping.version` changed") and entry.contains(hang_up_reason)
   }
 }
 
@@ -929,23 +925,27 @@ fn report_on_breakage(draft: Str, usual: Str, broken: Str) -> Text {
 }
 
 test "a variation that changes the server's answer for good isn't ok" with scenarios {
-  draft = unmarked_text.replace("2 pong", "2 pong u8")
+  draft = options_text.replace("2 pong", "2 pong u8")
   report = report_on_breakage(draft, "02 0001 00", "02 0001 01")
   expect report.contains("The server: 0 failed, 1 unclear, 16 tolerated")
-  expect details_of(report, "  unclear step 1, ping: 3-byte unknown field first")
-    .contains("the server answered differently")
+  expect entry_for(report, "ping: 3-byte unknown field first").lines() == [
+    "  unclear step 1, ping: 3-byte unknown field first",
+    "            it passed, but had failed in another exchange",
+    "            latest failure: the server answered differently, at `pong`",
+  ]
   expect report.lines()[1].starts_with("The plain exchange changed at `pong`")
 }
 
 test "a variation that breaks the server for good is named" with scenarios {
-  report = report_on_breakage(unmarked_text, "02 0000", "")
+  report = report_on_breakage(options_text, "02 0000", "")
   expect report.starts_with("Unfinished after 30 runs")
   expect report.contains("The server: 0 failed, 0 unclear, 5 tolerated")
-  expect details_of(report, "  step 1, ping: 3-byte unknown field first").contains(hang_up_reason)
+  expect entry_for(report, "ping: 3-byte unknown field first").lines()
+    == ["  step 1, ping: 3-byte unknown field first", "    unconfirmed: {hang_up_reason}"]
 }
 
 test "a failure in an outage is cleared by a pass in the same exchange" with scenarios {
-  report = report_on_server(unmarked_text, options_ping, [], (run, _) => {
+  report = report_on_server(options_text, options_ping, [], (run, _) => {
     [if 5 <= run <= 12 { [] } else { pong }]
   })
 
@@ -953,7 +953,7 @@ test "a failure in an outage is cleared by a pass in the same exchange" with sce
   expect report.lines()[1].ends_with("may be chance.") and not report.contains("hung up")
 }
 
-const pipelined_text = unmarked_text.replace("2 pong", "2 pong\n  3 get u8\n  4 got\n  5 alert")
+const pipelined_text = options_text.replace("2 pong", "2 pong\n  3 get u8\n  4 got\n  5 alert")
   + "\n  client get\n  server got"
 
 const got = hex("04 0000")
@@ -992,8 +992,10 @@ test "if it does so in every varied run, the reason names the field" with scenar
   draft = pipelined_text.replace("ping Options", "ping u8 reserved 0x80")
   report = report_on_pipeline(draft, hex("01 0001 00"), false, run => u8(Int(run is 3 | 5 | 7)))
   expect report.starts_with("Finished after 7 runs.")
-  expect details_of(report, "  unclear step 1, the stream: reserved bits 0x80 of `ping` set").trim()
-    == "the client changed `get` before the rewrite was answered"
+  expect entry_for(report, flag_variation).lines() == [
+    "  unclear {flag_variation}",
+    "            the client changed `get` before the rewrite was answered",
+  ]
 }
 
 test "a server that hangs up on a client which sends ahead is still blamed" with scenarios {
@@ -1020,7 +1022,7 @@ test "so is a silent one, on which the client gives up with an alert" with scena
   expect report.count("the server didn't send `pong` in time") == 7
 }
 
-const greeting_text = unmarked_text.replace("ping", "hello").replace("pong", "hi")
+const greeting_text = options_text.replace("ping", "hello").replace("pong", "hi")
 
 // Each side sends as soon as it dials. The server sends `ack` for an unvaried `hello`, and hangs
 // up.
@@ -1132,11 +1134,11 @@ test "so does a second `last`, or one on a message or in a record" with scenario
 test "so does a second `max-size` in one block, even if the two agree" with scenarios {
   record = "record B\n  a u8\n  allow padding\n  max-size 2\n  max-size 1000\n"
   expect_refusal(record + ping_text.replace("ping bytes", "ping B"), 5)
-  expect_refusal(unmarked_text.replace("2 pong", "2 pong\n  max-size 50\n  max-size 50"), 12)
+  expect_refusal(options_text.replace("2 pong", "2 pong\n  max-size 50\n  max-size 50"), 12)
 }
 
 test "each block may have its own" with scenarios {
-  draft = unmarked_text
+  draft = options_text
     .replace("u8\n  1", "u8\n  max-size 2000\n  1")
     .replace("2 pong", "2 pong\n  max-size 50")
   played = play_requests(draft, _ => [options_ping], _ => pong)
@@ -1263,8 +1265,11 @@ test "a variation that fails just once is unclear, with that failure" with scena
     },
   )
 
-  expect details_of(played.report, "  unclear {flag_variation}").lines().map(line => line.trim())
-    == ["it failed, but passed when it was tried again", "latest failure: {hang_up_reason}"]
+  expect entry_for(played.report, flag_variation).lines() == [
+    "  unclear {flag_variation}",
+    "            it failed, but passed when it was tried again",
+    "            latest failure: {hang_up_reason}",
+  ]
 }
 
 test "a variation after which every run fails is listed as having no verdict" with scenarios {
@@ -1299,8 +1304,11 @@ test "a variation that has failed in two exchanges isn't ok in the first" with s
   )
 
   expect played.rewrites().size == 3
-  expect details_of(played.report, "  unclear {flag_variation}").lines().map(line => line.trim())
-    == ["it passed, but had failed in another exchange", "latest failure: {hang_up_reason}"]
+  expect entry_for(played.report, flag_variation).lines() == [
+    "  unclear {flag_variation}",
+    "            it passed, but had failed in another exchange",
+    "            latest failure: {hang_up_reason}",
+  ]
 }
 
 // A draft whose messages can be too large for the relay. `line` is added to the stream.
@@ -1319,8 +1327,10 @@ test "an answer that's too large for the relay fails if it's over its `max-size`
     _ => [wide_ping],
     received => if received == wide_ping { wide_pong } else { hex("02 00200000") },
   )
-  expect details_of(played.report, "  FAILED  {flag_variation}").lines()[0].trim()
-    == "the server {too_large_reason}, and over its `max-size`"
+  expect entry_for(played.report, flag_variation).lines()[..2] == [
+    "  FAILED  {flag_variation}",
+    "            the server {too_large_reason}, and over its `max-size`",
+  ]
 }
 
 test "padding that's too large for the relay fails a plain run" with scenarios {
@@ -1338,7 +1348,7 @@ fn play_answered_runs(count: Int, request: Str) {
 
 test "a finished report is printed again only if a change of the exchange adds to it"
     with scenarios {
-  with_draft(unmarked_text.replace("2 pong", "2 pong u8"), "", () => {
+  with_draft(options_text.replace("2 pong", "2 pong u8"), "", () => {
     first = checkpoint()
     play_answered_runs(20, "01 0003 010161")
     expect first.output().count("Finished") == 1 and first.output().contains(" 10 tolerated")

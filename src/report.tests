@@ -2,7 +2,7 @@ import ./message { max_items }
 import ./outcome { Outcome }
 import ./reading { max_message_size }
 import ./run { Run }
-import ./samples { draft_around, draft_of, hex, record_and_plan, tiny_draft }
+import ./samples { draft_around, draft_of, entry_for, hex, record_and_plan, tiny_draft }
 
 // The server doesn't answer if flag 2 is set, and the client quits if just flag 1 is.
 fn report_after(runs: Int, ask: Str = "01 01 00", answers: [Str] = ["02 01 07"]) -> Text {
@@ -190,14 +190,6 @@ fn Onlooker.watch(edit self, outcome: Outcome, answer: Answer) {
     if @exchange == answer { @has_repeated = true } else if @has_repeated { @has_changed = true }
     @exchange = answer
   }
-}
-
-// The line that names the variation, and those that are indented below it.
-fn entry_for(text: Str, variation: Str) -> Text {
-  lines = text.lines()
-  rest = lines[(lines.find_where(line => line.contains(variation)) else return "")..]
-  detail_count = rest[1..].find_where(line => not line.starts_with("    ")) else rest.size - 1
-  rest[..1 + detail_count].join("\n")
 }
 
 test "a failure stays in the report until the variation passes in that exchange" (moods: Moods) {

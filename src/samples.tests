@@ -95,3 +95,11 @@ pub const stun_text = """
     client request
     server success
   """
+
+// The first line of the report that names the variation, and those that are indented below it.
+pub fn entry_for(report: Str, variation: Str) -> Text {
+  lines = report.lines()
+  rest = lines[(lines.find_where(line => line.contains(variation)) else return "")..]
+  detail_count = rest[1..].find_where(line => not line.starts_with("    ")) else rest.size - 1
+  rest[..1 + detail_count].join("\n")
+}
