@@ -34,7 +34,7 @@ test "a bad header or alignment stops the relay from starting" with scenarios {
   expect_refusal(draft.replace(before, after), line)
 }
 
-test "so does a second `last`, or one on a message or in a record" with scenarios {
+test "a second `last`, or one on a message or in a record, is refused" with scenarios {
   (draft, field, line) = each(
     (marker_text, "3 zone u8", 5),
     (marker_text, "2 pong", 11),
@@ -43,7 +43,7 @@ test "so does a second `last`, or one on a message or in a record" with scenario
   expect_refusal(draft.replace(field, "{field} last"), line)
 }
 
-test "so does a second `max-size` in one block, even if the two agree" with scenarios {
+test "a second `max-size` in one block is refused, even if the two agree" with scenarios {
   record = "record B\n  a u8\n  allow padding\n  max-size 2\n  max-size 1000\n"
   expect_refusal(record + ping_text.replace("ping bytes", "ping B"), 5)
   expect_refusal(options_text.replace("2 pong", "2 pong\n  max-size 50\n  max-size 50"), 12)

@@ -151,13 +151,13 @@ test "a last field may be missing, but nothing in its block may follow it" {
     == "in M, something follows `end`, which has to be last"
 }
 
-test "its own alignment bytes may, and so may what comes after its block" {
+test "a last field may be followed by its own alignment bytes, and by what comes after its block" {
   codes = "fields C tag u8\n 9 end last\n align 2"
   expect problem("{codes}\nrecord M\n c C length u8\n allow padding", "02 0900 00") == "legal"
   expect problem("{codes}\nfields M tag u8 length u8\n 1 c C", "01 02 0900  01 02 0900") == "legal"
 }
 
-test "like any known field, it can't follow what has to be at the end" {
+test "like any known field, a last field can't follow what has to be at the end" {
   expect problem("fields M tag u8\n 9 end last\n allow unknown 8 at-end", "08 09")
     == "in M, `end` follows what has to be at the end"
 }

@@ -70,7 +70,7 @@ test "a message isn't varied if its receiver has nothing left to say" {
   expect run.pass(:client, reading) == reading
 }
 
-test "nor if its receiver has hung up" {
+test "a message isn't varied if its receiver has hung up" {
   var run = varied_run(pad_reading)
   run.play([hello, welcome])
   run.hang_up(:server)
@@ -105,14 +105,14 @@ test "a sender that gives up waiting isn't the one at fault" {
   expect run.fault() == "the server didn't send `welcome` in time"
 }
 
-test "a sender that quits after a good answer is" {
+test "a sender that quits after a good answer is at fault" {
   var run = varied_run(reverse_hello)
   run.play([hello, welcome])
   run.hang_up(:client)
   expect run.is_decided() and run.fault() == "the client hung up without sending `reading`"
 }
 
-test "so is one that complains after a good answer, or before the answer is due" {
+test "a sender that complains after a good answer, or before the answer is due, is at fault" {
   var answered = varied_run(reverse_hello)
   answered.play([hello, welcome, concat([reading, alert])])
   expect answered.fault() == "the client unexpectedly sent `alert`"
@@ -239,7 +239,7 @@ test "a message that's too large to hold passes through at once" {
   expect run.pass(:client, start) == start and run.is_decided()
 }
 
-test "in a plain run, that's its sender's fault" {
+test "in a plain run, a message that's too large to hold is its sender's fault" {
   draft = draft_of("messages tag u8 length u32\n 1 m bytes\nexchange\n client m\n server m")
   var run = Run(Frozen.of(draft), none)
   run.play([hex("01 00000000"), hex("01 00100001")])
@@ -357,7 +357,7 @@ test "a message isn't whole until its alignment bytes have come, even one that's
   expect run.pass(:client, hex("00")) == hex("01 01 61 00") and run.steps_done() == 1
 }
 
-test "nor does it count after the last step until then, whatever they are" {
+test "after the last step, a message only counts once its alignment bytes have come, zeros or not" {
   (tail, count) = each(
     ("01 00 00", 0),
     ("01 00 0707", 1),

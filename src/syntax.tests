@@ -43,7 +43,7 @@ test "a block that could be read in two ways is refused" {
     == "line 4: tag 1 has two meanings"
 }
 
-test "so is one that lets a tag go anywhere, and also only at the end" {
+test "a block that lets a tag go anywhere, and also only at the end, is refused" {
   expect block_problem("fields F tag u8\n allow unknown 128..255\n allow unknown 240..255 at-end")
     == "line 3: tag 240 is allowed both with and without `at-end`"
 }

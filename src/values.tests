@@ -27,7 +27,7 @@ test "no freedom changes the known values" {
   expect is_same_as_hello("f0 0000  01 0022  01 c3 aabbccdd 0018 {options} ffff")
 }
 
-test "any other change does, or is illegal" {
+test "a change that no freedom allows alters the known values, or is illegal" {
   expect is_same_as_hello("01 0016  01 03 aabbccdd 000e  01 03 616e6e  02 04 0002 0001  03 01 3c")
   for changed in [
     "01 0016  01 23 aabbccdd 000e  01 03 616e6e  02 04 0002 0001  03 01 3c",  // a known flag
@@ -106,7 +106,7 @@ test "under any draft, an independent reader agrees on what's legal and what's t
   _ = compare_with_model(seed)
 }
 
-test "that comparison often meets each kind of message" {
+test "the comparison with the independent reader often meets each kind of message" {
   var found = List<Comparison>()
   for seed in 0..200 { found.append(compare_with_model(u64(seed))) }
   for kind in Comparison.all { expect found.count(each => each == kind) > 200 }

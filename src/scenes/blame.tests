@@ -28,19 +28,20 @@ test "a server isn't blamed when the client changes what it sends ahead" with sc
   expect report.contains("The server: 0 failed, 0 unclear, 1 tolerated")
 }
 
-test "nor when it does so at random" with scenarios {
+test "a server isn't blamed when what the client sends ahead changes at random" with scenarios {
   var rng = random.new(each(0..5))
   report = report_on_pipeline(pipelined_text, options_ping, false, _ => u8(Int(rng.below(10) < 4)))
   expect report.contains("The server: 0 failed")
 }
 
-test "if it does so for good, the new exchange is tested" with scenarios {
+test "if what the client sends ahead changes for good, the new exchange is tested" with scenarios {
   report = report_on_pipeline(pipelined_text, options_ping, false, run => u8(Int(run >= 3)))
   expect report.contains("The server: 0 failed, 0 unclear, 17 tolerated")
   expect report.lines()[1].starts_with("The plain exchange changed at `get`")
 }
 
-test "if it does so in every varied run, the reason names the field" with scenarios {
+test "a field that the client changes ahead in every varied run is named as the reason"
+    with scenarios {
   draft = pipelined_text.replace("ping Options", "ping u8 reserved 0x80")
   report = report_on_pipeline(draft, hex("01 0001 00"), false, run => u8(Int(run is 3 | 5 | 7)))
   expect report.starts_with("Finished after 7 runs.")
@@ -55,7 +56,7 @@ test "a server that hangs up on a client which sends ahead is still blamed" with
     .contains("The server: 7 failed, 0 unclear, 10 tolerated")
 }
 
-test "so is a silent one, on which the client gives up with an alert" with scenarios {
+test "a silent server is blamed when its client gives up with an alert" with scenarios {
   report = play_campaign(pipelined_text, _ => {
     dial_server("server")
     _ = send("client", options_ping)

@@ -30,7 +30,7 @@ test "a greeting that came before the client dialed doesn't answer its rewrite" 
   expect report.count("or came too late to be answered") == 17
 }
 
-test "a later step does, whichever side dials first" with scenarios {
+test "a step after the greeting answers a rewrite, whichever side dials first" with scenarios {
   draft = greeting_text.replace("2 hi", "2 hi\n  3 ack") + "\n  server ack"
   expect report_on_greetings(draft, each(Side.all), hex("03 0000"))
     .contains("The server: 17 failed, 0 unclear, 0 tolerated")

@@ -24,12 +24,12 @@ test "a careful STUN server tolerates every variation" with scenarios {
   for i, request in played.received { expect request[8..20] == hex((i + 1).hex(24)) }
 }
 
-test "there's one fewer if the request has no alignment bytes" with scenarios {
+test "a STUN request with no alignment bytes has one variation fewer" with scenarios {
   expect play_stun(stun_text, "0004 616e6e61", _ => true).report
     .contains("The server: 0 failed, 0 unclear, 10 tolerated")
 }
 
-test "one that can't skip the alignment bytes of an unknown attribute fails" with scenarios {
+test "a STUN server that can't skip an unknown attribute's alignment bytes fails" with scenarios {
   report = play_stun(stun_text, "0003 616e6e 00", request => {
     var at = 20
     while request.be16(at) is some(tag) and request.be16(at + 2) is some(length) {
@@ -56,7 +56,7 @@ test "the client's own alignment bytes stay with their attribute" with scenarios
     == [played.rewrite("request: nonzero alignment bytes")]
 }
 
-test "unless they have to be zeros, and then the request passes through" with scenarios {
+test "a request passes through if its alignment bytes have to be zeros and aren't" with scenarios {
   played = play_stun(stun_text.replace("allow any-alignment", ""), "0003 616e6e 07", _ => true)
   expect played.report.starts_with("Finished after 2 runs.")
   expect played.report.contains("The server: 0 failed, 0 unclear, 0 tolerated")
@@ -81,7 +81,7 @@ test "a careful server tolerates every variation of headers with whole lengths" 
     == hex("ffff 000a 01 07  01 43 04 61")
 }
 
-test "one that answers on the channel of an unknown message fails" with scenarios {
+test "a server that answers on the channel of an unknown message fails" with scenarios {
   report = play_requests(
     frames_text,
     _ => [framed_ping],
@@ -91,7 +91,7 @@ test "one that answers on the channel of an unknown message fails" with scenario
   expect report.count("the server answered differently, at `pong.channel`\n") == 7
 }
 
-test "so does one that answers every frame" with scenarios {
+test "a server that answers every frame, even an unknown one, fails" with scenarios {
   report = play_requests(
     frames_text,
     _ => [framed_ping],

@@ -40,7 +40,8 @@ test "a server that insists on its end marker tolerates every variation" with sc
   }
 }
 
-test "it's blamed if the description doesn't say that the marker is last" with scenarios {
+test "a server that insists on its end marker is blamed if that isn't marked `last`"
+    with scenarios {
   expect play_marked(marker_text.replace(" last", ""), marked_ping).report
     .contains("The server: 7 failed, 0 unclear, 12 tolerated")
 }

@@ -40,7 +40,8 @@ test "a connection that leaves while it waits isn't paired" with scenarios {
   })
 }
 
-test "one that sent something before it left keeps its place for one time limit" with scenarios {
+test "a connection that sent something before it left keeps its place for a time limit"
+    with scenarios {
   with_relay(() => {
     _ = send("client 1", "one")
     close("client 1")
@@ -118,7 +119,7 @@ test "connections that give up while they wait change nothing in the report" (qu
   })
 }
 
-test "one that has said its whole part and closed its sending side is still tested" with scenarios {
+test "a side that closes its sending side after its whole part is still tested" with scenarios {
   with_relay(() => {
     for i in 0..2 { _ = play_run("{i}", fatal: 9) }
     _ = send("client", hex("01 01 00  03 00"))

@@ -26,7 +26,7 @@ test "a server that answers an unknown message as well as the real one fails" wi
   expect report.count("the server unexpectedly sent `pong`\n") == 7
 }
 
-test "so does one that answers the unknown message, and objects to the real one" with scenarios {
+test "a server that answers an unknown message and objects to the real one fails" with scenarios {
   report = report_on_server(ping_text, ping, [], (_, received) => {
     if tags_in(received).size > 1 { [pong, alert] } else { [pong] }
   })
@@ -35,7 +35,8 @@ test "so does one that answers the unknown message, and objects to the real one"
   expect report.count("the server unexpectedly sent `alert`\n") == 7
 }
 
-test "so does one that answers everything, even if plain runs have a spare answer" with scenarios {
+test "a server that answers everything fails, even if plain runs have a spare answer"
+    with scenarios {
   report = report_on_server(ping_text, ping, bye, (_, received) => tags_in(received).map(_ => pong))
   expect report.contains("The server: 7 failed, 0 unclear, 0 tolerated")
 }

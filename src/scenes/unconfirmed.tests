@@ -102,7 +102,7 @@ test "a client that falls back for one run at a time doesn't hide the hang-ups" 
   }
 }
 
-test "with no fallback, the server fails and nothing has changed" with scenarios {
+test "a server that hangs up is blamed if its client never falls back" with scenarios {
   report = report_on_fallback(runs: 0)
   expect report.contains("The server: 7 failed, 0 unclear, 10 tolerated")
   expect not report.contains("changed")

@@ -103,7 +103,7 @@ test "padding only passes over a repeat for a limit further out if there's align
   expect played.rewrites() == if is_aligned { [in_second, in_first] } else { [in_first] }
 }
 
-test "each block may have its own" with scenarios {
+test "each block may have a `max-size` of its own" with scenarios {
   draft = options_text
     .replace("u8\n  1", "u8\n  max-size 2000\n  1")
     .replace("2 pong", "2 pong\n  max-size 50")
