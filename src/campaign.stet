@@ -38,12 +38,17 @@ pub type Phase =
   | planning  // It has succeeded twice, and its variations are being listed.
   | varying
 
-// The first untried variation has failed, and `confirmed` runs of the confirmation have followed.
-// `faults` has one for each of its failures, of which `failure` is the latest.
-data Suspicion { failure: Outcome, faults: List<Fault>, confirmed: Size = 0 }
+// A run in which a variation's receiver failed it, whether that was confirmed or not.
+data Strike { fault: Fault, exchange: ExchangeId }
 
-// How a variation's receiver has failed it, whether that was confirmed or not.
-data Failures { latest: Fault, exchanges: List<ExchangeId> = [] }
+// The first untried variation has had a strike, and `confirmed` runs of the confirmation have
+// followed. `rewrite` is what its receiver was sent in the latest strike.
+data Suspicion { rewrite: Frozen<Rewrite>, confirmed: Size = 0 }
+
+// How many of the variation's latest strikes belong to this suspicion.
+fn Suspicion.strike_count(self) -> Size {
+  1 + confirmation[..@confirmed].count(kind => kind is :varied)
+}
 
 pub type Campaign {
   pub readonly draft: Frozen<Description>,
@@ -57,7 +62,7 @@ pub type Campaign {
   pub readonly untried: List<Variation> = [],
   pub readonly findings: List<Finding> = [],
   pub readonly set_aside: List<Variation> = [],  // They have no verdict, and aren't in this plan.
-  failures: Map<Variation, Failures> = Map(),
+  strikes: Map<Variation, List<Frozen<Strike>>> = Map(),  // oldest first
   suspicion: Suspicion? = none,
   may_have_changed: Bool = false,  // The latest run was a varied one, and another exchange.
   setbacks: Map<Variation, Int> = Map(),
@@ -107,12 +112,14 @@ pub type Campaign {
   claim if @baseline is some(control) { @history.has(control) and is_plain_success(control) }
   claim if @suspicion is some(suspicion) {
     @phase is :varying
-      and @history.has(suspicion.failure)
       and @untried.first() is some(current)
-      and is_failure_of(suspicion.failure, current)
-      and suspicion.faults.last() == suspicion.failure.fault()
       and @baseline is some(control)
-      and is_same_exchange(suspicion.failure, control)
+      and @latest_failure(current) is some(fault)
+      and (any failure in @history {
+        failure.fault() == fault
+          and is_failure_of(failure, current)
+          and is_same_exchange(failure, control)
+      })
       and suspicion.confirmed < 4
       and has_evidence(@history, suspicion.confirmed + 2, current, control)
   }
@@ -198,13 +205,12 @@ spec fn is_unusual(fault: Fault, runs: [Outcome], exchange: ExchangeId) -> Bool 
 }
 
 spec fn Campaign.has_failed_in(self, variation: Variation, exchange: ExchangeId) -> Bool {
-  @failures.get(variation) is some(failures) and failures.exchanges.has(exchange)
+  any strike in @strikes_against(variation) { strike.exchange == exchange }
 }
 
 // Whether the variation has failed in any exchange but the baseline's.
 spec fn Campaign.has_failed_elsewhere(self, variation: Variation) -> Bool {
-  @failures.get(variation) is some(failures)
-    and any exchange in failures.exchanges { @baseline?.exchange != exchange }
+  any strike in @strikes_against(variation) { @baseline?.exchange != strike.exchange }
 }
 
 spec fn has_verdict(findings: [Finding], variation: Variation) -> Bool {
@@ -275,12 +281,16 @@ fn Campaign.confirming_run(self) -> RunKind? { confirmation[(try @suspicion).con
 
 // The variation that has failed but isn't blamed yet, and how it failed.
 pub fn Campaign.suspect(self) -> (Variation, Fault)? {
-  fault = try (try @suspicion).failure.fault()
-  (@untried[0], fault)
+  if @suspicion is none { return none }
+  (@untried[0], @latest_failure(@untried[0]) else panic("a suspect has failed"))
 }
 
 pub fn Campaign.latest_failure(self, variation: Variation) -> Fault? {
-  @failures.get(variation)?.latest
+  @strikes_against(variation).last()?.fault
+}
+
+fn Campaign.strikes_against(self, variation: Variation) -> [Frozen<Strike>] {
+  if @strikes.get(variation) is some(strikes) { strikes } else { [] }
 }
 
 pub fn Campaign.next_trial(self) -> Trial? {
@@ -316,7 +326,7 @@ pub fn plan_exchange(draft: Description, exchange: Outcome) -> List<Variation> {
 
 // Does nothing if the exchange has changed in the meantime.
 pub fn Campaign.adopt_plan(edit self, exchange: Outcome, planned: [Variation]) {
-  claim @findings == old @findings and @history == old @history and @failures == old @failures
+  claim @findings == old @findings and @history == old @history and @strikes == old @strikes
   claim if (old self).exchange_to_plan() == exchange {
     @plan == planned and @all_plans == old @all_plans + planned and @phase is :varying
   } else {
@@ -455,7 +465,7 @@ fn Campaign.record_varied(edit self, outcome: Outcome, rewrite: Rewrite) {
   exchange = (@baseline else panic("a varied run has a baseline")).exchange
   failure = outcome.failure else {
     if @suspicion is not none { return @conclude(:unclear(:intermittent)) }
-    is_cleared = (@failures.get(rewrite.variation)?.exchanges else []).all(each => each == exchange)
+    is_cleared = @strikes_against(rewrite.variation).all(strike => strike.exchange == exchange)
     return @conclude(if is_cleared { :tolerated } else { :unclear(:passed_elsewhere) })
   }
 
@@ -465,18 +475,9 @@ fn Campaign.record_varied(edit self, outcome: Outcome, rewrite: Rewrite) {
   }
 
   if fault.side != rewrite.receiver { return @set_back(:sender_failed(fault)) }
-  edit failures = @failures.get_or_insert(rewrite.variation, Failures { latest: fault })
-  failures.latest = fault
-  failures.exchanges.push_unique(exchange)
-  @suspicion = if @suspicion is some(earlier) {
-    Suspicion {
-      failure: outcome,
-      faults: earlier.faults + [fault],
-      confirmed: earlier.confirmed + 1,
-    }
-  } else {
-    Suspicion { failure: outcome, faults: [fault] }
-  }
+  @strikes.get_or_insert(rewrite.variation, []).push(Frozen.of(Strike { fault, exchange }))
+  confirmed = if @suspicion is some(earlier) { earlier.confirmed + 1 } else { 0 }
+  @suspicion = Suspicion { rewrite: Frozen.of(rewrite), confirmed }
 }
 
 fn Campaign.record_plain(edit self, outcome: Outcome) {
@@ -524,8 +525,9 @@ fn Campaign.confirm(edit self) {
 
   suspicion = @suspicion else return
   usual = @usual_in(@baseline else panic("a suspicion has a baseline"))
-  if suspicion.faults.first_where(fault => fault.is_excused_by(usual)) is some(fault) {
-    return @set_back(:excused(copy fault))
+  strikes = @strikes_against(@untried[0]).last_items(suspicion.strike_count())
+  if strikes.first_where(strike => strike.fault.is_excused_by(usual)) is some(strike) {
+    return @set_back(:excused(copy strike.fault))
   }
 
   if suspicion.confirmed + 1 < confirmation.size {
@@ -533,9 +535,8 @@ fn Campaign.confirm(edit self) {
     return
   }
 
-  Outcome { failure: some(:fault(fault)), rewrite: some(rewrite), .. } =
-    suspicion.failure else panic("only a varied run that failed is suspect")
-  @conclude(:blamed(fault, Frozen.of(rewrite)))
+  fault = @latest_failure(@untried[0]) else panic("a suspect has failed")
+  @conclude(:blamed(fault, suspicion.rewrite))
 }
 
 // Drops the evidence on the current variation, and sends it to the back of the line.
@@ -550,7 +551,8 @@ fn Campaign.set_back(edit self, take doubt: Doubt) {
 fn Campaign.conclude(edit self, take verdict: Verdict) {
   proved require if verdict is :blamed(fault, _) {
     @suspicion is some(suspicion)
-      and suspicion.failure.fault() == fault
+      and @untried.first() is some(current)
+      and @latest_failure(current) == fault
       and suspicion.confirmed == 3
       and @has_more_evidence()
   }
