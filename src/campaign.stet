@@ -57,8 +57,9 @@ pub type Campaign {
   pub readonly failed_plain_run_count: Int = 0,
   pub readonly baseline: Outcome? = none,  // The latest exchange that succeeded in a plain run.
   pub readonly phase: Phase = :unsteady,
-  pub readonly trouble: Trouble? = none,     // of the latest plain run
-  pub readonly latest_change: Text? = none,  // of the baseline, since it first succeeded twice
+  pub readonly trouble: Trouble? = none,  // of the latest plain run
+  has_been_steady: Bool = false,  // Two plain runs have agreed, though the baseline may be new.
+  pub readonly latest_change: Text? = none,  // of the baseline, since it was first steady
   pub readonly untried: List<Variation> = [],
   pub readonly findings: List<Finding> = [],
   pub readonly set_aside: List<Variation> = [],  // They have no verdict, and aren't in this plan.
@@ -487,39 +488,54 @@ fn Campaign.record_plain(edit self, outcome: Outcome) {
     @baseline is some(control) and (@has_more_evidence() or not is_same_exchange(outcome, control))
   }
 
-  is_repeat = @baseline is not none
-  if is_repeat or outcome.failure is none {
-    @plain_run_count += 1
-    if outcome.failure is not none { @failed_plain_run_count += 1 }
-  }
-
-  @trouble = if outcome.failure is some(failure) {
-    :failed(failure)
-  } else if @baseline is some(baseline) and departure(outcome, baseline) is some(path) {
-    :differed(path)
-  } else {
-    none
-  }
-
+  @count_plain_run(outcome)
+  @trouble = @trouble_with(outcome)
   if copy @trouble is some(trouble) {
     if outcome.was_trial or @suspicion is not none { @set_back(:plain_run(trouble)) }
-    if trouble is :differed(path) {
-      if @phase is not :unsteady or @latest_change is not none { @latest_change = path }
-      @baseline = outcome
-      @phase = :unsteady
-    }
-  } else if not is_repeat {
+    if trouble is :differed(path) { @change_baseline(outcome, path) }
+  } else if @baseline is none {
     @baseline = outcome
-  } else if @phase is :unsteady {
+  } else {
+    @record_repeat(outcome.was_trial)
+  }
+}
+
+// Failures before the first success say nothing of chance, since a side may still be starting.
+fn Campaign.count_plain_run(edit self, outcome: Outcome) {
+  if @baseline is none and outcome.failure is not none { return }
+  @plain_run_count += 1
+  if outcome.failure is not none { @failed_plain_run_count += 1 }
+}
+
+fn Campaign.trouble_with(self, plain: Outcome) -> Trouble? {
+  if plain.failure is some(failure) { return :failed(failure) }
+  :differed(try departure(plain, try @baseline))
+}
+
+// A plain run has succeeded as another exchange, which first differs at `path`.
+fn Campaign.change_baseline(edit self, plain: Outcome, path: Str) {
+  proved require @history.has(plain) and is_plain_success(plain) and @suspicion is none
+
+  if @has_been_steady { @latest_change = path }
+  @baseline = plain
+  @phase = :unsteady
+}
+
+// A plain run has repeated the baseline. If it was a trial, its rewrite couldn't be made.
+fn Campaign.record_repeat(edit self, was_trial: Bool) {
+  proved require was_trial or @suspicion is none or @has_more_evidence()
+
+  @has_been_steady = true
+  if @phase is :unsteady {
     @phase = :planning
-  } else if outcome.was_trial {
+  } else if was_trial {
     @set_back(:never_made)
   } else {
     @confirm()
   }
 }
 
-// Counts a plain run that repeated the baseline.
+// Counts a plain run toward the confirmation, if there's one under way.
 fn Campaign.confirm(edit self) {
   proved require @suspicion is none or @has_more_evidence()
 
