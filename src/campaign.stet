@@ -1,5 +1,9 @@
 // Chooses the variation for each run, and reaches a verdict on it from how the runs go.
 import ./description { Description }
+import ./evidence {
+  full_evidence, has_evidence, is_failure_of, is_plain_success, is_same_exchange, is_success,
+  is_success_of, is_unusual, sent, sent_no_more, success_is_evidence, was_sent,
+}
 import ./further { Counts }
 import ./outcome { ExchangeId, Failure, Fault, Mishap, Outcome, Rewrite, nothing_further }
 import ./run { Trial }
@@ -50,6 +54,11 @@ fn Suspicion.strike_count(self) -> Size {
   1 + confirmation[..@confirmed].count(kind => kind is :varied)
 }
 
+// How much of `full_evidence` there is so far. What it lacks is the rest of the confirmation.
+spec fn Suspicion.evidence_count(self) -> Int {
+  full_evidence.size - (confirmation.size - @confirmed)
+}
+
 pub type Campaign {
   pub readonly draft: Frozen<Description>,
   pub readonly run_count: Int = 0,
@@ -93,7 +102,9 @@ pub type Campaign {
   // last.
   claim every finding in @findings {
     if finding.verdict is :blamed(_, _) {
-      any control in @history { has_evidence(@history, 6, finding.variation, control) }
+      any control in @history {
+        has_evidence(@history, full_evidence.size, finding.variation, control)
+      }
     }
   }
 
@@ -121,8 +132,8 @@ pub type Campaign {
           and is_failure_of(failure, current)
           and is_same_exchange(failure, control)
       })
-      and suspicion.confirmed < 4
-      and has_evidence(@history, suspicion.confirmed + 2, current, control)
+      and suspicion.confirmed < confirmation.size
+      and has_evidence(@history, suspicion.evidence_count(), current, control)
   }
 
   // `usual` has the most that any plain run of the exchange sent.
@@ -149,60 +160,8 @@ pub type Campaign {
     @untried.has(planned) or @set_aside.has(planned) or has_verdict(@findings, planned)
   }
 
-// Whether `runs` has the first `count` of these, in this order and all of the same exchange: a
-// plain success, a failure of `tried`, a plain success, two more failures and a plain success.
-spec fn has_evidence(runs: [Outcome], count: Int, tried: Variation, control: Outcome) -> Bool {
-  if count <= 0 { return true }
-  last = runs.last() else return false
-  earlier = runs[..runs.size - 1]
-  fits = if count is 1 | 3 | 6 { is_plain_success(last) } else { is_failure_of(last, tried) }
-  has_evidence(earlier, count, tried, control)
-    or (fits
-      and is_same_exchange(last, control)
-      and has_evidence(earlier, count - 1, tried, control))
-}
-
-proof fn success_is_evidence(runs: [Outcome], tried: Variation, control: Outcome) {
-  require runs.has(control), is_plain_success(control)
-  claim has_evidence(runs, 1, tried, control)
-
-  if runs[runs.size - 1] != control { success_is_evidence(runs[..runs.size - 1], tried, control) }
-}
-
-// How many of the message `side` sent after the last step.
-spec fn sent(outcome: Outcome, side: Side, name: Text) -> Int { outcome.further.of(side).of(name) }
-
 spec fn Campaign.most_sent(self, exchange: ExchangeId, side: Side, name: Text) -> Int {
   if @usual.get(exchange) is some(usual) { usual.of(side).of(name) } else { 0 }
-}
-
-// Whether `side` sent at least `count` of the message in one plain run of the exchange.
-spec fn was_sent(
-  runs: [Outcome],
-  exchange: ExchangeId,
-  side: Side,
-  name: Text,
-  count: Int,
-) -> Bool {
-  count == 0 or any plain in runs {
-    is_plain_success(plain) and plain.exchange == exchange and sent(plain, side, name) >= count
-  }
-}
-
-spec fn sent_no_more(trial: Outcome, runs: [Outcome]) -> Bool {
-  trial.rewrite is some(rewrite) and every name: Text {
-    was_sent(runs, trial.exchange, rewrite.receiver, name, sent(trial, rewrite.receiver, name))
-  }
-}
-
-// If the fault is to have sent too many of a message, no plain run of the exchange sent as many.
-spec fn is_unusual(fault: Fault, runs: [Outcome], exchange: ExchangeId) -> Bool {
-  :surplus(name, count) = fault.problem else return true
-  every plain in runs {
-    if is_plain_success(plain) and plain.exchange == exchange {
-      sent(plain, fault.side, name) < count
-    }
-  }
 }
 
 spec fn Campaign.has_failed_in(self, variation: Variation, exchange: ExchangeId) -> Bool {
@@ -216,34 +175,6 @@ spec fn Campaign.has_failed_elsewhere(self, variation: Variation) -> Bool {
 
 spec fn has_verdict(findings: [Finding], variation: Variation) -> Bool {
   any finding in findings { finding.variation == variation }
-}
-
-spec fn is_success(outcome: Outcome) -> Bool {
-  outcome.failure is none and every step in outcome.heard { step is not none }
-}
-
-spec fn is_plain_success(outcome: Outcome) -> Bool {
-  outcome.rewrite is none and is_success(outcome)
-}
-
-spec fn is_success_of(outcome: Outcome, tried: Variation) -> Bool {
-  outcome.rewrite is some(rewrite) and rewrite.variation == tried and is_success(outcome)
-}
-
-spec fn is_failure_of(outcome: Outcome, tried: Variation) -> Bool {
-  outcome.rewrite is some(rewrite)
-    and rewrite.variation == tried
-    and outcome.failure is some(:fault(fault))
-    and fault.side == rewrite.receiver
-}
-
-// Whether each step that `outcome` got through has the same values in `control`.
-spec fn is_same_exchange(outcome: Outcome, control: Outcome) -> Bool {
-  outcome.heard.size == control.heard.size and every i in 0..outcome.heard.size {
-    if outcome.heard[i] is some(heard) {
-      control.heard[i] is some(plain) and plain.values == heard.values
-    }
-  }
 }
 
 pub fn Campaign.new(draft: Frozen<Description>) -> Campaign { Campaign { draft } }
@@ -446,9 +377,10 @@ fn departure(outcome: Outcome, baseline: Outcome) -> Text? {
   none
 }
 
-// Whether the history has one more run against the current variation than has been counted.
+// Whether the history has one more run against the current variation than has been counted. Before
+// a suspicion, that's just the baseline.
 spec fn Campaign.has_more_evidence(self) -> Bool {
-  counted = if @suspicion is some(suspicion) { suspicion.confirmed + 2 } else { 1 }
+  counted = if @suspicion is some(suspicion) { suspicion.evidence_count() } else { 1 }
   @untried.first() is some(current)
     and @baseline is some(control)
     and has_evidence(@history, counted + 1, current, control)
@@ -569,7 +501,7 @@ fn Campaign.conclude(edit self, take verdict: Verdict) {
     @suspicion is some(suspicion)
       and @untried.first() is some(current)
       and @latest_failure(current) == fault
-      and suspicion.confirmed == 3
+      and suspicion.confirmed + 1 == confirmation.size
       and @has_more_evidence()
   }
 
