@@ -449,6 +449,22 @@ fn Item.length_for(self, block: Block, was: Number, body_size: Size) -> Number? 
   none
 }
 
+// The size of what `encode` would return.
+pub fn Group.encoded_size(self) -> Size? {
+  var size: Size = 0
+  for item in @items { size += try item.encoded_size(@block) }
+
+  size
+}
+
+pub fn Item.encoded_size(self, block: Block) -> Size? {
+  @size_for(block, match @body {
+    :number(value) => value.width
+    :bytes(bytes) => bytes.size
+    :group(group) => try group.encoded_size()
+  })
+}
+
 // The item's size with a body of this size, and its alignment bytes, if its length can count that.
 pub fn Item.size_for(self, block: Block, body_size: Size) -> Size? {
   var size = @head_size_without_length() + body_size

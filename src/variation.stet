@@ -28,53 +28,59 @@ pub fn rewrite(messages: Frozen<Block>, original: [u8], variation: Variation) ->
   }
 }
 
+// Which limits decide whether a repeat has room for a change.
+type Reach =
+  | own_limits  // its own length, and the `max-size` of the block that it holds
+  | all_limits  // those of everything around it too
+
 // One change may grow a field's repeats by different amounts, so that a limit far out decides which
 // has room. That's usual with alignment. Otherwise it's only heeded to save the end of a range.
 fn propose(messages: Frozen<Block>, original: [u8], variation: Variation) -> List<u8>? {
-  if not is_aligned_along(messages, variation.path) {
-    proposal = apply(messages, original, variation, enclosures: none)
-    if variation.change is not :add_unknown(_) or is_legal(messages, proposal) { return proposal }
+  if is_aligned_along(messages, variation.path) {
+    return apply(messages, original, variation, :all_limits)
   }
 
-  apply(messages, original, variation, enclosures: [])
+  proposal = apply(messages, original, variation, :own_limits)
+  needs_saving = variation.change is :add_unknown(_) and not can_be_parsed(messages, proposal)
+  if needs_saving { apply(messages, original, variation, :all_limits) } else { proposal }
 }
 
-fn is_legal(messages: Frozen<Block>, proposal: List<u8>?) -> Bool {
+fn can_be_parsed(messages: Frozen<Block>, proposal: List<u8>?) -> Bool {
   _ = message.decode(messages, proposal else return false) catch _ { return false }
   true
 }
 
-fn apply(
-  messages: Frozen<Block>,
-  original: [u8],
-  variation: Variation,
-  enclosures: List<Enclosure>?,
-) -> List<u8>? {
+fn apply(messages: Frozen<Block>, original: [u8], variation: Variation, reach: Reach) -> List<u8>? {
   var root = message.decode(messages, original) catch _ { return none }
-  if not apply_at(edit root, variation.path, variation.change, enclosures) { return none }
+  if not apply_at(edit root, variation.path, variation.change, reach, outer: none) { return none }
   root.encode()
 }
 
-// `enclosures` leads from the stream to `group`. If it's none, a repeat is chosen by its own
-// limits.
-fn apply_at(edit group: Group, path: [Text], change: Change, enclosures: List<Enclosure>?) -> Bool {
+// Makes the change in the first repeat where it makes a difference and has room. `outer` holds
+// `group`, unless that's the stream.
+fn apply_at(
+  edit group: Group,
+  path: [Text],
+  change: Change,
+  reach: Reach,
+  outer: read Enclosure?,
+) -> Bool {
   [name, ..] = path else {
     before = group.encode()
-    if not change.apply(edit group) { return false }
-    after = group.encode() else return false
-    return after != before
-      and (if enclosures is some(all) { can_hold(all, after.size) } else { true })
+    return change.apply(edit group) and group.encode() != before
   }
 
-  group_size = if enclosures is none { 0 } else { size_of(group) }
+  group_size = reach.measure(group.block, group.items)
   for position in group.find_all(name) {
     item = group.items[position]
     :group(inner) = item.body else return false
     var changed = copy inner
-    around = enclosures.map(outer => outer + [Enclosure(group.block, item, group_size)])
+    size_beside = group_size - reach.measure(group.block, group.items[position..=position])
+    enclosure = Enclosure { block: group.block, item, size_beside, outer }
 
     // allow(may-not-terminate): each call goes one block deeper, and no block can hold itself.
-    if apply_at(edit changed, path[1..], change, around) and has_room(group.block, item, changed) {
+    if apply_at(edit changed, path[1..], change, reach, enclosure)
+        and enclosure.has_room(changed, reach) {
       group.items[position].body = :group(changed)
       return true
     }
@@ -82,6 +88,34 @@ fn apply_at(edit group: Group, path: [Text], change: Change, enclosures: List<En
 
   false
 }
+
+// Measuring takes time, so it's skipped where `has_room` won't look at what's beside a repeat.
+fn Reach.measure(self, block: Block, items: [Item]) -> Int {
+  if self is :own_limits { return 0 }
+  items.sum(item => item.encoded_size(block) else panic("it fit when it was read"))
+}
+
+// An item of `block`, the size of the items beside it, and what holds them all.
+data Enclosure { block: read Block, item: read Item, size_beside: Int, outer: read Enclosure? }
+
+// Whether the item can hold `contents`, by the limits that are within reach.
+fn Enclosure.has_room(self, contents: Group, reach: Reach) -> Bool {
+  var size = contents.encoded_size() else return false
+  if is_over(size, contents.block.max_size) { return false }
+  var next: read Enclosure? = self
+  while next is some(Enclosure { block, item, size_beside, outer }) {
+    size = item.size_for(block, size) else return false
+    if reach is :own_limits { break }
+    if is_over(size, block.max_item_size) { return false }
+    size += size_beside
+    if is_over(size, block.max_size) { return false }
+    next = outer
+  }
+
+  true
+}
+
+fn is_over(size: Size, limit: Size?) -> Bool { limit is some(most) and size > most }
 
 fn is_aligned_along(messages: Frozen<Block>, path: [Text]) -> Bool {
   var block = messages
@@ -92,37 +126,6 @@ fn is_aligned_along(messages: Frozen<Block>, path: [Text]) -> Bool {
   }
 
   block.alignment > 1
-}
-
-// An item of `block` without its body, and the size of the items beside it.
-data Enclosure { block: Frozen<Block>, item: Item, size_beside: Int }
-
-fn Enclosure.new(block: Frozen<Block>, item: Item, group_size: Int) -> Enclosure {
-  size_beside = group_size - size_of(Group { block, items: [item] })
-  Enclosure { block, item: Item { ..item, body: :bytes([]) }, size_beside }
-}
-
-fn size_of(decoded: Group) -> Size {
-  (decoded.encode() else panic("it fit when it was read")).size
-}
-
-// Whether every length and max-size has room, if the innermost enclosure gets a body of this size.
-fn can_hold(enclosures: [Enclosure], body_size: Size) -> Bool {
-  var size = body_size
-  for enclosure in reverse enclosures {
-    size = enclosure.item.size_for(enclosure.block, size) else return false
-    if enclosure.block.max_item_size is some(limit) and size > limit { return false }
-    size += enclosure.size_beside
-    if enclosure.block.max_size is some(limit) and size > limit { return false }
-  }
-
-  true
-}
-
-fn has_room(block: Block, item: Item, contents: Group) -> Bool {
-  size = (contents.encode() else return false).size
-  if contents.block.max_size is some(limit) and size > limit { return false }
-  item.size_for(block, size) is not none
 }
 
 // The variations that can be made to this message. No two of them give the same bytes.

@@ -344,6 +344,7 @@ fn vary_random_message(seed: u64) -> List<Change> {
     expect stream.meaning(proposal, has_limits: false) == expected
     if proposal != original and stream.meaning(proposal) is not none {
       expect rewrite(messages, original, variation) == proposal
+      expect message.decode(messages, proposal).encoded_size() == proposal.size
       if variation.change is not :fill_alignment {
         check_alignment(message.decode(messages, original), message.decode(messages, proposal))
       }
@@ -549,6 +550,30 @@ test "a range is tried in a later repeat if the first's length would widen past 
     expect rewritten_as(draft, hex("01 40  {first}  01 00"), "m.e: unknown field with tag {tag}")
       == hex("01 45  {first}  01 05 {tag.hex(2)} 03 a5a5a5")
   }
+}
+
+test "a range goes where the repeats' own limits put it if that's legal, though not first" {
+  draft = """
+    fields E tag u8 length u8
+      1 a bytes
+      allow unknown 10..19
+    fields L tag u8 length varint
+      1 e E
+      max-size 69
+    fields M tag u8 length u8
+      1 list L
+    messages tag u8 length u8
+      1 m M
+    exchange
+      client m
+      server m
+    """
+
+  // There's room in this list's second entry, but not once its first has been chosen.
+  first = "01 40  01 3c 01 3a {"07".repeat(58)}  01 00"
+  variation = Variation { step: 0, path: ["m", "list", "e"], change: :add_unknown(10) }
+  expect rewrite(draft_of(draft).messages, hex("01 46 {first}  01 02 01 00"), variation)
+    == hex("01 4b {first}  01 07 01 05 0a 03 a5a5a5")
 }
 
 test "a last field's contents are varied, and keep their own last code last" {
