@@ -1,8 +1,8 @@
 // Reads a description. README.md has the syntax.
 import codec
 import ./description {
-  Alignment, Block, Condition, Content, Description, Field, FixedContent, Header, HeaderField,
-  HeaderValue, Ignorable, IgnorableTags, Step,
+  Alignment, Block, Condition, Content, Description, Field, FixedContent, Freedoms, Header,
+  HeaderField, HeaderValue, Ignorable, IgnorableTags, Step,
 }
 import ./number { Format, format_named }
 import ./side { Side }
@@ -16,44 +16,50 @@ pub SyntaxError is Shown {
 data Line { number: Int, words: List<Text> }
 
 // A line at the margin, and the indented ones below it.
-data Section { head: Line, body: List<Line> = [] }
+data Section { title: Line, body: List<Line> = [] }
 
 fn Line.error(self, problem: Str) -> SyntaxError { SyntaxError { line: @number, problem } }
 
-// The blocks so far. A block can only hold earlier ones, so none can hold itself.
+// The blocks so far, without the stream. A block can only hold earlier ones, so none can hold
+// itself.
 type Blocks = Map<Text, Frozen<Block>>
 type Headers = Map<Text, Header>
+
+// The stream is the block that `messages` begins.
+type BlockKind = record | fields | stream
 
 const name_characters = ascii_set_where(c => c is 'a'..='z' | 'A'..='Z' | '0'..='9' | '_' | '-')
 const misplaced_last = "only a field of a `fields` block can be `last`"
 
 pub fn parse(text: Str) -> Description {
-  var blocks: Blocks = Map(), headers: Headers = Map(), steps: List<Step>? = none
+  var names = Set<Text>(), blocks: Blocks = Map(), headers: Headers = Map()
+  var stream: Frozen<Block>? = none, steps: List<Step>? = none
   for section in split_sections(text) {
-    head = section.head
-    if head.words == ["exchange"] {
-      messages = blocks.get("messages") else fail head.error("`messages` has to come first")
-      if steps is not none { fail head.error("there's already an exchange") }
+    title = section.title
+    if title.words == ["exchange"] {
+      messages = stream else fail title.error("`messages` has to come first")
+      if steps is not none { fail title.error("there's already an exchange") }
       steps = parse_exchange(section, messages)
-    } else if head.words is ["header", name] {
-      check_is_new(head, name, blocks, headers)
-      headers[name] = parse_header_block(section, parse_block_name(head, name))
+    } else if title.words is ["header", name] {
+      add_name(edit names, title, name)
+      headers[name] = parse_header_section(section, parse_block_name(title, name))
     } else {
-      block = parse_block(section, blocks, headers)
-      check_is_new(head, block.name, blocks, headers)
-      blocks[block.name] = Frozen.of(block)
+      (kind, empty) = parse_block_title(title, headers)
+      block = Frozen.of(parse_block_body(empty, kind, section.body, blocks))
+      add_name(edit names, title, block.name)
+      if kind is :stream { stream = block } else { blocks[block.name] = block }
     }
   }
 
   Description {
     steps: steps
       else fail SyntaxError { line: text.lines().size + 1, problem: "expected `exchange`" },
-    messages: blocks.get("messages") else panic("an exchange comes after the messages"),
+    messages: stream else panic("an exchange comes after the messages"),
   }
 }
 
-fn check_is_new(line: Line, name: Str, blocks: Blocks, headers: Headers) {
-  if blocks.has(name) or headers.has(name) { fail line.error("`{name}` is already described") }
+fn add_name(edit names: Set<Text>, line: Line, name: Str) {
+  if not names.add(name) { fail line.error("`{name}` is already described") }
 }
 
 fn split_sections(text: Str) -> List<Section> {
@@ -65,47 +71,26 @@ fn split_sections(text: Str) -> List<Section> {
       edit section = sections.last() else fail line.error("the first line can't be indented")
       section.body.push(line)
     } else {
-      sections.push(Section { head: line })
+      sections.push(Section { title: line })
     }
   }
 
   sections
 }
 
-fn parse_block(section: Section, blocks: Blocks, headers: Headers) -> Block {
-  var block = parse_head(section.head, headers)
-
-  // `align` is read first, since it decides what may be allowed. In a record, it's a field's name.
-  for line in section.body {
-    if line.words[0] == "align" and block.header is not none { align(edit block, line) }
-  }
-
-  for line in section.body {
-    match line.words {
-      ["align", ..] if block.header is not none => {}
-      ["allow", ..] => allow(edit block, line)
-      ["max-size", size] => limit_size(edit block, line, size)
-      else => block.fields.push(parse_field(line, block, blocks))
-    }
-
-    if contradiction(block) is some(problem) { fail line.error(problem) }
-  }
-
-  block
-}
-
-fn parse_head(line: Line, headers: Headers) -> Block {
+// Returns a block with nothing in it yet.
+fn parse_block_title(line: Line, headers: Headers) -> (BlockKind, Block) {
   match line.words {
-    ["record", name] => Block { name: parse_block_name(line, name), header: none }
-    ["fields", name, ..] => {
+    ["record", name] => (:record, Block { name: parse_block_name(line, name), header: none })
+    ["fields", name, ..] => (
+      :fields,
       Block {
         name: parse_block_name(line, name),
-        header: parse_header(line, line.words[2..], headers),
-      }
-    }
-    ["messages", ..] => Block {
-      name: "messages",
-      header: parse_header(line, line.words[1..], headers),
+        header: parse_framing(line, line.words[2..], headers),
+      },
+    )
+    ["messages", ..] => {
+      (:stream, Block { name: "messages", header: parse_framing(line, line.words[1..], headers) })
     }
     else => fail line.error(
       "expected `header NAME`, `record NAME`, `fields NAME …`, `messages …` or `exchange`"
@@ -113,7 +98,30 @@ fn parse_head(line: Line, headers: Headers) -> Block {
   }
 }
 
-fn parse_header(line: Line, words: [Text], headers: Headers) -> Header {
+fn parse_block_body(take empty: Block, kind: BlockKind, body: [Line], blocks: Blocks) -> Block {
+  var block = empty
+
+  // `align` is read first, since it decides what may be allowed. In a record, it's a field's name.
+  for line in body {
+    if line.words[0] == "align" and kind is not :record { align(edit block, line) }
+  }
+
+  for line in body {
+    match line.words {
+      ["align", ..] if kind is not :record => {}
+      ["allow", ..] => allow(edit block, line)
+      ["max-size", size] => limit_size(edit block, kind, line, size)
+      else => block.fields.push(parse_field(line, kind, block.header, blocks))
+    }
+
+    if contradiction(block, kind) is some(problem) { fail line.error(problem) }
+  }
+
+  block
+}
+
+// The end of a title, which says what comes before each of the block's values.
+fn parse_framing(line: Line, words: [Text], headers: Headers) -> Header {
   match words {
     ["header", name] => headers.get(name) else fail line.error("there's no header `{name}` above")
     ["tag", tag] => Header { tag: parse_format(line, tag), length: none }
@@ -128,7 +136,7 @@ fn parse_header(line: Line, words: [Text], headers: Headers) -> Header {
   }
 }
 
-fn parse_header_block(section: Section, name: Str) -> Header {
+fn parse_header_section(section: Section, name: Str) -> Header {
   var tag: Format? = none, length: Format? = none, is_whole = false
   var fields = List<HeaderField>(), tag_at: Size = 0, length_at: Size = 0, is_length_first = false
   for line in section.body {
@@ -159,9 +167,9 @@ fn parse_header_block(section: Section, name: Str) -> Header {
     }
   }
 
-  if length is none { fail section.head.error("`{name}` needs a `length`") }
+  if length is none { fail section.title.error("`{name}` needs a `length`") }
   Header {
-    tag: tag else fail section.head.error("`{name}` needs a `tag`"),
+    tag: tag else fail section.title.error("`{name}` needs a `tag`"),
     length,
     is_length_first,
     name,
@@ -215,16 +223,14 @@ fn parse_added(line: Line, word: Str, content: FixedContent) -> HeaderValue {
   }
 }
 
-fn parse_field(line: Line, block: Block, blocks: Blocks) -> Field {
-  is_last = is_marked_last(line, block, blocks)
-  if is_last and (block.header is none or block.name == "messages") {
-    fail line.error(misplaced_last)
-  }
+fn parse_field(line: Line, kind: BlockKind, block_header: Header?, blocks: Blocks) -> Field {
+  is_last = is_marked_last(line, block_header, blocks)
+  if is_last and kind is not :fields { fail line.error(misplaced_last) }
 
   unmarked = line.words[..line.words.size - Int(is_last)]
   varies = unmarked.size > 1 and unmarked.last() == "varies"
   words = unmarked[..unmarked.size - Int(varies)]
-  if block.header is some(header) {
+  if block_header is some(header) {
     [tag, name, ..] = words else fail line.error("expected a tag and a name")
     if header.length is none and words.size > 2 {
       fail line.error("a field can only have a value if its block has a `length`")
@@ -249,8 +255,8 @@ fn parse_field(line: Line, block: Block, blocks: Blocks) -> Field {
 }
 
 // A line may also end with `last` because that's the field's name, or the block that it holds.
-fn is_marked_last(line: Line, block: Block, blocks: Blocks) -> Bool {
-  (type_at, can_have_type) = if block.header is some(header) {
+fn is_marked_last(line: Line, block_header: Header?, blocks: Blocks) -> Bool {
+  (type_at, can_have_type) = if block_header is some(header) {
     (2, header.length is not none)
   } else {
     (1, true)
@@ -265,7 +271,7 @@ fn parse_content(line: Line, words: [Text], blocks: Blocks) -> Content {
     ["bytes"] => :bytes(none)
     ["bytes", size] => :bytes(parse_size(line, size))
     [name] if format_named(name) is some(format) => :number(format, 0)
-    [name] if name != "messages" and blocks.get(name) is some(block) => :block(block)
+    [name] if blocks.get(name) is some(block) => :block(block)
     [name] => fail line.error("`{name}` isn't a number format, `bytes` or a block above this one")
     [name, "reserved", mask] => {
       format = parse_format(line, name)
@@ -275,8 +281,8 @@ fn parse_content(line: Line, words: [Text], blocks: Blocks) -> Content {
   }
 }
 
-fn limit_size(edit block: Block, line: Line, size: Str) {
-  edit limit = if block.name == "messages" { block.max_item_size } else { block.max_size }
+fn limit_size(edit block: Block, kind: BlockKind, line: Line, size: Str) {
+  edit limit = if kind is :stream { block.max_item_size } else { block.max_size }
   if limit is not none { fail line.error("there's already a `max-size`") }
   limit = parse_size(line, size)
 }
@@ -330,7 +336,7 @@ fn allow(edit block: Block, line: Line) {
 
 // Says why a message couldn't be read in just one way by the block as it stands. It's asked after
 // each line, so only the latest field and the latest rule are compared with the rest.
-fn contradiction(block: Block) -> Text? {
+fn contradiction(block: Block, kind: BlockKind) -> Text? {
   freedoms = block.freedoms
   if block.fields.last() is some(field) and field_conflict(block, field) is some(problem) {
     return problem
@@ -340,11 +346,12 @@ fn contradiction(block: Block) -> Text? {
     return problem
   }
 
-  if block.name == "messages" {
-    if freedoms.any_order { return "the order of the messages is the exchange's" }
-    if freedoms.ignorable_tags.any(rule => rule.is_only_at_end) { return "the stream has no end" }
-  }
+  if kind is :stream { stream_conflict(freedoms) } else { none }
+}
 
+fn stream_conflict(freedoms: Freedoms) -> Text? {
+  if freedoms.any_order { return "the order of the messages is the exchange's" }
+  if freedoms.ignorable_tags.any(rule => rule.is_only_at_end) { return "the stream has no end" }
   none
 }
 
@@ -400,7 +407,7 @@ fn rule_conflict(block: Block, latest: IgnorableTags) -> Text? {
 fn parse_exchange(section: Section, messages: Block) -> List<Step> {
   steps = section.body.map(line => parse_step(line, messages))
   if not Side.all.all(side => steps.any(step => step.sender == side)) {
-    fail section.head.error("the client and the server each have to send something")
+    fail section.title.error("the client and the server each have to send something")
   }
 
   steps
