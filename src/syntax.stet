@@ -20,6 +20,26 @@ data Section { title: Line, body: List<Line> = [] }
 
 fn Line.error(self, problem: Str) -> SyntaxError { SyntaxError { line: @number, problem } }
 
+// The words of a line after its first. Those that are optional come last, and are cut off in turn.
+data Tail { words: [Text] }
+
+fn Line.tail(self) -> Tail { Tail { words: @words[1..] } }
+
+// Cuts off a final `flag`, such as `varies`, if that leaves at least `keep` words.
+fn Tail.cut_flag(edit self, flag: Str, keep: Size = 0) -> Bool {
+  if @words.size <= keep or @words.last() != flag { return false }
+  @words = @words[..@words.size - 1]
+  true
+}
+
+// Cuts off a final `key` and its value, such as `length u8`, if there's a word before them.
+fn Tail.cut_option(edit self, key: Str) -> Text? {
+  [_, found, value] = @words.last_items(3) else return none
+  if found != key { return none }
+  @words = @words[..@words.size - 2]
+  value
+}
+
 // The blocks so far, without the stream. A block can only hold earlier ones, so none can hold
 // itself.
 type Blocks = Map<Text, Frozen<Block>>
@@ -182,17 +202,12 @@ fn parse_header_section(section: Section, name: Str) -> Header {
 
 fn parse_header_field(line: Line) -> HeaderField {
   name = parse_name(line, line.words[0])
-  if line.words[1..].last() == "last" { fail line.error(misplaced_last) }
-  varies = line.words.size > 1 and line.words.last() == "varies"
-  words = line.words[1..line.words.size - Int(varies)]
-  has_added = words.size > 2 and words[words.size - 2] == "added"
-  content = parse_fixed_content(line, words[..words.size - (if has_added { 2 } else { 0 })])
-  HeaderField {
-    name,
-    content,
-    added: if has_added { parse_added(line, words[words.size - 1], content) } else { none },
-    varies,
-  }
+  var tail = line.tail()
+  if tail.cut_flag("last") { fail line.error(misplaced_last) }
+  varies = tail.cut_flag("varies")
+  added = tail.cut_option("added")
+  content = parse_fixed_content(line, tail.words)
+  HeaderField { name, content, added: added.map(word => parse_added(line, word, content)), varies }
 }
 
 fn parse_fixed_content(line: Line, words: [Text]) -> FixedContent {
@@ -223,47 +238,50 @@ fn parse_added(line: Line, word: Str, content: FixedContent) -> HeaderValue {
   }
 }
 
-fn parse_field(line: Line, kind: BlockKind, block_header: Header?, blocks: Blocks) -> Field {
-  is_last = is_marked_last(line, block_header, blocks)
+fn parse_field(line: Line, kind: BlockKind, header: Header?, blocks: Blocks) -> Field {
+  var tail = line.tail()
+  is_last = tail.cut_flag("last", keep: words_before_last_mark(header, blocks))
   if is_last and kind is not :fields { fail line.error(misplaced_last) }
-
-  unmarked = line.words[..line.words.size - Int(is_last)]
-  varies = unmarked.size > 1 and unmarked.last() == "varies"
-  words = unmarked[..unmarked.size - Int(varies)]
-  if block_header is some(header) {
-    [tag, name, ..] = words else fail line.error("expected a tag and a name")
-    if header.length is none and words.size > 2 {
-      fail line.error("a field can only have a value if its block has a `length`")
-    }
-
-    return Field {
-      name: parse_name(line, name),
-      tag: parse_value(line, tag, header.tag),
-      content: if words.size == 2 { :bytes(0) } else { parse_content(line, words[2..], blocks) },
-      varies,
-      is_last,
-    }
+  varies = tail.cut_flag("varies")
+  field = if header is some(tagged) {
+    parse_tagged_field(line, tail.words, tagged, blocks)
+  } else {
+    parse_record_field(line, edit tail, blocks)
   }
 
-  has_length = words.size > 3 and words[words.size - 2] == "length"
+  Field { ..field, varies, is_last }
+}
+
+// How many words of a field's tail come before `last` can be the mark. Until then it's the name of
+// a tagged field, or the TYPE if there's a block of that name.
+fn words_before_last_mark(header: Header?, blocks: Blocks) -> Size {
+  has_tag = header is not none
+  can_have_type = not has_tag or header?.length is not none
+  Int(has_tag) + Int(can_have_type and blocks.has("last"))
+}
+
+// `words` are those after the tag.
+fn parse_tagged_field(line: Line, words: [Text], header: Header, blocks: Blocks) -> Field {
+  [name, ..] = words else fail line.error("expected a tag and a name")
+  has_type = words.size > 1
+  if has_type and header.length is none {
+    fail line.error("a field can only have a value if its block has a `length`")
+  }
+
   Field {
-    name: parse_name(line, words[0]),
-    content: parse_content(line, words[1..words.size - (if has_length { 2 } else { 0 })], blocks),
-    length: if has_length { parse_format(line, words[words.size - 1]) } else { none },
-    varies,
+    name: parse_name(line, name),
+    tag: parse_value(line, line.words[0], header.tag),
+    content: if has_type { parse_content(line, words[1..], blocks) } else { :bytes(0) },
   }
 }
 
-// A line may also end with `last` because that's the field's name, or the block that it holds.
-fn is_marked_last(line: Line, block_header: Header?, blocks: Blocks) -> Bool {
-  (type_at, can_have_type) = if block_header is some(header) {
-    (2, header.length is not none)
-  } else {
-    (1, true)
+fn parse_record_field(line: Line, edit tail: Tail, blocks: Blocks) -> Field {
+  length = tail.cut_option("length")
+  Field {
+    name: parse_name(line, line.words[0]),
+    content: parse_content(line, tail.words, blocks),
+    length: length.map(word => parse_format(line, word)),
   }
-
-  earliest = if can_have_type and blocks.has("last") { type_at + 1 } else { type_at }
-  line.words.size > earliest and line.words.last() == "last"
 }
 
 fn parse_content(line: Line, words: [Text], blocks: Blocks) -> Content {
@@ -299,9 +317,9 @@ fn align(edit block: Block, line: Line) {
 }
 
 fn allow(edit block: Block, line: Line) {
-  is_only_at_end = line.words.last() == "at-end"
-  words = line.words[1..line.words.size - (if is_only_at_end { 1 } else { 0 })]
-  match (words, block.header) {
+  var tail = line.tail()
+  is_only_at_end = tail.cut_flag("at-end")
+  match (tail.words, block.header) {
     (["long-numbers"], _) if not is_only_at_end => block.freedoms.long_numbers = true
     (["any-order"], some(_)) if not is_only_at_end => block.freedoms.any_order = true
     (["any-alignment"], some(_)) if not is_only_at_end => {
