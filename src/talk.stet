@@ -31,6 +31,9 @@ fn leave(id: LinkId) { change(Shared, (state, tx) => state.leave(edit tx, id)) }
 // Nothing here calls `mark_idle`, since a shutdown may cancel an idle session with bytes still to
 // be written to it. Each wait for the socket looks out for a shutdown instead.
 pub fn handle_connection(edit connection: listener.Connection, side: Side, timeout: Duration) {
+  claim never uses read_more except [hand_over_piece]
+  claim never uses hand_over except [hand_over_piece]
+
   member = Member { id: change(Shared, (state, tx) => state.join(edit tx, side)) }
   id = member.id
   if not wait_for_peer(edit connection, id, timeout) { return }
@@ -88,23 +91,13 @@ fn may_read(id: LinkId) -> Bool { shared_state.read(Shared, state => not state.m
 // Hands over what has already arrived. It never waits, since the peer is waiting for it. If the
 // connection has ended, `read_input` finds that out again.
 fn read_early_input(edit connection: listener.Connection, id: LinkId) {
-  // Each piece that's read is handed over once, as it is, before the next is read.
-  claim before hand_over(link, bytes) {
-    link == id
-      and hand_over.calls.size + 1 == read_more.calls.size
-      and last read_more returned piece
-      and piece == bytes
-  }
-
-  claim before read_more(_, _, _) { hand_over.calls.size == read_more.calls.size }
-  claim read_more failed _ or hand_over.calls.size == read_more.calls.size
+  claim before hand_over_piece(_, link, _) { link == id and hand_over_piece never failed _ }
 
   var size = 0
   while size < max_early_size {
-    bytes = read_more(edit connection, id, 0s) catch _ { break }
-    hand_over(id, bytes)
-    if bytes.is_empty() { break }
-    size += bytes.size
+    piece_size = hand_over_piece(edit connection, id, 0s) catch _ { break }
+    if piece_size == 0 { break }
+    size += piece_size
   }
 
   change(Shared, (state, tx) => state.end_early_input(edit tx, id))
@@ -113,7 +106,21 @@ fn read_early_input(edit connection: listener.Connection, id: LinkId) {
 // This doesn't fail, since that would cancel the writing.
 fn read_input(edit connection: listener.Connection, id: LinkId) {
   claim never fails
+  claim before hand_over_piece(_, link, _) { link == id and hand_over_piece never failed _ }
 
+  while id.changed().wait_until(forever, () => may_read(id)) and not is_over(id) {
+    _ = hand_over_piece(edit connection, id, shutdown_check_interval) catch reason {
+      return if reason is :closed | :aborted {
+        change(Shared, (state, tx) => state.hang_up(edit tx, id))
+      } else {
+        change(Shared, (state, tx) => state.cut_off(edit tx, id))
+      }
+    }
+  }
+}
+
+// Reads what comes in time, hands it over, and returns its size.
+fn hand_over_piece(edit connection: listener.Connection, id: LinkId, timeout: Duration) -> Size {
   // Each piece that's read is handed over once, as it is, before the next is read.
   claim before hand_over(link, bytes) {
     link == id
@@ -125,17 +132,9 @@ fn read_input(edit connection: listener.Connection, id: LinkId) {
   claim before read_more(_, _, _) { hand_over.calls.size == read_more.calls.size }
   claim read_more failed _ or hand_over.calls.size == read_more.calls.size
 
-  while id.changed().wait_until(forever, () => may_read(id)) and not is_over(id) {
-    bytes = read_more(edit connection, id, shutdown_check_interval) catch reason {
-      return if reason is :closed | :aborted {
-        change(Shared, (state, tx) => state.hang_up(edit tx, id))
-      } else {
-        change(Shared, (state, tx) => state.cut_off(edit tx, id))
-      }
-    }
-
-    hand_over(id, bytes)
-  }
+  bytes = read_more(edit connection, id, timeout)
+  hand_over(id, bytes)
+  bytes.size
 }
 
 fn hand_over(id: LinkId, bytes: [u8]) {
