@@ -118,17 +118,13 @@ pub fn Change.apply(self, edit group: Group) -> Bool {
     }
     :set_reserved(field, bits) => {
       edit item = group.items[group.find(field) else return false]
-      :number(number) = item.body else return false
-      item.body = :number(number.with_value(number.value | bits) else return false)
-      true
+      edit item.body is :number(number) and set_bits(edit number, bits)
     }
     :set_header_reserved(field, header_field, bits) => {
       at = group.block.header_fields().find_where(each => each.name == header_field)
         else return false
       edit value = group.items[group.find(field) else return false].header_values[at]
-      :number(number) = value else return false
-      value = :number(number.with_value(number.value | bits) else return false)
-      true
+      edit value is :number(number) and set_bits(edit number, bits)
     }
     :widen(field, part, is_widest) => {
       widen(edit group.items[group.find(field) else return false], part, is_widest)
@@ -138,6 +134,11 @@ pub fn Change.apply(self, edit group: Group) -> Bool {
       true
     }
   }
+}
+
+fn set_bits(edit number: Number, bits: u64) -> Bool {
+  number = number.with_value(number.value | bits) else return false
+  true
 }
 
 // Sorts the known fields by rank, apart from one that's marked `last`, and leaves the rest where
