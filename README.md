@@ -186,6 +186,21 @@ the relay can't tell when an answer crosses the rewrite on the wire. So if a sid
 without waiting, as with a greeting, a variation may be ok though it was never read. The remedy is a
 later step, which that side only sends once it has read the varied message.
 
+## Known limits
+- Fault goes by whose turn it is. So a server can be FAILED when its client chokes on an echo of the
+  variation, or only unclear when it answers and then hangs up.
+- An answer that changes at random, and isn't marked `varies`, can be blamed on a variation.
+- A variation can be ok though it brings an error text or another body after the last step, or
+  though it breaks only the next run.
+- A `varies` block is planned from one run, so only the fields that it had then are varied.
+  Variations that don't fit are left out without a word, and no variation shortens a number that
+  the sender wrote in a long form.
+- Closed connections that are waiting in line can make a real hang unclear.
+- The report's "original" and "rewritten" lines show only the first 48 bytes, so they can look the
+  same.
+- An exchange that never repeats, and has a goodbye after its last step, makes the relay ever slower
+  and larger.
+
 ## What's proved and what's tested
 **Rewrites.** Each one is checked before it's sent, by decoding it again.
 - Proved: a run can't skip that check, and bytes only pass it if they're legal and have the same
@@ -216,7 +231,7 @@ failed, and whose fault that was. That the record is right is only tested, unles
   fault, and a plain run succeeded before the first, after it, and after the last. Those six runs
   had the same known values, but a failed run is only compared on the messages that came before its
   fault. So it isn't proved that the side really failed, or that the whole exchange was the same.
-  [REVIEWS.md](REVIEWS.md) has cases in which a correct server is blamed.
+  [Known limits](#known-limits) has cases in which a correct server is blamed.
 - Proved: a variation is only ok if a run that was sent it got through every step, with the same
   known values as a plain run that succeeded. Its receiver also has to have answered, by sending a
   later step of the exchange that the relay took in after the rewrite. It's only tested that this
