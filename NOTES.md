@@ -20,9 +20,6 @@
 9. Both ends of every unknown range are tried, wherever such a field fits.
 
 ## Other rules
-- "The same exchange" is one whose messages have the same known values, apart from the fields that
-  the description marks `varies`.
-- A pair of connections is one run. One pair talks at a time, and other connections wait in line.
 - A connection that closes while it waits is dropped: at once if it sent nothing, and otherwise
   after one timeout, in case it has only closed its sending side. If it's paired before then and
   hadn't sent its whole part of the exchange, its bytes are passed on, but the run isn't varied and
@@ -33,8 +30,8 @@
 - At SIGTERM the relay passes on all that has arrived from the pair, whole or not, and gives them
   about three seconds to read it. The run only counts if it was already decided. A varied run that
   hasn't failed isn't decided until its receiver has hung up.
-- A message is held until it's whole, in plain runs too. After a failure or the last step, bytes
-  pass through as they come.
+- A message is held until it's whole even in a plain run. But after a failure or the last step,
+  bytes pass through as they come.
 - An expected message whose body can't be parsed still counts as its step, unless the step requires
   a number of its body. It isn't varied, and the report says why. Its header fields count as usual.
   All its other bytes, apart from the alignment bytes that follow it, count as its value. Nothing
@@ -45,26 +42,23 @@
   description lets it be ignored. That goes for a side that has said its own part, too.
 - After the last step, messages of any size or number are counted. The reason for a failure there
   names the first that was one too many when it arrived.
-- If a confirming plain run sends as many of that message, the variation's runs are spoiled, and
-  it's tried again. A plain run after the verdict doesn't change it.
 - What plain runs send after the last step is remembered for every exchange, in case it comes back.
-- The relay parses messages with up to 1 MiB of body and 10,000 fields. A step with a larger body
-  fails a plain run, and more fields count as unparsable. Both pass through. A message's own header
-  and alignment bytes aren't part of its body, and header fields aren't among the 10,000.
+- A step with over 1 MiB of body fails a plain run, as does an ignorable message, and a step with
+  over 10,000 fields counts as unparsable. All of them pass through. A message's own header and
+  alignment bytes aren't part of its body, and header fields aren't among the 10,000.
 - After a rewrite, an ignorable message of over 1 MiB is too large for the relay just as a step is,
   and so is a step with over 10,000 fields that differs from the usual one. A body of over 1 MiB is
   judged by its length alone, before it has come.
 - Each side's messages have to come in the exchange's order, but the two sides may overlap.
 - A sender that gives up while its rewritten message is unanswered isn't at fault. The receiver is.
   It gives up by hanging up, or by sending a message that isn't its next step. Only a step that the
-  exchange lists after the rewritten one answers it.
+  exchange lists after the rewritten one answers it. A receiver that hangs up before it has answered
+  is at fault whoever's turn it is.
 - A step that a sender sends ahead of the answer also has other values if it lacks a number that the
   exchange requires, or can no longer be parsed.
 - What a variation's receiver sent while its pair waited in line doesn't answer it either. Up to
   8 MiB of that is read before anything from the other side. A message whose header is then cut
   short is taken for its next step.
-- A receiver that hangs up before it has answered is at fault, whoever's turn it is. Once it has
-  answered, the fault is with the side whose turn it is, since the other may just have given up.
 - Only fields that the plain exchange contains are varied. Where a field repeats, a change to
   the field itself is made to the first, and one inside it to the first that it fits. The repeats
   of one field always keep their order.
@@ -89,10 +83,10 @@
   one that's just another exchange hasn't failed. Runs after the campaign has finished are counted
   too, but don't get the report printed again.
 - If the plain exchange changes, the relay waits for it to repeat and plans again. Verdicts stay.
-  A variation that isn't in the new plan is set aside until its exchange comes back. The report lists
-  it, with its latest failure if it had one.
-- A variation that has failed in two exchanges can't become ok in either. Sending too much is such
-  a failure even if a plain run later excuses it.
+  A variation that isn't in the new plan is set aside until its exchange comes back. The report
+  lists it, with its latest failure if it had one.
+- Sending too much is a failure that keeps a variation from being ok in another exchange, even if a
+  plain run later excuses it.
 - The report's line about a changed exchange appears for any change once two plain runs have agreed,
   even if no rewrite has been sent yet. A change after the campaign has finished only gets the
   report printed again if it adds a verdict or sets a variation aside.
@@ -100,9 +94,8 @@
   Restart it to test a mended implementation.
 - The two sides' ports accept bytes that look like HTTP, TLS or STUN, since a draft may.
 - Headers and other blocks share one set of names, and a block has one `align` line at most.
-- Where a block's `last` field is present, a variation that adds an `at-end` item is left out, or
-  goes to a repeat of the block that lacks the field. A message that has both in one block can't be
-  parsed.
+- A variation that adds an `at-end` item goes to a repeat of the block that lacks its `last` field,
+  if there is one. A message that has both in one block can't be parsed.
 - A field or a block may be named `last`. Below a `record last` or `fields last`, the word means
   that block wherever a TYPE can stand, so an empty end marker there is `9 end bytes 0 last`.
 - Checksums and signatures aren't recalculated, so grant no freedom in what one covers.

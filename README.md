@@ -1,22 +1,28 @@
 # Legal but Unusual Messages
 
-A TCP test relay for a draft binary protocol. You describe the draft's messages and the freedoms
-that it grants. Two implementations dial in and repeat a test exchange. In each run the relay
-rewrites one message into a legal form that it hasn't tried yet, and at the end it reports which
-forms each side failed to tolerate.
+A draft protocol often grants freedoms that nobody uses yet, such as fields in any order, padding,
+or unknown fields that a receiver has to ignore. An early implementation may choke on those, and
+nobody finds out until an extension needs them.
+
+This program finds out now. It's a TCP relay that sits between a client and a server. You describe
+the draft's messages and its freedoms, and the two programs repeat a short test exchange through the
+relay. Each time, the relay rewrites one message into a legal form that it hasn't tried yet. At the
+end it reports which forms each side failed to tolerate.
 
 ## Try it
-examples/ has a small draft, and two implementations of it that take some shortcuts.
+examples/ has a small draft, and a client and a server for it that take some shortcuts. Run this
+from the top of the project, with Stet and Python 3 installed:
 
     stet build
     tmp/main --draft examples/beacon.draft --client 127.0.0.1:7001 --server 127.0.0.1:7002 &
+    relay=$!
     sleep 1
     python3 examples/beacon.py server 7002 &
     python3 examples/beacon.py client 7001 &
-    sleep 2; kill %1
+    sleep 2; kill $relay
 
-The report is printed when every variation has a verdict, or else when the relay gets SIGTERM. It
-has entries like these:
+The relay prints its report when it has a verdict on every form, or else when it gets SIGTERM. The
+report has entries like these, in which the four random bytes of the nonce will differ:
 
     The server: 10 failed, 0 unclear, 51 tolerated
       FAILED  step 1, hello.options: `name` moved last
@@ -25,14 +31,40 @@ has entries like these:
                 rewritten 0100160103e9c22ea8000e02040002000103013c0103616e6e
       ok      step 1, hello.options: 3-byte unknown field first
 
-With `--report HOST:PORT`, anyone who connects there is sent the report so far. `--timeout` is how
-long a side may take over each message (5s by default). It ends a pair even if that's still sending,
-so it also cuts off a slow stream that the relay can't parse. The remedy is a longer `--timeout`.
-Nobody has to sign in, so listen only where you trust the callers.
+So this server breaks if `name` is the last option of a `hello`, though the draft allows any order.
 
-To test your own implementations, have each connect to its port, do the exchange once, close the
+## Testing your own programs
+[Describe your draft](#describing-a-draft), and start the relay as above. Both programs dial in to
+the relay, even the server. Have each connect to its port, do the exchange once, close the
 connection and dial again. They send nothing but the draft's own bytes. If one may crash, run it in
 a loop that restarts it.
+
+| Option | Meaning |
+|-|-|
+| `--draft FILE` | The description of the draft |
+| `--client HOST:PORT`, `--server HOST:PORT` | Where each side dials in |
+| `--report HOST:PORT` | Optional. Anyone who connects there is sent the report so far |
+| `--timeout TIME` | How long a side may take over each message, which is 5s by default |
+
+The timeout closes both connections even if a side is still sending, so it also cuts off a slow
+stream that the relay can't parse. The remedy is a longer `--timeout`. Nobody has to sign in, so
+listen only where you trust the callers.
+
+The exit code is 2 for a bad option or description, and 1 if the relay can't listen on a port.
+
+## Words used here
+- The **exchange** is the list of messages that the two sides send in the test. Each is a **step**.
+- A **run** is one try at the exchange, by one **pair** of connections. One pair talks at a time,
+  and other connections wait in line. All of the runs together are a **campaign**.
+- A **variation** is one legal change to one step, such as "`name` moved last". The message that it
+  gives is a **rewrite**, and the side that's sent that is its **receiver**.
+- A **varied run** has one rewrite. A **plain run** has none, and shows what the sides usually do.
+- An **ignorable** field or message is an unknown one, padding or a filler that the draft allows.
+- A message's **known values** are what the fields that your description names hold. They leave out
+  what a receiver has to ignore: ignorable fields, reserved bits, alignment bytes, the width of a
+  number, and the order of different fields where any order is allowed.
+- Two runs are **the same exchange** if their messages have the same known values, apart from the
+  fields that are marked `varies`.
 
 ## Describing a draft
 A description is a list of blocks, each with indented lines, and `#` starts a comment. A block can
@@ -142,27 +174,37 @@ The field may be missing, and then the mark changes nothing. Where it's present:
 
 ## How it judges
 A run succeeds when every message of the exchange has arrived. Variations begin once two plain runs
-have succeeded with the same known values.
-- **ok:** the exchange succeeded with the variation, every answer was the usual one, and its
+of the same exchange have succeeded. Each variation then gets one of three verdicts.
+- **ok:** The exchange succeeded with the variation, every answer was the usual one, and its
   receiver didn't go on to send too much. Nor had its receiver failed it in any other exchange.
-- **FAILED:** the side that received the variation hung up, went silent, answered differently or
-  sent too much. It did so three times, and a plain run succeeded before the first, after it, and
-  after the last.
-- **unclear:** anything else, with the reason, and with its receiver's latest failure if it had one.
+- **FAILED:** The receiver hung up, went silent, answered differently or sent too much. It did so
+  three times, and a plain run succeeded before the first, after it, and after the last.
+- **unclear:** This is anything else. The report gives the reason, and the receiver's latest failure
+  if it had one.
 
+### Spoiled attempts
+An attempt at a variation is **spoiled** when something happens that leaves it showing nothing about
+the receiver. The variation is then tried afresh later, and it's unclear once it has been spoiled
+three times. An attempt is spoiled in these cases:
+- The side that sent the original message fails, and not the receiver.
+- A plain run fails during the attempt, or is another exchange.
+- A plain run during the attempt sends as much after the last step as a failed run did.
+- The rewrite can't be made in that run, or would come too late to be answered.
+- The sender of the rewritten message sends its next step with other values before the answer has
+  come. That run is another exchange, and counts against nobody. A plain run comes next.
+- A step of the varied run is too large for the relay, which parses up to 1 MiB and 10,000 fields.
+  That counts against nobody either, unless the step also breaks the `max-size` in `messages`.
+
+### Sending too much
 From the last step until the pair ends, the relay counts each side's further messages by name. The
 variation's receiver has sent too much if it sends one of them more often than in any plain run of
-that exchange, up to the verdict. So a second answer is a failure, and a usual goodbye isn't. Only
-whole messages that the description names count, whatever their bodies hold. Ignorable ones are
+that exchange, up to the verdict. So a second answer is a failure, and a usual goodbye isn't.
+
+Only whole messages that the description names count, whatever their bodies hold. Ignorable ones are
 skipped, and counting stops at anything else. Sending fewer is no failure, and nor is anything
 that's sent there by the other side or in a plain run.
 
-If the sender of a rewritten message sends its next step with other values before the answer has
-come, the run is another exchange, and counts against nobody. A plain run comes next, and the
-variation is tried again later. Nor does a varied run count against anyone if a step is too large
-for the relay, which parses up to 1 MiB and 10,000 fields, unless it also breaks the `max-size` in
-`messages`. A variation whose runs are spoiled three times is unclear.
-
+### Warnings in the report
 A program that fails at random can be blamed, since three failures may fall that way by chance. So
 if a plain run has failed since the first that succeeded, the report's second line warns of it:
 
@@ -177,6 +219,7 @@ that were left without a verdict.
 
     The plain exchange changed at `ping.version` after variations had begun.
 
+### Choosing an exchange
 A message is only varied if its receiver sends something later in the exchange. So end the exchange
 with an acknowledgment, which its sender only sends once it has read everything.
 
@@ -202,68 +245,86 @@ later step, which that side only sends once it has read the varied message.
   and larger.
 
 ## What's proved and what's tested
-**Rewrites.** Each one is checked before it's sent, by decoding it again.
-- Proved: a run can't skip that check, and bytes only pass it if they're legal and have the same
-  known values as the original. [legal.stet](src/legal.stet) and [meaning.stet](src/meaning.stet)
-  define those two things, without the code. So every length in a rewrite counts just what it
-  should, every item is aligned, nothing follows a `last` field in its block, and a known field's
-  header fields only change in their reserved bits. Numbers are read and written as their formats
-  say, and encoding a decoded message gives its bytes back.
-- Only tested: that a description's text is read as it says, that a message can be read in just one
-  way, that every legal message is accepted, and that a change gives a rewrite that passes the
-  check. Those are tested on random drafts, against a reader that shares no code with the relay.
-  Also only tested: what an added header holds, which alignment bytes are kept, and that the items
-  before a `last` field are varied as if it weren't there.
+A rule that's proved holds for every input, and `stet prove` checks it. A rule that's only tested
+has been tried on chosen or random inputs, by `stet test --scripts`. In short, it's proved that
+rewrites are legal, that the relay's queues lose no bytes, and that each verdict follows from the
+relay's record of the runs. That the record is right is mostly only tested.
 
-**Bytes.** The relay holds a message until it's whole, and then queues it for the other side.
-- Proved: what it queues or still holds is exactly what it took in, in order, apart from one rewrite
-  at most in each run. Nothing that's on its way to an open connection is dropped, reordered or
-  given to another. When a side hangs up, or the relay stops reading from it, all that's held from
-  it is queued before the other side is told that nothing will follow.
-- Proved: each piece that's read from a socket is handed on once, and each queue is written whole
-  and in order, until a write fails. But nothing is taken in once the pair's time has run out.
-- Only tested: that the reading and writing are joined up to the right queues, that they keep going,
-  and that the writing finishes in a shutdown or for a side that pauses.
+Anything that isn't called proved below is only tested. That includes which variations are found,
+how connections are paired, the time limits and the report.
 
-**Verdicts.** These proofs start from the relay's record of each run: its messages, whether it
-failed, and whose fault that was. That the record is right is only tested, unless it's listed here.
-- Proved: a side is FAILED only if it was sent the variation in three runs that are recorded as its
-  fault, and a plain run succeeded before the first, after it, and after the last. Those six runs
-  had the same known values, but a failed run is only compared on the messages that came before its
-  fault. So it isn't proved that the side really failed, or that the whole exchange was the same.
-  [Known limits](#known-limits) has cases in which a correct server is blamed.
-- Proved: a variation is only ok if a run that was sent it got through every step, with the same
-  known values as a plain run that succeeded. Its receiver also has to have answered, by sending a
-  later step of the exchange that the relay took in after the rewrite. It's only tested that this
-  is never a step which had arrived before the pair began.
-- Proved: each failure of a variation is remembered with its exchange, and the variation isn't then
-  called ok in another. Exchanges are told apart by a digest of their values, which is only tested.
-- Proved: a receiver that hangs up before it answers is recorded as at fault, unless the run has
-  already failed. That nothing later in the run changes this is only tested.
-- Proved: whatever a side's step of up to 1 MiB holds, it can't put the other side at fault, unless
-  that one has hung up. A run that's recorded as another exchange or as too large for the relay is
-  never one of the three failures, and after another exchange the next run is plain.
-- Proved, of messages after the last step: a variation is only ok if its receiver sent no more of
-  each than in some plain run of that exchange. If it's FAILED for too many of one, no such plain run
-  up to the verdict had as many. That covers only the last of the three failures. Counting the
-  messages, keeping each exchange's counts apart, and blaming a side that sends too many are only
-  tested.
-- Proved: no planned variation is lost. It's waiting its turn, has a verdict, or is set aside
-  because the exchange changed. The campaign isn't finished until all of the latest plan have a
-  verdict. A verdict is final, and its variation isn't tried again.
-- Checked as each run is recorded, which the proofs above rely on: that a varied run belongs to the
-  current exchange and variation, and that it has failed if its receiver sent too much.
-- Only tested: where each message in the stream ends, following the exchange's steps and their
-  values, that a run isn't counted if a shutdown cuts it short or a side gave up before it began,
-  and that a campaign comes to an end.
+### Rewrites
+Each rewrite is checked before it's sent, by decoding it again. It's proved that:
+- A run can't skip that check.
+- Bytes only pass it if they're legal and have the same known values as the original. So every
+  length counts just what it should, every item is aligned, nothing follows a `last` field in its
+  block, and a known field's header fields only change in their reserved bits.
+- Numbers are read and written as their formats say, and encoding a decoded message gives its bytes
+  back.
 
-In those proofs, "sent" means queued for the receiver. The relay can't see whether it was read.
+[legal.stet](src/legal.stet) and [meaning.stet](src/meaning.stet) define "legal" and "known values"
+for those proofs, without the code. It's only tested that:
+- A description's text is read as it says, a message can be read in just one way, every legal
+  message is accepted, and a change gives a rewrite that passes the check. Those tests use random
+  drafts, and a reader that shares no code with the relay.
+- An added header holds the right values, and the right alignment bytes are kept.
+- The items before a `last` field are varied as if it weren't there.
 
-Also only tested: which variations are found, pairing, time limits and the report.
+### Passing bytes on
+The relay holds a message until it's whole, and then queues it for the other side. It's proved that:
+- What it queues or still holds is exactly what it took in, in order, apart from one rewrite at most
+  in each run.
+- Nothing that's on its way to an open connection is dropped, reordered or given to another.
+- When a side hangs up, or the relay stops reading from it, all that's held from it is queued before
+  the other side is told that nothing will follow.
+- Each piece that's read from a socket is handed on once, though nothing is taken in once the pair's
+  time has run out. Each queue is written whole and in order, until a write fails.
+
+It's only tested that the reading and writing are joined up to the right queues, that they keep
+going, and that the writing finishes in a shutdown or for a side that pauses.
+
+### Verdicts
+These proofs start from the relay's record of each run: its messages, whether it failed, and whose
+fault that was. In them, "sent" means queued for the receiver, since the relay can't see whether a
+message was read. Two things that they rely on are checked as each run is recorded: that a varied
+run belongs to the current exchange and variation, and that it has failed if its receiver sent too
+much.
+
+| It's proved that | But |
+|-|-|
+| A side is FAILED only if it was sent the variation in three runs that are recorded as its fault. A plain run succeeded before the first, after it and after the last, and all six had the same known values. | A failed run is only compared on the messages before its fault. It isn't proved that the whole exchange was the same, or that the side really failed, and [a correct server can be blamed](#known-limits). |
+| If a side is FAILED for sending too many of a message after the last step, no plain run of that exchange up to the verdict had as many. | That covers only the last of the three failures. Blaming a side that sends too many is only tested. |
+| A variation is only ok if a run that was sent it got through every step, with the same known values as a plain run that succeeded. Its receiver answered, with a later step that the relay took in after the rewrite. | It's only tested that this answer is never a step which had arrived before the pair began. |
+| A variation is only ok if, after the last step, its receiver sent no more of each message than in some plain run of that exchange. | Counting the messages, and keeping each exchange's counts apart, are only tested. |
+| Each failure of a variation is remembered with its exchange, and the variation isn't then called ok in another. | Exchanges are told apart by a digest of their values, which is only tested. |
+| A receiver that hangs up before it answers is recorded as at fault, unless the run has already failed. | It's only tested that nothing later in the run changes this. |
+| No planned variation is lost. It's waiting its turn, has a verdict, or is set aside because the exchange changed. The campaign isn't finished until all of the latest plan have a verdict. | It's only tested that a campaign comes to an end. |
+
+It's also proved that:
+- Whatever a side's step of up to 1 MiB holds, it can't put the other side at fault, unless that one
+  has hung up.
+- A run that's recorded as another exchange, or as too large for the relay, is never one of the
+  three failures. After another exchange, the next run is plain.
+- A verdict is final, and its variation isn't tried again.
+
+The rest of the record is only tested. That includes where each message in the stream ends,
+following the exchange's steps and their values, and that a run isn't counted if a shutdown cuts it
+short or a side gave up before it began.
 
 ## The code
-number, description and syntax read a draft. message and values decode a message and say what it
-means, and legal and meaning say what they should give, for the claims. change and variation rewrite
-it. run follows one exchange, further counts what comes after it, campaign reaches verdicts, and
-report words them. None of those touches the network: relay, talk, background and publish do that.
-model.tests has the random drafts and their reader.
+These are the modules in src/. Only those in the last row touch the network.
+
+| Modules | Their job |
+|-|-|
+| number, description, syntax | They read a draft's description. |
+| message, values | They decode a message, and find its known values. |
+| change, variation | They list a message's variations, and rewrite it. |
+| run, reading, blame, further | run follows one exchange. reading says what's wrong with a message, blame decides whose fault a failure is, and further counts what comes after the last step. |
+| outcome, campaign, report | outcome is the record of a run. campaign reaches verdicts from those, and report words them. |
+| legal, meaning, evidence | They say what the code should give, for the claims alone. |
+| main, relay, talk, background, publish | They pair the connections, move their bytes, keep time and give out the report. |
+
+A module's tests are beside it, and model.tests has the random drafts and their reader. The tests in
+src/scenes/ run the whole relay on a simulated network, and the scripts in test/ run the built
+program on real sockets. [NOTES.md](NOTES.md) has the rules that must always hold, and the finer
+ones that this page leaves out.
