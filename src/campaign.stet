@@ -165,12 +165,13 @@ spec fn Campaign.most_sent(self, exchange: ExchangeId, side: Side, name: Text) -
 }
 
 spec fn Campaign.has_failed_in(self, variation: Variation, exchange: ExchangeId) -> Bool {
-  any strike in @strikes_against(variation) { strike.exchange == exchange }
+  @strikes.get(variation) is some(strikes) and any strike in strikes { strike.exchange == exchange }
 }
 
 // Whether the variation has failed in any exchange but the baseline's.
 spec fn Campaign.has_failed_elsewhere(self, variation: Variation) -> Bool {
-  any strike in @strikes_against(variation) { @baseline?.exchange != strike.exchange }
+  @strikes.get(variation) is some(strikes)
+    and any strike in strikes { @baseline?.exchange != strike.exchange }
 }
 
 spec fn has_verdict(findings: [Finding], variation: Variation) -> Bool {
